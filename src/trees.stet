@@ -1,0 +1,133 @@
+// A trained decision tree as it was exported, and the plain walk that every layout has to match.
+
+// The complete layout finds a value among a block of rows by a 32-bit offset.
+pub const max_features = 1 << 24
+
+// Layouts number their nodes in 32 bits.
+const max_nodes = 0xffff_ffff
+
+pub type FeatureCount = Int where 1 <= it <= max_features
+pub type Side = left | right
+
+// The question that a split asks of a row. `missing` is its default direction.
+pub data Rule { feature: u32, threshold: F32, missing: Side }
+
+// A child is an index into its tree's nodes. `Tree.new` checks that it's a valid one.
+pub type Node = leaf(score: F32) | split(rule: Rule, left: Int, right: Int)
+
+// Where a walk ends. `node` is the leaf's index in the exported tree, whatever the layout.
+pub data Leaf { node: u32, score: F32 }
+
+// A row holds a missing feature as NaN.
+pub inline fn Rule.side(self, row: [F32]) -> Side {
+  require @feature < row.size
+  claim if row[@feature].is_nan() { result == @missing }
+  claim if row[@feature] < @threshold { result == :left }
+  claim if row[@feature] >= @threshold { result == :right }
+
+  value = row[@feature]
+  if value.is_nan() { @missing } else if value >= @threshold { :right } else { :left }
+}
+
+// The root is node 0. `depths` has the number of splits above each node, and `depth` the largest.
+pub type Tree {
+  pub readonly feature_count: FeatureCount,
+  pub readonly nodes: List<Node>,
+  pub readonly depths: List<Size>,
+  pub readonly depth: Size,
+}
+  claim 1 <= @nodes.size <= max_nodes and @depths.size == @nodes.size
+  claim @depths[0] == 0 and @depths.has(@depth)
+  claim every depth in @depths { depth <= @depth }
+  claim every at in 0..@nodes.size { is_sound(@nodes, @depths, @feature_count, at) }
+
+// A split reads a feature that rows have, and its children come later and are one level down.
+pub spec fn is_sound(nodes: [Node], depths: [Size], feature_count: Int, at: Int) -> Bool {
+  require 0 <= at < nodes.size, depths.size == nodes.size
+
+  :split(rule, left, right) = nodes[at] else return true
+  rule.feature < feature_count
+    and at < left < nodes.size
+    and at < right < nodes.size
+    and depths[left] == depths[at] + 1
+    and depths[right] == depths[at] + 1
+}
+
+// Why a list of nodes isn't a tree, and the index of the node that's at fault.
+pub data Flaw { node: Size, problem: Problem }
+
+pub type Problem =
+  | child_outside(child: Int)
+  | child_before_parent(child: Int)
+  | second_parent(child: Int)
+  | unknown_feature(feature: u32)
+  | unreachable
+  | too_many_nodes
+
+spec fn points_outside(node: Node, node_count: Int) -> Bool {
+  node is :split(_, left, right) and not (0 <= left < node_count and 0 <= right < node_count)
+}
+
+pub fn Tree.new(take nodes: List<Node>, feature_count: FeatureCount) -> Tree fails Flaw {
+  require nodes.size >= 1
+  claim if succeeds {
+    identical(result.nodes, old nodes) and result.feature_count == feature_count
+  }
+
+  // The first node that points outside the tree is the one reported, whatever else is wrong.
+  claim if (old nodes).find_where(node => points_outside(node, (old nodes).size)) is some(first) {
+    fails Flaw { node, problem: :child_outside(_) } and node == first
+  }
+
+  for at, node in nodes {
+    :split(_, left, right) = node else continue
+    if not 0 <= left < nodes.size { fail Flaw { node: at, problem: :child_outside(left) } }
+    if not 0 <= right < nodes.size { fail Flaw { node: at, problem: :child_outside(right) } }
+  }
+
+  if nodes.size > max_nodes { fail Flaw { node: max_nodes, problem: :too_many_nodes } }
+
+  // Below the root, a depth of 0 means that no split has pointed to the node yet.
+  var depths = List<Size>.filled(nodes.size, 0)
+  for at, node in nodes {
+    invariant depths[0] == 0
+    invariant every i in 0..at { is_sound(nodes, depths, feature_count, i) }
+
+    if at > 0 and depths[at] == 0 { fail Flaw { node: at, problem: :unreachable } }
+    :split(rule, left, right) = node else continue
+    if rule.feature >= feature_count {
+      fail Flaw { node: at, problem: :unknown_feature(rule.feature) }
+    }
+
+    adopt(edit depths, at, left)
+    adopt(edit depths, at, right)
+  }
+
+  depth = depths.max() else panic("a tree has a root")
+  Tree { feature_count, nodes, depths, depth }
+}
+
+// Puts a child one level below its parent.
+fn adopt(edit depths: [Size], parent: Size, child: Size) {
+  if child <= parent {
+    fail Flaw { node: parent, problem: :child_before_parent(child) }
+  }
+
+  if depths[child] != 0 { fail Flaw { node: parent, problem: :second_parent(child) } }
+  depths[child] = depths[parent] + 1
+}
+
+// The plain walk, node by node. It defines the leaf that a row reaches.
+pub fn walk(tree: Tree, row: [F32]) -> Leaf {
+  require row.size == tree.feature_count
+  claim never panics
+  claim terminates
+
+  var at = 0
+  loop {
+    match tree.nodes[at] {
+      :leaf(score) => return Leaf { node: u32(at), score }
+      :split(rule, left, right) => at = if rule.side(row) is :left { left } else { right }
+    }
+  }
+}

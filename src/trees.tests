@@ -1,0 +1,52 @@
+import ./samples { lopsided, split }
+
+const leaf = Node.leaf(0.0)
+
+test "a value below the threshold goes left, and one that's equal goes right" {
+  expect walk(lopsided(), [0.4, 9.0]) == Leaf { node: 1, score: 10.0 }
+  expect walk(lopsided(), [0.5, 1.0]) == Leaf { node: 3, score: 30.0 }
+  expect walk(lopsided(), [0.5, 2.0]) == Leaf { node: 4, score: 40.0 }
+}
+
+test "a missing feature follows each node's own default" {
+  expect walk(lopsided(), [F32.nan(), 9.0]).node == 1
+  expect walk(lopsided(), [1.0, F32.nan()]).node == 4
+}
+
+test "depth counts the splits on the longest path" {
+  expect Tree([leaf], 1).depth == 0
+  expect lopsided().depth == 2 and lopsided().depths == [0, 1, 1, 2, 2]
+}
+
+test "a child outside the tree is rejected" {
+  bad = each(-1, 3, Int.max_value(), Int.min_value())
+  flaw = Flaw { node: 0, problem: :child_outside(bad) }
+  expect Tree([split(0, 0.0, bad, 2), leaf, leaf], 1) fails found and found == flaw
+  expect Tree([split(0, 0.0, 1, bad), leaf, leaf], 1) fails found and found == flaw
+}
+
+test "a child outside the tree is reported before an earlier node's flaw" {
+  expect Tree([split(0, 0.0, 2, 3), leaf, split(0, 0.0, 1, 4), leaf], 1) fails Flaw {
+    node: 2,
+    problem: :child_outside(4),
+  }
+}
+
+test "a cycle, a shared child, a stray node and an unknown feature are rejected" {
+  expect Tree([split(0, 0.0, 0, 1), leaf], 1) fails Flaw {
+    node: 0,
+    problem: :child_before_parent(0),
+  }
+
+  expect Tree([split(0, 0.0, 1, 1), leaf], 1) fails Flaw { node: 0, problem: :second_parent(1) }
+  expect Tree([split(0, 0.0, 1, 2), split(0, 0.0, 2, 3), leaf, leaf], 1) fails Flaw {
+    node: 1,
+    problem: :second_parent(2),
+  }
+
+  expect Tree([leaf, leaf], 1) fails Flaw { node: 1, problem: :unreachable }
+  expect Tree([split(1, 0.0, 1, 2), leaf, leaf], 1) fails Flaw {
+    node: 0,
+    problem: :unknown_feature(1),
+  }
+}
