@@ -1,0 +1,37 @@
+fn read(width: FeatureCount, lines: [Str]) -> Batch {
+  var batch = Batch(width)
+  for line in lines { batch.push_line(line) }
+  batch
+}
+
+test "reads numbers, with or without spaces around them" {
+  batch = read(3, ["1,-2.5,3e2", " 4 ,\tinf,-inf"])
+  expect batch.row_count == 2
+  expect batch.row(0) == [1.0, -2.5, 300.0]
+  expect batch.row(1) == [4.0, F32.infinity(), -F32.infinity()]
+}
+
+test "an empty field and NaN are both missing" {
+  expect read(4, [", ,nan,NaN"]).row(0).all(value => value.is_nan())
+  expect read(1, [""]).row(0)[0].is_nan()
+}
+
+test "a row of the wrong width, or with a field that isn't a float, is rejected" {
+  expect read(2, ["1"]) fails :wrong_width(1, 2)
+  expect read(2, [""]) fails :wrong_width(1, 2)
+  expect read(2, ["1,2,"]) fails :wrong_width(3, 2)
+  expect read(2, ["1,{each("age", "1e39", "1 2")}"]) fails :bad_field(2)
+}
+
+test "splitting keeps every row, in order" {
+  count = each(0..8)
+  size = each(1..5)
+  var batch = Batch(2)
+  for index in 0..count { batch.push([F32(index), 0.5]) }
+
+  parts = batch.split(size)
+  expect parts.flat_map(part => copy part.values) == batch.values
+  for index, part in parts {
+    expect if index < parts.size - 1 { part.row_count == size } else { 1 <= part.row_count <= size }
+  }
+}
