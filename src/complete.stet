@@ -1,6 +1,7 @@
 // The complete layout. Slot i's children are slots 2i + 1 and 2i + 2, so none has to be stored. A
 // leaf above the last level is padded with copies of itself, so every row takes `depth` steps and
 // no step has to branch on its data.
+import cpu/simd
 import ./batches { Batch }
 import ./trees { FeatureCount, Leaf, Rule, Side, Tree, walk }
 
@@ -95,6 +96,8 @@ fn slot_for(tree: Tree, origin: u32, is_last_level: Bool) -> Slot {
   }
 }
 
+fn Slot.leaf(self) -> Leaf { Leaf { node: @word, score: @number } }
+
 // Returns 0 for left and 1 for right, with no branch. A comparison with NaN is false.
 inline fn turn(word: u32, threshold: F32, value: F32) -> u32 {
   u32(Int((value >= threshold) | (value.is_nan() & (word % 2 == 1))))
@@ -118,12 +121,56 @@ pub inline fn CompleteTree.leaf(self, row: [F32]) -> Leaf {
     at = 2 * at + 1 + turn(slot.word, slot.number, row[slot.word / 2])
   }
 
-  Leaf { node: @slots[at].word, score: @slots[at].number }
+  @slots[at].leaf()
 }
 
 pub fn CompleteTree.find_leaves(self, batch: Batch, edit leaves: [Leaf]) {
   require batch.width == @feature_count, leaves.size == batch.row_count
   claim every i in 0..leaves.size { identical(leaves[i], walk(@source, batch.row(i))) }
 
-  for index in 0..batch.row_count { leaves[index] = @leaf(batch.row(index)) }
+  // A wide block is several vectors, so that one's loads are in flight while another's are used. It
+  // measured twice as fast as a narrow one, with AVX2 and with AVX-512.
+  var done = 0
+  while done + 64 <= batch.row_count {
+    @walk_block<64>(batch, done, edit leaves)
+    done += 64
+  }
+
+  while done + 16 <= batch.row_count {
+    @walk_block<16>(batch, done, edit leaves)
+    done += 16
+  }
+
+  for index in done..batch.row_count { leaves[index] = @leaf(batch.row(index)) }
+}
+
+// Takes the same steps as `leaf` for a block of rows side by side, from row `first` on.
+simd fn CompleteTree.walk_block<lanes>(self, batch: Batch, first: Size, edit leaves: [Leaf]) {
+  require lanes <= 64, first + lanes <= batch.row_count
+  require batch.width == @feature_count, leaves.size == batch.row_count
+  claim every i in 0..first { identical(leaves[i], (old leaves)[i]) }
+  claim every i in first..first + lanes { identical(leaves[i], walk(@source, batch.row(i))) }
+
+  simd.enable_gathers()
+  slots = @slots[..]
+  block = batch.values[first * batch.width..(first + lanes) * batch.width]
+  var at = [u32(0); lanes], starts = [u32(0); lanes]
+  var words = [u32(0); lanes], thresholds = [F32(0); lanes], values = [F32(0); lanes]
+  for k in 0..lanes { starts[k] = u32(k * batch.width) }
+
+  // These sums never wrap, and testing them for overflow would slow the loop down.
+  for level in 0..@depth {
+    invariant every k in 0..lanes {
+      at[k] == CompleteTree.leaf.given(self, batch.row(first + k)).after(level).at
+    }
+
+    for k in 0..lanes { words[k] = slots[Int(at[k])].word }
+    for k in 0..lanes { thresholds[k] = slots[Int(at[k])].number }
+    for k in 0..lanes { values[k] = block[Int(starts[k] +% words[k] / 2)] }
+    for k in 0..lanes {
+      at[k] = 2 *% at[k] +% 1 +% turn(words[k], thresholds[k], values[k])
+    }
+  }
+
+  for k in 0..lanes { leaves[first + k] = slots[at[k]].leaf() }
 }

@@ -54,3 +54,13 @@ test "a missing feature follows each node's own default" {
   expect CompleteTree(lopsided()).leaf([F32.nan(), 9.0]).node == 1
   expect CompleteTree(lopsided()).leaf([1.0, F32.nan()]).node == 4
 }
+
+test "every row gets its own leaf, at each edge of a block" {
+  count = each(0, 1, 15, 16, 17, 63, 64, 65, 80, 127, 128, 147)
+  var batch = Batch(1)
+  for index in 0..count { batch.push([F32(index % 11)]) }
+
+  var leaves = List.filled(count, Leaf { node: 0, score: -1.0 })
+  CompleteTree(chain(10)).find_leaves(batch, edit leaves)
+  expect leaves.map(leaf => leaf.score) == batch.values
+}
