@@ -1,0 +1,35 @@
+import ./samples { chain, split }
+
+fn stump(threshold: F32, right_score: F32) -> Tree {
+  Tree([split(0, threshold, 1, 2), :leaf(0.0), :leaf(right_score)], 1)
+}
+
+// Row n has the value n - 1. There are enough for several batches.
+fn counting_rows() -> Batch {
+  var rows = Batch(1)
+  for index in 0..600 { rows.push([F32(index)]) }
+  rows
+}
+
+test "layouts that agree give each row's score" {
+  sources = [chain(2), stump(300.0, 0.5)]
+  scores =
+    checked_scores(sources, Layout.all.map(layout => Forest(layout, sources)), counting_rows())
+  expect scores
+    == List.filled_by(600, index => F32(min(index, 2)) + if index < 300 { 0.0 } else { 0.5 })
+}
+
+// A forest that's built from other trees stands in for a faulty layout.
+test "a wrong leaf is caught, even if it has the right score" {
+  sources = [chain(2), stump(300.0, 0.0)]
+  built = [Forest(:linked, sources), Forest(:complete, [chain(2), stump(301.0, 0.0)])]
+  expect checked_scores(sources, built, counting_rows()) fails :wrong_leaf(:complete, 301, 2)
+}
+
+test "a wrong score is caught, even at the right leaf" {
+  built = [Forest(:breadth_first, [stump(599.0, 2.0)])]
+  expect checked_scores([stump(599.0, 1.0)], built, counting_rows()) fails :wrong_score(
+    :breadth_first,
+    600,
+  )
+}
