@@ -65,6 +65,14 @@ pub fn Batch.split(self, size: Size) -> List<Batch> {
   })
 }
 
+// At most `count` of the rows, evenly spaced, since a recording's start may not be like the rest.
+pub fn Batch.sample(self, count: Size) -> Batch {
+  kept = min(count, @row_count)
+  var sampled = Batch(@width)
+  for index in 0..kept { sampled.push(@row(index * @row_count / kept)) }
+  sampled
+}
+
 fn parse_value(field: [u8]) -> F32? {
   if field.is_empty() { return F32.nan() }
   field.to_f32() else field.to_inf_or_nan().map(special => F32(special))

@@ -35,3 +35,9 @@ test "splitting keeps every row, in order" {
     expect if index < parts.size - 1 { part.row_count == size } else { 1 <= part.row_count <= size }
   }
 }
+
+test "a sample is spread over all the rows, and repeats none" {
+  batch = read(1, ["0", "1", "2", "3", "4", "5", "6"])
+  expect batch.sample(3).values == [0.0, 2.0, 4.0]
+  expect batch.sample(each(7, 100)).values == batch.values
+}

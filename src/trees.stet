@@ -131,3 +131,25 @@ pub fn walk(tree: Tree, row: [F32]) -> Leaf {
     }
   }
 }
+
+// The top of the tree, down to `depth`. A split at that depth becomes a leaf that scores 0, so the
+// result is only good for timing.
+pub fn Tree.cut(self, depth: Size) -> Tree {
+  var new_indexes = List<Int>(), kept = 0
+  for node_depth in @depths {
+    new_indexes.push(kept)
+    if node_depth <= depth { kept += 1 }
+  }
+
+  var nodes = List<Node>()
+  for at, node in @nodes {
+    if @depths[at] > depth { continue }
+    nodes.push(match node {
+      :leaf(_) => node
+      :split(_, _, _) if @depths[at] == depth => :leaf(0.0)
+      :split(rule, left, right) => :split(rule, new_indexes[left], new_indexes[right])
+    })
+  }
+
+  Tree(nodes, @feature_count) catch _ { panic("the top of a tree is a tree") }
+}

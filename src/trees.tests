@@ -1,3 +1,4 @@
+import random
 import ./samples { lopsided, split }
 
 const leaf = Node.leaf(0.0)
@@ -49,4 +50,24 @@ test "a cycle, a shared child, a stray node and an unknown feature are rejected"
     node: 0,
     problem: :unknown_feature(1),
   }
+}
+
+test "cutting a tree turns its deep splits into leaves, and numbers the rest again" {
+  tree = Tree([split(0, 1.0, 1, 4), split(0, 2.0, 2, 3), leaf, leaf, :leaf(4.0)], 1)
+  expect tree.cut(0).nodes == [leaf]
+  expect tree.cut(1).nodes == [split(0, 1.0, 1, 2), leaf, :leaf(4.0)]
+  expect tree.cut(each(2, 3)).nodes == tree.nodes
+}
+
+fn longest_path(nodes: [Node], at: Int) -> Int {
+  :split(_, left, right) = nodes[at] else return 0
+  1 + max(longest_path(nodes, left), longest_path(nodes, right))
+}
+
+test "a tree's depth is its longest path, and a cut one's is no more than the cut" (seed: u64) {
+  var rng = random.new(seed)
+  tree = samples.random_tree(edit rng, 9)
+  depth = rng.below(10)
+  expect tree.depth == longest_path(tree.nodes, 0)
+  expect tree.cut(depth).depth == min(depth, tree.depth)
 }
