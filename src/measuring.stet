@@ -1,0 +1,92 @@
+// Times an ensemble in each layout, across tree depths and batch sizes.
+import extra/timing
+import ./batches { Batch }
+import ./forests { Forest, Layout }
+import ./models { Ensemble }
+
+// Enough different rows that the processor can't learn their branches by heart.
+pub const sample_rows = 4096
+
+const usual_batch_sizes: List<BatchSize> = [1, 16, 256, 4096]
+const rounds = 25
+
+pub type BatchSize = Size where it >= 1
+
+// An empty list stands for the usual choices.
+pub data Plan {
+  depths: List<Size>,
+  batch_sizes: List<BatchSize>,
+  time_per_case: Duration,
+  max_slots: Size,
+}
+
+// `case` has the time of one batch, in each round.
+pub data Timing { layout: Layout, case: timing.Case }
+
+// The layouts' times at one depth and one batch size.
+pub data Trial { depth: Size, batch_size: BatchSize, timings: List<Timing> } where timings.size >= 2
+
+pub fn Trial.nanos_per_row(self, timed: Timing) -> F64 { timed.case.median() / F64(@batch_size) }
+
+// Returns the trials in order of depth and then of batch size, so the uncut trees come last.
+pub fn measure(ensemble: Ensemble, rows: Batch, plan: Plan) -> List<Trial> {
+  require rows.row_count >= 1, plan.batch_sizes.all(size => size <= rows.row_count)
+
+  batch_sizes = plan.batch_sizes_for(rows.row_count)
+  sample = rows.sample(max(sample_rows, batch_sizes[batch_sizes.size - 1]))
+
+  var trials = List<Trial>()
+  for depth in plan.depths_for(ensemble.depth()) {
+    sources = ensemble.trees.map(tree => tree.cut(depth))
+    built = forests.layouts_for(sources, plan.max_slots).map(layout => Forest(layout, sources))
+    for batch_size in batch_sizes {
+      timings = time_forests(built, whole_batches(sample, batch_size), plan.time_per_case)
+      trials.push(Trial { depth, batch_size, timings })
+    }
+  }
+
+  trials
+}
+
+// The depths to cut the trees at, and last their own.
+fn Plan.depths_for(self, full_depth: Size) -> List<Size> {
+  var depths = copy @depths
+  if depths.is_empty() {
+    depths = List.filled_by(full_depth.bit_width(), power => 2 << power)
+  }
+
+  depths.retain(depth => depth < full_depth)
+  depths.push(full_depth)
+  sorted_without_repeats(depths)
+}
+
+// Rows are never repeated to fill a batch, so a usual size is skipped if there are too few.
+fn Plan.batch_sizes_for(self, row_count: Size) -> List<BatchSize> {
+  if not @batch_sizes.is_empty() { return sorted_without_repeats(@batch_sizes) }
+  usual_batch_sizes.filter(size => size <= row_count)
+}
+
+fn sorted_without_repeats<T: Ordered + Equal + Copy>(numbers: [T]) -> List<T> {
+  var sorted = numbers.sorted()
+  sorted.dedup()
+  sorted
+}
+
+fn whole_batches(rows: Batch, size: BatchSize) -> List<Batch> {
+  rows.split(size).filter(batch => batch.row_count == size)
+}
+
+// The layouts take turns within each round, so a busy moment on the machine slows them all.
+fn time_forests(built: [Forest], batches: [Batch], time_per_case: Duration) -> List<Timing> {
+  inputs = timing.inputs(batches)
+  report = timing.run(timing.Options { time_per_case, rounds }, (edit bench) => {
+    for forest in built {
+      bench.time(forest.layout.name, inputs, batch => forest.score(batch))
+    }
+  })
+
+  built.map(forest => Timing {
+    layout: forest.layout,
+    case: report.get(forest.layout.name) else panic("every layout was timed"),
+  })
+}

@@ -1,0 +1,48 @@
+import ./samples { chain }
+
+const usual = Plan { depths: [], batch_sizes: [], time_per_case: 1ms, max_slots: 1000 }
+
+fn zeros(count: Size) -> Batch {
+  var rows = Batch(1)
+  for _ in 0..count { rows.push([0.0]) }
+  rows
+}
+
+test "the usual depths double up to the ensemble's own" {
+  expect usual.depths_for(0) == [0]
+  expect usual.depths_for(2) == [2]
+  expect usual.depths_for(8) == [2, 4, 8]
+  expect usual.depths_for(21) == [2, 4, 8, 16, 21]
+}
+
+test "chosen depths are sorted, and the uncut trees are always timed" {
+  expect Plan { ..usual, depths: [5, 0, 9, 5, 6] }.depths_for(6) == [0, 5, 6]
+}
+
+test "batch sizes are the chosen ones, or else the usual ones that the rows can fill" {
+  expect usual.batch_sizes_for(1) == [1]
+  expect usual.batch_sizes_for(256) == [1, 16, 256]
+  expect Plan { ..usual, batch_sizes: [50, 3, 50] }.batch_sizes_for(256) == [3, 50]
+}
+
+test "only full batches are timed" {
+  expect whole_batches(zeros(11), 4).map(batch => batch.row_count) == [4, 4]
+}
+
+test "every depth is timed at every batch size, in each layout that fits there" {
+  ensemble = Ensemble { name: "a", trees: [chain(1), chain(10)] }
+  trials = measure(ensemble, zeros(20), Plan { ..usual, depths: [3] })
+  expect trials.map(trial => (trial.depth, trial.batch_size))
+    == [(3, 1), (3, 16), (10, 1), (10, 16)]
+  expect trials[1].timings.map(timed => timed.layout) == [:linked, :breadth_first, :complete]
+  expect trials[2].timings.map(timed => timed.layout) == [:linked, :breadth_first]
+}
+
+test "a batch's time is shared among its rows" {
+  timed = Timing {
+    layout: :linked,
+    case: timing.Case { name: "", samples_ns: [80.0, 900.0, 64.0] },
+  }
+
+  expect Trial { depth: 1, batch_size: 16, timings: [timed, timed] }.nanos_per_row(timed) == 5.0
+}
