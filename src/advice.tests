@@ -1,0 +1,50 @@
+import ./timings { by_round, steady }
+
+fn leads(advice: Advice) -> List<Text> {
+  advice.rivals.map(
+    rival => "{rival.standing.layout.name} {rival.lead?.to_fixed(1) else "unclear"}"
+  )
+}
+
+test "the layout that's fastest at every batch size is recommended" {
+  advice = recommend([steady(8, 1, [40.0, 10.0, 20.0]), steady(8, 16, [20.0, 5.0, 10.0])], 8)
+  expect advice.best.layout == :breadth_first
+  expect leads(advice) == ["linked 4.0", "complete 2.0"] and advice.exceptions == []
+}
+
+test "each batch size counts the same, however slow its rows are" {
+  advice = recommend([steady(8, 1, [100.0, 400.0, 200.0]), steady(8, 256, [8.0, 8.0, 1.0])], 8)
+  expect advice.best.layout == :complete
+  expect leads(advice) == ["linked 2.0", "breadth_first 4.0"]
+  expect advice.exceptions == [Exception { batch_size: 1, layout: :linked, lead: 2.0 }]
+}
+
+test "trees that were cut short don't count" {
+  advice = recommend([steady(2, 1, [90.0, 90.0, 1.0]), steady(40, 1, [10.0, 20.0])], 40)
+  expect advice.best.layout == :linked and leads(advice) == ["breadth_first 2.0"]
+}
+
+test "a tie, a tiny lead and a stopped clock are too close to call" {
+  trial = steady(1, 1, each([9.0, 9.0, 9.0], [100.0, 101.0, 104.0], [0.0, 0.0, 0.0]))
+  advice = recommend([trial], 1)
+  expect advice.best.layout == :linked and clear_winner(trial) is none
+  expect leads(advice) == ["breadth_first unclear", "complete unclear"] and advice.exceptions == []
+}
+
+test "a lead that the rounds don't agree on is too close to call" {
+  trial = by_round(1, 1, [[5.0, 30.0, 5.0, 30.0, 5.0], [10.0, 10.0, 10.0, 10.0, 10.0]])
+  expect clear_winner(trial) is none
+  expect leads(recommend([trial], 1)) == ["breadth_first unclear"]
+}
+
+test "a trial's winner has to beat both of the others" {
+  expect clear_winner(steady(1, 1, [20.0, 30.0, 10.0])) == :complete
+  expect clear_winner(steady(1, 1, [10.1, 30.0, 10.0])) is none
+}
+
+// The least product has the least geometric mean, and whole numbers multiply exactly.
+test "no layout is faster overall than the one recommended" (times: [[u8; 3]; 2]) {
+  trials = List.filled_by(2, i => steady(4, 1 + 15 * i, times[i].map(time => F64(time) + 1.0)))
+  products = List.filled_by(3, k => (Int(times[0][k]) + 1) * (Int(times[1][k]) + 1))
+  expect products[Int(recommend(trials, 4).best.layout)] == products.min()
+}
