@@ -5,19 +5,29 @@ import system
 import ./agreement
 import ./batches { Batch }
 import ./forests { Forest }
+import ./measuring { BatchSize, Plan }
 import ./models { Ensemble, Model }
+import ./report
 
-// Scores rows with decision trees in three memory layouts.
+// Scores rows with decision trees in three memory layouts, and finds the fastest.
 data Options {
   max_slots: Size = 1 << 27,  // the most 8-byte slots that an ensemble's complete trees may take
   command: Command,
 }
 
 type Command =
-  // print each row's scores, checked in every layout
-  | score(model: cli.File, rows: cli.FileOrDash)
+  | score(model: cli.File, rows: cli.FileOrDash)  // print each row's scores
+  // time the layouts, and recommend one
+  | bench(model: cli.File, rows: cli.FileOrDash, BenchOptions)
+
+data BenchOptions {
+  batch_sizes: List<BatchSize>,  // a batch size to time, in place of 1, 16, 256 and 4096
+  depths: List<Size>,            // a depth to cut the trees at, in place of 2, 4, 8 and so on
+  time: Duration = 200ms,        // how long to time each layout at each depth and batch size
+} where time > 0s, "--time has to be more than 0"
 
 Options is cli.Cli { max_slots as "--max-slots N", command as "COMMAND" }
+BenchOptions is cli.Cli { batch_sizes as "--batch N", depths as "--depth N" }
 
 table Fault     | exit_code: u8 {
   invalid_input | 1
@@ -42,6 +52,17 @@ fn run(options: Options) fails Failure {
     :score(model_file, rows_file) => {
       model = read_model(model_file)
       score(model, read_rows(rows_file, model), options.max_slots)
+    }
+    :bench(model_file, rows_file, chosen) => {
+      model = read_model(model_file)
+      plan = Plan {
+        depths: chosen.depths,
+        batch_sizes: chosen.batch_sizes,
+        time_per_case: chosen.time,
+        max_slots: options.max_slots,
+      }
+
+      bench(model, read_rows(rows_file, model), plan)
     }
   }
 }
@@ -76,7 +97,7 @@ fn unreadable(error: io.Error) -> Failure {
 
 // Prints CSV, with a column for each ensemble.
 fn score(model: Model, rows: Batch, max_slots: Size) {
-  columns = model.ensembles.map(ensemble => check(ensemble, build(ensemble, max_slots), rows))
+  columns = model.ensembles.map(ensemble => check(ensemble, rows, max_slots))
 
   var output = model.ensembles.map(ensemble => ensemble.name).join(",") + "\n"
   for row in 0..rows.row_count {
@@ -87,25 +108,43 @@ fn score(model: Model, rows: Batch, max_slots: Size) {
   print(output)
 }
 
-// Builds the ensemble in every layout that it can take, and warns if one is left out.
-fn build(ensemble: Ensemble, max_slots: Size) -> List<Forest> {
-  layouts = forests.layouts_for(ensemble.trees, max_slots)
-  if not layouts.has(:complete) {
-    reason = match forests.total_slots(ensemble.trees) {
-      some(total) => "it needs {total} slots, and --max-slots is {max_slots}"
-      none => "a tree of depth {ensemble.depth()} is too deep to pad"
-    }
-
-    io.print_error("treebench: {ensemble.name}: the complete layout is left out, since {reason}")
+// Prints each ensemble's results as soon as they're known, since timing takes a while.
+fn bench(model: Model, rows: Batch, plan: Plan) {
+  needed = plan.batch_sizes.max() else 1
+  if rows.row_count < needed {
+    found = rows.row_count.with_noun("row", "rows")
+    fail Failure { fault: :invalid_input, message: "can't fill a batch of {needed} from {found}" }
   }
 
-  layouts.map(layout => Forest(layout, ensemble.trees))
+  for index, ensemble in model.ensembles {
+    _ = check(ensemble, rows, plan.max_slots)
+    if index > 0 { print("\n") }
+    layout_count = forests.layouts_for(ensemble.trees, plan.max_slots).size
+    print(report.introduction(ensemble, layout_count, rows.row_count))
+
+    trials = measuring.measure(ensemble, rows, plan)
+    print(report.findings(ensemble.name, ensemble.depth(), trials))
+  }
 }
 
-fn check(ensemble: Ensemble, built: [Forest], rows: Batch) -> List<F32> {
+// Returns the rows' scores, if every layout that the ensemble can take agrees on them.
+fn check(ensemble: Ensemble, rows: Batch, max_slots: Size) -> List<F32> {
+  layouts = forests.layouts_for(ensemble.trees, max_slots)
+  if not layouts.has(:complete) { warn_of_no_padding(ensemble, max_slots) }
+
+  built = layouts.map(layout => Forest(layout, ensemble.trees))
   agreement.checked_scores(ensemble.trees, built, rows) catch disagreement {
     fail Failure { fault: :disagreement, message: "{ensemble.name}: {disagreement}" }
   }
+}
+
+fn warn_of_no_padding(ensemble: Ensemble, max_slots: Size) {
+  reason = match forests.total_slots(ensemble.trees) {
+    some(total) => "it needs {total} slots, and --max-slots is {max_slots}"
+    none => "a tree of depth {ensemble.depth()} is too deep to pad"
+  }
+
+  io.print_error("treebench: {ensemble.name}: the complete layout is left out, since {reason}")
 }
 
 fn print(text: Str) {

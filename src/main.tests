@@ -79,6 +79,52 @@ test "an ensemble that's too large to pad is still scored, with a warning" with 
   })
 }
 
+// The simulated clock doesn't move, so every time is 0.
+test "bench checks, times and recommends for each ensemble" with scenarios {
+  with_sample(() => {
+    run = run_command("bench model rows --batch 4 --batch 2 --depth 1")
+    expect run.exit_code == 0 and run.stderr == ""
+    expect run.stdout.lines().filter(line => not line.starts_with("With so few rows")) == [
+      "churn: 2 trees, 8 nodes, depth 2",
+      "The 3 layouts reach the same leaves for 4 rows.",
+      "",
+      "Nanoseconds per row:",
+      "   depth  batch  linked  breadth-first  complete  fastest",
+      "cut to 1      2     0.0            0.0       0.0  too close",
+      "cut to 1      4     0.0            0.0       0.0  too close",
+      "       2      2     0.0            0.0       0.0  too close",
+      "       2      4     0.0            0.0       0.0  too close",
+      "",
+      "Recommended for churn: linked",
+      "  too close to call against breadth-first",
+      "  too close to call against complete",
+      "",
+      "upsell: 1 tree, 3 nodes, depth 1",
+      "The 3 layouts reach the same leaves for 4 rows.",
+      "",
+      "Nanoseconds per row:",
+      "depth  batch  linked  breadth-first  complete  fastest",
+      "    1      2     0.0            0.0       0.0  too close",
+      "    1      4     0.0            0.0       0.0  too close",
+      "",
+      "Recommended for upsell: linked",
+      "  too close to call against breadth-first",
+      "  too close to call against complete",
+    ]
+  })
+}
+
+test "bench refuses a batch that the rows can't fill, and options out of range" with scenarios {
+  with_sample(() => {
+    expect run_command("bench model -") == refusal(1, "can't fill a batch of 1 from 0 rows")
+    expect run_command("bench model rows --batch 5")
+      == refusal(1, "can't fill a batch of 5 from 4 rows")
+    for option in ["--batch 0", "--depth -1", "--time 0s", "--max-slots -1"] {
+      expect run_command("bench model rows {option}").exit_code == 2
+    }
+  })
+}
+
 test "a reader that goes away ends the tool with 141" with scenarios {
   with_sample(() => {
     process = start_command("score model rows")

@@ -10,7 +10,7 @@ pub const sample_rows = 4096
 const usual_batch_sizes: List<BatchSize> = [1, 16, 256, 4096]
 const rounds = 25
 
-pub type BatchSize = Size where it >= 1
+pub type BatchSize = Int where it >= 1
 
 // An empty list stands for the usual choices.
 pub data Plan {

@@ -1,0 +1,64 @@
+// Puts the bench command's findings into words.
+import unicode
+import ./advice { Advice, Rival }
+import ./forests { Layout }
+import ./measuring { Trial }
+import ./models { Ensemble }
+
+pub fn introduction(ensemble: Ensemble, layout_count: Size, row_count: Size) -> Text {
+  tree_count = ensemble.trees.size.with_noun("tree", "trees")
+  node_count = ensemble.trees.sum(tree => tree.nodes.size).with_noun("node", "nodes")
+  rows = row_count.with_noun("row", "rows")
+
+  var text = "{ensemble.name}: {tree_count}, {node_count}, depth {ensemble.depth()}\n"
+  text.add("The {layout_count} layouts reach the same leaves for {rows}.\n")
+  if row_count < measuring.sample_rows {
+    text.add("With so few rows, the processor may learn their branches. ")
+    text.add("Give it {measuring.sample_rows.with_commas()} or more.\n")
+  }
+
+  text
+}
+
+pub fn findings(ensemble_name: Str, full_depth: Size, trials: [Trial]) -> Text {
+  recommendation = verdict(ensemble_name, advice.recommend(trials, full_depth))
+  "\nNanoseconds per row:\n{trial_table(trials, full_depth)}\n{recommendation}"
+}
+
+fn trial_table(trials: [Trial], full_depth: Size) -> Text {
+  var header: List<Text> = ["depth", "batch"]
+  for layout in Layout.all { header.push(layout.title) }
+  alignments = List.filled(header.size, unicode.Align.right)
+  header.push("fastest")
+
+  unicode.format_table([header] + trials.map(trial => cells(trial, full_depth)), alignments)
+}
+
+fn cells(trial: Trial, full_depth: Size) -> List<Text> {
+  depth = if trial.depth < full_depth { "cut to {trial.depth}" } else { "{trial.depth}" }
+  var row: List<Text> = [depth, "{trial.batch_size}"]
+  for layout in Layout.all {
+    timed = trial.timings.first_where(timed => timed.layout == layout)
+    row.push(if timed is some(found) { trial.nanos_per_row(found).to_fixed(1) } else { "-" })
+  }
+
+  row.push(advice.clear_winner(trial)?.title else "too close")
+  row
+}
+
+fn verdict(ensemble_name: Str, chosen: Advice) -> Text {
+  var text = "Recommended for {ensemble_name}: {chosen.best.layout.title}\n"
+  for rival in chosen.rivals { text.add("  {comparison(rival)}\n") }
+  for exception in chosen.exceptions {
+    text.add("  but in batches of {exception.batch_size}, ")
+    text.add("{exception.layout.title} is {exception.lead.to_fixed(2)}x as fast\n")
+  }
+
+  text
+}
+
+fn comparison(rival: Rival) -> Text {
+  title = rival.standing.layout.title
+  lead = rival.lead else return "too close to call against {title}"
+  "{lead.to_fixed(2)}x as fast as {title}"
+}

@@ -1,0 +1,40 @@
+import ./samples { chain }
+import ./timings { steady }
+
+test "the table has every trial, and the verdict has its reasons" {
+  trials = [
+    steady(2, 1, [10.0, 10.0, 30.0]),
+    steady(8, 1, [100.0, 400.0, 200.0]),
+    steady(8, 256, [8.0, 8.0, 1.0]),
+  ]
+
+  expect findings("churn", 8, trials).lines() == [
+    "",
+    "Nanoseconds per row:",
+    "   depth  batch  linked  breadth-first  complete  fastest",
+    "cut to 2      1    10.0           10.0      30.0  too close",
+    "       8      1   100.0          400.0     200.0  linked",
+    "       8    256     8.0            8.0       1.0  complete",
+    "",
+    "Recommended for churn: complete",
+    "  2.00x as fast as linked",
+    "  4.00x as fast as breadth-first",
+    "  but in batches of 1, linked is 2.00x as fast",
+  ]
+}
+
+test "a layout that was left out has no time, and isn't compared" {
+  expect findings("deep", 40, [steady(40, 1, [10.1, 10.0])]).lines()[3..] == [
+    "   40      1    10.1           10.0         -  too close",
+    "",
+    "Recommended for deep: breadth-first",
+    "  too close to call against linked",
+  ]
+}
+
+test "the introduction only warns when there are few rows" {
+  ensemble = Ensemble { name: "a", trees: [chain(1), chain(3)] }
+  expect introduction(ensemble, 3, 4096)
+    == "a: 2 trees, 10 nodes, depth 3\nThe 3 layouts reach the same leaves for 4,096 rows.\n"
+  expect introduction(ensemble, 3, 4095).ends_with("Give it 4,096 or more.\n")
+}
