@@ -41,12 +41,10 @@ pub fn recommend(all_trials: [Trial], full_depth: Size) -> Advice {
   }
 }
 
-// The layout that was clearly faster than each of the others in one trial, if there was one.
-pub fn clear_winner(trial: Trial) -> Layout? {
+// The layout that was fastest in one trial, and any that weren't clearly slower.
+pub fn front_runners(trial: Trial) -> List<Layout> {
   first = trial.timings[find_fastest(trial)]
-  is_clear =
-    trial.timings.all(other => other.layout == first.layout or is_clearly_faster(first, other))
-  if is_clear { first.layout } else { none }
+  trial.timings.filter(other => not is_clearly_faster(first, other)).map(timed => timed.layout)
 }
 
 // Trials at one depth all have the same layouts, in the same order.

@@ -27,19 +27,19 @@ test "trees that were cut short don't count" {
 test "a tie, a tiny lead and a stopped clock are too close to call" {
   trial = steady(1, 1, each([9.0, 9.0, 9.0], [100.0, 101.0, 104.0], [0.0, 0.0, 0.0]))
   advice = recommend([trial], 1)
-  expect advice.best.layout == :linked and clear_winner(trial) is none
+  expect advice.best.layout == :linked and front_runners(trial) == Layout.all
   expect leads(advice) == ["breadth_first unclear", "complete unclear"] and advice.exceptions == []
 }
 
 test "a lead that the rounds don't agree on is too close to call" {
   trial = by_round(1, 1, [[5.0, 30.0, 5.0, 30.0, 5.0], [10.0, 10.0, 10.0, 10.0, 10.0]])
-  expect clear_winner(trial) is none
+  expect front_runners(trial) == [:linked, :breadth_first]
   expect leads(recommend([trial], 1)) == ["breadth_first unclear"]
 }
 
 test "a trial's winner has to beat both of the others" {
-  expect clear_winner(steady(1, 1, [20.0, 30.0, 10.0])) == :complete
-  expect clear_winner(steady(1, 1, [10.1, 30.0, 10.0])) is none
+  expect front_runners(steady(1, 1, [20.0, 30.0, 10.0])) == [:complete]
+  expect front_runners(steady(1, 1, [10.1, 30.0, 10.0])) == [:linked, :complete]
 }
 
 // The least product has the least geometric mean, and whole numbers multiply exactly.

@@ -90,10 +90,10 @@ test "bench checks, times and recommends for each ensemble" with scenarios {
       "",
       "Nanoseconds per row:",
       "   depth  batch  linked  breadth-first  complete  fastest",
-      "cut to 1      2     0.0            0.0       0.0  too close",
-      "cut to 1      4     0.0            0.0       0.0  too close",
-      "       2      2     0.0            0.0       0.0  too close",
-      "       2      4     0.0            0.0       0.0  too close",
+      "cut to 1      2     0.0            0.0       0.0  linked or breadth-first or complete",
+      "cut to 1      4     0.0            0.0       0.0  linked or breadth-first or complete",
+      "       2      2     0.0            0.0       0.0  linked or breadth-first or complete",
+      "       2      4     0.0            0.0       0.0  linked or breadth-first or complete",
       "",
       "Recommended for churn: linked",
       "  too close to call against breadth-first",
@@ -104,8 +104,8 @@ test "bench checks, times and recommends for each ensemble" with scenarios {
       "",
       "Nanoseconds per row:",
       "depth  batch  linked  breadth-first  complete  fastest",
-      "    1      2     0.0            0.0       0.0  too close",
-      "    1      4     0.0            0.0       0.0  too close",
+      "    1      2     0.0            0.0       0.0  linked or breadth-first or complete",
+      "    1      4     0.0            0.0       0.0  linked or breadth-first or complete",
       "",
       "Recommended for upsell: linked",
       "  too close to call against breadth-first",

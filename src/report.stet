@@ -42,7 +42,7 @@ fn cells(trial: Trial, full_depth: Size) -> List<Text> {
     row.push(if timed is some(found) { trial.nanos_per_row(found).to_fixed(1) } else { "-" })
   }
 
-  row.push(advice.clear_winner(trial)?.title else "too close")
+  row.push(advice.front_runners(trial).map(layout => layout.title).join(" or "))
   row
 }
 

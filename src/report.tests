@@ -12,7 +12,7 @@ test "the table has every trial, and the verdict has its reasons" {
     "",
     "Nanoseconds per row:",
     "   depth  batch  linked  breadth-first  complete  fastest",
-    "cut to 2      1    10.0           10.0      30.0  too close",
+    "cut to 2      1    10.0           10.0      30.0  linked or breadth-first",
     "       8      1   100.0          400.0     200.0  linked",
     "       8    256     8.0            8.0       1.0  complete",
     "",
@@ -25,7 +25,7 @@ test "the table has every trial, and the verdict has its reasons" {
 
 test "a layout that was left out has no time, and isn't compared" {
   expect findings("deep", 40, [steady(40, 1, [10.1, 10.0])]).lines()[3..] == [
-    "   40      1    10.1           10.0         -  too close",
+    "   40      1    10.1           10.0         -  linked or breadth-first",
     "",
     "Recommended for deep: breadth-first",
     "  too close to call against linked",
