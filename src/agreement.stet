@@ -1,5 +1,6 @@
 // Scores rows with every layout, and compares each with the plain walk. The layouts are proved to
 // agree, so this shows a user that they do on their own trees, in the code that's really timed.
+import cores
 import ./batches { Batch }
 import ./forests { Forest, Layout }
 import ./trees { Tree, walk }
@@ -23,14 +24,14 @@ Disagreement is Shown {
 }
 
 // Returns each row's score, if all the forests agree with the trees that they were built from.
+// Nothing is timed here, so the batches are checked on all cores.
 pub fn checked_scores(sources: [Tree], built: [Forest], rows: Batch) -> List<F32>
     fails Disagreement {
-  var scores = List<F32>()
-  for batch in rows.split(batch_size) {
-    scores.append(check_batch(sources, built, batch, scores.size + 1))
-  }
-
-  scores
+  parts = rows.split(batch_size)
+  indexes = List.filled_by(parts.size, index => index)
+  cores
+    .map(indexes, index => check_batch(sources, built, parts[index], index * batch_size + 1))
+    .flat_map(scores => scores)
 }
 
 fn check_batch(sources: [Tree], built: [Forest], batch: Batch, first_row: Int) -> List<F32> {
