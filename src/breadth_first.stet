@@ -67,6 +67,7 @@ pub inline fn BreadthFirstTree.leaf(self, row: [F32]) -> Leaf {
   loop {
     invariant 0 <= at < @cells.size
     invariant @origins[at] == walk.given(@source, row).after(steps).at
+    decreases @source.nodes.size - @origins[at]
 
     match @cells[at] {
       :leaf(leaf) => return leaf
@@ -80,6 +81,8 @@ pub inline fn BreadthFirstTree.leaf(self, row: [F32]) -> Leaf {
 pub fn BreadthFirstTree.find_leaves(self, batch: Batch, edit leaves: [Leaf]) {
   require batch.width == @feature_count, leaves.size == batch.row_count
   claim every i in 0..leaves.size { identical(leaves[i], walk(@source, batch.row(i))) }
+  claim never panics
+  claim terminates
 
   for index in 0..batch.row_count { leaves[index] = @leaf(batch.row(index)) }
 }

@@ -127,6 +127,8 @@ pub inline fn CompleteTree.leaf(self, row: [F32]) -> Leaf {
 pub fn CompleteTree.find_leaves(self, batch: Batch, edit leaves: [Leaf]) {
   require batch.width == @feature_count, leaves.size == batch.row_count
   claim every i in 0..leaves.size { identical(leaves[i], walk(@source, batch.row(i))) }
+  claim never panics
+  claim terminates
 
   // A wide block is several vectors, so that one's loads are in flight while another's are used. It
   // measured twice as fast as a narrow one, with AVX2 and with AVX-512.

@@ -57,6 +57,7 @@ pub inline fn LinkedTree.leaf(self, row: [F32]) -> Leaf {
   spec var steps = 0
   loop {
     invariant mirrors(node, @source, walk.given(@source, row).after(steps).at)
+    decreases @source.nodes.size - walk.given(@source, row).after(steps).at
 
     match node {
       :leaf(leaf) => return leaf
@@ -74,6 +75,8 @@ pub inline fn LinkedTree.leaf(self, row: [F32]) -> Leaf {
 pub fn LinkedTree.find_leaves(self, batch: Batch, edit leaves: [Leaf]) {
   require batch.width == @feature_count, leaves.size == batch.row_count
   claim every i in 0..leaves.size { identical(leaves[i], walk(@source, batch.row(i))) }
+  claim never panics
+  claim terminates
 
   for index in 0..batch.row_count { leaves[index] = @leaf(batch.row(index)) }
 }

@@ -40,6 +40,7 @@ pub type Tree {
   claim @depths[0] == 0 and @depths.has(@depth)
   claim every depth in @depths { depth <= @depth }
   claim every at in 0..@nodes.size { is_sound(@nodes, @depths, @feature_count, at) }
+  claim every at in 1..@nodes.size { has_parent(@nodes, at) }
 
 // A split reads a feature that rows have, and its children come later and are one level down.
 pub spec fn is_sound(nodes: [Node], depths: [Size], feature_count: Int, at: Int) -> Bool {
@@ -51,6 +52,13 @@ pub spec fn is_sound(nodes: [Node], depths: [Size], feature_count: Int, at: Int)
     and at < right < nodes.size
     and depths[left] == depths[at] + 1
     and depths[right] == depths[at] + 1
+}
+
+// With `is_sound`, this makes each depth the length of a real path from the root.
+spec fn has_parent(nodes: [Node], at: Int) -> Bool {
+  any node in nodes {
+    node is :split(_, left, right) and (left == at or right == at)
+  }
 }
 
 // Why a list of nodes isn't a tree, and the index of the node that's at fault.
@@ -91,6 +99,10 @@ pub fn Tree.new(take nodes: List<Node>, feature_count: FeatureCount) -> Tree fai
   var depths = List<Size>.filled(nodes.size, 0)
   for at, node in nodes {
     invariant depths[0] == 0
+    invariant every i in 1..nodes.size {
+      if i < at or depths[i] != 0 { has_parent(nodes, i) }
+    }
+
     invariant every i in 0..at { is_sound(nodes, depths, feature_count, i) }
 
     if at > 0 and depths[at] == 0 { fail Flaw { node: at, problem: :unreachable } }
