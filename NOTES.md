@@ -18,3 +18,21 @@
 4. A missing feature follows its node's default direction, in every layout.
 5. A tree with a child index that points outside it is rejected, with that node's line number.
 6. I'm never told to keep a layout that measured slower overall than another.
+
+## Other rules
+- A model has from 1 to 2^24 features, and a tree has fewer than 2^32 nodes, since the layouts use
+  32-bit offsets.
+- An ensemble's name has only ASCII letters, digits, `_`, `-` and `.`, so it's safe in CSV.
+- A threshold or a row's value may be `inf` or `-inf`. A threshold can't be `nan`, and a leaf's score
+  has to be finite. A number that's too large for 32 bits is rejected, but a sum that grows too large
+  is printed as `inf`.
+- Only the first mistake that's found is reported, and nothing is scored. A tree's lines are all read
+  before its shape is checked.
+- A blank line among the rows is a row with one missing field, so it's a mistake unless the model has
+  one feature. Fields can't be quoted.
+- Every row is checked, but only 4,096 evenly spaced ones are timed, or as many as the largest batch.
+- Rows are never repeated to fill a batch. A usual batch size that's more than the rows is skipped,
+  and one that `--batch` asks for is refused.
+- A `--depth` that isn't less than the ensemble's own adds nothing. The uncut trees are always timed.
+- A lead is only called clear if it's over 5% and the rounds of timing agree on it. An exact tie goes
+  to linked, and then to breadth-first.
