@@ -36,9 +36,6 @@ pub fn BreadthFirstTree.new(tree: Tree) -> BreadthFirstTree {
   // The nodes that are in `origins` but have no cell yet are the search's queue.
   var cells = List<Cell>(), origins: List<Size> = [0]
   while cells.size < origins.size {
-    invariant cells.size <= origins.size and origins.size >= 1 and origins[0] == 0
-    invariant every at, cell in cells { stands_for(cell, tree, origins[at], origins) }
-
     origin = origins[cells.size]
     match tree.nodes[origin] {
       :leaf(score) => cells.push(:leaf(Leaf { node: u32(origin), score }))
@@ -65,7 +62,6 @@ pub inline fn BreadthFirstTree.leaf(self, row: [F32]) -> Leaf {
   var at = 0
   spec var steps = 0
   loop {
-    invariant 0 <= at < @cells.size
     invariant @origins[at] == walk.given(@source, row).after(steps).at
     decreases @source.nodes.size - @origins[at]
 

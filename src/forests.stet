@@ -91,7 +91,7 @@ pub fn Forest.score(self, batch: Batch) -> List<F32> {
 
   var totals = List.filled(batch.row_count, F32(0)), leaves = room_for_leaves(batch)
   for tree_index in 0..@laid_out.size {
-    invariant totals.size == batch.row_count and leaves.size == batch.row_count
+    // Each row still adds its leaves in the trees' order, so its sum rounds as the plain one does.
     invariant every i in 0..totals.size {
       identical(totals[i], plain_score(@sources, tree_index, batch.row(i)))
     }

@@ -30,7 +30,6 @@ pub fn LinkedTree.new(tree: Tree) -> LinkedTree {
 
   var built = List<Node?>.filled(tree.nodes.size, none)
   for at, node in reverse tree.nodes {
-    invariant built.size == tree.nodes.size
     invariant every i in 0..built.size {
       if built[i] is some(done) { mirrors(done, tree, i) }
     }

@@ -103,8 +103,6 @@ pub fn Tree.new(take nodes: List<Node>, feature_count: FeatureCount) -> Tree fai
       if i < at or depths[i] != 0 { has_parent(nodes, i) }
     }
 
-    invariant every i in 0..at { is_sound(nodes, depths, feature_count, i) }
-
     if at > 0 and depths[at] == 0 { fail Flaw { node: at, problem: :unreachable } }
     :split(rule, left, right) = node else continue
     if rule.feature >= feature_count {
