@@ -16,14 +16,17 @@ pub data Exception { batch_size: BatchSize, layout: Layout, lead: F64 }
 
 pub data Advice { best: Standing, rivals: List<Rival>, exceptions: List<Exception> }
 
-// Only the uncut trees count, since they're the ones that will be served.
 pub fn recommend(all_trials: [Trial], full_depth: Size) -> Advice {
+  // It recommends a layout that was timed, and no layout that was timed is faster overall.
+  spec timed = standings_of(uncut(all_trials, full_depth))
+  claim any standing in timed { identical(standing, result.best) }
+  claim every standing in timed { not standing.nanos_per_row < result.best.nanos_per_row }
   claim every rival in result.rivals {
     not rival.standing.nanos_per_row < result.best.nanos_per_row
   }
 
-  trials = all_trials.filter(trial => trial.depth == full_depth)
-  standings = List.filled_by(trials[0].timings.size, index => standing_of(trials, index))
+  trials = uncut(all_trials, full_depth)
+  standings = standings_of(trials)
   best = find_least(standings.map(standing => standing.nanos_per_row))
 
   var rivals = List<Rival>()
@@ -47,7 +50,16 @@ pub fn front_runners(trial: Trial) -> List<Layout> {
   trial.timings.filter(other => not is_clearly_faster(first, other)).map(timed => timed.layout)
 }
 
+// Only the uncut trees count, since they're the ones that will be served.
+fn uncut(trials: [Trial], full_depth: Size) -> List<Trial> {
+  trials.filter(trial => trial.depth == full_depth)
+}
+
 // Trials at one depth all have the same layouts, in the same order.
+fn standings_of(trials: [Trial]) -> List<Standing> {
+  List.filled_by(trials[0].timings.size, index => standing_of(trials, index))
+}
+
 fn standing_of(trials: [Trial], index: Size) -> Standing {
   var logs = 0.0
   for trial in trials { logs += trial.nanos_per_row(trial.timings[index]).ln() }
