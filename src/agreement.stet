@@ -1,9 +1,9 @@
-// Scores rows with every layout, and compares each with the plain walk. The layouts are proved to
-// agree, so this shows a user that they do on their own trees, in the code that's really timed.
+// Scores rows with every layout, and compares the layouts' leaves. That shows a user that they
+// agree on their own trees, in the code that's really timed.
 import cores
 import ./batches { Batch }
 import ./forests { Forest, Layout }
-import ./trees { Tree, walk }
+import ./trees { Leaf, Tree, walk }
 
 // Small enough that a batch's rows stay in the cache from one tree to the next.
 const batch_size = 256
@@ -23,7 +23,7 @@ Disagreement is Shown {
   }
 }
 
-// Returns each row's score, if all the forests agree with the trees that they were built from.
+// Returns each row's score, if all the forests agree on every leaf.
 // Nothing is timed here, so the batches are checked on all cores.
 pub fn checked_scores(sources: [Tree], built: [Forest], rows: Batch) -> List<F32>
     fails Disagreement {
@@ -35,28 +35,33 @@ pub fn checked_scores(sources: [Tree], built: [Forest], rows: Batch) -> List<F32
 }
 
 fn check_batch(sources: [Tree], built: [Forest], batch: Batch, first_row: Int) -> List<F32> {
-  var scores = List.filled(batch.row_count, F32(0)), leaves = forests.room_for_leaves(batch)
+  var scores = List.filled(batch.row_count, F32(0))
+  var found = built.map(_ => forests.room_for_leaves(batch))
   for tree_index, tree in sources {
-    expected = List.filled_by(batch.row_count, index => walk(tree, batch.row(index)))
-    for index, leaf in expected { scores[index] += leaf.score }
+    for index, forest in built { forest.find_leaves(tree_index, batch, edit found[index]) }
 
-    for forest in built {
-      forest.find_leaves(tree_index, batch, edit leaves)
-      for index, leaf in leaves {
-        if leaf.node != expected[index].node {
-          fail Disagreement.wrong_leaf(forest.layout, first_row + index, tree_index + 1)
-        }
+    // The plain walk is far slower than the layouts, so it's only asked about one row. If they
+    // differ on one, it says which is wrong. Otherwise it spot-checks the first.
+    row = first_disputed(found) else 0
+    expected = walk(tree, batch.row(row))
+    for index, forest in built {
+      if found[index][row].node != expected.node {
+        fail Disagreement.wrong_leaf(forest.layout, first_row + row, tree_index + 1)
+      }
+
+      if found[index][row] != expected {
+        fail Disagreement.wrong_score(forest.layout, first_row + row)
       }
     }
-  }
 
-  for forest in built {
-    for index, score in forest.score(batch) {
-      if score != scores[index] {
-        fail Disagreement.wrong_score(forest.layout, first_row + index)
-      }
-    }
+    for index, leaf in found[0] { scores[index] += leaf.score }
   }
 
   scores
+}
+
+// A row for which some layout's leaf isn't the first layout's.
+fn first_disputed(found: [List<Leaf>]) -> Size? {
+  other = try found[1..].first_where(leaves => leaves != found[0])
+  other.common_prefix(found[0]).size
 }

@@ -26,10 +26,14 @@ test "a wrong leaf is caught, even if it has the right score" {
   expect checked_scores(sources, built, counting_rows()) fails :wrong_leaf(:complete, 301, 2)
 }
 
-test "a wrong score is caught, even at the right leaf" {
-  built = [Forest(:breadth_first, [stump(599.0, 2.0)])]
-  expect checked_scores([stump(599.0, 1.0)], built, counting_rows()) fails :wrong_score(
-    :breadth_first,
-    600,
-  )
+test "a wrong score is caught, even at the right leaf, and whichever layout comes first" {
+  sources = [stump(599.0, 1.0)]
+  var built = [Forest(:linked, sources), Forest(:breadth_first, [stump(599.0, 2.0)])]
+  if each(false, true) { built.reverse() }
+  expect checked_scores(sources, built, counting_rows()) fails :wrong_score(:breadth_first, 600)
+}
+
+test "layouts that are all wrong in the same way are caught by the spot check" {
+  built = Layout.all.map(layout => Forest(layout, [stump(0.0, 1.0)]))
+  expect checked_scores([stump(1.0, 1.0)], built, counting_rows()) fails :wrong_leaf(:linked, 1, 1)
 }
