@@ -4,19 +4,15 @@ fn stump(threshold: F32, right_score: F32) -> Tree {
   Tree([split(0, threshold, 1, 2), :leaf(0.0), :leaf(right_score)], 1)
 }
 
-// Row n has the value n - 1. There are enough for several batches.
-fn counting_rows() -> Batch {
-  var rows = Batch(1)
-  for index in 0..600 { rows.push([F32(index)]) }
-  rows
-}
+// Row n has the value n - 1. There are enough for two blocks.
+fn counting_rows() -> Batch { samples.batch_of(samples.counting_rows(4600, 4600)) }
 
 test "layouts that agree give each row's score" {
   sources = [chain(2), stump(300.0, 0.5)]
   scores =
     checked_scores(sources, Layout.all.map(layout => Forest(layout, sources)), counting_rows())
   expect scores
-    == List.filled_by(600, index => F32(min(index, 2)) + if index < 300 { 0.0 } else { 0.5 })
+    == List.filled_by(4600, index => F32(min(index, 2)) + if index < 300 { 0.0 } else { 0.5 })
 }
 
 // A forest that's built from other trees stands in for a faulty layout.
@@ -27,10 +23,10 @@ test "a wrong leaf is caught, even if it has the right score" {
 }
 
 test "a wrong score is caught, even at the right leaf, and whichever layout comes first" {
-  sources = [stump(599.0, 1.0)]
-  var built = [Forest(:linked, sources), Forest(:breadth_first, [stump(599.0, 2.0)])]
+  sources = [stump(4599.0, 1.0)]
+  var built = [Forest(:linked, sources), Forest(:breadth_first, [stump(4599.0, 2.0)])]
   if each(false, true) { built.reverse() }
-  expect checked_scores(sources, built, counting_rows()) fails :wrong_score(:breadth_first, 600)
+  expect checked_scores(sources, built, counting_rows()) fails :wrong_score(:breadth_first, 4600)
 }
 
 test "layouts that are all wrong in the same way are caught by the spot check" {

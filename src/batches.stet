@@ -1,12 +1,13 @@
-// Recorded feature rows, held one after another in a single list.
+// Recorded feature rows, held in blocks.
+import ./blocks { Block }
+import ./slots { Key }
 import ./trees { FeatureCount }
 
-// A missing feature is held as NaN.
 pub type Batch {
   pub readonly width: FeatureCount,
   pub readonly row_count: Size = 0,
-  pub readonly values: List<F32> = [],
-} where values.size == row_count * width
+  pub readonly blocks: List<Block> = [],
+}
 
 // Fields are numbered from 1.
 pub type BadRow = wrong_width(found: Size, expected: Size) | bad_field(number: Size)
@@ -21,56 +22,43 @@ BadRow is Shown {
   }
 }
 
-pub fn Batch.new(width: FeatureCount) -> Batch { Batch { width } }
+// `keys` has one row after another.
+pub fn Batch.new(width: FeatureCount, keys: [Key]) -> Batch {
+  require keys.size % width == 0
 
-pub inline fn Batch.row(self, index: Size) -> [F32] {
-  require index < @row_count
-  claim result.size == @width
-
-  @values[index * @width..(index + 1) * @width]
+  Batch {
+    width,
+    row_count: keys.size / width,
+    blocks: keys.chunks(blocks.capacity(width) * width).map(part => Block(width, part)),
+  }
 }
 
-pub fn Batch.push(edit self, row: [F32]) {
-  require row.size == @width
-
-  @values.extend(row)
-  @row_count += 1
-}
-
-// Adds a line of values with commas between them.
-pub fn Batch.push_line(edit self, line: [u8]) fails BadRow {
+// Adds the keys for a line of values with commas between them.
+pub fn parse_row(line: [u8], width: FeatureCount, edit keys: List<Key>) fails BadRow {
   fields = line.split(',').list()
-  if fields.size != @width { fail :wrong_width(fields.size, @width) }
+  if fields.size != width { fail :wrong_width(fields.size, width) }
 
-  var row = List<F32>()
   for index, field in fields {
-    row.push(parse_value(field.trim()) else fail :bad_field(index + 1))
+    keys.push(slots.key_of(parse_value(field.trim()) else fail :bad_field(index + 1)))
+  }
+}
+
+// The keys of at most `count` rows, one row after another. They're evenly spaced, since a
+// recording's start may not be like the rest.
+pub fn Batch.sample(self, count: Size) -> List<Key> {
+  kept = min(count, @row_count)
+  var keys = List<Key>(), at = 0, first_row = 0
+  for index in 0..kept {
+    row = index * @row_count / kept
+    while row >= first_row + @blocks[at].row_count {
+      first_row += @blocks[at].row_count
+      at += 1
+    }
+
+    for feature in 0..@width { keys.push(@blocks[at].key(row - first_row, feature)) }
   }
 
-  @push(row)
-}
-
-// Copies the rows into batches of `size`. The last may be smaller.
-pub fn Batch.split(self, size: Size) -> List<Batch> {
-  require size >= 1
-
-  List.filled_by(@row_count.ceil_div(size), index => {
-    start = index * size
-    row_count = min(size, @row_count - start)
-    Batch {
-      width: @width,
-      row_count,
-      values: @values[start * @width..(start + row_count) * @width],
-    }
-  })
-}
-
-// At most `count` of the rows, evenly spaced, since a recording's start may not be like the rest.
-pub fn Batch.sample(self, count: Size) -> Batch {
-  kept = min(count, @row_count)
-  var sampled = Batch(@width)
-  for index in 0..kept { sampled.push(@row(index * @row_count / kept)) }
-  sampled
+  keys
 }
 
 fn parse_value(field: [u8]) -> F32? {

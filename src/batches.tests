@@ -1,8 +1,10 @@
 fn read(width: FeatureCount, lines: [Str]) -> Batch {
-  var batch = Batch(width)
-  for line in lines { batch.push_line(line) }
-  batch
+  var keys = List<Key>()
+  for line in lines { parse_row(line, width, edit keys) }
+  Batch(width, keys)
 }
+
+fn Batch.row(self, index: Size) -> List<F32> { @blocks[0].row(index) }
 
 test "reads numbers, with or without spaces around them" {
   batch = read(3, ["1,-2.5,3e2", " 4 ,\tinf,-inf"])
@@ -23,21 +25,16 @@ test "a row of the wrong width, or with a field that isn't a float, is rejected"
   expect read(2, ["1,{each("age", "1e39", "1 2")}"]) fails :bad_field(2)
 }
 
-test "splitting keeps every row, in order" {
-  count = each(0..8)
-  size = each(1..5)
-  var batch = Batch(2)
-  for index in 0..count { batch.push([F32(index), 0.5]) }
-
-  parts = batch.split(size)
-  expect parts.flat_map(part => copy part.values) == batch.values
-  for index, part in parts {
-    expect if index < parts.size - 1 { part.row_count == size } else { 1 <= part.row_count <= size }
-  }
+test "a batch keeps every row, in order" {
+  count = each(0, 1, 4096, 4097, 8230)
+  keys = List.filled_by(2 * count, index => slots.key_of(F32(index)))
+  batch = Batch(2, keys)
+  expect batch.row_count == count and batch.blocks.size == count.ceil_div(4096)
+  expect batch.sample(count) == keys
 }
 
 test "a sample is spread over all the rows, and repeats none" {
   batch = read(1, ["0", "1", "2", "3", "4", "5", "6"])
-  expect batch.sample(3).values == [0.0, 2.0, 4.0]
-  expect batch.sample(each(7, 100)).values == batch.values
+  expect batch.sample(3).map(slots.value_of) == [0.0, 2.0, 4.0]
+  expect batch.sample(each(7, 100)) == batch.blocks[0].keys
 }

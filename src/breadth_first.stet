@@ -1,7 +1,8 @@
 // The breadth-first layout. One array holds the nodes level by level, with no padding. A split's
 // children are side by side, so it only needs the left one's position.
-import ./batches { Batch }
-import ./trees { FeatureCount, Leaf, Rule, Tree, walk }
+import ./blocks { Block }
+import ./slots { Slot, lanes, number_of, turn, word_of }
+import ./trees { FeatureCount, Leaf, Rule, Tree }
 
 type Cell = leaf(Leaf) | split(rule: Rule, left: u32)
 
@@ -55,30 +56,24 @@ pub fn BreadthFirstTree.new(tree: Tree) -> BreadthFirstTree {
   }
 }
 
-pub inline fn BreadthFirstTree.leaf(self, row: [F32]) -> Leaf {
-  require row.size == @feature_count
-  claim identical(result, walk(@source, row))
+// Writes the leaf that each row reaches in each tree. A tree takes `block.height()` of `leaves`.
+pub fn find_leaves(group: [BreadthFirstTree], block: Block, edit leaves: [Slot]) {
+  require leaves.size == group.size * block.height()
 
-  var at = 0
-  spec var steps = 0
-  loop {
-    invariant @origins[at] == walk.given(@source, row).after(steps).at
-    decreases @source.nodes.size - @origins[at]
-
-    match @cells[at] {
-      :leaf(leaf) => return leaf
-      :split(rule, left) => at = Int(left) + Int(rule.side(row) is :right)
-    }
-
-    spec steps += 1
+  for index, tree in group {
+    for row in 0..block.row_count { leaves[index * block.height() + row] = tree.leaf(block, row) }
   }
 }
 
-pub fn BreadthFirstTree.find_leaves(self, batch: Batch, edit leaves: [Leaf]) {
-  require batch.width == @feature_count, leaves.size == batch.row_count
-  claim every i in 0..leaves.size { identical(leaves[i], walk(@source, batch.row(i))) }
-  claim never panics
-  claim terminates
-
-  for index in 0..batch.row_count { leaves[index] = @leaf(batch.row(index)) }
+inline fn BreadthFirstTree.leaf(self, block: Block, row: Size) -> Slot {
+  var at = 0
+  loop {
+    match @cells[at] {
+      :leaf(leaf) => return slots.of_leaf(leaf)
+      :split(rule, left) => {
+        slot = slots.of_rule(rule)
+        at = Int(left) + turn(word_of(slot), number_of(slot), block.key(row, rule.feature))
+      }
+    }
+  }
 }

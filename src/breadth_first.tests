@@ -1,9 +1,15 @@
-import ./samples { chain, lopsided, split }
+import ./samples { chain, split }
+
+fn lay_out_and_walk(group: [Tree], block: Block, edit leaves: [Slot]) {
+  find_leaves(group.map(tree => BreadthFirstTree(tree)), block, edit leaves)
+}
 
 test "reaches the model's leaves" (seed: u64) {
-  samples.expect_model_leaves(seed, (tree, batch, edit leaves) => {
-    BreadthFirstTree(tree).find_leaves(batch, edit leaves)
-  })
+  samples.expect_model_leaves(seed, lay_out_and_walk)
+}
+
+test "every row gets its own leaf, at each edge of a tile" {
+  samples.expect_own_leaves(lay_out_and_walk)
 }
 
 test "a tree that was exported depth first is stored level by level" {
@@ -17,12 +23,11 @@ test "a tree that was exported depth first is stored level by level" {
 }
 
 test "a missing feature follows each node's own default" {
-  expect BreadthFirstTree(lopsided()).leaf([F32.nan(), 9.0]).node == 1
-  expect BreadthFirstTree(lopsided()).leaf([1.0, F32.nan()]).node == 4
+  samples.expect_defaults(lay_out_and_walk)
 }
 
 test "a deep tree takes one cell for each node" {
-  laid_out = BreadthFirstTree(chain(1000))
-  expect laid_out.cells.size == 2001
-  expect laid_out.leaf([F32.nan()]) == Leaf { node: 2000, score: 1000.0 }
+  expect BreadthFirstTree(chain(1000)).cells.size == 2001
+  expect samples.leaves_by([chain(1000)], [[F32.nan()]], lay_out_and_walk)
+    == [[Leaf { node: 2000, score: 1000.0 }]]
 }

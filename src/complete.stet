@@ -2,46 +2,22 @@
 // leaf above the last level is padded with copies of itself, so every row takes `depth` steps and
 // no step has to branch on its data.
 import cpu/simd
-import ./batches { Batch }
-import ./trees { FeatureCount, Leaf, Rule, Side, Tree, walk }
+import cpu/simd512
+import ./blocks { Block }
+import ./slots { Key, Slot, column_of, lanes, number_of, turn, word_of }
+import ./trees { FeatureCount, Leaf, Tree }
 
 // One level more, and slots couldn't be numbered in a signed 32-bit lane.
 pub const max_depth = 30
 
 type Depth = Int where 0 <= it <= max_depth
 
-// Above the last level, `word` is twice the feature, plus 1 if a missing one goes right, and
-// `number` is the threshold. In the last level, they're the leaf's index and its score.
-data Slot { word: u32, number: F32 }
-
 // It doesn't matter what this asks, since both of its children lead to the same leaf.
-const padding = Slot { word: 0, number: 0.0 }
+const padding: Slot = 0
 
-// `origins` says which of the source's nodes each slot stands for.
-pub type CompleteTree {
-  pub readonly feature_count: FeatureCount,
-  depth: Depth,
-  slots: List<Slot>,
-  pub readonly source: ProofOnly<Tree>,
-  origins: ProofOnly<List<u32>>,
-}
-  claim @feature_count == @source.feature_count and @depth == @source.depth
-  claim @slots.size == (1 << (@source.depth + 1)) - 1
-  claim @origins.size == @slots.size and is_unfolding(@origins, @source)
-  claim every at, slot in @slots {
-    identical(slot, slot_for(@source, @origins[at], at >= @slots.size / 2))
-  }
-
-// Whether the first slot stands for the root, and each slot's children for its node's children.
-spec fn is_unfolding(origins: [u32], tree: Tree) -> Bool {
-  origins.size >= 1
-    and origins[0] == 0
-    and (every origin in origins { origin < tree.nodes.size })
-    and every at in 0..(origins.size - 1) / 2 {
-      origins[2 * at + 1] == below(tree, origins[at], :left)
-        and origins[2 * at + 2] == below(tree, origins[at], :right)
-    }
-}
+// The last level has the leaves, and the levels above it have splits and padding.
+pub type CompleteTree { pub readonly feature_count: FeatureCount, depth: Depth, slots: List<Slot> }
+  claim @slots.size == (1 << (@depth + 1)) - 1
 
 // How many slots a tree of this depth takes, or none if it's too deep for this layout.
 pub fn slot_count(depth: Size) -> Size? {
@@ -50,129 +26,164 @@ pub fn slot_count(depth: Size) -> Size? {
 
 pub fn CompleteTree.new(tree: Tree) -> CompleteTree {
   require tree.depth <= max_depth
-  claim identical(result.source, tree)
+  claim result.slots.size == (1 << (tree.depth + 1)) - 1
+  tested claim is_unfolding(result.slots, 0, tree, 0)
 
-  inner_count = (1 << tree.depth) - 1
-  var origins: List<u32> = [0]
-  for at in 0..inner_count {
-    invariant origins.size == 2 * at + 1 and is_unfolding(origins, tree)
+  var filled = List.filled((1 << (tree.depth + 1)) - 1, padding)
 
-    origin = origins[at]
-    origins.push(below(tree, origin, :left))
-    origins.push(below(tree, origin, :right))
+  // Where each node is in its level. A parent comes before its children, and places them.
+  var places = List<Size>.filled(tree.nodes.size, 0)
+  for at, node in tree.nodes {
+    match node {
+      :leaf(score) => {
+        copies = 1 << (tree.depth - tree.depths[at])
+        edit last_level = filled[(1 << tree.depth) - 1..]
+        last_level.chunk(places[at], copies).fill(slots.of_leaf(Leaf { node: u32(at), score }))
+      }
+      :split(rule, left, right) => {
+        filled[(1 << tree.depths[at]) - 1 + places[at]] = slots.of_rule(rule)
+        places[left] = 2 * places[at]
+        places[right] = 2 * places[at] + 1
+      }
+    }
   }
 
-  CompleteTree {
-    feature_count: tree.feature_count,
-    depth: tree.depth,
-    slots: List.filled_by(origins.size, at => slot_for(tree, origins[at], at >= inner_count)),
-    source: proof_only(tree),
-    origins: proof_only(origins),
+  CompleteTree { feature_count: tree.feature_count, depth: tree.depth, slots: filled }
+}
+
+// Whether slot `at` and all below it stand for the tree's node `origin` and all below that. Padding
+// stands for the same leaf as its parent, on both sides.
+spec fn is_unfolding(filled: [Slot], at: Int, tree: Tree, origin: Int) -> Bool {
+  decreases filled.size - at
+
+  if not (0 <= at < filled.size and 0 <= origin < tree.nodes.size) { return false }
+  match tree.nodes[origin] {
+    :leaf(score) if 2 * at + 1 >= filled.size =>
+      filled[at] == slots.of_leaf(Leaf { node: u32(origin), score })
+    :leaf(_) => filled[at] == padding
+      and is_unfolding(filled, 2 * at + 1, tree, origin)
+      and is_unfolding(filled, 2 * at + 2, tree, origin)
+    :split(rule, left, right) => filled[at] == slots.of_rule(rule)
+      and is_unfolding(filled, 2 * at + 1, tree, left)
+      and is_unfolding(filled, 2 * at + 2, tree, right)
   }
 }
 
-// The node that a slot's child stands for.
-fn below(tree: Tree, origin: u32, side: Side) -> u32 {
-  require origin < tree.nodes.size
+// Writes the leaf that each row reaches in each tree. A tree takes `block.height()` of `leaves`.
+pub fn find_leaves(group: [CompleteTree], block: Block, edit leaves: [Slot]) {
+  require leaves.size == group.size * block.height()
 
-  // Padding stands for the same leaf as its parent, on both sides.
-  claim if tree.nodes[origin] is :leaf(_) { result == origin }
-
-  match tree.nodes[origin] {
-    :leaf(_) => origin
-    :split(_, left, right) => u32(if side is :left { left } else { right })
+  if not block.is_tiled() {
+    walk_few_rows(group, block, edit leaves)
+    return
   }
-}
 
-fn slot_for(tree: Tree, origin: u32, is_last_level: Bool) -> Slot {
-  require origin < tree.nodes.size
-
-  match tree.nodes[origin] {
-    :leaf(score) => if is_last_level { Slot { word: origin, number: score } } else { padding }
-    :split(rule, _, _) => Slot {
-      word: 2 * rule.feature + u32(Int(rule.missing is :right)),
-      number: rule.threshold,
+  // A tile stays in the nearest cache while all of the trees read it.
+  for tile in 0..block.tile_count() {
+    for index, tree in group {
+      tree.walk_tile(block.tile(tile), edit leaves.chunk(index * block.tile_count() + tile, lanes))
     }
   }
 }
 
-fn Slot.leaf(self) -> Leaf { Leaf { node: @word, score: @number } }
+// Takes each level for all the trees and rows, so that no load has to wait for the one before it.
+// Until the end, `leaves` has the slot that each walk has reached.
+fn walk_few_rows(group: [CompleteTree], block: Block, edit leaves: [Slot]) {
+  leaves.fill(0)
+  var depth = 0
+  for tree in group { depth = max(depth, tree.depth) }
 
-// Returns 0 for left and 1 for right, with no branch. A comparison with NaN is false.
-inline fn turn(word: u32, threshold: F32, value: F32) -> u32 {
-  u32(Int((value >= threshold) | (value.is_nan() & (word % 2 == 1))))
-}
-
-pub inline fn CompleteTree.leaf(self, row: [F32]) -> Leaf {
-  require row.size == @feature_count
-  claim identical(result, walk(@source, row))
-
-  var at = 0
-
-  // The plain walk has made this many passes. It stays at its leaf while this one crosses padding.
-  spec var steps = 0
-  for level in 0..@depth {
-    invariant (1 << level) - 1 <= at < (1 << (level + 1)) - 1
-    invariant @origins[at] == walk.given(@source, row).after(steps).at
-    invariant @source.nodes[@origins[at]] is :leaf(_) or @source.depths[@origins[at]] == level
-
-    spec steps += Int(@source.nodes[@origins[at]] is :split(_, _, _))
-    slot = @slots[at]
-    at = 2 * at + 1 + turn(slot.word, slot.number, row[slot.word / 2])
+  for row in 0..block.row_count {
+    keys = block.keys.chunk(row, block.width)
+    for level in 0..depth {
+      for index, tree in group {
+        if level >= tree.depth { continue }
+        edit at = leaves[index * block.row_count + row]
+        slot = tree.slots[Int(at)]
+        at = 2 * at + 1 + turn(word_of(slot), number_of(slot), keys[word_of(slot) / lanes])
+      }
+    }
   }
 
-  @slots[at].leaf()
+  for index, tree in group {
+    for edit leaf in leaves.chunk(index, block.row_count) { leaf = tree.slots[Int(leaf)] }
+  }
 }
 
-pub fn CompleteTree.find_leaves(self, batch: Batch, edit leaves: [Leaf]) {
-  require batch.width == @feature_count, leaves.size == batch.row_count
-  claim every i in 0..leaves.size { identical(leaves[i], walk(@source, batch.row(i))) }
-  claim never panics
-  claim terminates
-
-  // A wide block is several vectors, so that one's loads are in flight while another's are used. It
-  // measured twice as fast as a narrow one, with AVX2 and with AVX-512.
-  var done = 0
-  while done + 64 <= batch.row_count {
-    @walk_block<64>(batch, done, edit leaves)
-    done += 64
-  }
-
-  while done + 16 <= batch.row_count {
-    @walk_block<16>(batch, done, edit leaves)
-    done += 16
-  }
-
-  for index in done..batch.row_count { leaves[index] = @leaf(batch.row(index)) }
-}
-
-// Takes the same steps as `leaf` for a block of rows side by side, from row `first` on.
-simd fn CompleteTree.walk_block<lanes>(self, batch: Batch, first: Size, edit leaves: [Leaf]) {
-  require lanes <= 64, first + lanes <= batch.row_count
-  require batch.width == @feature_count, leaves.size == batch.row_count
-  claim every i in 0..first { identical(leaves[i], (old leaves)[i]) }
-  claim every i in first..first + lanes { identical(leaves[i], walk(@source, batch.row(i))) }
+// Walks a tile's rows side by side. `at` has each row's place in the level that it has reached.
+simd fn CompleteTree.walk_tile(self, tile: [Key], edit leaves: [Slot]) {
+  require leaves.size == lanes, tile.size <= 1 << 30
 
   simd.enable_gathers()
-  slots = @slots[..]
-  block = batch.values[first * batch.width..(first + lanes) * batch.width]
-  var at = [u32(0); lanes], starts = [u32(0); lanes]
-  var words = [u32(0); lanes], thresholds = [F32(0); lanes], values = [F32(0); lanes]
-  for k in 0..lanes { starts[k] = u32(k * batch.width) }
+  simd512.enable()
+  var at = [u32(0); lanes]
+  if @depth > 0 { step_by_columns<1>(@slots[0..1], tile, edit at) }
+  if @depth > 1 { step_by_columns<2>(@slots[1..3], tile, edit at) }
+  if @depth > 2 { step_by_columns<4>(@slots[3..7], tile, edit at) }
+  if @depth > 3 { step_by_columns<8>(@slots[7..15], tile, edit at) }
+  if @depth > 4 { step_by_table<16>(@slots[15..31], tile, edit at) }
+  if @depth > 5 { step_by_table<32>(@slots[31..63], tile, edit at) }
 
-  // These sums never wrap, and testing them for overflow would slow the loop down.
-  for level in 0..@depth {
-    invariant every k in 0..lanes {
-      at[k] == CompleteTree.leaf.given(self, batch.row(first + k)).after(level).at
-    }
+  var found = [Slot(0); lanes], words = [u32(0); lanes], limits = [u32(0); lanes]
+  for depth in 6..@depth {
+    level = @slots[(1 << depth) - 1..]
+    for k in 0..lanes { found[k] = level[Int(at[k])] }
+    for k in 0..lanes { words[k] = word_of(found[k]) }
+    for k in 0..lanes { limits[k] = number_of(found[k]) }
+    step(words, limits, gather_keys(words, tile), edit at)
+  }
 
-    for k in 0..lanes { words[k] = slots[Int(at[k])].word }
-    for k in 0..lanes { thresholds[k] = slots[Int(at[k])].number }
-    for k in 0..lanes { values[k] = block[Int(starts[k] +% words[k] / 2)] }
+  last_level = @slots[(1 << @depth) - 1..]
+  for k in 0..lanes { found[k] = last_level[Int(at[k])] }
+  for k in 0..lanes { leaves[k] = found[k] }
+}
+
+// Near the root, it's quicker to load every split's column and choose among them than to gather.
+inline fn step_by_columns<size>(level: [Slot], tile: [Key], edit at: [u32; lanes]) {
+  require level.size == size
+
+  var keys = [Key(0); lanes]
+  for place in 0..size {
+    column = tile.chunk(word_of(level[place]) / lanes, lanes)
     for k in 0..lanes {
-      at[k] = 2 *% at[k] +% 1 +% turn(words[k], thresholds[k], values[k])
+      keys[k] = if at[k] == u32(place) { column[k] } else { keys[k] }
     }
   }
 
-  for k in 0..lanes { leaves[first + k] = slots[at[k]].leaf() }
+  (words, limits) = look_up<16>(level, at)
+  step(words, limits, keys, edit at)
+}
+
+inline fn step_by_table<size>(level: [Slot], tile: [Key], edit at: [u32; lanes]) {
+  (words, limits) = look_up<size>(level, at)
+  step(words, limits, gather_keys(words, tile), edit at)
+}
+
+// A small level fits in registers, where a shuffle finds each row's slot.
+inline fn look_up<size>(level: [Slot], at: [u32; lanes]) -> ([u32; lanes], [u32; lanes]) {
+  require level.size <= size
+
+  var all_words = [u32(0); size], all_limits = [u32(0); size]
+  for place, slot in level { all_words[place] = word_of(slot) }
+  for place, slot in level { all_limits[place] = number_of(slot) }
+
+  var words = [u32(0); lanes], limits = [u32(0); lanes]
+  for k in 0..lanes { words[k] = all_words[Int(at[k])] }
+  for k in 0..lanes { limits[k] = all_limits[Int(at[k])] }
+  (words, limits)
+}
+
+inline fn gather_keys(words: [u32; lanes], tile: [Key]) -> [Key; lanes] {
+  var keys = [Key(0); lanes]
+  for k in 0..lanes { keys[k] = tile[Int(column_of(words[k]) | u32(k))] }
+  keys
+}
+
+inline fn step(
+  words: [u32; lanes],
+  limits: [u32; lanes],
+  keys: [Key; lanes],
+  edit at: [u32; lanes],
+) {
+  for k in 0..lanes { at[k] = 2 * at[k] + turn(words[k], limits[k], keys[k]) }
 }

@@ -1,21 +1,27 @@
 import random
 import ./samples { chain, lopsided }
 
+fn lay_out_and_walk(group: [Tree], block: Block, edit leaves: [Slot]) {
+  find_leaves(group.map(tree => CompleteTree(tree)), block, edit leaves)
+}
+
 test "reaches the model's leaves" (seed: u64) {
-  samples.expect_model_leaves(seed, (tree, batch, edit leaves) => {
-    CompleteTree(tree).find_leaves(batch, edit leaves)
-  })
+  samples.expect_model_leaves(seed, lay_out_and_walk)
+}
+
+test "every row gets its own leaf, at each edge of a tile" {
+  samples.expect_own_leaves(lay_out_and_walk)
 }
 
 test "the slots of a small tree, worked by hand" {
   expect CompleteTree(lopsided()).slots == [
-    Slot { word: 0, number: 0.5 },
+    slots.pack(0, 0xbf00_0000),  // feature 0, below 0.5
     padding,
-    Slot { word: 3, number: 2.0 },
-    Slot { word: 1, number: 10.0 },
-    Slot { word: 1, number: 10.0 },
-    Slot { word: 3, number: 30.0 },
-    Slot { word: 4, number: 40.0 },
+    slots.pack(65, 0xbfff_ffff),  // feature 1, below 2, and a missing one goes right
+    slots.pack(1, F32(10).bits()),
+    slots.pack(1, F32(10).bits()),
+    slots.pack(3, F32(30).bits()),
+    slots.pack(4, F32(40).bits()),
   ]
 }
 
@@ -39,7 +45,7 @@ fn expect_padding(laid_out: CompleteTree, at: Int, tree: Tree, node: Int) {
       expect_padding(laid_out, 2 * at + 1, tree, node)
       expect_padding(laid_out, 2 * at + 2, tree, node)
     } else {
-      expect laid_out.slots[at] == Slot { word: u32(node), number: score }
+      expect slots.leaf_in(laid_out.slots[at]) == Leaf { node: u32(node), score }
     }
   }
 }
@@ -51,16 +57,5 @@ test "every path through the padding ends at the leaf above it" (seed: u64) {
 }
 
 test "a missing feature follows each node's own default" {
-  expect CompleteTree(lopsided()).leaf([F32.nan(), 9.0]).node == 1
-  expect CompleteTree(lopsided()).leaf([1.0, F32.nan()]).node == 4
-}
-
-test "every row gets its own leaf, at each edge of a block" {
-  count = each(0, 1, 15, 16, 17, 63, 64, 65, 80, 127, 128, 147)
-  var batch = Batch(1)
-  for index in 0..count { batch.push([F32(index % 11)]) }
-
-  var leaves = List.filled(count, Leaf { node: 0, score: -1.0 })
-  CompleteTree(chain(10)).find_leaves(batch, edit leaves)
-  expect leaves.map(leaf => leaf.score) == batch.values
+  samples.expect_defaults(lay_out_and_walk)
 }

@@ -1,9 +1,11 @@
 // An ensemble whose trees are all in one layout, and the scoring code that's timed.
 import ./batches { Batch }
+import ./blocks { Block }
 import ./breadth_first { BreadthFirstTree }
 import ./complete { CompleteTree }
 import ./linked { LinkedTree }
-import ./trees { FeatureCount, Leaf, Tree, walk }
+import ./slots { Slot }
+import ./trees { FeatureCount, Tree }
 
 pub table Layout | title: Str {
   linked         | "linked"
@@ -11,46 +13,30 @@ pub table Layout | title: Str {
   complete       | "complete"
 }
 
-type LaidOutTree = linked(LinkedTree) | breadth_first(BreadthFirstTree) | complete(CompleteTree)
+type LaidOutTrees =
+  | linked(List<LinkedTree>)
+  | breadth_first(List<BreadthFirstTree>)
+  | complete(List<CompleteTree>)
 
 pub type Forest {
   pub readonly layout: Layout,
   pub readonly feature_count: FeatureCount,
-  laid_out: List<LaidOutTree>,
-  pub readonly sources: ProofOnly<List<Tree>>,
-}
-  claim every tree in @sources { tree.feature_count == @feature_count }
-  claim @laid_out.size == @sources.size
-  claim every index, tree in @laid_out { identical(source_of(tree), @sources[index]) }
-
-spec fn source_of(tree: LaidOutTree) -> Tree {
-  match tree {
-    :linked(inner) => inner.source
-    :breadth_first(inner) => inner.source
-    :complete(inner) => inner.source
-  }
-}
-
-// A row's score under the first `count` trees: its leaves' scores, added in the trees' order.
-pub spec fn plain_score(sources: [Tree], count: Int, row: [F32]) -> F32 {
-  require 0 <= count <= sources.size
-  require every tree in sources { tree.feature_count == row.size }
-
-  if count == 0 { return 0.0 }
-  plain_score(sources, count - 1, row) + walk(sources[count - 1], row).score
+  pub readonly tree_count: Size,
+  laid_out: LaidOutTrees,
 }
 
 // The layout has to be one that `layouts_for` gives.
 pub fn Forest.new(layout: Layout, sources: [Tree]) -> Forest {
   require sources.size >= 1, sources.all(tree => tree.feature_count == sources[0].feature_count)
-  claim result.layout == layout and identical(result.sources, sources)
+  claim result.layout == layout and result.tree_count == sources.size
 
-  Forest {
-    layout,
-    feature_count: sources[0].feature_count,
-    laid_out: sources.map(tree => lay_out(tree, layout)),
-    sources: proof_only(sources),
+  laid_out: LaidOutTrees = match layout {
+    :linked => :linked(sources.map(tree => LinkedTree(tree)))
+    :breadth_first => :breadth_first(sources.map(tree => BreadthFirstTree(tree)))
+    :complete => :complete(sources.map(tree => CompleteTree(tree)))
   }
+
+  Forest { layout, feature_count: sources[0].feature_count, tree_count: sources.size, laid_out }
 }
 
 // The layouts that these trees can take. Padding doubles a tree's size with each level, so the
@@ -67,52 +53,45 @@ pub fn total_slots(sources: [Tree]) -> Size? {
   total
 }
 
-// Writes the leaf that each row reaches in one of the trees.
-pub inline fn Forest.find_leaves(self, tree_index: Size, batch: Batch, edit leaves: [Leaf]) {
-  require batch.width == @feature_count, leaves.size == batch.row_count
-  claim every i in 0..leaves.size {
-    identical(leaves[i], walk(@sources[tree_index], batch.row(i)))
-  }
+// How many trees to walk together. A few rows need many, to have enough walks side by side.
+pub fn group_size(block: Block) -> Size { max(4, 512 / block.height()) }
 
-  match @laid_out[tree_index] {
-    :linked(tree) => tree.find_leaves(batch, edit leaves)
-    :breadth_first(tree) => tree.find_leaves(batch, edit leaves)
-    :complete(tree) => tree.find_leaves(batch, edit leaves)
+// Writes the leaf that each row reaches in the trees from `first` up to `end`. A tree takes
+// `block.height()` of `leaves`.
+pub fn Forest.find_leaves(self, first: Size, end: Size, block: Block, edit leaves: [Slot]) {
+  require block.width == @feature_count
+
+  match @laid_out {
+    :linked(all) => linked.find_leaves(all[first..end], block, edit leaves)
+    :breadth_first(all) => breadth_first.find_leaves(all[first..end], block, edit leaves)
+    :complete(all) => complete.find_leaves(all[first..end], block, edit leaves)
   }
 }
 
-// Each tree handles the whole batch while its nodes are in the cache.
+// Each row adds its leaves' scores in the trees' order, so its sum rounds as the plain one does.
 pub fn Forest.score(self, batch: Batch) -> List<F32> {
-  require batch.width == @feature_count
-  claim result.size == batch.row_count
-  claim every i in 0..result.size {
-    identical(result[i], plain_score(@sources, @sources.size, batch.row(i)))
-  }
-
-  var totals = List.filled(batch.row_count, F32(0)), leaves = room_for_leaves(batch)
-  for tree_index in 0..@laid_out.size {
-    // Each row still adds its leaves in the trees' order, so its sum rounds as the plain one does.
-    invariant every i in 0..totals.size {
-      identical(totals[i], plain_score(@sources, tree_index, batch.row(i)))
+  var totals = List.filled(batch.row_count, F32(0)), done = 0
+  for block in batch.blocks {
+    step = min(group_size(block), @tree_count)
+    var room = List.filled(step * block.height(), Slot(0))
+    for first in 0..@tree_count by step {
+      end = min(first + step, @tree_count)
+      edit leaves = room[..(end - first) * block.height()]
+      @find_leaves(first, end, block, edit leaves)
+      add_scores(leaves, block.height(), edit totals[done..done + block.row_count])
     }
 
-    @find_leaves(tree_index, batch, edit leaves)
-    for index, leaf in leaves { totals[index] += leaf.score }
+    done += block.row_count
   }
 
   totals
 }
 
-pub fn room_for_leaves(batch: Batch) -> List<Leaf> {
-  List.filled(batch.row_count, Leaf { node: 0, score: 0.0 })
-}
+// Each tree takes `height` of `leaves`.
+pub simd fn add_scores(leaves: [Slot], height: Size, edit totals: [F32]) {
+  require 1 <= totals.size <= height
 
-fn lay_out(tree: Tree, layout: Layout) -> LaidOutTree {
-  claim identical(source_of(result), tree)
-
-  match layout {
-    :linked => :linked(LinkedTree(tree))
-    :breadth_first => :breadth_first(BreadthFirstTree(tree))
-    :complete => :complete(CompleteTree(tree))
+  for start in 0..leaves.size by height {
+    for row, slot in leaves[start..start + totals.size] { totals[row] += slots.leaf_in(slot).score }
   }
 }

@@ -2,9 +2,7 @@ import random
 import ./samples { chain, lopsided }
 
 test "a row's score is the sum of its leaves" {
-  var batch = Batch(2)
-  batch.push([0.0, 0.0])
-  batch.push([1.0, F32.nan()])
+  batch = samples.batch_of([[0.0, 0.0], [1.0, F32.nan()]])
   forest = Forest(each(Layout.all), [lopsided(), Tree([:leaf(0.5)], 2)])
   expect forest.score(batch) == [10.5, 40.5]
 }
@@ -12,21 +10,27 @@ test "a row's score is the sum of its leaves" {
 test "every layout gives the model's scores" (seed: u64, layout: Layout) {
   var rng = random.new(seed)
   sources = List.filled_by(5, depth => samples.random_tree(edit rng, 2 * depth))
-  batch = samples.random_rows(edit rng, 90)
+  rows = samples.random_rows(edit rng, 90)
 
   var expected = List.filled(90, F32(0))
-  for index in 0..90 {
-    for tree in sources {
-      expected[index] += samples.model_leaf(tree.nodes, batch.row(index)).score
-    }
+  for index, row in rows {
+    for tree in sources { expected[index] += samples.model_leaf(tree.nodes, row).score }
   }
 
-  expect Forest(layout, sources).score(batch) == expected
+  forest = Forest(layout, sources)
+  expect forest.score(samples.batch_of(rows)) == expected
+  expect forest.score(samples.batch_of(rows[..20])) == expected[..20]
+}
+
+test "scores are added over several groups of trees and several blocks of rows" {
+  rows = samples.counting_rows(4096 + 20, 3)
+  forest = Forest(each(Layout.all), List.filled(30, chain(2)))
+  expect forest.score(samples.batch_of(rows)) == rows.map(row => 30.0 * row[0])
 }
 
 test "a forest is built in the layout that it's named for" {
   layout = each(Layout.all)
-  expect match Forest(layout, [lopsided()]).laid_out[0] {
+  expect match Forest(layout, [lopsided()]).laid_out {
     :linked(_) => layout == :linked
     :breadth_first(_) => layout == :breadth_first
     :complete(_) => layout == :complete

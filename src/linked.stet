@@ -1,8 +1,10 @@
 // The linked layout. Each node is allocated by itself, and a split points to its two children.
-import ./batches { Batch }
-import ./trees { FeatureCount, Leaf, Rule, Tree, walk }
+import ./blocks { Block }
+import ./slots { Slot, lanes, number_of, turn, word_of }
+import ./trees { FeatureCount, Leaf, Tree }
 
-type Node = leaf(Leaf) | split(rule: Rule, left: Box<Node>, right: Box<Node>)
+// A leaf has no children.
+type Node { slot: Slot, children: [Box<Node>; 2]? }
 
 pub type LinkedTree {
   pub readonly feature_count: FeatureCount,
@@ -14,13 +16,13 @@ pub type LinkedTree {
 // Whether the node and all below it are a copy of the tree's node `at` and all below that.
 spec fn mirrors(node: Node, tree: Tree, at: Int) -> Bool {
   if not 0 <= at < tree.nodes.size { return false }
-  match node {
-    :leaf(leaf) =>
-      tree.nodes[at] is :leaf(score) and leaf.node == at and identical(leaf.score, score)
-    :split(rule, left, right) => tree.nodes[at] is :split(same_rule, left_at, right_at)
-      and identical(rule, same_rule)
-      and mirrors(left.value, tree, left_at)
-      and mirrors(right.value, tree, right_at)
+  match tree.nodes[at] {
+    :leaf(score) =>
+      node.children is none and node.slot == slots.of_leaf(Leaf { node: u32(at), score })
+    :split(rule, left, right) => node.children is some(children)
+      and node.slot == slots.of_rule(rule)
+      and mirrors(children[0].value, tree, left)
+      and mirrors(children[1].value, tree, right)
   }
 }
 
@@ -35,11 +37,11 @@ pub fn LinkedTree.new(tree: Tree) -> LinkedTree {
     }
 
     built[at] = match node {
-      :leaf(score) => Node.leaf(Leaf { node: u32(at), score })
+      :leaf(score) => Node { slot: slots.of_leaf(Leaf { node: u32(at), score }), children: none }
       :split(rule, left, right) => {
         left_node = built[left].take() else panic("a node has one parent")
         right_node = built[right].take() else panic("a node has one parent")
-        Node.split(rule, Box.of(left_node), Box.of(right_node))
+        Node { slot: slots.of_rule(rule), children: [Box.of(left_node), Box.of(right_node)] }
       }
     }
   }
@@ -48,34 +50,19 @@ pub fn LinkedTree.new(tree: Tree) -> LinkedTree {
   LinkedTree { feature_count: tree.feature_count, root, source: proof_only(tree) }
 }
 
-pub inline fn LinkedTree.leaf(self, row: [F32]) -> Leaf {
-  require row.size == @feature_count
-  claim identical(result, walk(@source, row))
+// Writes the leaf that each row reaches in each tree. A tree takes `block.height()` of `leaves`.
+pub fn find_leaves(group: [LinkedTree], block: Block, edit leaves: [Slot]) {
+  require leaves.size == group.size * block.height()
 
-  var node: read Node = @root
-  spec var steps = 0
-  loop {
-    invariant mirrors(node, @source, walk.given(@source, row).after(steps).at)
-    decreases @source.nodes.size - walk.given(@source, row).after(steps).at
-
-    match node {
-      :leaf(leaf) => return leaf
-      :split(rule, left, right) => if rule.side(row) is :left {
-        node = left.value
-      } else {
-        node = right.value
+  for index, tree in group {
+    for row in 0..block.row_count {
+      var node: read Node = tree.root
+      while node.children is some(children) {
+        word = word_of(node.slot)
+        node = children[turn(word, number_of(node.slot), block.key(row, word / lanes))].value
       }
+
+      leaves[index * block.height() + row] = node.slot
     }
-
-    spec steps += 1
   }
-}
-
-pub fn LinkedTree.find_leaves(self, batch: Batch, edit leaves: [Leaf]) {
-  require batch.width == @feature_count, leaves.size == batch.row_count
-  claim every i in 0..leaves.size { identical(leaves[i], walk(@source, batch.row(i))) }
-  claim never panics
-  claim terminates
-
-  for index in 0..batch.row_count { leaves[index] = @leaf(batch.row(index)) }
 }

@@ -8,6 +8,7 @@ import ./forests { Forest }
 import ./measuring { BatchSize, Plan }
 import ./models { Ensemble, Model }
 import ./report
+import ./slots
 
 // Scores rows with decision trees in three memory layouts, and finds the fastest.
 data Options {
@@ -77,18 +78,21 @@ fn read_model(file: cli.File) -> Model {
 }
 
 fn read_rows(file: cli.FileOrDash, model: Model) -> Batch {
-  var rows = Batch(model.feature_count)
-  io.reader_or_stdin(file.path()).each_line(line => rows.push_line(line)) catch e {
+  var keys = List<slots.Key>(), line_number = 0
+  io.reader_or_stdin(file.path()).each_line(line => {
+    line_number += 1
+    batches.parse_row(line, model.feature_count, edit keys)
+  }) catch e {
     fail match e {
       io.Error(error) => unreadable(error)
       batches.BadRow(bad) => Failure {
         fault: :invalid_input,
-        message: "{file}: line {rows.row_count + 1}: {bad}",
+        message: "{file}: line {line_number}: {bad}",
       }
     }
   }
 
-  rows
+  Batch(model.feature_count, keys)
 }
 
 fn unreadable(error: io.Error) -> Failure {

@@ -3,6 +3,8 @@ import extra/timing
 import ./batches { Batch }
 import ./forests { Forest, Layout }
 import ./models { Ensemble }
+import ./slots { Key }
+import ./trees { FeatureCount }
 
 // Enough different rows that the processor can't learn their branches by heart.
 pub const sample_rows = 4096
@@ -40,7 +42,8 @@ pub fn measure(ensemble: Ensemble, rows: Batch, plan: Plan) -> List<Trial> {
     sources = ensemble.trees.map(tree => tree.cut(depth))
     built = forests.layouts_for(sources, plan.max_slots).map(layout => Forest(layout, sources))
     for batch_size in batch_sizes {
-      timings = time_forests(built, whole_batches(sample, batch_size), plan.time_per_case)
+      timings =
+        time_forests(built, whole_batches(rows.width, sample, batch_size), plan.time_per_case)
       trials.push(Trial { depth, batch_size, timings })
     }
   }
@@ -72,8 +75,8 @@ fn sorted_without_repeats<T: Ordered + Equal + Copy>(numbers: [T]) -> List<T> {
   sorted
 }
 
-fn whole_batches(rows: Batch, size: BatchSize) -> List<Batch> {
-  rows.split(size).filter(batch => batch.row_count == size)
+fn whole_batches(width: FeatureCount, keys: [Key], size: BatchSize) -> List<Batch> {
+  List.filled_by(keys.size / (size * width), index => Batch(width, keys.chunk(index, size * width)))
 }
 
 // The layouts take turns within each round, so a busy moment on the machine slows them all.

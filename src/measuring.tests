@@ -2,11 +2,7 @@ import ./samples { chain }
 
 const usual = Plan { depths: [], batch_sizes: [], time_per_case: 1ms, max_slots: 1000 }
 
-fn zeros(count: Size) -> Batch {
-  var rows = Batch(1)
-  for _ in 0..count { rows.push([0.0]) }
-  rows
-}
+fn zeros(count: Size) -> List<Key> { List.filled(count, slots.key_of(0.0)) }
 
 test "the usual depths double up to the ensemble's own" {
   expect usual.depths_for(0) == [0]
@@ -26,12 +22,12 @@ test "batch sizes are the chosen ones, or else the usual ones that the rows can 
 }
 
 test "only full batches are timed" {
-  expect whole_batches(zeros(11), 4).map(batch => batch.row_count) == [4, 4]
+  expect whole_batches(1, zeros(11), 4).map(batch => batch.row_count) == [4, 4]
 }
 
 test "every depth is timed at every batch size, in each layout that fits there" {
   ensemble = Ensemble { name: "a", trees: [chain(1), chain(10)] }
-  trials = measure(ensemble, zeros(20), Plan { ..usual, depths: [3] })
+  trials = measure(ensemble, Batch(1, zeros(20)), Plan { ..usual, depths: [3] })
   expect trials.map(trial => (trial.depth, trial.batch_size))
     == [(3, 1), (3, 16), (10, 1), (10, 16)]
   expect trials[1].timings.map(timed => timed.layout) == [:linked, :breadth_first, :complete]

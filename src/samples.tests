@@ -1,6 +1,8 @@
 // Trees and rows for the tests of several modules.
 import random
 import ./batches { Batch }
+import ./blocks { Block }
+import ./slots { Slot }
 import ./trees { Leaf, Node, Rule, Side, Tree }
 
 pub fn split(feature: u32, threshold: F32, left: Int, right: Int, missing: Side = :left) -> Node {
@@ -48,13 +50,19 @@ pub fn random_tree(edit rng: random.Rng, max_depth: Size) -> Tree {
 }
 
 // Rows of three features, about a quarter of them missing.
-pub fn random_rows(edit rng: random.Rng, count: Size) -> Batch {
-  var batch = Batch(3)
-  for _ in 0..count {
-    batch.push(List.filled_by(3, _ => numbers.get(rng.below(numbers.size + 3)) else F32.nan()))
-  }
+pub fn random_rows(edit rng: random.Rng, count: Size) -> List<List<F32>> {
+  List.filled_by(count, _ => {
+    List.filled_by(3, _ => numbers.get(rng.below(numbers.size + 3)) else F32.nan())
+  })
+}
 
-  batch
+pub fn batch_of(rows: [List<F32>]) -> Batch {
+  Batch(rows[0].size, rows.flatten().map(slots.key_of))
+}
+
+// Rows of one feature, which counts from 0 up to `limit`, again and again.
+pub fn counting_rows(count: Size, limit: Size) -> List<List<F32>> {
+  List.filled_by(count, index => [F32(index % limit)])
 }
 
 // The leaf that README.md says a row reaches. It calls none of the program's code.
@@ -69,15 +77,45 @@ pub fn model_leaf(nodes: [Node], row: [F32], at: Int = 0) -> Leaf {
   }
 }
 
-// Checks a layout against the model, on a random tree and a random batch.
-pub fn expect_model_leaves(seed: u64, find_leaves: fn(Tree, Batch, edit [Leaf])) {
-  var rng = random.new(seed)
-  max_depth = rng.below(10)
-  row_count = rng.below(200)
-  tree = random_tree(edit rng, max_depth)
-  batch = random_rows(edit rng, row_count)
+// The leaves that a layout finds for these rows, in each of the trees.
+pub fn leaves_by(
+  group: [Tree],
+  rows: [List<F32>],
+  find_leaves: fn([Tree], Block, edit [Slot]),
+) -> List<List<Leaf>> {
+  [block] = batch_of(rows).blocks else panic("the rows fit in a block")
+  var found = List.filled(group.size * block.height(), Slot.max_value())
+  find_leaves(group, block, edit found)
+  found.chunks(block.height()).map(leaves => leaves[..rows.size].map(slots.leaf_in))
+}
 
-  var leaves = List.filled(row_count, Leaf { node: u32.max_value(), score: 0.0 })
-  find_leaves(tree, batch, edit leaves)
-  expect leaves == List.filled_by(row_count, index => model_leaf(tree.nodes, batch.row(index)))
+// Checks a layout against the model, on a few random trees and some random rows.
+pub fn expect_model_leaves(seed: u64, find_leaves: fn([Tree], Block, edit [Slot])) {
+  var rng = random.new(seed)
+  group = List.filled_by(3, _ => {
+    max_depth = rng.below(10)
+    random_tree(edit rng, max_depth)
+  })
+
+  row_count = 1 + rng.below(200)
+  rows = random_rows(edit rng, row_count)
+  expect leaves_by(group, rows, find_leaves)
+    == group.map(tree => rows.map(row => model_leaf(tree.nodes, row)))
+}
+
+// Checks that a missing feature follows each node's own default, for a few rows and for many.
+pub fn expect_defaults(find_leaves: fn([Tree], Block, edit [Slot])) {
+  pair: List<List<F32>> = [[F32.nan(), 9.0], [1.0, F32.nan()]]
+  for copies in [1, 50] {
+    leaves = leaves_by([lopsided()], pair.repeat(copies), find_leaves)[0]
+    expect leaves.map(leaf => Int(leaf.node)) == [1, 4].repeat(copies)
+  }
+}
+
+// Checks that every row gets its own leaf, at each edge of a tile.
+pub fn expect_own_leaves(find_leaves: fn([Tree], Block, edit [Slot])) {
+  for count in [1, 15, 16, 17, 31, 32, 33, 63, 64, 65, 80, 127, 128, 147, 4095, 4096] {
+    rows = counting_rows(count, 11)
+    expect leaves_by([chain(10)], rows, find_leaves)[0].map(leaf => leaf.score) == rows.flatten()
+  }
 }
