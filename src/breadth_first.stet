@@ -1,79 +1,225 @@
 // The breadth-first layout. One array holds the nodes level by level, with no padding. A split's
 // children are side by side, so it only needs the left one's position.
+import masks
+import cpu/simd
+import cpu/simd512
 import ./blocks { Block }
-import ./slots { Slot, lanes, number_of, turn, word_of }
-import ./trees { FeatureCount, Leaf, Rule, Tree }
+import ./slots { Key, Slot, lanes, number_of, turn, word_of }
+import ./tiles { Lanes }
+import ./trees { FeatureCount, Leaf, Tree }
 
-type Cell = leaf(Leaf) | split(rule: Rule, left: u32)
+// A bit of the word that no split sets.
+const leaf_flag: u32 = 2
 
-// `origins` says which of the source's nodes each cell came from.
+// With this few of a tile's rows left, it's quicker to finish them one by one.
+const max_stragglers = 3
+
+// A cell is a slot with a *link*, which is the position of a split's left child, or a leaf's index
+// in the exported tree. The link is in the word, from bit `link_shift` up. If a tree has too many
+// features and nodes for both to fit there, its links are in `wide_links` instead.
 pub type BreadthFirstTree {
   pub readonly feature_count: FeatureCount,
-  cells: List<Cell>,
-  pub readonly source: ProofOnly<Tree>,
-  origins: ProofOnly<List<Size>>,
+  depth: Size,
+  cells: List<Slot>,
+  link_shift: Shift,
+  wide_links: List<u32>,
 }
-  claim @feature_count == @source.feature_count
-  claim @cells.size == @origins.size >= 1 and @origins[0] == 0
-  claim every at, cell in @cells { stands_for(cell, @source, @origins[at], @origins) }
 
-// Whether the cell is a copy of the tree's node `origin`, and points to the cells of its children.
-spec fn stands_for(cell: Cell, tree: Tree, origin: Int, origins: [Size]) -> Bool {
-  if not 0 <= origin < tree.nodes.size { return false }
-  match cell {
-    :leaf(leaf) =>
-      tree.nodes[origin] is :leaf(score) and leaf.node == origin and identical(leaf.score, score)
-    :split(rule, at) => tree.nodes[origin] is :split(same_rule, left, right)
-      and identical(rule, same_rule)
-      and at + 1 < origins.size
-      and origins[at] == left
-      and origins[at + 1] == right
-  }
-}
+type Shift = Int where 0 <= it <= 30
 
 pub fn BreadthFirstTree.new(tree: Tree) -> BreadthFirstTree {
-  claim identical(result.source, tree)
+  link_shift = (tree.feature_count * lanes - 1).bit_width()
+  is_wide = tree.nodes.size > 1 << (32 - link_shift)
 
   // The nodes that are in `origins` but have no cell yet are the search's queue.
-  var cells = List<Cell>(), origins: List<Size> = [0]
+  var cells = List<Slot>(), wide_links = List<u32>(), origins: List<Size> = [0]
+  cells.reserve(tree.nodes.size)
   while cells.size < origins.size {
     origin = origins[cells.size]
-    match tree.nodes[origin] {
-      :leaf(score) => cells.push(:leaf(Leaf { node: u32(origin), score }))
+    (slot, link) = match tree.nodes[origin] {
+      :leaf(score) => (slots.pack(leaf_flag, score.bits()), u32(origin))
       :split(rule, left, right) => {
-        cells.push(:split(rule, u32(origins.size)))
         origins.push(left)
         origins.push(right)
+        (slots.of_rule(rule), u32(origins.size - 2))
       }
     }
+
+    if is_wide { wide_links.push(link) }
+    cells.push(if is_wide { slot } else { slot | (u64(link) << link_shift) })
   }
 
   BreadthFirstTree {
     feature_count: tree.feature_count,
+    depth: tree.depth,
     cells,
-    source: proof_only(tree),
-    origins: proof_only(origins),
+    link_shift,
+    wide_links,
   }
+}
+
+inline fn is_split(word: u32) -> Bool { word & leaf_flag == 0 }
+
+inline fn BreadthFirstTree.without_link(self, word: u32) -> u32 {
+  word & ((u32(1) << @link_shift) - 1)
+}
+
+inline fn BreadthFirstTree.link(self, at: u32) -> u32 {
+  if @wide_links.is_empty() { word_of(@cells[at]) >> @link_shift } else { @wide_links[at] }
+}
+
+inline fn BreadthFirstTree.is_split_at(self, at: u32) -> Bool { is_split(word_of(@cells[at])) }
+
+inline fn BreadthFirstTree.leaf_at(self, at: u32) -> Slot {
+  slots.pack(@link(at), number_of(@cells[at]))
+}
+
+// The child of split `at` that a row goes to. `keys` starts at the row's first key.
+inline fn BreadthFirstTree.child(self, at: u32, keys: [Key], spacing: Size) -> u32 {
+  word = @without_link(word_of(@cells[at]))
+  @link(at) + turn(word, number_of(@cells[at]), keys[Int(word / lanes) * spacing])
 }
 
 // Writes the leaf that each row reaches in each tree. A tree takes `block.height()` of `leaves`.
 pub fn find_leaves(group: [BreadthFirstTree], block: Block, edit leaves: [Slot]) {
   require leaves.size == group.size * block.height()
 
-  for index, tree in group {
-    for row in 0..block.row_count { leaves[index * block.height() + row] = tree.leaf(block, row) }
+  if not block.is_tiled() {
+    walk_few_rows(group, block, edit leaves)
+    return
+  }
+
+  // A tile stays in the nearest cache while all of the trees read it.
+  for tile in 0..block.tile_count() {
+    for index, tree in group {
+      tree.walk_tile(block.tile(tile), edit leaves.chunk(index * block.tile_count() + tile, lanes))
+    }
   }
 }
 
-inline fn BreadthFirstTree.leaf(self, block: Block, row: Size) -> Slot {
-  var at = 0
-  loop {
-    match @cells[at] {
-      :leaf(leaf) => return slots.of_leaf(leaf)
-      :split(rule, left) => {
-        slot = slots.of_rule(rule)
-        at = Int(left) + turn(word_of(slot), number_of(slot), block.key(row, rule.feature))
-      }
+// Takes one step in each tree that a row hasn't finished, again and again. So no load has to wait
+// for the one before it, and no branch depends on the row.
+fn walk_few_rows(group: [BreadthFirstTree], block: Block, edit leaves: [Slot]) {
+  var reached = List.filled(group.size, u32(0)), unfinished = List<Size>.filled(group.size, 0)
+  for row in 0..block.row_count {
+    keys = block.keys.chunk(row, block.width)
+    reached.fill(0)
+    var count = 0
+    for index, tree in group {
+      unfinished[count] = index
+      count += Int(tree.depth > 0)
     }
+
+    while count > 0 {
+      var kept = 0
+      for turn_index in 0..count {
+        index = unfinished[turn_index]
+        at = group[index].child(reached[index], keys, 1)
+        reached[index] = at
+        unfinished[kept] = index
+        kept += Int(group[index].is_split_at(at))
+      }
+
+      count = kept
+    }
+
+    for index, tree in group {
+      leaves[index * block.row_count + row] = tree.leaf_at(reached[index])
+    }
+  }
+}
+
+// Walks a tile's rows side by side. A row that has reached its leaf stays there.
+simd fn BreadthFirstTree.walk_tile(self, tile: [Key], edit leaves: [Slot]) {
+  require leaves.size == lanes, tile.size <= 1 << 30
+
+  simd.enable_gathers()
+  simd512.enable()
+  var at: Lanes = [0; lanes]
+  if @wide_links.is_empty() { @walk_top(tile, edit at) }
+
+  loop {
+    (words, numbers) = tiles.gather_slots(@cells, at)
+    var links: Lanes = [0; lanes]
+    if @wide_links.is_empty() {
+      for k in 0..lanes { links[k] = words[k] >> @link_shift }
+    } else {
+      for k in 0..lanes { links[k] = @wide_links[Int(at[k])] }
+    }
+
+    var unfinished = masks.bitmask_x64(k => is_split(words[k]))
+    if unfinished.count_ones() > max_stragglers {
+      step(words, numbers, links, @gather_keys(words, tile), edit at)
+      continue
+    }
+
+    for k in 0..lanes { leaves[k] = slots.pack(links[k], numbers[k]) }
+    while unfinished != 0 {
+      lane = masks.first_set_bit(unfinished)
+      var straggler = at[lane]
+      while @is_split_at(straggler) { straggler = @child(straggler, tile[lane..], lanes) }
+      leaves[lane] = @leaf_at(straggler)
+      unfinished = masks.clear_first_set_bit(unfinished)
+    }
+
+    return
+  }
+}
+
+// Takes the first five steps. They stay within the first 31 cells, which fit in registers.
+inline fn BreadthFirstTree.walk_top(self, tile: [Key], edit at: Lanes) {
+  var top = [Slot(0); 32]
+  if @cells.size >= 32 {
+    for place in 0..32 { top[place] = @cells[place] }
+  } else {
+    top[..@cells.size].copy_from(@cells)
+  }
+
+  // These are the cells that each level's splits can be in, whatever the tree's shape.
+  if @depth > 0 { @step_by_columns(top, 0, 1, tile, edit at) }
+  if @depth > 1 { @step_by_columns(top, 1, 3, tile, edit at) }
+  if @depth > 2 { @step_by_columns(top, 3, 7, tile, edit at) }
+  if @depth > 3 { @step_by_columns(top, 5, 15, tile, edit at) }
+  if @depth > 4 {
+    (words, limits) = tiles.look_up<32>(top, at)
+    @step_narrow(words, limits, @gather_keys(words, tile), edit at)
+  }
+}
+
+inline fn BreadthFirstTree.step_by_columns(
+  self,
+  top: [Slot; 32],
+  first: Size,
+  end: Size,
+  tile: [Key],
+  edit at: Lanes,
+) {
+  keys = tiles.choose_keys(tile, at, first, end, place => @without_link(word_of(top[place])))
+  (words, limits) = tiles.look_up<16>(top[..16], at)
+  @step_narrow(words, limits, keys, edit at)
+}
+
+inline fn BreadthFirstTree.gather_keys(self, words: Lanes, tile: [Key]) -> Lanes {
+  var plain_words: Lanes = [0; lanes]
+  for k in 0..lanes { plain_words[k] = @without_link(words[k]) }
+  tiles.gather_keys(plain_words, tile)
+}
+
+inline fn BreadthFirstTree.step_narrow(
+  self,
+  words: Lanes,
+  limits: Lanes,
+  keys: Lanes,
+  edit at: Lanes,
+) {
+  var links: Lanes = [0; lanes]
+  for k in 0..lanes { links[k] = words[k] >> @link_shift }
+  step(words, limits, links, keys, edit at)
+}
+
+inline fn step(words: Lanes, limits: Lanes, links: Lanes, keys: Lanes, edit at: Lanes) {
+  for k in 0..lanes {
+    child = links[k] + turn(words[k], limits[k], keys[k])
+    at[k] = if is_split(words[k]) { child } else { at[k] }
   }
 }

@@ -4,7 +4,8 @@
 import cpu/simd
 import cpu/simd512
 import ./blocks { Block }
-import ./slots { Key, Slot, column_of, lanes, number_of, turn, word_of }
+import ./slots { Key, Slot, lanes, number_of, turn, word_of }
+import ./tiles { Lanes }
 import ./trees { FeatureCount, Leaf, Tree }
 
 // One level more, and slots couldn't be numbered in a signed 32-bit lane.
@@ -116,74 +117,36 @@ simd fn CompleteTree.walk_tile(self, tile: [Key], edit leaves: [Slot]) {
 
   simd.enable_gathers()
   simd512.enable()
-  var at = [u32(0); lanes]
-  if @depth > 0 { step_by_columns<1>(@slots[0..1], tile, edit at) }
-  if @depth > 1 { step_by_columns<2>(@slots[1..3], tile, edit at) }
-  if @depth > 2 { step_by_columns<4>(@slots[3..7], tile, edit at) }
-  if @depth > 3 { step_by_columns<8>(@slots[7..15], tile, edit at) }
+  var at: Lanes = [0; lanes]
+  if @depth > 0 { step_by_columns(@slots[0..1], tile, edit at) }
+  if @depth > 1 { step_by_columns(@slots[1..3], tile, edit at) }
+  if @depth > 2 { step_by_columns(@slots[3..7], tile, edit at) }
+  if @depth > 3 { step_by_columns(@slots[7..15], tile, edit at) }
   if @depth > 4 { step_by_table<16>(@slots[15..31], tile, edit at) }
   if @depth > 5 { step_by_table<32>(@slots[31..63], tile, edit at) }
 
-  var found = [Slot(0); lanes], words = [u32(0); lanes], limits = [u32(0); lanes]
   for depth in 6..@depth {
-    level = @slots[(1 << depth) - 1..]
-    for k in 0..lanes { found[k] = level[Int(at[k])] }
-    for k in 0..lanes { words[k] = word_of(found[k]) }
-    for k in 0..lanes { limits[k] = number_of(found[k]) }
-    step(words, limits, gather_keys(words, tile), edit at)
+    (words, limits) = tiles.gather_slots(@slots[(1 << depth) - 1..], at)
+    step(words, limits, tiles.gather_keys(words, tile), edit at)
   }
 
   last_level = @slots[(1 << @depth) - 1..]
+  var found = [Slot(0); lanes]
   for k in 0..lanes { found[k] = last_level[Int(at[k])] }
   for k in 0..lanes { leaves[k] = found[k] }
 }
 
-// Near the root, it's quicker to load every split's column and choose among them than to gather.
-inline fn step_by_columns<size>(level: [Slot], tile: [Key], edit at: [u32; lanes]) {
-  require level.size == size
-
-  var keys = [Key(0); lanes]
-  for place in 0..size {
-    column = tile.chunk(word_of(level[place]) / lanes, lanes)
-    for k in 0..lanes {
-      keys[k] = if at[k] == u32(place) { column[k] } else { keys[k] }
-    }
-  }
-
-  (words, limits) = look_up<16>(level, at)
+inline fn step_by_columns(level: [Slot], tile: [Key], edit at: Lanes) {
+  keys = tiles.choose_keys(tile, at, 0, level.size, place => word_of(level[place]))
+  (words, limits) = tiles.look_up<16>(level, at)
   step(words, limits, keys, edit at)
 }
 
-inline fn step_by_table<size>(level: [Slot], tile: [Key], edit at: [u32; lanes]) {
-  (words, limits) = look_up<size>(level, at)
-  step(words, limits, gather_keys(words, tile), edit at)
+inline fn step_by_table<size>(level: [Slot], tile: [Key], edit at: Lanes) {
+  (words, limits) = tiles.look_up<size>(level, at)
+  step(words, limits, tiles.gather_keys(words, tile), edit at)
 }
 
-// A small level fits in registers, where a shuffle finds each row's slot.
-inline fn look_up<size>(level: [Slot], at: [u32; lanes]) -> ([u32; lanes], [u32; lanes]) {
-  require level.size <= size
-
-  var all_words = [u32(0); size], all_limits = [u32(0); size]
-  for place, slot in level { all_words[place] = word_of(slot) }
-  for place, slot in level { all_limits[place] = number_of(slot) }
-
-  var words = [u32(0); lanes], limits = [u32(0); lanes]
-  for k in 0..lanes { words[k] = all_words[Int(at[k])] }
-  for k in 0..lanes { limits[k] = all_limits[Int(at[k])] }
-  (words, limits)
-}
-
-inline fn gather_keys(words: [u32; lanes], tile: [Key]) -> [Key; lanes] {
-  var keys = [Key(0); lanes]
-  for k in 0..lanes { keys[k] = tile[Int(column_of(words[k]) | u32(k))] }
-  keys
-}
-
-inline fn step(
-  words: [u32; lanes],
-  limits: [u32; lanes],
-  keys: [Key; lanes],
-  edit at: [u32; lanes],
-) {
+inline fn step(words: Lanes, limits: Lanes, keys: Lanes, edit at: Lanes) {
   for k in 0..lanes { at[k] = 2 * at[k] + turn(words[k], limits[k], keys[k]) }
 }

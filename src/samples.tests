@@ -78,10 +78,10 @@ pub fn model_leaf(nodes: [Node], row: [F32], at: Int = 0) -> Leaf {
 }
 
 // The leaves that a layout finds for these rows, in each of the trees.
-pub fn leaves_by(
+pub fn leaves_by<E>(
   group: [Tree],
   rows: [List<F32>],
-  find_leaves: fn([Tree], Block, edit [Slot]),
+  find_leaves: fn([Tree], Block, edit [Slot]) fails E,
 ) -> List<List<Leaf>> {
   [block] = batch_of(rows).blocks else panic("the rows fit in a block")
   var found = List.filled(group.size * block.height(), Slot.max_value())
@@ -90,7 +90,7 @@ pub fn leaves_by(
 }
 
 // Checks a layout against the model, on a few random trees and some random rows.
-pub fn expect_model_leaves(seed: u64, find_leaves: fn([Tree], Block, edit [Slot])) {
+pub fn expect_model_leaves<E>(seed: u64, find_leaves: fn([Tree], Block, edit [Slot]) fails E) {
   var rng = random.new(seed)
   group = List.filled_by(3, _ => {
     max_depth = rng.below(10)
