@@ -4,8 +4,14 @@ import parallel
 import ./batches { Batch }
 import ./blocks { Block }
 import ./forests { Forest, Layout }
+import ./complete
+import ./packing { PackedTree }
 import ./slots { Slot }
 import ./trees { Tree, walk }
+
+// Trees are laid out a *grove* at a time, which has at most this many nodes and slots, or one tree.
+const grove_nodes = 50_000
+const grove_slots = 1 << 20
 
 // Rows and trees are numbered from 1.
 pub type Disagreement =
@@ -22,30 +28,57 @@ Disagreement is Shown {
   }
 }
 
-// Returns each row's score, if all the forests agree on every leaf.
-// Nothing is timed here, so the blocks are checked on all cores.
-pub fn checked_scores(sources: [Tree], built: [Forest], rows: Batch) -> List<F32>
+// Returns each row's score, if all the layouts agree on every leaf.
+pub fn checked_scores(packed: [PackedTree], layouts: [Layout], rows: Batch) -> List<F32>
     fails Disagreement {
-  var bounds: List<Int> = [0]
-  for index, block in rows.blocks { bounds.push(bounds[index] + block.row_count) }
-
-  var totals = List.filled(rows.row_count, F32(0))
-  parallel.parts(edit totals, bounds, (index, edit part) => {
-    check_block(sources, built, rows.blocks[index], bounds[index] + 1, edit part)
-  })
+  var totals = List.filled(rows.row_count, F32(0)), done = 0
+  while done < packed.size {
+    count = grove_size(packed[done..], layouts.has(:complete))
+    sources = parallel.map(packed[done..done + count], tree => tree.unpack())
+    built = parallel.map(layouts, layout => Forest(layout, sources))
+    Grove { first_tree: done + 1, sources, built }.check(rows, edit totals)
+    done += count
+  }
 
   totals
 }
 
-fn check_block(sources: [Tree], built: [Forest], block: Block, first_row: Int, edit totals: [F32]) {
+fn grove_size(packed: [PackedTree], is_padded: Bool) -> Size {
+  var node_count = 0, slot_count = 0
+  for index, tree in packed {
+    node_count += tree.node_count
+    if is_padded {
+      slot_count += complete.slot_count(tree.depth) else panic("the tree can be padded")
+    }
+
+    if index > 0 and (node_count > grove_nodes or slot_count > grove_slots) { return index }
+  }
+
+  packed.size
+}
+
+// Some of an ensemble's trees, with a forest of them in each layout.
+data Grove { first_tree: Int, sources: List<Tree>, built: List<Forest> }
+
+// Adds the trees' scores to each row's total. Nothing is timed, so this uses all cores.
+fn Grove.check(self, rows: Batch, edit totals: [F32]) fails Disagreement {
+  var bounds: List<Int> = [0]
+  for index, block in rows.blocks { bounds.push(bounds[index] + block.row_count) }
+
+  parallel.parts(edit totals, bounds, (index, edit part) => {
+    @check_block(rows.blocks[index], bounds[index] + 1, edit part)
+  })
+}
+
+fn Grove.check_block(self, block: Block, first_row: Int, edit totals: [F32]) {
   height = block.height()
-  step = min(forests.group_size(block), sources.size)
-  var found = built.map(_ => List.filled(step * height, Slot(0)))
+  step = min(forests.group_size(block), @sources.size)
+  var found = @built.map(_ => List.filled(step * height, Slot(0)))
   spot_checked = block.row(0)
-  for first in 0..sources.size by step {
-    end = min(first + step, sources.size)
+  for first in 0..@sources.size by step {
+    end = min(first + step, @sources.size)
     size = (end - first) * height
-    for index, forest in built {
+    for index, forest in @built {
       forest.find_leaves(first, end, block, edit found[index][..size])
     }
 
@@ -55,15 +88,15 @@ fn check_block(sources: [Tree], built: [Forest], block: Block, first_row: Int, e
       start = (tree - first) * height
       row = first_disputed(found, start, block.row_count) else 0
       expected = if row == 0 {
-        walk(sources[tree], spot_checked)
+        walk(@sources[tree], spot_checked)
       } else {
-        walk(sources[tree], block.row(row))
+        walk(@sources[tree], block.row(row))
       }
 
-      for index, forest in built {
+      for index, forest in @built {
         leaf = found[index][start + row]
         if slots.leaf_in(leaf).node != expected.node {
-          fail Disagreement.wrong_leaf(forest.layout, first_row + row, tree + 1)
+          fail Disagreement.wrong_leaf(forest.layout, first_row + row, @first_tree + tree)
         }
 
         if leaf != slots.of_leaf(expected) {

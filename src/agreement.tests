@@ -7,10 +7,14 @@ fn stump(threshold: F32, right_score: F32) -> Tree {
 // Row n has the value n - 1. There are enough for two blocks.
 fn counting_rows() -> Batch { samples.batch_of(samples.counting_rows(4600, 4600)) }
 
+fn check(sources: [Tree], built: [Forest]) {
+  var totals = List.filled(4600, F32(0))
+  Grove { first_tree: 1, sources, built }.check(counting_rows(), edit totals)
+}
+
 test "layouts that agree give each row's score" {
-  sources = [chain(2), stump(300.0, 0.5)]
   scores =
-    checked_scores(sources, Layout.all.map(layout => Forest(layout, sources)), counting_rows())
+    checked_scores([chain(2), stump(300.0, 0.5)].map(packing.pack), Layout.all, counting_rows())
   expect scores
     == List.filled_by(4600, index => F32(min(index, 2)) + if index < 300 { 0.0 } else { 0.5 })
 }
@@ -19,17 +23,29 @@ test "layouts that agree give each row's score" {
 test "a wrong leaf is caught, even if it has the right score" {
   sources = [chain(2), stump(300.0, 0.0)]
   built = [Forest(:linked, sources), Forest(:complete, [chain(2), stump(301.0, 0.0)])]
-  expect checked_scores(sources, built, counting_rows()) fails :wrong_leaf(:complete, 301, 2)
+  expect check(sources, built) fails :wrong_leaf(:complete, 301, 2)
 }
 
 test "a wrong score is caught, even at the right leaf, and whichever layout comes first" {
   sources = [stump(4599.0, 1.0)]
   var built = [Forest(:linked, sources), Forest(:breadth_first, [stump(4599.0, 2.0)])]
   if each(false, true) { built.reverse() }
-  expect checked_scores(sources, built, counting_rows()) fails :wrong_score(:breadth_first, 4600)
+  expect check(sources, built) fails :wrong_score(:breadth_first, 4600)
 }
 
 test "layouts that are all wrong in the same way are caught by the spot check" {
   built = Layout.all.map(layout => Forest(layout, [stump(0.0, 1.0)]))
-  expect checked_scores([stump(1.0, 1.0)], built, counting_rows()) fails :wrong_leaf(:linked, 1, 1)
+  expect check([stump(1.0, 1.0)], built) fails :wrong_leaf(:linked, 1, 1)
+}
+
+test "a grove has as many trees as fit, and at least one" {
+  expect grove_size(samples.packed_chains([18, 18, 18]), true) == 2
+  expect grove_size(samples.packed_chains([18, 18, 18]), false) == 3
+  expect grove_size(samples.packed_chains([21, 1]), true) == 1
+}
+
+test "scores are added over several groves" {
+  packed = samples.packed_chains([2] + List.filled(3, grove_nodes / 4))
+  expect checked_scores(packed, [:linked, :breadth_first], samples.batch_of([[1.0], [5.0]]))
+    == [4.0, 17.0]
 }

@@ -1,4 +1,5 @@
 // An ensemble whose trees are all in one layout, and the scoring code that's timed.
+import parallel
 import ./batches { Batch }
 import ./blocks { Block }
 import ./breadth_first { BreadthFirstTree }
@@ -28,28 +29,41 @@ pub type Forest {
 // The layout has to be one that `layouts_for` gives.
 pub fn Forest.new(layout: Layout, sources: [Tree]) -> Forest {
   require sources.size >= 1, sources.all(tree => tree.feature_count == sources[0].feature_count)
-  claim result.layout == layout and result.tree_count == sources.size
 
-  laid_out: LaidOutTrees = match layout {
-    :linked => :linked(sources.map(tree => LinkedTree(tree)))
-    :breadth_first => :breadth_first(sources.map(tree => BreadthFirstTree(tree)))
-    :complete => :complete(sources.map(tree => CompleteTree(tree)))
-  }
-
-  Forest { layout, feature_count: sources[0].feature_count, tree_count: sources.size, laid_out }
+  Forest.of(layout, sources[0].feature_count, sources.size, index => copy sources[index])
 }
 
-// The layouts that these trees can take. Padding doubles a tree's size with each level, so the
-// complete layout is left out if it would take more than `max_slots` in all.
-pub fn layouts_for(sources: [Tree], max_slots: Size) -> List<Layout> {
-  is_paddable = total_slots(sources) is some(total) and total <= max_slots
+// The same, for trees that are made one at a time, and dropped once they're laid out.
+pub fn Forest.of(
+  layout: Layout,
+  feature_count: FeatureCount,
+  tree_count: Size,
+  source: pure fn(Int) -> Tree,
+) -> Forest {
+  require tree_count >= 1
+  claim result.layout == layout and result.tree_count == tree_count
+
+  laid_out: LaidOutTrees = match layout {
+    :linked => :linked(parallel.filled_by(tree_count, index => LinkedTree(source(index))))
+    :breadth_first =>
+      :breadth_first(parallel.filled_by(tree_count, index => BreadthFirstTree(source(index))))
+    :complete => :complete(parallel.filled_by(tree_count, index => CompleteTree(source(index))))
+  }
+
+  Forest { layout, feature_count, tree_count, laid_out }
+}
+
+// The layouts that trees of these depths can take. Padding doubles a tree's size with each level,
+// so the complete layout is left out if it would take more than `max_slots` in all.
+pub fn layouts_for(depths: [Size], max_slots: Size) -> List<Layout> {
+  is_paddable = total_slots(depths) is some(total) and total <= max_slots
   Layout.all.filter(layout => is_paddable or layout != :complete)
 }
 
-// The slots that these trees take in the complete layout, or none if one is too deep for it.
-pub fn total_slots(sources: [Tree]) -> Size? {
+// The slots that trees of these depths take in the complete layout, or none if one is too deep.
+pub fn total_slots(depths: [Size]) -> Size? {
   var total = 0
-  for tree in sources { total += try complete.slot_count(tree.depth) }
+  for depth in depths { total += try complete.slot_count(depth) }
   total
 }
 

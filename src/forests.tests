@@ -38,9 +38,8 @@ test "a forest is built in the layout that it's named for" {
 }
 
 test "the complete layout is left out only if it would be too large" {
-  sources = [chain(2), chain(3)]
-  expect total_slots(sources) == 22
-  expect layouts_for(sources, 22) == [:linked, :breadth_first, :complete]
-  expect layouts_for(sources, 21) == [:linked, :breadth_first]
-  expect layouts_for([chain(1), chain(each(31, 64, 500))], 1 << 56) == [:linked, :breadth_first]
+  expect total_slots([2, 3]) == 22
+  expect layouts_for([2, 3], 22) == [:linked, :breadth_first, :complete]
+  expect layouts_for([2, 3], 21) == [:linked, :breadth_first]
+  expect layouts_for([1, each(31, 64, 500)], 1 << 56) == [:linked, :breadth_first]
 }

@@ -7,7 +7,13 @@ import ./slots { Key, Slot, lanes, number_of, turn, word_of }
 import ./trees { FeatureCount, Leaf, Tree }
 
 // A leaf has no children.
-type Node { slot: Slot, children: [Box<Node>; 2]? }
+type Node { slot: Slot, children: [Box<Node>?; 2] }
+
+inline fn Node.is_split(self) -> Bool { @children[0] is not none }
+
+inline fn Node.child(self, side: Int) -> read Node {
+  (@children[side] else panic("a split has both children")).value
+}
 
 pub type LinkedTree {
   pub readonly feature_count: FeatureCount,
@@ -21,11 +27,11 @@ spec fn mirrors(node: Node, tree: Tree, at: Int) -> Bool {
   if not 0 <= at < tree.nodes.size { return false }
   match tree.nodes[at] {
     :leaf(score) =>
-      node.children is none and node.slot == slots.of_leaf(Leaf { node: u32(at), score })
-    :split(rule, left, right) => node.children is some(children)
+      node.children is [none, none] and node.slot == slots.of_leaf(Leaf { node: u32(at), score })
+    :split(rule, left, right) => node.children is [some(left_node), some(right_node)]
       and node.slot == slots.of_rule(rule)
-      and mirrors(children[0].value, tree, left)
-      and mirrors(children[1].value, tree, right)
+      and mirrors(left_node.value, tree, left)
+      and mirrors(right_node.value, tree, right)
   }
 }
 
@@ -40,7 +46,10 @@ pub fn LinkedTree.new(tree: Tree) -> LinkedTree {
     }
 
     built[at] = match node {
-      :leaf(score) => Node { slot: slots.of_leaf(Leaf { node: u32(at), score }), children: none }
+      :leaf(score) => Node {
+        slot: slots.of_leaf(Leaf { node: u32(at), score }),
+        children: [none, none],
+      }
       :split(rule, left, right) => {
         left_node = built[left].take() else panic("a node has one parent")
         right_node = built[right].take() else panic("a node has one parent")
@@ -78,7 +87,7 @@ pub fn find_leaves(group: [LinkedTree], block: Block, edit leaves: [Slot]) {
       for row in 0..block.row_count {
         out = index * block.row_count + row
         leaves[out] = tree.root.slot
-        if tree.root.children is not none {
+        if tree.root.is_split() {
           walkers.push(Walker { node: tree.root, start: u32(block.start_of(row)), out: u32(out) })
         }
       }
@@ -106,7 +115,7 @@ simd fn walk_in_crowds(
   var waiting: List<Crowd> = [Crowd { node: root, first: u16(2 * count), size: u16(count) }]
   while waiting.pop() is some(crowd) {
     (first, size) = (Int(crowd.first), Int(crowd.size))
-    if crowd.node.children is not some(children) {
+    if not crowd.node.is_split() {
       for member in members[first..first + size] { leaves[crowds.row_of(member)] = crowd.node.slot }
     } else if size < crowds.min_size {
       for member in members[first..first + size] {
@@ -135,12 +144,12 @@ simd fn walk_in_crowds(
       }
 
       waiting.push(Crowd {
-        node: children[1].value,
+        node: crowd.node.child(1),
         first: u16(to + lefts),
         size: u16(size - lefts),
       })
 
-      waiting.push(Crowd { node: children[0].value, first: u16(to), size: u16(lefts) })
+      waiting.push(Crowd { node: crowd.node.child(0), first: u16(to), size: u16(lefts) })
     }
   }
 }
@@ -152,13 +161,12 @@ inline fn walk_singly(edit walkers: List<Walker>, keys: [Key], spacing: Size, ed
     var kept = 0
     for index in 0..walkers.size {
       Walker { node, start, out } = copy walkers[index]
-      children = node.children else panic("a walker stops at its leaf")
       word = word_of(node.slot)
       key = keys[Int(start) + Int(word / lanes) * spacing]
-      child: read Node = children[turn(word, number_of(node.slot), key)].value
+      child: read Node = node.child(turn(word, number_of(node.slot), key))
       leaves[out] = child.slot
       walkers[kept] = Walker { node: child, start, out }
-      kept += Int(child.children is not none)
+      kept += Int(child.is_split())
     }
 
     walkers.truncate(kept)

@@ -4,7 +4,7 @@ import io
 import system
 import ./agreement
 import ./batches { Batch }
-import ./forests { Forest }
+import ./forests
 import ./measuring { BatchSize, Plan }
 import ./models { Ensemble, Model }
 import ./report
@@ -123,7 +123,7 @@ fn bench(model: Model, rows: Batch, plan: Plan) {
   for index, ensemble in model.ensembles {
     _ = check(ensemble, rows, plan.max_slots)
     if index > 0 { print("\n") }
-    layout_count = forests.layouts_for(ensemble.trees, plan.max_slots).size
+    layout_count = forests.layouts_for(ensemble.depths(), plan.max_slots).size
     print(report.introduction(ensemble, layout_count, rows.row_count))
 
     trials = measuring.measure(ensemble, rows, plan)
@@ -133,17 +133,16 @@ fn bench(model: Model, rows: Batch, plan: Plan) {
 
 // Returns the rows' scores, if every layout that the ensemble can take agrees on them.
 fn check(ensemble: Ensemble, rows: Batch, max_slots: Size) -> List<F32> {
-  layouts = forests.layouts_for(ensemble.trees, max_slots)
+  layouts = forests.layouts_for(ensemble.depths(), max_slots)
   if not layouts.has(:complete) { warn_of_no_padding(ensemble, max_slots) }
 
-  built = layouts.map(layout => Forest(layout, ensemble.trees))
-  agreement.checked_scores(ensemble.trees, built, rows) catch disagreement {
+  agreement.checked_scores(ensemble.trees, layouts, rows) catch disagreement {
     fail Failure { fault: :disagreement, message: "{ensemble.name}: {disagreement}" }
   }
 }
 
 fn warn_of_no_padding(ensemble: Ensemble, max_slots: Size) {
-  reason = match forests.total_slots(ensemble.trees) {
+  reason = match forests.total_slots(ensemble.depths()) {
     some(total) => "it needs {total} slots, and --max-slots is {max_slots}"
     none => "a tree of depth {ensemble.depth()} is too deep to pad"
   }

@@ -39,8 +39,7 @@ pub fn measure(ensemble: Ensemble, rows: Batch, plan: Plan) -> List<Trial> {
 
   var trials = List<Trial>()
   for depth in plan.depths_for(ensemble.depth()) {
-    sources = ensemble.trees.map(tree => tree.cut(depth))
-    built = forests.layouts_for(sources, plan.max_slots).map(layout => Forest(layout, sources))
+    built = lay_out(ensemble, depth, plan.max_slots)
     for batch_size in batch_sizes {
       timings =
         time_forests(built, whole_batches(rows.width, sample, batch_size), plan.time_per_case)
@@ -49,6 +48,19 @@ pub fn measure(ensemble: Ensemble, rows: Batch, plan: Plan) -> List<Trial> {
   }
 
   trials
+}
+
+// The ensemble's trees, cut at `depth`, in each layout that they can take.
+fn lay_out(ensemble: Ensemble, depth: Size, max_slots: Size) -> List<Forest> {
+  sources = ensemble.trees
+  forests.layouts_for(ensemble.depths().map(own => min(own, depth)), max_slots).map(layout => {
+    Forest.of(
+      layout,
+      sources[0].feature_count,
+      sources.size,
+      index => sources[index].unpack().cut(depth),
+    )
+  })
 }
 
 // The depths to cut the trees at, and last their own.

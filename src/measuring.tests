@@ -1,4 +1,4 @@
-import ./samples { chain }
+import ./samples { packed_chains }
 
 const usual = Plan { depths: [], batch_sizes: [], time_per_case: 1ms, max_slots: 1000 }
 
@@ -26,7 +26,7 @@ test "only full batches are timed" {
 }
 
 test "every depth is timed at every batch size, in each layout that fits there" {
-  ensemble = Ensemble { name: "a", trees: [chain(1), chain(10)] }
+  ensemble = Ensemble { name: "a", trees: packed_chains([1, 10]) }
   trials = measure(ensemble, Batch(1, zeros(20)), Plan { ..usual, depths: [3] })
   expect trials.map(trial => (trial.depth, trial.batch_size))
     == [(3, 1), (3, 16), (10, 1), (10, 16)]

@@ -1,7 +1,8 @@
 // Reads the text format that ensembles are exported in. README.md describes it.
+import ./packing { PackedTree }
 import ./trees { FeatureCount, Node, Rule, Side, Tree }
 
-pub data Ensemble { name: Text, trees: List<Tree> }
+pub data Ensemble { name: Text, trees: List<PackedTree> }
 
 // All of a model's ensembles score the same rows.
 pub data Model { feature_count: FeatureCount, ensembles: List<Ensemble> }
@@ -37,8 +38,10 @@ pub fn parse(text: Str) -> Model fails BadLine {
   Model { feature_count, ensembles }
 }
 
+pub fn Ensemble.depths(self) -> List<Size> { @trees.map(tree => tree.depth) }
+
 // The depth of the deepest tree.
-pub fn Ensemble.depth(self) -> Size { @trees.map(tree => tree.depth).max() else 0 }
+pub fn Ensemble.depth(self) -> Size { @depths().max() else 0 }
 
 fn parse_feature_count(edit lines: Lines) -> FeatureCount {
   line = lines.advance() else fail lines.ended_before("features COUNT")
@@ -57,12 +60,12 @@ fn parse_name(header: Line) -> Text {
 }
 
 // Reads one tree or more, up to the next ensemble.
-fn parse_trees(edit lines: Lines, feature_count: FeatureCount) -> List<Tree> {
-  var found = List<Tree>()
+fn parse_trees(edit lines: Lines, feature_count: FeatureCount) -> List<PackedTree> {
+  var found = List<PackedTree>()
   while found.is_empty() or lines.next_starts_with("tree") {
     header = lines.advance() else fail lines.ended_before("tree")
     if header.words is not ["tree"] { fail header.error("expected `tree`") }
-    found.push(parse_tree(edit lines, header, feature_count))
+    found.push(packing.pack(parse_tree(edit lines, header, feature_count)))
   }
 
   found

@@ -34,9 +34,10 @@ test "reads ensembles, with comments, blank lines and either line ending" {
   expect model.feature_count == 2
   expect model.ensembles.map(ensemble => "{ensemble.name} {ensemble.trees.size} {ensemble.depth()}")
     == ["first 2 2", "second 1 1"]
-  expect model.ensembles[0].trees[0].nodes == lopsided().nodes
-  expect model.ensembles[0].trees[1].nodes == [:leaf(-1.5)]
-  expect model.ensembles[1].trees[0].nodes[0] == samples.split(1, F32.infinity(), 2, 1, :right)
+  expect model.ensembles[0].trees[0].unpack().nodes == lopsided().nodes
+  expect model.ensembles[0].trees[1].unpack().nodes == [:leaf(-1.5)]
+  expect model.ensembles[1].trees[0].unpack().nodes[0]
+    == samples.split(1, F32.infinity(), 2, 1, :right)
 }
 
 test "a child outside the tree is rejected with its node's line" (gaps: [u8; 3], child: Int) {

@@ -7,7 +7,7 @@ import ./models { Ensemble }
 
 pub fn introduction(ensemble: Ensemble, layout_count: Size, row_count: Size) -> Text {
   tree_count = ensemble.trees.size.with_noun("tree", "trees")
-  node_count = ensemble.trees.sum(tree => tree.nodes.size).with_noun("node", "nodes")
+  node_count = ensemble.trees.sum(tree => tree.node_count).with_noun("node", "nodes")
   rows = row_count.with_noun("row", "rows")
 
   var text = "{ensemble.name}: {tree_count}, {node_count}, depth {ensemble.depth()}\n"

@@ -1,4 +1,4 @@
-import ./samples { chain }
+import ./samples { packed_chains }
 import ./timings { steady }
 
 test "the table has every trial, and the verdict has its reasons" {
@@ -33,7 +33,7 @@ test "a layout that was left out has no time, and isn't compared" {
 }
 
 test "the introduction only warns when there are few rows" {
-  ensemble = Ensemble { name: "a", trees: [chain(1), chain(3)] }
+  ensemble = Ensemble { name: "a", trees: packed_chains([1, 3]) }
   expect introduction(ensemble, 3, 4096)
     == "a: 2 trees, 10 nodes, depth 3\nThe 3 layouts reach the same leaves for 4,096 rows.\n"
   expect introduction(ensemble, 3, 4095).ends_with("Give it 4,096 or more.\n")

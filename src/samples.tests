@@ -2,6 +2,7 @@
 import random
 import ./batches { Batch }
 import ./blocks { Block }
+import ./packing
 import ./slots { Slot }
 import ./trees { Leaf, Node, Rule, Side, Tree }
 
@@ -24,6 +25,10 @@ pub fn chain(depth: Size) -> Tree {
 
   nodes.push(:leaf(F32(depth)))
   Tree(nodes, 1)
+}
+
+pub fn packed_chains(depths: [Size]) -> List<packing.PackedTree> {
+  depths.map(depth => packing.pack(chain(depth)))
 }
 
 // Thresholds and values both come from this short list, so that they're often equal.
