@@ -9,19 +9,6 @@ pub type Batch {
   pub readonly blocks: List<Block> = [],
 }
 
-// Fields are numbered from 1.
-pub type BadRow = wrong_width(found: Size, expected: Size) | bad_field(number: Size)
-
-BadRow is Shown {
-  fn text(self) -> Text {
-    match self {
-      :wrong_width(found, expected) =>
-        "the row has {found.with_noun("field", "fields")}, but the model needs {expected}"
-      :bad_field(number) => "field {number} isn't a 32-bit float"
-    }
-  }
-}
-
 // `keys` has one row after another.
 pub fn Batch.new(width: FeatureCount, keys: [Key]) -> Batch {
   require keys.size % width == 0
@@ -33,14 +20,11 @@ pub fn Batch.new(width: FeatureCount, keys: [Key]) -> Batch {
   }
 }
 
-// Adds the keys for a line of values with commas between them.
-pub fn parse_row(line: [u8], width: FeatureCount, edit keys: List<Key>) fails BadRow {
-  fields = line.split(',').list()
-  if fields.size != width { fail :wrong_width(fields.size, width) }
+pub fn Batch.push(edit self, take block: Block) {
+  require block.width == @width
 
-  for index, field in fields {
-    keys.push(slots.key_of(parse_value(field.trim()) else fail :bad_field(index + 1)))
-  }
+  @row_count += block.row_count
+  @blocks.push(block)
 }
 
 // The keys of at most `count` rows, one row after another. They're evenly spaced, since a
@@ -59,9 +43,4 @@ pub fn Batch.sample(self, count: Size) -> List<Key> {
   }
 
   keys
-}
-
-fn parse_value(field: [u8]) -> F32? {
-  if field.is_empty() { return F32.nan() }
-  field.to_f32() else field.to_inf_or_nan().map(special => F32(special))
 }

@@ -5,10 +5,10 @@ import system
 import ./agreement
 import ./batches { Batch }
 import ./forests
+import ./loading
 import ./measuring { BatchSize, Plan }
 import ./models { Ensemble, Model }
 import ./report
-import ./slots
 
 // Scores rows with decision trees in three memory layouts, and finds the fastest.
 data Options {
@@ -78,21 +78,15 @@ fn read_model(file: cli.File) -> Model {
 }
 
 fn read_rows(file: cli.FileOrDash, model: Model) -> Batch {
-  var keys = List<slots.Key>(), line_number = 0
-  io.reader_or_stdin(file.path()).each_line(line => {
-    line_number += 1
-    batches.parse_row(line, model.feature_count, edit keys)
-  }) catch e {
+  loading.read_rows(io.reader_or_stdin(file.path()), model.feature_count) catch e {
     fail match e {
       io.Error(error) => unreadable(error)
-      batches.BadRow(bad) => Failure {
+      loading.BadRow(bad) => Failure {
         fault: :invalid_input,
-        message: "{file}: line {line_number}: {bad}",
+        message: "{file}: line {bad.line}: {bad.problem}",
       }
     }
   }
-
-  Batch(model.feature_count, keys)
 }
 
 fn unreadable(error: io.Error) -> Failure {

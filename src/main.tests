@@ -55,6 +55,17 @@ test "a bad row is rejected with its line, and no score is printed" with scenari
   })
 }
 
+test "rows are read across blocks, after a byte-order mark, and with no last line feed"
+    with scenarios {
+  with_sample(() => {
+    rows = "\u{feff}" + "3,5,99.9\n".repeat(4096)
+    expect run_command("score model -", input: rows + "24,0,35").stdout
+      == "churn,upsell\n" + "1.5,0.125\n".repeat(4096) + "-0.625,0.75\n"
+    expect run_command("score model -", input: rows + "1,2,3\n\n1,x,3\n")
+      == refusal(1, "-: line 4098: the row has 1 field, but the model needs 3")
+  })
+}
+
 test "a file that can't be read exits with 2" with scenarios {
   with_sample(() => {
     expect run_command("score x rows") == refusal(2, "x: no such file or folder")

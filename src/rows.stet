@@ -1,0 +1,122 @@
+// Reads rows of CSV. README.md describes them.
+import masks
+import ./slots { Key, key_of }
+import ./trees { FeatureCount }
+
+// Fields are numbered from 1.
+pub type BadRow = wrong_width(found: Size, expected: Size) | bad_field(number: Size)
+
+BadRow is Shown {
+  fn text(self) -> Text {
+    match self {
+      :wrong_width(found, expected) =>
+        "the row has {found.with_noun("field", "fields")}, but the model needs {expected}"
+      :bad_field(number) => "field {number} isn't a 32-bit float"
+    }
+  }
+}
+
+// `index` counts the lines that come before it in the text.
+pub data BadLine { index: Size, problem: BadRow }
+
+const powers_of_ten: [F32; 8] = [1.0, 1e1, 1e2, 1e3, 1e4, 1e5, 1e6, 1e7]
+
+// Times a byte, this has that byte in each of its eight.
+const each_byte: u64 = 0x0101_0101_0101_0101
+
+// Returns the keys of each line in turn. Every line has to end with a line feed.
+pub simd fn parse(text: [u8], width: FeatureCount) -> List<Key> fails BadLine {
+  require text.ends_with("\n")
+
+  var keys = List<Key>(), line_start = 0, field_start = 0, line_count = 0
+  for at in 0..text.size by 64 {
+    var ends = field_ends(text[at..])
+    while ends != 0 {
+      end = at + masks.first_set_bit(ends)
+      ends = masks.clear_first_set_bit(ends)
+      value = short_decimal(text, field_start, end)
+        else parse_value(text[field_start..end])
+        else fail diagnose(text[line_start..], line_count, width)
+      keys.push(key_of(value))
+      field_start = end + 1
+      if text[end] == '\n' {
+        if keys.size != (line_count + 1) * width {
+          fail diagnose(text[line_start..], line_count, width)
+        }
+
+        line_count += 1
+        line_start = field_start
+      }
+    }
+  }
+
+  keys
+}
+
+// A bit for each comma and line feed in the first 64 bytes.
+inline fn field_ends(text: [u8]) -> u64 {
+  if text.size >= 64 {
+    return masks.bitmask_x64(k => (text[k] == ',') | (text[k] == '\n'))
+  }
+
+  var ends: u64 = 0
+  for k, byte in text {
+    if byte is ',' | '\n' { ends |= u64(1) << k }
+  }
+
+  ends
+}
+
+// What's wrong with the first line of the text, which is known to be bad.
+fn diagnose(text: [u8], index: Size, width: FeatureCount) -> BadLine {
+  fields = text.cut('\n').0.split(',').list()
+  if fields.size != width {
+    return BadLine { index, problem: :wrong_width(fields.size, width) }
+  }
+
+  bad = fields.find_where(field => parse_value(field) is none) else panic("the line is bad")
+  BadLine { index, problem: :bad_field(bad + 1) }
+}
+
+fn parse_value(padded: [u8]) -> F32? {
+  field = padded.trim()
+  if field.is_empty() { return F32.nan() }
+  field.to_f32() else field.to_inf_or_nan().map(special => F32(special))
+}
+
+// Reads the commonest fields as `parse_value` would, with no branch on their length. After any
+// minus sign, they have up to 8 bytes of digits, which may have a point between them.
+inline fn short_decimal(text: [u8], start: Size, end: Size) -> F32? {
+  require start <= end < text.size
+  tested claim if result is not none { identical(parse_value(text[start..end]), result) }
+
+  is_negative = text[start] == '-'
+  size = end - start - Int(is_negative)
+  if not 1 <= size <= 8 or end < 8 { return none }
+
+  // Each byte becomes its digit, and the last is the highest. Those before the field become 0.
+  bytes = (text.load_le64(end - 8) ^ (each_byte * '0')) & (u64.max_value() <<% (64 - 8 * size))
+
+  // Of a digit and a point, only a point has this bit. The digits before it move up into its place.
+  point = (bytes >> 4) & each_byte
+  has_point = u64(Int(point != 0))
+  before = point - has_point
+  digits = (bytes & ~(before | (point *% 0xff))) | ((bytes & before) <<% 8)
+  is_valid = ((digits | (digits +% each_byte * 6)) & (each_byte * 0xf0) == 0)
+    & (point & before == 0)
+    & (bytes & (point *% 0xff) == point * ('.' ^ '0'))
+    & (size > Int(has_point))
+  if not is_valid { return none }
+
+  // With a point there are at most 7 digits, so both numbers are exact, and it's rounded only once.
+  places = (point.leading_zeros() / 8) % 8
+  magnitude = F32(number_from(digits)) / powers_of_ten[places]
+  F32.from_bits(magnitude.bits() | (u32(Int(is_negative)) << 31))
+}
+
+// Joins 8 digits in pairs, then in fours, and then all together. The first is in the lowest byte.
+inline fn number_from(digits: u64) -> u32 {
+  pairs = ((digits *% (10 << 8 | 1)) >> 8) & 0x00ff_00ff_00ff_00ff
+  fours = ((pairs *% (100 << 16 | 1)) >> 16) & 0x0000_ffff_0000_ffff
+  u32((fours *% (10_000 << 32 | 1)) >> 32)
+}
