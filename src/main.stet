@@ -71,8 +71,7 @@ fn run(options: Options) fails Failure {
 fn read_model(file: cli.File) -> Model {
   contents = io.read(file.path()) catch e { fail unreadable(e) }
 
-  // Only a comment can have bytes that aren't ASCII, so any others are rejected with their line.
-  models.parse(contents.utf8_lossy()) catch bad {
+  models.parse(contents) catch bad {
     fail Failure { fault: :invalid_input, message: "{file}: line {bad.line}: {bad.message}" }
   }
 }

@@ -1,4 +1,6 @@
 // Reads the text format that ensembles are exported in. README.md describes it.
+import masks
+import parallel
 import ./packing { PackedTree }
 import ./trees { FeatureCount, Node, Rule, Side, Tree }
 
@@ -10,32 +12,57 @@ pub data Model { feature_count: FeatureCount, ensembles: List<Ensemble> }
 // Lines are numbered from 1.
 pub data BadLine { line: Int, message: Text }
 
+// A mistake on the line that has this byte of the text. Lines are only counted to report it.
+data Mistake { offset: Size, message: Text }
+
 // A line that isn't blank, without its comment.
-data Line { number: Int, words: List<Str> }
+data Line { offset: Size, words: List<[u8]> }
 
-// Gives out the lines that aren't blank. `next` is the one that hasn't been taken yet.
-type Lines { all: List<Str>, read_count: Size = 0, next: Line? = none }
+// Goes through the lines that aren't blank. `line` is the current one, and has no words at the end.
+type Lines { text: [u8], next_offset: Size, line: Line }
 
+// Where a tree's `tree` line is, and where its nodes' lines start and end.
+data Section { header: Size, start: Size, end: Size }
+
+// All of a model but its nodes. `ensembles` has each one's name, and its first tree's section.
+data Outline {
+  feature_count: FeatureCount = 1,
+  ensembles: List<(Text, Size)> = [],
+  sections: List<Section> = [],
+}
+
+const content_ends = ascii_set("#\n")
 const name_bytes = ascii_set_where(c => c is 'a'..='z' | 'A'..='Z' | '0'..='9' | '_' | '-' | '.')
 
-pub fn parse(text: Str) -> Model fails BadLine {
-  var lines = Lines { all: text.lines() }
-  _ = lines.advance()
+pub fn parse(contents: [u8]) -> Model fails BadLine {
+  text = contents.strip_prefix("\u{feff}") else contents
+  parse_model(text) catch mistake {
+    // What's missing from the end belongs on a line of its own.
+    is_past_last_line = mistake.offset == text.size and text.last() is some(last) and last != '\n'
+    line = text[..mistake.offset].count(byte => byte == '\n') + 1 + Int(is_past_last_line)
+    fail BadLine { line, message: mistake.message }
+  }
+}
 
-  feature_count = parse_feature_count(edit lines)
-  var ensembles = List<Ensemble>(), names = Set<Text>()
-  while ensembles.is_empty() or lines.next is not none {
-    header = lines.advance() else fail lines.ended_before("ensemble NAME")
-    name = parse_name(header)
-    if names.has(name) {
-      fail header.error("there's already an ensemble named {name}")
-    }
+// Finds the trees first, so that their nodes can be read on all cores.
+fn parse_model(text: [u8]) -> Model fails Mistake {
+  var outline = Outline {}, outline_mistake: Mistake? = none
+  outline.read(text) catch mistake { outline_mistake = mistake }
 
-    names.add(name)
-    ensembles.push(Ensemble { name, trees: parse_trees(edit lines, feature_count) })
+  // The trees that were found come before that mistake, so one of theirs is reported first.
+  var found = parallel.map(
+    outline.sections,
+    section => packing.pack(parse_tree(text, section, outline.feature_count)),
+  )
+  if outline_mistake is some(mistake) { fail mistake }
+
+  var ensembles = List<Ensemble>()
+  for (name, first) in reverse outline.ensembles {
+    ensembles.push(Ensemble { name, trees: found.split_off(first) })
   }
 
-  Model { feature_count, ensembles }
+  ensembles.reverse()
+  Model { feature_count: outline.feature_count, ensembles }
 }
 
 pub fn Ensemble.depths(self) -> List<Size> { @trees.map(tree => tree.depth) }
@@ -43,8 +70,26 @@ pub fn Ensemble.depths(self) -> List<Size> { @trees.map(tree => tree.depth) }
 // The depth of the deepest tree.
 pub fn Ensemble.depth(self) -> Size { @depths().max() else 0 }
 
-fn parse_feature_count(edit lines: Lines) -> FeatureCount {
-  line = lines.advance() else fail lines.ended_before("features COUNT")
+fn Outline.read(edit self, text: [u8]) fails Mistake {
+  var lines = Lines(text, 0), names = Set<Text>()
+  @feature_count = parse_feature_count(lines.current("features COUNT"))
+  lines.advance()
+
+  while names.is_empty() or not lines.is_at_end() {
+    name = parse_name(lines.current("ensemble NAME"))
+    if names.has(name) {
+      fail lines.line.error("there's already an ensemble named {name}")
+    }
+
+    names.add(name)
+    @ensembles.push((name, @sections.size))
+    lines.advance()
+    @sections.push(lines.skip_tree())
+    while lines.is_at("tree") { @sections.push(lines.skip_tree()) }
+  }
+}
+
+fn parse_feature_count(line: Line) -> FeatureCount {
   ["features", word] = line.words else fail line.error("expected `features COUNT`")
   if word.to_int() is some(number) and FeatureCount.of(number) is some(count) { return count }
   fail line.error("the count of features has to be from 1 to {trees.max_features}")
@@ -56,33 +101,61 @@ fn parse_name(header: Line) -> Text {
     fail header.error("a name can only have ASCII letters, digits, `_`, `-` and `.`")
   }
 
-  name
+  name.utf8_lossy()
 }
 
-// Reads one tree or more, up to the next ensemble.
-fn parse_trees(edit lines: Lines, feature_count: FeatureCount) -> List<PackedTree> {
-  var found = List<PackedTree>()
-  while found.is_empty() or lines.next_starts_with("tree") {
-    header = lines.advance() else fail lines.ended_before("tree")
-    if header.words is not ["tree"] { fail header.error("expected `tree`") }
-    found.push(packing.pack(parse_tree(edit lines, header, feature_count)))
-  }
+// Moves from a `tree` line to the next tree or ensemble.
+fn Lines.skip_tree(edit self) -> Section {
+  if @current("tree").words is not ["tree"] { fail @line.error("expected `tree`") }
 
-  found
+  header = copy @line.offset
+  start = copy @next_offset
+  loop {
+    @next_offset = skip_numbered_lines(@text, @next_offset)
+    @advance()
+    if @is_at_end() or @is_at("tree") or @is_at("ensemble") {
+      return Section { header, start, end: @line.offset }
+    }
+  }
 }
 
-fn parse_tree(edit lines: Lines, header: Line, feature_count: FeatureCount) -> Tree {
-  var nodes = List<Node>(), line_numbers = List<Int>()
-  while not lines.next_starts_with("tree") and not lines.next_starts_with("ensemble") {
-    line = lines.advance() else break
-    nodes.push(parse_node(line, nodes.size))
-    line_numbers.push(line.number)
+// From the start of one line, returns the start of the first that doesn't begin with a digit.
+simd fn skip_numbered_lines(text: [u8], start: Size) -> Size {
+  if text.get(start) is not some('0'..='9') { return start }
+
+  var at = start
+  while at + 65 <= text.size {
+    found = masks.bitmask_x64(k => (text[at + k] == '\n') & (not text[at + k + 1].is_digit()))
+    if found != 0 { return at + masks.first_set_bit(found) + 1 }
+    at += 64
   }
 
-  if nodes.is_empty() { fail header.error("this tree has no nodes") }
+  for end in at + 1..text.size {
+    if text[end - 1] == '\n' and not text[end].is_digit() { return end }
+  }
+
+  text.size
+}
+
+fn parse_tree(text: [u8], section: Section, feature_count: FeatureCount) -> Tree {
+  var lines = Lines(text[..section.end], section.start)
+  var nodes = List<Node>()
+  var offsets = List<Size>()
+  while not lines.is_at_end() {
+    nodes.push(parse_node(lines.line, nodes.size))
+    offsets.push(lines.line.offset)
+    lines.advance()
+  }
+
+  if nodes.is_empty() {
+    fail Mistake { offset: section.header, message: "this tree has no nodes" }
+  }
+
   Tree(nodes, feature_count) catch flaw {
-    message = describe(flaw, line_numbers.size, feature_count)
-    fail BadLine { line: line_numbers[flaw.node], message }
+    fail Mistake {
+      offset: offsets[flaw.node],
+      message: describe(flaw, offsets.size, feature_count),
+    }
   }
 }
 
@@ -107,8 +180,7 @@ fn parse_node(line: Line, index: Size) -> Node {
       rule = Rule {
         feature: parse_feature(line, feature),
         threshold: parse_threshold(line, threshold),
-        missing: Side.from_name(missing)
-          else fail line.error("the default direction has to be `left` or `right`"),
+        missing: parse_side(line, missing),
       }
 
       :split(rule, parse_child(line, left), parse_child(line, right))
@@ -117,44 +189,66 @@ fn parse_node(line: Line, index: Size) -> Node {
   }
 }
 
-fn parse_score(line: Line, word: Str) -> F32 {
+fn parse_score(line: Line, word: [u8]) -> F32 {
   word.to_f32() else fail line.error("the score isn't a finite 32-bit float")
 }
 
-fn parse_feature(line: Line, word: Str) -> u32 {
+fn parse_feature(line: Line, word: [u8]) -> u32 {
   if word.to_int() is some(number) and u32.of(number) is some(feature) { return feature }
   fail line.error("the feature isn't a column's index")
 }
 
 // An infinite threshold is how exporters write a split that only asks whether a value is missing.
-fn parse_threshold(line: Line, word: Str) -> F32 {
+fn parse_threshold(line: Line, word: [u8]) -> F32 {
   if word.to_f32() is some(threshold) { return threshold }
-  if word.bytes.to_inf_or_nan() is some(special) and not special.is_nan() { return F32(special) }
+  if word.to_inf_or_nan() is some(special) and not special.is_nan() { return F32(special) }
   fail line.error("the threshold isn't a 32-bit float")
 }
 
-fn parse_child(line: Line, word: Str) -> Int {
+fn parse_child(line: Line, word: [u8]) -> Int {
   word.to_int() else fail line.error("a child isn't the index of a node in the tree")
 }
 
-fn Line.error(self, message: Str) -> BadLine { BadLine { line: @number, message } }
+fn parse_side(line: Line, word: [u8]) -> Side {
+  match word {
+    "left" => :left
+    "right" => :right
+    else => fail line.error("the default direction has to be `left` or `right`")
+  }
+}
 
-// Takes the next line, and finds the one after it.
-fn Lines.advance(edit self) -> Line? {
-  taken = @next.take()
-  while @next is none and @read_count < @all.size {
-    (content, _) = @all[@read_count].cut('#')
-    @read_count += 1
-    if not content.is_blank() {
-      @next = Line { number: @read_count, words: content.words().list() }
+fn Line.error(self, message: Str) -> Mistake { Mistake { offset: @offset, message } }
+
+// Starts at the first line from `offset` on.
+fn Lines.new(text: [u8], offset: Size) -> Lines {
+  var lines = Lines { text, next_offset: offset, line: Line { offset, words: [] } }
+  lines.advance()
+  lines
+}
+
+fn Lines.advance(edit self) {
+  @line.words.clear()
+  while @next_offset < @text.size {
+    rest = @text[@next_offset..]
+    content = rest[..rest.find_in_or_end(content_ends)]
+    @line.offset = @next_offset
+    @next_offset += min(content.size + rest[content.size..].find_or_end('\n') + 1, rest.size)
+
+    // Only the rare line that doesn't begin with a digit has to be decoded, to see if it's blank.
+    if content.first() is some('0'..='9') or not content.utf8_lossy().is_blank() {
+      for word in content.words() { @line.words.push(word) }
+      return
     }
   }
 
-  taken
+  @line.offset = @text.size
 }
 
-fn Lines.next_starts_with(self, word: Str) -> Bool { @next is some(line) and line.words[0] == word }
+fn Lines.is_at_end(self) -> Bool { @line.words.is_empty() }
 
-fn Lines.ended_before(self, expected: Str) -> BadLine {
-  BadLine { line: @all.size + 1, message: "expected `{expected}`, but the file ends" }
+fn Lines.is_at(self, word: Str) -> Bool { @line.words.first() is some(first) and first == word }
+
+fn Lines.current(self, expected: Str) -> read Line {
+  if @is_at_end() { fail @line.error("expected `{expected}`, but the file ends") }
+  @line
 }

@@ -91,3 +91,24 @@ test "a missing or wrong header is rejected" {
   expect complaint(with_nodes("tree\n0 leaf 0")) == "3: this tree has no nodes"
   expect complaint(with_nodes("0 leaf 0\nensemble a")) == "5: there's already an ensemble named a"
 }
+
+test "the first mistake is the one reported, whether it's in a tree or between trees" {
+  bad_tree = "0 leaf 0\ntree\n0 leaf x\ntree\n1 leaf 0\n"
+  expect complaint(with_nodes(bad_tree + "ensemble a"))
+    == "6: the score isn't a finite 32-bit float"
+  expect complaint(with_nodes("0 leaf 0\ntree 2\n" + bad_tree)) == "5: expected `tree`"
+}
+
+test "a tree ends at the next one, wherever that falls and however it's written" {
+  filler = "0".repeat(each(0..140))
+  for header in ["tree", " tree", "tree# next", "\u{a0}\ntree\r"] {
+    model = parse("\u{feff}" + with_nodes("0 leaf {filler}1\n{header}\n0 leaf {filler}2"))
+    expect model.ensembles[0].trees.map(tree => copy tree.unpack().nodes)
+      == [[:leaf(1.0)], [:leaf(2.0)]]
+  }
+}
+
+test "only a comment can have bytes that aren't UTF-8" {
+  expect parse(concat([with_nodes("0 leaf 1 # "), [0xff]])).ensembles.size == 1
+  expect parse(concat([with_nodes("0 leaf 1\n"), [0xff]])) fails BadLine { line: 5, .. }
+}
