@@ -71,6 +71,7 @@ fn Grove.check(self, rows: Batch, edit totals: [F32]) fails Disagreement {
 }
 
 fn Grove.check_block(self, block: Block, first_row: Int, edit totals: [F32]) {
+  slots.prefetch_all(block.keys)
   height = block.height()
   step = min(forests.group_size(block), @sources.size)
   var found = @built.map(_ => List.filled(step * height, Slot(0)))

@@ -16,7 +16,7 @@ const max_stragglers = 3
 
 // A cell is a slot with a *link*, which is the position of a split's left child, or a leaf's index
 // in the exported tree. The link is in the word, from bit `link_shift` up. If a tree has too many
-// features and nodes for both to fit there, its links are in `wide_links` instead.
+// features and nodes for both to fit there, its links are in `wide_links`, and it's walked singly.
 pub type BreadthFirstTree {
   pub readonly feature_count: FeatureCount,
   depth: Size,
@@ -25,7 +25,7 @@ pub type BreadthFirstTree {
   wide_links: List<u32>,
 }
 
-type Shift = Int where 0 <= it <= 30
+type Shift = Int where 6 <= it <= 30
 
 pub fn BreadthFirstTree.new(tree: Tree) -> BreadthFirstTree {
   link_shift = (tree.feature_count * lanes - 1).bit_width()
@@ -84,9 +84,14 @@ inline fn BreadthFirstTree.child(self, at: u32, keys: [Key], spacing: Size) -> u
 pub fn find_leaves(group: [BreadthFirstTree], block: Block, edit leaves: [Slot]) {
   require leaves.size == group.size * block.height()
 
-  if not block.is_tiled() {
-    walk_few_rows(group, block, edit leaves)
+  if not block.is_tiled() or group.any(tree => not tree.wide_links.is_empty()) {
+    walk_singly(group, block, edit leaves)
     return
+  }
+
+  // If the rows will read most of a tree anyway, it comes from memory much faster in order.
+  for tree in group {
+    if tree.cells.size <= 8 * block.row_count { slots.prefetch_all(tree.cells) }
   }
 
   // A tile stays in the nearest cache while all of the trees read it.
@@ -99,10 +104,11 @@ pub fn find_leaves(group: [BreadthFirstTree], block: Block, edit leaves: [Slot])
 
 // Takes one step in each tree that a row hasn't finished, again and again. So no load has to wait
 // for the one before it, and no branch depends on the row.
-fn walk_few_rows(group: [BreadthFirstTree], block: Block, edit leaves: [Slot]) {
+fn walk_singly(group: [BreadthFirstTree], block: Block, edit leaves: [Slot]) {
+  spacing = block.spacing()
   var reached = List.filled(group.size, u32(0)), unfinished = List<Size>.filled(group.size, 0)
   for row in 0..block.row_count {
-    keys = block.keys.chunk(row, block.width)
+    keys = block.keys[block.start_of(row)..]
     reached.fill(0)
     var count = 0
     for index, tree in group {
@@ -114,7 +120,7 @@ fn walk_few_rows(group: [BreadthFirstTree], block: Block, edit leaves: [Slot]) {
       var kept = 0
       for turn_index in 0..count {
         index = unfinished[turn_index]
-        at = group[index].child(reached[index], keys, 1)
+        at = group[index].child(reached[index], keys, spacing)
         reached[index] = at
         unfinished[kept] = index
         kept += Int(group[index].is_split_at(at))
@@ -124,36 +130,28 @@ fn walk_few_rows(group: [BreadthFirstTree], block: Block, edit leaves: [Slot]) {
     }
 
     for index, tree in group {
-      leaves[index * block.row_count + row] = tree.leaf_at(reached[index])
+      leaves[index * block.height() + row] = tree.leaf_at(reached[index])
     }
   }
 }
 
 // Walks a tile's rows side by side. A row that has reached its leaf stays there.
 simd fn BreadthFirstTree.walk_tile(self, tile: [Key], edit leaves: [Slot]) {
-  require leaves.size == lanes, tile.size <= 1 << 30
+  require leaves.size == lanes, tile.size <= 1 << 30, @wide_links.is_empty()
 
   simd.enable_gathers()
   simd512.enable()
   var at: Lanes = [0; lanes]
-  if @wide_links.is_empty() { @walk_top(tile, edit at) }
-
+  @walk_top(tile, edit at)
   loop {
     (words, numbers) = tiles.gather_slots(@cells, at)
-    var links: Lanes = [0; lanes]
-    if @wide_links.is_empty() {
-      for k in 0..lanes { links[k] = words[k] >> @link_shift }
-    } else {
-      for k in 0..lanes { links[k] = @wide_links[Int(at[k])] }
-    }
-
-    var unfinished = masks.bitmask_x64(k => is_split(words[k]))
+    var unfinished = splits_among(words)
     if unfinished.count_ones() > max_stragglers {
-      step(words, numbers, links, @gather_keys(words, tile), edit at)
+      @step(words, numbers, @gather_keys(words, tile), edit at)
       continue
     }
 
-    for k in 0..lanes { leaves[k] = slots.pack(links[k], numbers[k]) }
+    for k in 0..lanes { leaves[k] = slots.pack(words[k] >> @link_shift, numbers[k]) }
     while unfinished != 0 {
       lane = masks.first_set_bit(unfinished)
       var straggler = at[lane]
@@ -164,6 +162,16 @@ simd fn BreadthFirstTree.walk_tile(self, tile: [Key], edit leaves: [Slot]) {
 
     return
   }
+}
+
+// A bit for each row that's still at a split.
+inline fn splits_among(words: Lanes) -> u64 {
+  var bits: u64 = 0
+  for part in 0..lanes / 16 {
+    bits |= u64(masks.bitmask_x16(k => is_split(words[16 * part + k]))) << (16 * part)
+  }
+
+  bits
 }
 
 // Takes the first five steps. They stay within the first 31 cells, which fit in registers.
@@ -182,7 +190,7 @@ inline fn BreadthFirstTree.walk_top(self, tile: [Key], edit at: Lanes) {
   if @depth > 3 { @step_by_columns(top, 5, 15, tile, edit at) }
   if @depth > 4 {
     (words, limits) = tiles.look_up<32>(top, at)
-    @step_narrow(words, limits, @gather_keys(words, tile), edit at)
+    @step(words, limits, @gather_keys(words, tile), edit at)
   }
 }
 
@@ -196,7 +204,7 @@ inline fn BreadthFirstTree.step_by_columns(
 ) {
   keys = tiles.choose_keys(tile, at, first, end, place => @without_link(word_of(top[place])))
   (words, limits) = tiles.look_up<16>(top[..16], at)
-  @step_narrow(words, limits, keys, edit at)
+  @step(words, limits, keys, edit at)
 }
 
 inline fn BreadthFirstTree.gather_keys(self, words: Lanes, tile: [Key]) -> Lanes {
@@ -205,21 +213,9 @@ inline fn BreadthFirstTree.gather_keys(self, words: Lanes, tile: [Key]) -> Lanes
   tiles.gather_keys(plain_words, tile)
 }
 
-inline fn BreadthFirstTree.step_narrow(
-  self,
-  words: Lanes,
-  limits: Lanes,
-  keys: Lanes,
-  edit at: Lanes,
-) {
-  var links: Lanes = [0; lanes]
-  for k in 0..lanes { links[k] = words[k] >> @link_shift }
-  step(words, limits, links, keys, edit at)
-}
-
-inline fn step(words: Lanes, limits: Lanes, links: Lanes, keys: Lanes, edit at: Lanes) {
+inline fn BreadthFirstTree.step(self, words: Lanes, limits: Lanes, keys: Lanes, edit at: Lanes) {
   for k in 0..lanes {
-    child = links[k] + turn(words[k], limits[k], keys[k])
+    child = (words[k] >> @link_shift) + turn(words[k], limits[k], keys[k])
     at[k] = if is_split(words[k]) { child } else { at[k] }
   }
 }

@@ -53,3 +53,8 @@ pub inline fn column_of(word: u32) -> u32 { word & ~u32(lanes - 1) }
 // Returns 0 for left and 1 for right, with no branch. If a missing value goes right, every key is
 // lowered by 1, as the limit was. That wraps a missing value's key around to the largest.
 pub inline fn turn(word: u32, limit: u32, key: Key) -> u32 { u32(Int(key -% (word & 1) >= limit)) }
+
+// Asks for all of the items to be cached. A line of the cache has at least 8 of them.
+pub inline fn prefetch_all<T: Plain>(items: [T]) {
+  for at in 0..items.size by 8 { items.prefetch(at) }
+}
