@@ -5,14 +5,11 @@ import cpu/simd
 import cpu/simd512
 import ./blocks { Block }
 import ./slots { Key, Slot, lanes, number_of, turn, word_of }
-import ./tiles { Lanes }
+import ./tiles { Lanes, max_stragglers }
 import ./trees { FeatureCount, Leaf, Tree }
 
 // A bit of the word that no split sets.
 const leaf_flag: u32 = 2
-
-// With this few of a tile's rows left, it's quicker to finish them one by one.
-const max_stragglers = 3
 
 // A cell is a slot with a *link*, which is the position of a split's left child, or a leaf's index
 // in the exported tree. The link is in the word, from bit `link_shift` up. If a tree has too many
@@ -145,7 +142,7 @@ simd fn BreadthFirstTree.walk_tile(self, tile: [Key], edit leaves: [Slot]) {
   @walk_top(tile, edit at)
   loop {
     (words, numbers) = tiles.gather_slots(@cells, at)
-    var unfinished = splits_among(words)
+    var unfinished = tiles.mask_where(words, word => is_split(word))
     if unfinished.count_ones() > max_stragglers {
       @step(words, numbers, @gather_keys(words, tile), edit at)
       continue
@@ -162,16 +159,6 @@ simd fn BreadthFirstTree.walk_tile(self, tile: [Key], edit leaves: [Slot]) {
 
     return
   }
-}
-
-// A bit for each row that's still at a split.
-inline fn splits_among(words: Lanes) -> u64 {
-  var bits: u64 = 0
-  for part in 0..lanes / 16 {
-    bits |= u64(masks.bitmask_x16(k => is_split(words[16 * part + k]))) << (16 * part)
-  }
-
-  bits
 }
 
 // Takes the first five steps. They stay within the first 31 cells, which fit in registers.

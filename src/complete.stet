@@ -5,7 +5,7 @@ import cpu/simd
 import cpu/simd512
 import ./blocks { Block }
 import ./slots { Key, Slot, lanes, number_of, turn, word_of }
-import ./tiles { Lanes }
+import ./tiles
 import ./trees { FeatureCount, Leaf, Tree }
 
 // One level more, and slots couldn't be numbered in a signed 32-bit lane.
@@ -117,36 +117,16 @@ simd fn CompleteTree.walk_tile(self, tile: [Key], edit leaves: [Slot]) {
 
   simd.enable_gathers()
   simd512.enable()
-  var at: Lanes = [0; lanes]
-  if @depth > 0 { step_by_columns(@slots[0..1], tile, edit at) }
-  if @depth > 1 { step_by_columns(@slots[1..3], tile, edit at) }
-  if @depth > 2 { step_by_columns(@slots[3..7], tile, edit at) }
-  if @depth > 3 { step_by_columns(@slots[7..15], tile, edit at) }
-  if @depth > 4 { step_by_table<16>(@slots[15..31], tile, edit at) }
-  if @depth > 5 { step_by_table<32>(@slots[31..63], tile, edit at) }
+  var at = tiles.walk_top(@slots, @depth, tile)
+  if @depth > 5 { tiles.step_by_table<32>(@slots[31..63], tile, edit at) }
 
   for depth in 6..@depth {
     (words, limits) = tiles.gather_slots(@slots[(1 << depth) - 1..], at)
-    step(words, limits, tiles.gather_keys(words, tile), edit at)
+    tiles.step(words, limits, tiles.gather_keys(words, tile), edit at)
   }
 
   last_level = @slots[(1 << @depth) - 1..]
   var found = [Slot(0); lanes]
   for k in 0..lanes { found[k] = last_level[Int(at[k])] }
   for k in 0..lanes { leaves[k] = found[k] }
-}
-
-inline fn step_by_columns(level: [Slot], tile: [Key], edit at: Lanes) {
-  keys = tiles.choose_keys(tile, at, 0, level.size, place => word_of(level[place]))
-  (words, limits) = tiles.look_up<16>(level, at)
-  step(words, limits, keys, edit at)
-}
-
-inline fn step_by_table<size>(level: [Slot], tile: [Key], edit at: Lanes) {
-  (words, limits) = tiles.look_up<size>(level, at)
-  step(words, limits, tiles.gather_keys(words, tile), edit at)
-}
-
-inline fn step(words: Lanes, limits: Lanes, keys: Lanes, edit at: Lanes) {
-  for k in 0..lanes { at[k] = 2 * at[k] + turn(words[k], limits[k], keys[k]) }
 }
