@@ -86,15 +86,13 @@ pub fn find_leaves(group: [BreadthFirstTree], block: Block, edit leaves: [Slot])
     return
   }
 
-  // If the rows will read most of a tree anyway, it comes from memory much faster in order.
-  for tree in group {
+  for index, tree in group {
+    // If the rows will read most of a tree anyway, it comes from memory much faster in order.
     if tree.cells.size <= 8 * block.row_count { slots.prefetch_all(tree.cells) }
-  }
 
-  // A tile stays in the nearest cache while all of the trees read it.
-  for tile in 0..block.tile_count() {
-    for index, tree in group {
-      tree.walk_tile(block.tile(tile), edit leaves.chunk(index * block.tile_count() + tile, lanes))
+    edit own = leaves.chunk(index, block.height())
+    for tile in 0..block.tile_count() {
+      tree.walk_tile(block.tile(tile), edit own.chunk(tile, lanes))
     }
   }
 }

@@ -79,10 +79,10 @@ pub fn find_leaves(group: [CompleteTree], block: Block, edit leaves: [Slot]) {
     return
   }
 
-  // A tile stays in the nearest cache while all of the trees read it.
-  for tile in 0..block.tile_count() {
-    for index, tree in group {
-      tree.walk_tile(block.tile(tile), edit leaves.chunk(index * block.tile_count() + tile, lanes))
+  for index, tree in group {
+    edit own = leaves.chunk(index, block.height())
+    for tile in 0..block.tile_count() {
+      tree.walk_tile(block.tile(tile), edit own.chunk(tile, lanes))
     }
   }
 }

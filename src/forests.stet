@@ -68,7 +68,7 @@ pub fn total_slots(depths: [Size]) -> Size? {
 }
 
 // How many trees to walk together. A few rows need many, to have enough walks side by side.
-pub fn group_size(block: Block) -> Size { max(4, 512 / block.height()) }
+pub fn group_size(block: Block) -> Size { max(1, 512 / block.height()) }
 
 // Writes the leaf that each row reaches in the trees from `first` up to `end`. A tree takes
 // `block.height()` of `leaves`.

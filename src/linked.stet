@@ -91,11 +91,11 @@ pub fn find_leaves(group: [LinkedTree], block: Block, edit leaves: [Slot]) {
     return
   }
 
-  // A tile stays in the nearest cache while all of the trees read it.
-  tops = group.map(tree => Top(tree))
-  for tile in 0..block.tile_count() {
-    for index, top in tops {
-      top.walk_tile(block.tile(tile), edit leaves.chunk(index * block.tile_count() + tile, lanes))
+  for index, tree in group {
+    top = Top(tree)
+    edit own = leaves.chunk(index, block.height())
+    for tile in 0..block.tile_count() {
+      top.walk_tile(block.tile(tile), edit own.chunk(tile, lanes))
     }
   }
 }

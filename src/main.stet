@@ -37,6 +37,9 @@ table Fault     | exit_code: u8 {
   disagreement  | 4
 }
 
+// Enough to keep every core busy, without holding all of the output.
+const lines_per_print = 16_384
+
 data Failure { fault: Fault, message: Text }
 
 fn main() -> u8 {
@@ -96,13 +99,10 @@ fn unreadable(error: io.Error) -> Failure {
 fn score(model: Model, rows: Batch, max_slots: Size) {
   columns = model.ensembles.map(ensemble => check(ensemble, rows, max_slots))
 
-  var output = model.ensembles.map(ensemble => ensemble.name).join(",") + "\n"
-  for row in 0..rows.row_count {
-    output.add(columns.map(column => "{column[row]}").join(","))
-    output.push('\n')
+  print(model.ensembles.map(ensemble => ensemble.name).join(",") + "\n")
+  for first in 0..rows.row_count by lines_per_print {
+    print(report.score_lines(columns, first, min(first + lines_per_print, rows.row_count)))
   }
-
-  print(output)
 }
 
 // Prints each ensemble's results as soon as they're known, since timing takes a while.

@@ -1,9 +1,29 @@
-// Puts the bench command's findings into words.
+// Puts the scores, and the bench command's findings, into words.
+import parallel
 import unicode
 import ./advice { Advice, Rival }
 import ./forests { Layout }
 import ./measuring { Trial }
 import ./models { Ensemble }
+
+// A line of CSV for each row from `first` up to `end`. They're formatted on all cores.
+pub fn score_lines(columns: [List<F32>], first: Size, end: Size) -> Text {
+  part_size = 512
+  parts = parallel.filled_by((end - first).ceil_div(part_size), part => {
+    start = first + part * part_size
+    var lines = ""
+    for row in start..min(start + part_size, end) {
+      for index, column in columns {
+        lines.add("{column[row]}")
+        lines.push(if index + 1 < columns.size { ',' } else { '\n' })
+      }
+    }
+
+    lines
+  })
+
+  parts.join("")
+}
 
 pub fn introduction(ensemble: Ensemble, layout_count: Size, row_count: Size) -> Text {
   tree_count = ensemble.trees.size.with_noun("tree", "trees")

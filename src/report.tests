@@ -38,3 +38,9 @@ test "the introduction only warns when there are few rows" {
     == "a: 2 trees, 10 nodes, depth 3\nThe 3 layouts reach the same leaves for 4,096 rows.\n"
   expect introduction(ensemble, 3, 4095).ends_with("Give it 4,096 or more.\n")
 }
+
+test "each row's scores get a line, in order" {
+  columns = [List.filled_by(1200, row => F32(row)), List.filled(1200, F32(0.5))]
+  expect score_lines(columns, 100, 1200)
+    == List.filled_by(1100, row => "{100 + row},0.5\n").join("")
+}
