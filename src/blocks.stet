@@ -2,8 +2,8 @@
 import ./slots { Key, lanes }
 import ./trees { FeatureCount }
 
-// Fewer rows than this would leave most of a tile empty.
-const min_tiled_rows = lanes / 2
+// Fewer rows than this are quicker to walk one at a time than in a tile that's mostly empty.
+const min_tiled_rows = lanes / 4
 
 // Many rows are held in tiles of `lanes` rows. A tile has a column of keys for each feature, and
 // the last tile is filled up with missing values. A few rows are just held one after another.
@@ -49,6 +49,11 @@ pub fn Block.is_tiled(self) -> Bool { @row_count >= min_tiled_rows }
 pub fn Block.tile_count(self) -> Size { @height() / lanes }
 
 pub inline fn Block.tile(self, index: Size) -> [Key] { @keys.chunk(index, lanes * @width) }
+
+// A bit for each of a tile's rows, leaving out those that only fill it up.
+pub inline fn Block.rows_in(self, tile: Size) -> u64 {
+  u64.max_value() >> max((tile + 1) * lanes - @row_count, 0)
+}
 
 // Where a row's first key is.
 pub inline fn Block.start_of(self, row: Size) -> Size {

@@ -1,8 +1,8 @@
 test "a block gives its rows back, at each edge of a tile" {
-  count = each(1, 31, 32, 63, 64, 65, 130)
+  count = each(1, 15, 16, 31, 32, 63, 64, 65, 130)
   width = each(1, 3)
   block = Block(width, List.filled_by(count * width, index => slots.key_of(F32(index))))
-  expect block.row_count == count and block.is_tiled() == (count >= 32)
+  expect block.row_count == count and block.is_tiled() == (count >= 16)
   for row in 0..count {
     expect block.row(row) == List.filled_by(width, feature => F32(row * width + feature))
   }

@@ -92,7 +92,7 @@ pub fn find_leaves(group: [BreadthFirstTree], block: Block, edit leaves: [Slot])
 
     edit own = leaves.chunk(index, block.height())
     for tile in 0..block.tile_count() {
-      tree.walk_tile(block.tile(tile), edit own.chunk(tile, lanes))
+      tree.walk_tile(block.tile(tile), block.rows_in(tile), edit own.chunk(tile, lanes))
     }
   }
 }
@@ -131,7 +131,7 @@ fn walk_singly(group: [BreadthFirstTree], block: Block, edit leaves: [Slot]) {
 }
 
 // Walks a tile's rows side by side. A row that has reached its leaf stays there.
-simd fn BreadthFirstTree.walk_tile(self, tile: [Key], edit leaves: [Slot]) {
+simd fn BreadthFirstTree.walk_tile(self, tile: [Key], rows: u64, edit leaves: [Slot]) {
   require leaves.size == lanes, tile.size <= 1 << 30, @wide_links.is_empty()
 
   simd.enable_gathers()
@@ -140,7 +140,7 @@ simd fn BreadthFirstTree.walk_tile(self, tile: [Key], edit leaves: [Slot]) {
   @walk_top(tile, edit at)
   loop {
     (words, numbers) = tiles.gather_slots(@cells, at)
-    var unfinished = tiles.mask_where(words, word => is_split(word))
+    var unfinished = rows & tiles.mask_where(words, word => is_split(word))
     if unfinished.count_ones() > max_stragglers {
       @step(words, numbers, @gather_keys(words, tile), edit at)
       continue

@@ -19,13 +19,13 @@ test "every layout gives the model's scores" (seed: u64, layout: Layout) {
 
   forest = Forest(layout, sources)
   expect forest.score(samples.batch_of(rows)) == expected
-  expect forest.score(samples.batch_of(rows[..20])) == expected[..20]
+  expect forest.score(samples.batch_of(rows[..10])) == expected[..10]
 }
 
 test "scores are added over several groups of trees and several blocks of rows" {
-  rows = samples.counting_rows(4096 + 20, 3)
-  forest = Forest(each(Layout.all), List.filled(30, chain(2)))
-  expect forest.score(samples.batch_of(rows)) == rows.map(row => 30.0 * row[0])
+  rows = samples.counting_rows(4096 + 10, 3)
+  forest = Forest(each(Layout.all), List.filled(60, chain(2)))
+  expect forest.score(samples.batch_of(rows)) == rows.map(row => 60.0 * row[0])
 }
 
 test "a forest is built in the layout that it's named for" {

@@ -95,7 +95,7 @@ pub fn find_leaves(group: [LinkedTree], block: Block, edit leaves: [Slot]) {
     top = Top(tree)
     edit own = leaves.chunk(index, block.height())
     for tile in 0..block.tile_count() {
-      top.walk_tile(block.tile(tile), edit own.chunk(tile, lanes))
+      top.walk_tile(block.tile(tile), block.rows_in(tile), edit own.chunk(tile, lanes))
     }
   }
 }
@@ -181,7 +181,7 @@ fn Top.new(tree: LinkedTree) -> Top {
 
 // Walks a tile's rows side by side. Vectors choose the rows' turns, and then each row that isn't at
 // its leaf follows one pointer. Meanwhile, `leaves` has the slot that each row has reached.
-simd fn Top.walk_tile(self, tile: [Key], edit leaves: [Slot]) {
+simd fn Top.walk_tile(self, tile: [Key], rows: u64, edit leaves: [Slot]) {
   require leaves.size == lanes, tile.size <= 1 << 30
 
   simd.enable_gathers()
@@ -194,7 +194,7 @@ simd fn Top.walk_tile(self, tile: [Key], edit leaves: [Slot]) {
   for k in 0..lanes { is_split[k] = (@exit_is_split >> (at[k] & 31)) & 1 }
   for k in 0..lanes { nodes[k] = @exits[Int(at[k])] }
 
-  var unfinished = tiles.mask_where(is_split, flag => flag != 0)
+  var unfinished = rows & tiles.mask_where(is_split, flag => flag != 0)
   while unfinished.count_ones() > max_stragglers {
     // A leaf's word isn't a feature, so its row asks about the first one.
     var words: Lanes = [0; lanes], limits: Lanes = [0; lanes], sides: Lanes = [0; lanes]
@@ -210,7 +210,7 @@ simd fn Top.walk_tile(self, tile: [Key], edit leaves: [Slot]) {
 
     rights = tiles.mask_where(sides, side => side != 0)
     var waiting = unfinished
-    unfinished = tiles.mask_where(is_split, flag => flag != 0)
+    unfinished = rows & tiles.mask_where(is_split, flag => flag != 0)
     while waiting != 0 {
       lane = masks.first_set_bit(waiting)
       nodes[lane] = nodes[lane].child(Int((rights >> lane) & 1))
