@@ -6,7 +6,7 @@ import ./agreement
 import ./batches { Batch }
 import ./forests
 import ./loading
-import ./measuring { BatchSize, Plan }
+import ./measuring { BatchSize, Plan, Sample }
 import ./models { Ensemble, Model }
 import ./report
 
@@ -97,6 +97,7 @@ fn unreadable(error: io.Error) -> Failure {
 
 // Prints CSV, with a column for each ensemble.
 fn score(model: Model, rows: Batch, max_slots: Size) {
+  for ensemble in model.ensembles { warn_if_unpadded(ensemble, max_slots) }
   columns = model.ensembles.map(ensemble => check(ensemble, rows, max_slots))
 
   print(model.ensembles.map(ensemble => ensemble.name).join(",") + "\n")
@@ -106,20 +107,25 @@ fn score(model: Model, rows: Batch, max_slots: Size) {
 }
 
 // Prints each ensemble's results as soon as they're known, since timing takes a while.
-fn bench(model: Model, rows: Batch, plan: Plan) {
+fn bench(model: Model, take rows: Batch, plan: Plan) {
   needed = plan.batch_sizes.max() else 1
   if rows.row_count < needed {
     found = rows.row_count.with_noun("row", "rows")
     fail Failure { fault: :invalid_input, message: "can't fill a batch of {needed} from {found}" }
   }
 
+  // Timing needs the most memory, so the rows are all checked first, and only a sample is kept.
+  for ensemble in model.ensembles { _ = check(ensemble, rows, plan.max_slots) }
+  row_count = copy rows.row_count
+  sample = Sample(rows, plan)
+
   for index, ensemble in model.ensembles {
-    _ = check(ensemble, rows, plan.max_slots)
+    warn_if_unpadded(ensemble, plan.max_slots)
     if index > 0 { print("\n") }
     layout_count = forests.layouts_for(ensemble.depths(), plan.max_slots).size
-    print(report.introduction(ensemble, layout_count, rows.row_count))
+    print(report.introduction(ensemble, layout_count, row_count))
 
-    trials = measuring.measure(ensemble, rows, plan)
+    trials = measuring.measure(ensemble, sample, plan)
     print(report.findings(ensemble.name, ensemble.depth(), trials))
   }
 }
@@ -127,14 +133,14 @@ fn bench(model: Model, rows: Batch, plan: Plan) {
 // Returns the rows' scores, if every layout that the ensemble can take agrees on them.
 fn check(ensemble: Ensemble, rows: Batch, max_slots: Size) -> List<F32> {
   layouts = forests.layouts_for(ensemble.depths(), max_slots)
-  if not layouts.has(:complete) { warn_of_no_padding(ensemble, max_slots) }
-
   agreement.checked_scores(ensemble.trees, layouts, rows) catch disagreement {
     fail Failure { fault: :disagreement, message: "{ensemble.name}: {disagreement}" }
   }
 }
 
-fn warn_of_no_padding(ensemble: Ensemble, max_slots: Size) {
+fn warn_if_unpadded(ensemble: Ensemble, max_slots: Size) {
+  if forests.layouts_for(ensemble.depths(), max_slots).has(:complete) { return }
+
   reason = match forests.total_slots(ensemble.depths()) {
     some(total) => "it needs {total} slots, and --max-slots is {max_slots}"
     none => "a tree of depth {ensemble.depth()} is too deep to pad"

@@ -1,4 +1,5 @@
 // Times an ensemble in each layout, across tree depths and batch sizes.
+import random
 import extra/timing
 import ./batches { Batch }
 import ./forests { Forest, Layout }
@@ -10,7 +11,10 @@ import ./trees { FeatureCount }
 pub const sample_rows = 4096
 
 const usual_batch_sizes: List<BatchSize> = [1, 16, 256, 4096]
-const rounds = 25
+
+// A layout starts each turn with its trees out of the cache, so with more rounds, and shorter
+// turns, large ensembles measure slower than they are.
+const rounds = 12
 
 pub type BatchSize = Int where it >= 1
 
@@ -30,19 +34,28 @@ pub data Trial { depth: Size, batch_size: BatchSize, timings: List<Timing> } whe
 
 pub fn Trial.nanos_per_row(self, timed: Timing) -> F64 { timed.case.median() / F64(@batch_size) }
 
-// Returns the trials in order of depth and then of batch size, so the uncut trees come last.
-pub fn measure(ensemble: Ensemble, rows: Batch, plan: Plan) -> List<Trial> {
+// The rows that are timed, and the sizes of the batches that they're cut into.
+pub type Sample { width: FeatureCount, keys: List<Key>, batch_sizes: List<BatchSize> }
+
+pub fn Sample.new(take rows: Batch, plan: Plan) -> Sample {
   require rows.row_count >= 1, plan.batch_sizes.all(size => size <= rows.row_count)
 
   batch_sizes = plan.batch_sizes_for(rows.row_count)
-  sample = rows.sample(max(sample_rows, batch_sizes[batch_sizes.size - 1]))
+  keys = rows.sample(max(sample_rows, batch_sizes[batch_sizes.size - 1]))
+  Sample { width: rows.width, keys, batch_sizes }
+}
 
+// Returns the trials in order of depth and then of batch size, so the uncut trees come last.
+pub fn measure(ensemble: Ensemble, sample: Sample, plan: Plan) -> List<Trial> {
   var trials = List<Trial>()
   for depth in plan.depths_for(ensemble.depth()) {
     built = lay_out(ensemble, depth, plan.max_slots)
-    for batch_size in batch_sizes {
-      timings =
-        time_forests(built, whole_batches(rows.width, sample, batch_size), plan.time_per_case)
+    for batch_size in sample.batch_sizes {
+      timings = time_forests(
+        built,
+        whole_batches(sample.width, sample.keys, batch_size),
+        plan.time_per_case,
+      )
       trials.push(Trial { depth, batch_size, timings })
     }
   }
@@ -87,16 +100,34 @@ fn sorted_without_repeats<T: Ordered + Equal + Copy>(numbers: [T]) -> List<T> {
   sorted
 }
 
+// They're shuffled, so that a layout that only gets through some of them still sees a fair spread.
 fn whole_batches(width: FeatureCount, keys: [Key], size: BatchSize) -> List<Batch> {
-  List.filled_by(keys.size / (size * width), index => Batch(width, keys.chunk(index, size * width)))
+  var batches = List.filled_by(
+    keys.size / (size * width),
+    index => Batch(width, keys.chunk(index, size * width)),
+  )
+  var rng = random.new(0)
+  rng.shuffle(edit batches)
+  batches
 }
 
-// The layouts take turns within each round, so a busy moment on the machine slows them all.
+// The layouts take turns within each round, so a busy moment on the machine slows them all. Each
+// goes on from the batch where its last turn ended. If every turn had to score all of the batches,
+// timing would take several times as long as was asked.
 fn time_forests(built: [Forest], batches: [Batch], time_per_case: Duration) -> List<Timing> {
-  inputs = timing.inputs(batches)
+  one_call = timing.inputs([0])
+  var positions = List<Size>.filled(built.size, 0)
   report = timing.run(timing.Options { time_per_case, rounds }, (edit bench) => {
-    for forest in built {
-      bench.time(forest.layout.name, inputs, batch => forest.score(batch))
+    for index, forest in built {
+      bench.time(forest.layout.name, one_call, _ => {
+        positions[index] = if positions[index] + 1 < batches.size {
+          positions[index] + 1
+        } else {
+          0
+        }
+
+        forest.score(batches[positions[index]])
+      })
     }
   })
 

@@ -27,7 +27,7 @@ test "only full batches are timed" {
 
 test "every depth is timed at every batch size, in each layout that fits there" {
   ensemble = Ensemble { name: "a", trees: packed_chains([1, 10]) }
-  trials = measure(ensemble, Batch(1, zeros(20)), Plan { ..usual, depths: [3] })
+  trials = measure(ensemble, Sample(Batch(1, zeros(20)), usual), Plan { ..usual, depths: [3] })
   expect trials.map(trial => (trial.depth, trial.batch_size))
     == [(3, 1), (3, 16), (10, 1), (10, 16)]
   expect trials[1].timings.map(timed => timed.layout) == [:linked, :breadth_first, :complete]
