@@ -6,6 +6,8 @@ import ./blocks { Block }
 import ./rows
 import ./trees { FeatureCount }
 
+const byte_order_mark = "\u{feff}"
+
 // Lines are numbered from 1.
 pub data BadRow { line: Int, problem: rows.BadRow }
 
@@ -28,12 +30,6 @@ pub fn read_rows(take reader: io.Reader, width: FeatureCount) -> Batch fails io.
 }
 
 fn Source.next(edit self) -> Piece? {
-  if @reader.position() == 0
-      and @reader.fill(3) >= 3
-      and @reader.buffered().starts_with("\u{feff}") {
-    @reader.skip(3)
-  }
-
   first_line = @line_count + 1
   last_line = @line_count + @lines_per_piece
   var text = List<u8>()
@@ -51,6 +47,10 @@ fn Source.next(edit self) -> Piece? {
   }
 
   if (try text.last()) != '\n' { text.push('\n') }
+  if first_line == 1 and text.starts_with(byte_order_mark) {
+    text.remove_range(0, byte_order_mark.size)
+  }
+
   Piece { first_line, text }
 }
 
