@@ -31,16 +31,32 @@ Disagreement is Shown {
 // Returns each row's score, if all the layouts agree on every leaf.
 pub fn checked_scores(packed: [PackedTree], layouts: [Layout], rows: Batch) -> List<F32>
     fails Disagreement {
-  var totals = List.filled(rows.row_count, F32(0)), done = 0
-  while done < packed.size {
-    count = grove_size(packed[done..], layouts.has(:complete))
-    sources = parallel.map(packed[done..done + count], tree => tree.unpack())
-    built = parallel.map(layouts, layout => Forest(layout, sources))
-    Grove { first_tree: done + 1, sources, built }.check(rows, edit totals)
-    done += count
+  var totals = List.filled(rows.row_count, F32(0))
+  var grove = lay_out_grove(packed, 0, layouts), finished: Grove? = none
+  while grove is some(current) {
+    // Dropping a grove is work for one core, so it's done while the others check the next.
+    (_, next) = parallel.both_complete(
+      () => current.check(rows, edit totals),
+      () => {
+        finished = none
+        lay_out_grove(packed, current.trees_before + current.sources.size, layouts)
+      },
+    )
+
+    finished = replace(edit grove, next)
   }
 
   totals
+}
+
+// Returns none if no trees are left.
+fn lay_out_grove(packed: [PackedTree], trees_before: Size, layouts: [Layout]) -> Grove? {
+  rest = packed[trees_before..]
+  if rest.is_empty() { return none }
+
+  sources = parallel.map(rest[..grove_size(rest, layouts.has(:complete))], tree => tree.unpack())
+  built = layouts.map(layout => Forest(layout, sources))
+  Grove { trees_before, sources, built }
 }
 
 fn grove_size(packed: [PackedTree], is_padded: Bool) -> Size {
@@ -58,7 +74,7 @@ fn grove_size(packed: [PackedTree], is_padded: Bool) -> Size {
 }
 
 // Some of an ensemble's trees, with a forest of them in each layout.
-data Grove { first_tree: Int, sources: List<Tree>, built: List<Forest> }
+data Grove { trees_before: Size, sources: List<Tree>, built: List<Forest> }
 
 // Adds the trees' scores to each row's total. Nothing is timed, so this uses all cores.
 fn Grove.check(self, rows: Batch, edit totals: [F32]) fails Disagreement {
@@ -97,7 +113,7 @@ fn Grove.check_block(self, block: Block, first_row: Int, edit totals: [F32]) {
       for index, forest in @built {
         leaf = found[index][start + row]
         if slots.leaf_in(leaf).node != expected.node {
-          fail Disagreement.wrong_leaf(forest.layout, first_row + row, @first_tree + tree)
+          fail Disagreement.wrong_leaf(forest.layout, first_row + row, @trees_before + tree + 1)
         }
 
         if leaf != slots.of_leaf(expected) {

@@ -9,7 +9,7 @@ fn counting_rows() -> Batch { samples.batch_of(samples.counting_rows(4600, 4600)
 
 fn check(sources: [Tree], built: [Forest]) {
   var totals = List.filled(4600, F32(0))
-  Grove { first_tree: 1, sources, built }.check(counting_rows(), edit totals)
+  Grove { trees_before: 0, sources, built }.check(counting_rows(), edit totals)
 }
 
 test "layouts that agree give each row's score" {
