@@ -38,7 +38,7 @@ pub fn checked_scores(packed: [PackedTree], layouts: [Layout], rows: Batch) -> L
     (_, next) = parallel.both_complete(
       () => current.check(rows, edit totals),
       () => {
-        finished = none
+        _ = finished.take()
         lay_out_grove(packed, current.trees_before + current.sources.size, layouts)
       },
     )

@@ -6,7 +6,7 @@ import cpu/simd512
 import ./blocks { Block }
 import ./slots { Key, Slot, lanes, number_of, turn, word_of }
 import ./tiles { Lanes, max_stragglers }
-import ./trees { FeatureCount, Leaf, Tree }
+import ./trees { Tree }
 
 // A bit of the word that no split sets.
 const leaf_flag: u32 = 2
@@ -15,7 +15,6 @@ const leaf_flag: u32 = 2
 // in the exported tree. The link is in the word, from bit `link_shift` up. If a tree has too many
 // features and nodes for both to fit there, its links are in `wide_links`, and it's walked singly.
 pub type BreadthFirstTree {
-  pub readonly feature_count: FeatureCount,
   depth: Size,
   cells: List<Slot>,
   link_shift: Shift,
@@ -46,13 +45,7 @@ pub fn BreadthFirstTree.new(tree: Tree) -> BreadthFirstTree {
     cells.push(if is_wide { slot } else { slot | (u64(link) << link_shift) })
   }
 
-  BreadthFirstTree {
-    feature_count: tree.feature_count,
-    depth: tree.depth,
-    cells,
-    link_shift,
-    wide_links,
-  }
+  BreadthFirstTree { depth: tree.depth, cells, link_shift, wide_links }
 }
 
 inline fn is_split(word: u32) -> Bool { word & leaf_flag == 0 }

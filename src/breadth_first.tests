@@ -31,7 +31,7 @@ test "a missing feature follows each node's own default" {
 test "a deep tree takes one cell for each node" {
   expect BreadthFirstTree(chain(1000)).cells.size == 2001
   expect samples.leaves_by([chain(1000)], [[F32.nan()]], lay_out_and_walk)
-    == [[Leaf { node: 2000, score: 1000.0 }]]
+    == [[trees.Leaf { node: 2000, score: 1000.0 }]]
 }
 
 // With 2^24 features, a word only has room to link four nodes. The trees ask about the first three.

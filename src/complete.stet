@@ -6,7 +6,7 @@ import cpu/simd512
 import ./blocks { Block }
 import ./slots { Key, Slot, lanes, number_of, turn, word_of }
 import ./tiles
-import ./trees { FeatureCount, Leaf, Tree }
+import ./trees { Leaf, Tree }
 
 // One level more, and slots couldn't be numbered in a signed 32-bit lane.
 pub const max_depth = 30
@@ -17,7 +17,7 @@ type Depth = Int where 0 <= it <= max_depth
 const padding: Slot = 0
 
 // The last level has the leaves, and the levels above it have splits and padding.
-pub type CompleteTree { pub readonly feature_count: FeatureCount, depth: Depth, slots: List<Slot> }
+pub type CompleteTree { depth: Depth, slots: List<Slot> }
   claim @slots.size == (1 << (@depth + 1)) - 1
 
 // How many slots a tree of this depth takes, or none if it's too deep for this layout.
@@ -31,25 +31,25 @@ pub fn CompleteTree.new(tree: Tree) -> CompleteTree {
   tested claim is_unfolding(result.slots, 0, tree, 0)
 
   var filled = List.filled((1 << (tree.depth + 1)) - 1, padding)
+  fill_in(tree, 0, 0, edit filled)
+  CompleteTree { depth: tree.depth, slots: filled }
+}
 
-  // Where each node is in its level. A parent comes before its children, and places them.
-  var places = List<Size>.filled(tree.nodes.size, 0)
-  for at, node in tree.nodes {
-    match node {
-      :leaf(score) => {
-        copies = 1 << (tree.depth - tree.depths[at])
-        edit last_level = filled[(1 << tree.depth) - 1..]
-        last_level.chunk(places[at], copies).fill(slots.of_leaf(Leaf { node: u32(at), score }))
-      }
-      :split(rule, left, right) => {
-        filled[(1 << tree.depths[at]) - 1 + places[at]] = slots.of_rule(rule)
-        places[left] = 2 * places[at]
-        places[right] = 2 * places[at] + 1
-      }
+// Writes the node `origin`, which has this place in its level, and all that's below it. The padding
+// is there already, so a leaf only has to fill its part of the last level.
+fn fill_in(tree: Tree, origin: Size, place: Size, edit filled: [Slot]) {
+  match tree.nodes[origin] {
+    :leaf(score) => {
+      copies = 1 << (tree.depth - tree.depths[origin])
+      edit last_level = filled[(1 << tree.depth) - 1..]
+      last_level.chunk(place, copies).fill(slots.of_leaf(Leaf { node: u32(origin), score }))
+    }
+    :split(rule, left, right) => {
+      filled[(1 << tree.depths[origin]) - 1 + place] = slots.of_rule(rule)
+      fill_in(tree, left, 2 * place, edit filled)
+      fill_in(tree, right, 2 * place + 1, edit filled)
     }
   }
-
-  CompleteTree { feature_count: tree.feature_count, depth: tree.depth, slots: filled }
 }
 
 // Whether slot `at` and all below it stand for the tree's node `origin` and all below that. Padding

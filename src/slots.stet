@@ -58,3 +58,12 @@ pub inline fn turn(word: u32, limit: u32, key: Key) -> u32 { u32(Int(key -% (wor
 pub inline fn prefetch_all<T: Plain>(items: [T]) {
   for at in 0..items.size by 8 { items.prefetch(at) }
 }
+
+// A split sends a missing value in its default direction, and asks about the rule's own feature.
+pub proof fn missing_follows_default(rule: Rule, value: F32) {
+  require rule.feature < max_features, value.is_nan()
+
+  spec slot = of_rule(rule)
+  claim turn(word_of(slot), number_of(slot), key_of(value)) == Int(rule.missing is :right)
+  claim word_of(slot) / lanes == rule.feature and column_of(word_of(slot)) == rule.feature * lanes
+}
