@@ -91,7 +91,10 @@ fn Grove.check_block(self, block: Block, first_row: Int, edit totals: [F32]) {
   height = block.height()
   step = min(forests.group_size(block), @sources.size)
   var found = @built.map(_ => List.filled(step * height, Slot(0)))
-  spot_checked = block.row(0)
+
+  // This moves on with each block and grove, so that every lane of a tile gets its turn.
+  spot = (first_row / block.row_count + @trees_before) % block.row_count
+  spot_values = block.row(spot)
   for first in 0..@sources.size by step {
     end = min(first + step, @sources.size)
     size = (end - first) * height
@@ -100,12 +103,12 @@ fn Grove.check_block(self, block: Block, first_row: Int, edit totals: [F32]) {
     }
 
     // The plain walk is far slower than the layouts, so it's only asked about one row. If they
-    // differ on one, it says which is wrong. Otherwise it spot-checks the first.
+    // differ on one, it says which is wrong. Otherwise it is a spot check.
     for tree in first..end {
       start = (tree - first) * height
-      row = first_disputed(found, start, block.row_count) else 0
-      expected = if row == 0 {
-        walk(@sources[tree], spot_checked)
+      row = first_disputed(found, start, block.row_count) else spot
+      expected = if row == spot {
+        walk(@sources[tree], spot_values)
       } else {
         walk(@sources[tree], block.row(row))
       }

@@ -93,6 +93,10 @@ boosted = [random_tree(8, 0.05) for _ in range(300)]
 check_scores(boosted, rows, every=97)
 check_bench(boosted[:100], rows)
 
+# The program only compares a few rows with its plain walk, so every one is compared here.
+uneven = [random_tree(15, 0.3) for _ in range(40)]
+check_scores(uneven, rows[:9000])
+
 edge_rows = rows[:100] + [[None] * FEATURES]
 check_scores([chain(22)], edge_rows)
 check_scores([chain(300_000)], edge_rows, warning="too deep to pad")
