@@ -3,8 +3,8 @@
 import parallel
 import ./batches { Batch }
 import ./blocks { Block }
-import ./forests { Forest, Layout }
 import ./complete
+import ./forests { Forest, Layout }
 import ./packing { PackedTree }
 import ./slots { Slot }
 import ./trees { Tree, walk }
@@ -103,7 +103,7 @@ fn Grove.check_block(self, block: Block, first_row: Int, edit totals: [F32]) {
     }
 
     // The plain walk is far slower than the layouts, so it's only asked about one row. If they
-    // differ on one, it says which is wrong. Otherwise it is a spot check.
+    // differ on one, it says which is wrong. Otherwise it's a spot check.
     for tree in first..end {
       start = (tree - first) * height
       row = first_disputed(found, start, block.row_count) else spot

@@ -191,7 +191,7 @@ simd fn Top.walk_tile(self, tile: [Key], rows: u64, edit leaves: [Slot]) {
   for k in 0..lanes { leaves[k] = slots.pack(exit_words[k], exit_numbers[k]) }
 
   var is_split: Lanes = [0; lanes], nodes = [@exits[0]; lanes]
-  for k in 0..lanes { is_split[k] = (@exit_is_split >> (at[k] & 31)) & 1 }
+  for k in 0..lanes { is_split[k] = (@exit_is_split >> at[k]) & 1 }
   for k in 0..lanes { nodes[k] = @exits[Int(at[k])] }
 
   var unfinished = rows & tiles.mask_where(is_split, flag => flag != 0)

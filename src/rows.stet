@@ -101,10 +101,10 @@ inline fn short_decimal(text: [u8], start: Size, end: Size) -> F32? {
   point = (bytes >> 4) & each_byte
   has_point = u64(Int(point != 0))
   before = point - has_point
-  digits = (bytes & ~(before | (point *% 0xff))) | ((bytes & before) <<% 8)
+  digits = (bytes & ~(before | (point * 0xff))) | ((bytes & before) <<% 8)
   is_valid = ((digits | (digits +% each_byte * 6)) & (each_byte * 0xf0) == 0)
     & (point & before == 0)
-    & (bytes & (point *% 0xff) == point * ('.' ^ '0'))
+    & (bytes & (point * 0xff) == point * ('.' ^ '0'))
     & (size > Int(has_point))
   if not is_valid { return none }
 
