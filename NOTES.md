@@ -10,6 +10,9 @@
 - **What does "across tree depths" mean for a trained ensemble,** whose trees mostly have one depth?
   The same trees are also timed cut short at smaller depths. Only the uncut trees decide the
   recommendation.
+- **Does every row have to be checked against the plain walk too?** The spec only asks that the
+  layouts agree, and the plain walk would take longer than all three together. So they're compared
+  with each other for every row, and with the plain walk for one row in each block of up to 4,096.
 
 ## Rules that must always hold
 1. For every row, all three layouts reach the same leaf of each tree, and so give the same score.
@@ -31,6 +34,9 @@
 - A blank line among the rows is a row with one missing field, so it's a mistake unless the model has
   one feature. Fields can't be quoted.
 - Every row is checked, but only 4,096 evenly spaced ones are timed, or as many as the largest batch.
+  Their batches are timed in a shuffled order, and a layout that's too slow to finish them in
+  `--time` is timed on those that it reaches.
+- `bench` checks every ensemble before it prints anything.
 - Rows are never repeated to fill a batch. A usual batch size that's more than the rows is skipped,
   and one that `--batch` asks for is refused.
 - A `--depth` that isn't less than the ensemble's own adds nothing. The uncut trees are always timed.
