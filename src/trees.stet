@@ -98,7 +98,6 @@ pub fn Tree.new(take nodes: List<Node>, feature_count: FeatureCount) -> Tree fai
   // Below the root, a depth of 0 means that no split has pointed to the node yet.
   var depths = List<Size>.filled(nodes.size, 0)
   for at, node in nodes {
-    invariant depths[0] == 0
     invariant every i in 1..nodes.size {
       if i < at or depths[i] != 0 { has_parent(nodes, i) }
     }
