@@ -41,6 +41,7 @@ pub type Tree {
   claim every depth in @depths { depth <= @depth }
   claim every at in 0..@nodes.size { is_sound(@nodes, @depths, @feature_count, at) }
   claim every at in 1..@nodes.size { has_parent(@nodes, at) }
+  claim shares_no_child(@nodes)
 
 // A split reads a feature that rows have, and its children come later and are one level down.
 pub spec fn is_sound(nodes: [Node], depths: [Size], feature_count: Int, at: Int) -> Bool {
@@ -55,10 +56,35 @@ pub spec fn is_sound(nodes: [Node], depths: [Size], feature_count: Int, at: Int)
 }
 
 // With `is_sound`, this makes each depth the length of a real path from the root.
-spec fn has_parent(nodes: [Node], at: Int) -> Bool {
-  any node in nodes {
-    node is :split(_, left, right) and (left == at or right == at)
+pub spec fn has_parent(nodes: [Node], at: Int) -> Bool {
+  any node in nodes { has_child(node, at) }
+}
+
+pub spec fn has_child(node: Node, at: Int) -> Bool {
+  node is :split(_, left, right) and (left == at or right == at)
+}
+
+// No node is the child of two splits, or both children of one.
+pub spec fn shares_no_child(nodes: [Node]) -> Bool {
+  every at, node in nodes {
+    if node is :split(_, left, right) {
+      left != right and every earlier in 0..at {
+        not has_child(nodes[earlier], left) and not has_child(nodes[earlier], right)
+      }
+    }
   }
+}
+
+// What README.md asks of a tree's nodes.
+spec fn is_valid(nodes: [Node], feature_count: Int) -> Bool {
+  nodes.size <= max_nodes
+    and shares_no_child(nodes)
+    and (every at in 1..nodes.size { has_parent(nodes, at) })
+    and every at, node in nodes {
+      if node is :split(rule, left, right) {
+        rule.feature < feature_count and at < left < nodes.size and at < right < nodes.size
+      }
+    }
 }
 
 // Why a list of nodes isn't a tree, and the index of the node that's at fault.
@@ -78,6 +104,8 @@ spec fn points_outside(node: Node, node_count: Int) -> Bool {
 
 pub fn Tree.new(take nodes: List<Node>, feature_count: FeatureCount) -> Tree fails Flaw {
   require nodes.size >= 1
+  claim succeeds == is_valid(old nodes, feature_count)
+  claim never panics
   claim if succeeds {
     identical(result.nodes, old nodes) and result.feature_count == feature_count
   }
@@ -99,8 +127,12 @@ pub fn Tree.new(take nodes: List<Node>, feature_count: FeatureCount) -> Tree fai
   var depths = List<Size>.filled(nodes.size, 0)
   for at, node in nodes {
     invariant every i in 1..nodes.size {
-      if i < at or depths[i] != 0 { has_parent(nodes, i) }
+      (depths[i] != 0) == any parent in 0..at { has_child(nodes[parent], i) }
     }
+
+    invariant every i in 1..at { depths[i] != 0 }
+    invariant every depth in depths { depth <= at }
+    invariant shares_no_child(nodes[..at])
 
     if at > 0 and depths[at] == 0 { fail Flaw { node: at, problem: :unreachable } }
     :split(rule, left, right) = node else continue
