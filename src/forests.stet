@@ -5,6 +5,7 @@ import ./blocks { Block }
 import ./breadth_first { BreadthFirstTree }
 import ./complete { CompleteTree }
 import ./linked { LinkedTree }
+import ./reference
 import ./slots { Slot }
 import ./trees { FeatureCount, Tree }
 

@@ -28,7 +28,11 @@ pub inline fn pack(word: u32, number: u32) -> Slot { u64(word) | (u64(number) <<
 pub inline fn word_of(slot: Slot) -> u32 { u32(slot & 0xffff_ffff) }
 pub inline fn number_of(slot: Slot) -> u32 { u32(slot >> 32) }
 
-pub fn of_leaf(leaf: Leaf) -> Slot { pack(leaf.node, leaf.score.bits()) }
+pub fn of_leaf(leaf: Leaf) -> Slot {
+  claim identical(leaf_in(result), leaf)
+
+  pack(leaf.node, leaf.score.bits())
+}
 
 pub inline fn leaf_in(slot: Slot) -> Leaf {
   Leaf { node: word_of(slot), score: F32.from_bits(number_of(slot)) }
@@ -36,6 +40,7 @@ pub inline fn leaf_in(slot: Slot) -> Leaf {
 
 pub fn of_rule(rule: Rule) -> Slot {
   require rule.feature < max_features
+  claim word_of(result) == rule.feature * lanes + Int(rule.missing is :right)
 
   missing_right = u32(Int(rule.missing is :right))
   limit = if rule.threshold.is_nan() {
@@ -66,4 +71,32 @@ pub proof fn missing_follows_default(rule: Rule, value: F32) {
   spec slot = of_rule(rule)
   claim turn(word_of(slot), number_of(slot), key_of(value)) == Int(rule.missing is :right)
   claim word_of(slot) / lanes == rule.feature and column_of(word_of(slot)) == rule.feature * lanes
+}
+
+// A split sends a key the way that the plain comparison sends its value.
+pub proof fn keys_turn_as_values(rule: Rule, row: [F32]) {
+  require rule.feature < row.size <= max_features
+
+  spec slot = of_rule(rule)
+  claim turn(word_of(slot), number_of(slot), key_of(row[rule.feature]))
+    == Int(rule.side(row) is :right)
+
+  spec value = row[rule.feature]
+  if not value.is_nan() { key_is_inside(value) }
+  if not rule.threshold.is_nan() { key_is_inside(rule.threshold) }
+  if not value.is_nan() and not rule.threshold.is_nan() { keys_are_in_order(value, rule.threshold) }
+}
+
+proof fn keys_are_in_order(a: F32, b: F32) {
+  require not a.is_nan(), not b.is_nan()
+  claim (key_of(a) >= key_of(b)) == (a >= b)
+
+  prove (a < b) == ((a + 0.0).ordered_bits() < (b + 0.0).ordered_bits())
+  prove (a >= b) == not a < b
+}
+
+// No value's key is a missing one's, whether or not that has wrapped around.
+proof fn key_is_inside(value: F32) {
+  require not value.is_nan()
+  claim 0 < key_of(value) < u32.max_value()
 }

@@ -158,14 +158,32 @@ fn adopt(edit depths: [Size], parent: Size, child: Size) {
   depths[child] = depths[parent] + 1
 }
 
-// The plain walk, node by node. It defines the leaf that a row reaches.
+// The leaf that a row reaches from node `at`.
+pub spec fn leaf_below(tree: Tree, at: Int, row: [F32]) -> Leaf {
+  require 0 <= at < tree.nodes.size, row.size == tree.feature_count
+  decreases tree.nodes.size - at
+
+  match tree.nodes[at] {
+    :leaf(score) => Leaf { node: u32(at), score }
+    :split(rule, left, right) => {
+      value = row[rule.feature]
+      goes_left = if value.is_nan() { rule.missing is :left } else { not value >= rule.threshold }
+      leaf_below(tree, if goes_left { left } else { right }, row)
+    }
+  }
+}
+
+// The plain walk, node by node.
 pub fn walk(tree: Tree, row: [F32]) -> Leaf {
   require row.size == tree.feature_count
+  claim identical(result, leaf_below(tree, 0, row))
   claim never panics
   claim terminates
 
   var at = 0
   loop {
+    invariant identical(leaf_below(tree, at, row), leaf_below(tree, 0, row))
+
     match tree.nodes[at] {
       :leaf(score) => return Leaf { node: u32(at), score }
       :split(rule, left, right) => at = if rule.side(row) is :left { left } else { right }
