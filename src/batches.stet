@@ -8,20 +8,44 @@ pub type Batch {
   pub readonly row_count: Size = 0,
   pub readonly blocks: List<Block> = [],
 }
+  claim every block in @blocks { block.width == @width }
+  claim @row_count == rows_of(@blocks).size
+
+// The keys of each of these blocks' rows, in order.
+pub spec fn rows_of(blocks: [Block]) -> [[Key]] { blocks.flat_map(block => block.rows()) }
+
+pub spec fn Batch.rows(self) -> [[Key]] { rows_of(@blocks) }
 
 // `keys` has one row after another.
 pub fn Batch.new(width: FeatureCount, keys: [Key]) -> Batch {
   require keys.size % width == 0
+  claim result.width == width and result.row_count == keys.size / width
+  claim every index, row in result.rows() { row == keys.chunk(index, width) }
 
-  Batch {
-    width,
-    row_count: keys.size / width,
-    blocks: keys.chunks(blocks.capacity(width) * width).map(part => Block(width, part)),
+  row_count = keys.size / width
+  var batch = Batch { width }
+  while batch.row_count < row_count {
+    invariant batch.width == width and batch.row_count <= row_count
+    invariant every index, row in batch.rows() { row == keys.chunk(index, width) }
+
+    first = copy batch.row_count
+    end = min(first + blocks.capacity(width), row_count)
+    part = keys[first * width..end * width]
+    block = Block(width, part)
+    prove block.row_count == end - first
+    prove every row in 0..end - first { block.keys_of(row) == keys.chunk(first + row, width) } by {
+      prove part.chunk(row, width) == keys.chunk(first + row, width)
+    }
+
+    batch.push(block)
   }
+
+  batch
 }
 
 pub fn Batch.push(edit self, take block: Block) {
   require block.width == @width
+  claim @rows() == (old self).rows() + block.rows()
 
   @row_count += block.row_count
   @blocks.push(block)

@@ -21,20 +21,75 @@ pub fn capacity(width: FeatureCount) -> RowCount {
   ((1 << 20) / (width * lanes)).clamp(1, 64) * lanes
 }
 
+// The keys of the row in one of a tile's lanes.
+pub spec fn row_in(tile: [Key], lane: Int) -> [Key] {
+  opaque
+
+  require 0 <= lane < lanes
+  claim result.size == tile.size / lanes
+  claim every feature in 0..result.size { result[feature] == tile[feature * lanes + lane] }
+
+  range_list(0, tile.size / lanes).map(feature => tile[feature * lanes + lane])
+}
+
+// The keys of one of the block's rows, or of one that fills up its last tile.
+pub spec fn Block.keys_of(self, row: Int) -> [Key] {
+  opaque
+
+  require 0 <= row < @height()
+  claim result.size == @width
+
+  if @is_tiled() {
+    row_in(@keys.chunk(row / lanes, lanes * @width), row % lanes)
+  } else {
+    @keys.chunk(row, @width)
+  }
+}
+
+pub spec fn Block.rows(self) -> [[Key]] {
+  claim result.size == @row_count
+  claim every row in 0..@row_count { result[row] == @keys_of(row) }
+
+  range_list(0, @row_count).map(row => @keys_of(row))
+}
+
 // `keys` has one row after another.
 pub fn Block.new(width: FeatureCount, keys: [Key]) -> Block {
   require keys.size % width == 0, 1 <= keys.size / width <= capacity(width)
+  claim result.width == width and result.row_count == keys.size / width
+  claim every row in 0..result.row_count { result.keys_of(row) == keys.chunk(row, width) }
 
   row_count = keys.size / width
   if row_count < min_tiled_rows { return Block { width, row_count, keys } }
 
   var tiles = List.filled(height_for(row_count) * width, Key(0))
   for row in 0..row_count {
-    edit tile = tiles.chunk(row / lanes, lanes * width)
-    for feature, key in keys.chunk(row, width) { tile[feature * lanes + row % lanes] = key }
+    invariant tiles.size == height_for(row_count) * width
+    invariant every done in 0..row {
+      row_in(tiles.chunk(done / lanes, lanes * width), done % lanes) == keys.chunk(done, width)
+    }
+
+    spec before = tiles
+    put_row(edit tiles.chunk(row / lanes, lanes * width), row % lanes, keys.chunk(row, width))
+    prove every index in 0..row / lanes {
+      tiles.chunk(index, lanes * width) == before.chunk(index, lanes * width)
+    }
   }
 
   Block { width, row_count, keys: tiles }
+}
+
+inline fn put_row(edit tile: [Key], lane: Size, row: [Key]) {
+  proved require lane < lanes, tile.size == lanes * row.size
+  claim row_in(tile, lane) == row
+  claim every other in 0..lane { row_in(tile, other) == row_in(old tile, other) }
+
+  for feature, key in row {
+    invariant every done in 0..feature { tile[done * lanes + lane] == row[done] }
+    invariant every at in 0..tile.size { at % lanes == lane or tile[at] == (old tile)[at] }
+
+    tile[feature * lanes + lane] = key
+  }
 }
 
 fn height_for(row_count: RowCount) -> Size {
@@ -48,15 +103,25 @@ pub fn Block.is_tiled(self) -> Bool { @row_count >= min_tiled_rows }
 
 pub fn Block.tile_count(self) -> Size { @height() / lanes }
 
-pub inline fn Block.tile(self, index: Size) -> [Key] { @keys.chunk(index, lanes * @width) }
+pub inline fn Block.tile(self, index: Size) -> [Key] {
+  proved require index < @tile_count()
+  claim result.size == lanes * @width
+  claim every lane in 0..lanes { row_in(result, lane) == @keys_of(index * lanes + lane) }
+  claim never panics
+
+  @keys.chunk(index, lanes * @width)
+}
 
 // A bit for each of a tile's rows, leaving out those that only fill it up.
 pub inline fn Block.rows_in(self, tile: Size) -> u64 {
+  proved require tile * lanes < @row_count
+  claim every lane in 0..lanes { has_bit(result, lane) == (tile * lanes + lane < @row_count) }
+
   u64.max_value() >> max((tile + 1) * lanes - @row_count, 0)
 }
 
 // Where a row's first key is.
-pub inline fn Block.start_of(self, row: Size) -> Size {
+inline fn Block.start_of(self, row: Size) -> Size {
   if @is_tiled() { row / lanes * lanes * @width + row % lanes } else { row * @width }
 }
 
@@ -65,7 +130,24 @@ pub inline fn Block.spacing(self) -> Size {
   if @is_tiled() { lanes } else { 1 }
 }
 
+// Whether a row's keys are this far apart, from the start of `keys`.
+pub spec fn starts_row(keys: [Key], spacing: Int, row: [Key]) -> Bool {
+  every feature in 0..row.size { keys.get(feature * spacing) == row[feature] }
+}
+
+// The keys from a row's first one on.
+pub inline fn Block.keys_from(self, row: Size) -> [Key] {
+  proved require row < @row_count
+  claim starts_row(result, @spacing(), @keys_of(row))
+  claim never panics
+
+  proof unfold @keys_of(row)
+  @keys[@start_of(row)..]
+}
+
 pub inline fn Block.key(self, row: Size, feature: Size) -> Key {
+  claim if row < @row_count and feature < @width { result == @keys_of(row)[feature] }
+
   @keys[@start_of(row) + feature * @spacing()]
 }
 

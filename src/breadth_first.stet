@@ -96,7 +96,7 @@ fn walk_singly(group: [BreadthFirstTree], block: Block, edit leaves: [Slot]) {
   spacing = block.spacing()
   var reached = List.filled(group.size, u32(0)), unfinished = List<Size>.filled(group.size, 0)
   for row in 0..block.row_count {
-    keys = block.keys[block.start_of(row)..]
+    keys = block.keys_from(row)
     reached.fill(0)
     var count = 0
     for index, tree in group {
