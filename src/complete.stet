@@ -1,6 +1,8 @@
 // The complete layout. Slot i's children are slots 2i + 1 and 2i + 2, so none has to be stored. A
 // leaf above the last level is padded with copies of itself, so every row takes `depth` steps and
 // no step has to branch on its data.
+part proofs/complete
+
 import cpu/simd
 import cpu/simd512
 import ./blocks { Block }
@@ -17,8 +19,29 @@ type Depth = Int where 0 <= it <= max_depth
 const padding: Slot = 0
 
 // The last level has the leaves, and the levels above it have splits and padding.
-pub type CompleteTree { depth: Depth, slots: List<Slot> }
-  claim @slots.size == (1 << (@depth + 1)) - 1
+pub type CompleteTree { depth: Depth, slots: List<Slot>, pub readonly source: ProofOnly<Tree> }
+  claim @depth == @source.depth and @slots.size == (1 << (@depth + 1)) - 1
+  claim every at, slot in @slots { slot == slot_for(@source, at) }
+
+// The node that slot `at` stands for. Padding stands for the same leaf as its parent.
+spec fn origin_of(tree: Tree, at: Int) -> Int {
+  claim 0 <= result < tree.nodes.size
+
+  if at <= 0 { return 0 }
+  parent = origin_of(tree, (at - 1) / 2)
+  :split(_, left, right) = tree.nodes[parent] else return parent
+  if at % 2 == 1 { left } else { right }
+}
+
+// What belongs in slot `at`.
+spec fn slot_for(tree: Tree, at: Int) -> Slot {
+  origin = origin_of(tree, at)
+  match tree.nodes[origin] {
+    :leaf(_) if at < (1 << tree.depth) - 1 => padding
+    :leaf(score) => slots.of_leaf(Leaf { node: u32(origin), score })
+    :split(rule, _, _) => slots.of_rule(rule)
+  }
+}
 
 // How many slots a tree of this depth takes, or none if it's too deep for this layout.
 pub fn slot_count(depth: Size) -> Size? {
@@ -28,19 +51,38 @@ pub fn slot_count(depth: Size) -> Size? {
 pub fn CompleteTree.new(tree: Tree) -> CompleteTree {
   require tree.depth <= max_depth
   claim result.slots.size == (1 << (tree.depth + 1)) - 1
-  tested claim is_unfolding(result.slots, 0, tree, 0)
+  claim is_unfolding(result.slots, 0, tree, 0)
+  claim identical(result.source, tree)
+  claim never panics except ["deep recursion"]
+  claim terminates
 
   var filled = List.filled((1 << (tree.depth + 1)) - 1, padding)
   fill_in(tree, 0, 0, edit filled)
-  CompleteTree { depth: tree.depth, slots: filled }
+  prove every at in 0..filled.size { is_under(at, 0) }
+  proof unfolds(filled, 0, tree, 0)
+  CompleteTree { depth: tree.depth, slots: filled, source: proof_only(tree) }
 }
 
 // Writes the node `origin`, which has this place in its level, and all that's below it. The padding
 // is there already, so a leaf only has to fill its part of the last level.
 fn fill_in(tree: Tree, origin: Size, place: Size, edit filled: [Slot]) {
+  proved require tree.depth <= max_depth, filled.size == (1 << (tree.depth + 1)) - 1
+  proved require origin < tree.nodes.size, place < 1 << tree.depths[origin]
+  spec top = (1 << tree.depths[origin]) - 1 + place
+  proved require origin_of(tree, top) == origin
+  proved require every at, slot in filled { slot == padding or slot == slot_for(tree, at) }
+  decreases tree.nodes.size - origin
+  claim every at, slot in filled {
+    slot == slot_for(tree, at) or (slot == (old filled)[at] and not is_under(at, top))
+  }
+
+  claim never panics except ["deep recursion"]
+  claim terminates
+
   match tree.nodes[origin] {
     :leaf(score) => {
       copies = 1 << (tree.depth - tree.depths[origin])
+      proof leaf_has_its_part(tree, origin, place)
       edit last_level = filled[(1 << tree.depth) - 1..]
       last_level.chunk(place, copies).fill(slots.of_leaf(Leaf { node: u32(origin), score }))
     }
@@ -48,6 +90,13 @@ fn fill_in(tree: Tree, origin: Size, place: Size, edit filled: [Slot]) {
       filled[(1 << tree.depths[origin]) - 1 + place] = slots.of_rule(rule)
       fill_in(tree, left, 2 * place, edit filled)
       fill_in(tree, right, 2 * place + 1, edit filled)
+      prove every at in 0..filled.size {
+        if is_under(at, top) {
+          at == top or is_under(at, 2 * top + 1) or is_under(at, 2 * top + 2)
+        }
+      } by {
+        is_under_a_child(at, top)
+      }
     }
   }
 }
