@@ -112,6 +112,14 @@ pub inline fn Block.tile(self, index: Size) -> [Key] {
   @keys.chunk(index, lanes * @width)
 }
 
+pub inline fn Block.row_keys(self, row: Size) -> [Key] {
+  proved require not @is_tiled(), row < @row_count
+  claim result == @keys_of(row)
+  claim never panics
+
+  @keys.chunk(row, @width)
+}
+
 // A bit for each of a tile's rows, leaving out those that only fill it up.
 pub inline fn Block.rows_in(self, tile: Size) -> u64 {
   proved require tile * lanes < @row_count

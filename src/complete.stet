@@ -5,9 +5,11 @@ part proofs/complete
 
 import cpu/simd
 import cpu/simd512
-import ./blocks { Block }
+import ./blocks { Block, row_in }
+import ./results { leaf_at, only_row_differs, put_leaf }
+import ./reference { asks_within, has_leaves, leaf_for, side_for }
 import ./slots { Key, Slot, lanes, number_of, turn, word_of }
-import ./tiles
+import ./tiles { place_after }
 import ./trees { Leaf, Tree }
 
 // One level more, and slots couldn't be numbered in a signed 32-bit lane.
@@ -122,6 +124,13 @@ spec fn is_unfolding(filled: [Slot], at: Int, tree: Tree, origin: Int) -> Bool {
 // Writes the leaf that each row reaches in each tree. A tree takes `block.height()` of `leaves`.
 pub fn find_leaves(group: [CompleteTree], block: Block, edit leaves: [Slot]) {
   require leaves.size == group.size * block.height()
+  proved require every tree in group { tree.source.feature_count == block.width }
+  claim every index, tree in group {
+    has_leaves(leaves.chunk(index, block.height()), tree.source, block)
+  }
+
+  claim never panics
+  claim terminates
 
   if not block.is_tiled() {
     walk_few_rows(group, block, edit leaves)
@@ -129,49 +138,162 @@ pub fn find_leaves(group: [CompleteTree], block: Block, edit leaves: [Slot]) {
   }
 
   for index, tree in group {
-    edit own = leaves.chunk(index, block.height())
-    for tile in 0..block.tile_count() {
-      tree.walk_tile(block.tile(tile), edit own.chunk(tile, lanes))
+    invariant every done in 0..index {
+      has_leaves(leaves.chunk(done, block.height()), group[done].source, block)
     }
+
+    spec before = leaves
+    tree.walk_tiles(block, edit leaves.chunk(index, block.height()))
+    prove every done in 0..index {
+      leaves.chunk(done, block.height()) == before.chunk(done, block.height())
+    }
+  }
+}
+
+inline fn CompleteTree.walk_tiles(self, block: Block, edit leaves: [Slot]) {
+  proved require block.is_tiled(), leaves.size == block.height()
+  proved require @source.feature_count == block.width
+  claim has_leaves(leaves, @source, block)
+  claim never panics
+
+  for tile in 0..block.tile_count() {
+    invariant every row in 0..tile * lanes {
+      leaves[row] == leaf_for(@source, 0, block.keys_of(row))
+    }
+
+    @walk_tile(block.tile(tile), edit leaves.chunk(tile, lanes))
   }
 }
 
 // Takes each level for all the trees and rows, so that no load has to wait for the one before it.
 // Until the end, `leaves` has the slot that each walk has reached.
 fn walk_few_rows(group: [CompleteTree], block: Block, edit leaves: [Slot]) {
+  proved require not block.is_tiled(), leaves.size == group.size * block.row_count
+  proved require every tree in group { tree.source.feature_count == block.width }
+  claim every index, tree in group {
+    has_leaves(leaves.chunk(index, block.height()), tree.source, block)
+  }
+
+  claim never panics
+
   leaves.fill(0)
   var depth = 0
   for tree in group { depth = max(depth, tree.depth) }
 
+  prove every tree in group { tree.depth <= depth }
+  spec height = block.row_count
   for row in 0..block.row_count {
-    keys = block.keys.chunk(row, block.width)
+    invariant every index, tree in group {
+      every other in 0..height {
+        leaf_at(leaves, height, index, other)
+          == tree.slot_after(if other < row { depth } else { 0 }, block.keys_of(other))
+      }
+    }
+
+    keys = block.row_keys(row)
+    spec start = leaves
     for level in 0..depth {
+      invariant every index, tree in group {
+        leaf_at(leaves, height, index, row) == tree.slot_after(level, keys)
+      }
+
+      invariant only_row_differs(start, leaves, height, row)
+
       for index, tree in group {
+        invariant every other, own in group {
+          leaf_at(leaves, height, other, row) == own.slot_after(level + Int(other < index), keys)
+        }
+
+        invariant only_row_differs(start, leaves, height, row)
+
         if level >= tree.depth { continue }
-        edit at = leaves[index * block.row_count + row]
-        slot = tree.slots[Int(at)]
-        at = 2 * at + 1 + turn(word_of(slot), number_of(slot), keys[word_of(slot) / lanes])
+        at = leaves[index * block.row_count + row]
+        prove at == leaf_at(leaves, height, index, row)
+        put_leaf(edit leaves, block.row_count, index, row, tree.step(at, keys, proof_only(level)))
       }
     }
   }
 
+  spec walked = leaves
   for index, tree in group {
-    for edit leaf in leaves.chunk(index, block.row_count) { leaf = tree.slots[Int(leaf)] }
+    invariant every done in 0..index {
+      has_leaves(leaves.chunk(done, height), group[done].source, block)
+    }
+
+    invariant every at in index * height..leaves.size { leaves[at] == walked[at] }
+
+    spec before = leaves
+    prove every row, at in leaves.chunk(index, height) {
+      at == tree.slot_after(tree.depth, block.keys_of(row))
+    } by {
+      prove at == leaf_at(walked, height, index, row)
+      prove tree.slot_after(depth, block.keys_of(row))
+        == tree.slot_after(tree.depth, block.keys_of(row))
+    }
+
+    tree.look_up_leaves(edit leaves.chunk(index, block.row_count), proof_only(block))
+    prove every done in 0..index { leaves.chunk(done, height) == before.chunk(done, height) }
   }
+}
+
+// The slot that a row has reached after this many steps, or after the last one.
+spec fn CompleteTree.slot_after(self, steps: Int, row: [Key]) -> Int {
+  level = steps.clamp(0, @depth)
+  (1 << level) - 1 + place_after(@slots, level, row)
+}
+
+inline fn CompleteTree.step(self, at: u64, keys: [Key], level: ProofOnly<Int>) -> u64 {
+  proved require keys.size == @source.feature_count
+  proved require 0 <= level < @depth, at == @slot_after(level, keys)
+  claim result == @slot_after(level + 1, keys)
+  claim never panics
+
+  proof splits_ask_within(self)
+  slot = @slots[Int(at)]
+  2 * at + 1 + turn(word_of(slot), number_of(slot), keys[word_of(slot) / lanes])
+}
+
+// Replaces the slot's number that each row has reached with the leaf that's there.
+inline fn CompleteTree.look_up_leaves(self, edit leaves: [Slot], block: ProofOnly<Block>) {
+  proved require leaves.size == block.row_count
+  proved require every row, at in leaves { at == @slot_after(@depth, block.keys_of(row)) }
+  claim has_leaves(leaves, @source, block)
+  claim never panics
+
+  prove every row in 0..leaves.size {
+    @slots[leaves[row]] == leaf_for(@source, 0, block.keys_of(row))
+  } by {
+    last_step_is_at_leaf(self, block.keys_of(row))
+  }
+
+  for edit leaf in leaves { leaf = @slots[Int(leaf)] }
 }
 
 // Walks a tile's rows side by side. `at` has each row's place in the level that it has reached.
 simd fn CompleteTree.walk_tile(self, tile: [Key], edit leaves: [Slot]) {
   require leaves.size == lanes, tile.size <= 1 << 30
+  proved require tile.size == lanes * @source.feature_count
+  claim every k in 0..lanes { leaves[k] == leaf_for(@source, 0, row_in(tile, k)) }
+  claim never panics
 
+  proof splits_ask_within(self)
   simd.enable_gathers()
   simd512.enable()
   var at = tiles.walk_top(@slots, @depth, tile)
   if @depth > 5 { tiles.step_by_table<32>(@slots[31..63], tile, edit at) }
 
   for depth in 6..@depth {
-    (words, limits) = tiles.gather_slots(@slots[(1 << depth) - 1..], at)
-    tiles.step(words, limits, tiles.gather_keys(words, tile), edit at)
+    invariant every k in 0..lanes {
+      at[k] == place_after(@slots, min(depth, @depth), row_in(tile, k))
+    }
+
+    tiles.step_by_gathers(@slots[(1 << depth) - 1..(2 << depth) - 1], tile, edit at)
+  }
+
+  prove every k in 0..lanes {
+    @slots[(1 << @depth) - 1 + at[k]] == leaf_for(@source, 0, row_in(tile, k))
+  } by {
+    last_step_is_at_leaf(self, row_in(tile, k))
   }
 
   last_level = @slots[(1 << @depth) - 1..]

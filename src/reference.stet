@@ -1,5 +1,6 @@
 // The leaves and scores that every layout has to give. Only claims use this. The layouts see a row
 // as keys, so it's written for keys, and then proved to agree with the plain walk of the values.
+import ./blocks { Block }
 import ./slots { Key, Slot, key_of, lanes, number_of, turn, word_of }
 import ./trees { Leaf, Tree, walk }
 
@@ -24,6 +25,12 @@ pub spec fn leaf_for(tree: Tree, at: Int, row: [Key]) -> Slot {
     :split(rule, left, right) =>
       leaf_for(tree, if side_for(slots.of_rule(rule), row) == 0 { left } else { right }, row)
   }
+}
+
+// Whether `leaves` starts with the leaf that each of the block's rows reaches in the tree.
+pub spec fn has_leaves(leaves: [Slot], tree: Tree, block: Block) -> Bool {
+  leaves.size >= block.row_count
+    and every row in 0..block.row_count { leaves[row] == leaf_for(tree, 0, block.keys_of(row)) }
 }
 
 // A row's keys reach the leaf that the plain walk finds for its values, missing ones included.
