@@ -1,12 +1,16 @@
 // The breadth-first layout. One array holds the nodes level by level, with no padding. A split's
 // children are side by side, so it only needs the left one's position.
+part proofs/breadth_first
+
 import masks
 import cpu/simd
 import cpu/simd512
-import ./blocks { Block }
+import ./blocks { Block, row_in, starts_row }
+import ./reference { asks_within, has_leaves, leaf_for, side_for }
+import ./results { leaf_at, only_row_differs, put_leaf }
 import ./slots { Key, Slot, lanes, number_of, turn, word_of }
-import ./tiles { Lanes, max_stragglers }
-import ./trees { Tree }
+import ./tiles { Lanes, has_column, key_for, max_stragglers }
+import ./trees { Leaf, Tree, has_child }
 
 // A bit of the word that no split sets.
 const leaf_flag: u32 = 2
@@ -19,18 +23,69 @@ pub type BreadthFirstTree {
   cells: List<Slot>,
   link_shift: Shift,
   wide_links: List<u32>,
+  pub readonly source: ProofOnly<Tree>,
+  origins: ProofOnly<List<Size>>,  // Which of the source's nodes each cell came from.
+}
+  claim @depth == @source.depth
+  claim 1 <= @cells.size <= @source.nodes.size and @origins.size == @cells.size and @origins[0] == 0
+  claim @wide_links.is_empty() or @wide_links.size == @cells.size
+  claim every at, cell in @cells {
+    stands_for(unpacked(cell, @link_shift, @wide_links.get(at)), at, @source, @origins)
+  }
+
+// A cell's link, and the slot that's left without it.
+spec data Cell { word: u32, number: u32, link: u32 }
+
+spec fn unpacked(cell: Slot, link_shift: Shift, wide_link: u32?) -> Cell {
+  Cell {
+    word: word_of(cell) & ((u32(1) << link_shift) - 1),
+    number: number_of(cell),
+    link: wide_link else (word_of(cell) >> link_shift),
+  }
+}
+
+// Whether cell `at` is a copy of its node, and links to the cells of that node's children. Those
+// are a pair that comes later, but no later than it would in a complete tree.
+spec fn stands_for(cell: Cell, at: Int, tree: Tree, origins: [Size]) -> Bool {
+  some(origin) = origins.get(at) else return false
+  some(node) = tree.nodes.get(origin) else return false
+  match node {
+    :leaf(score) => cell.word == leaf_flag and cell.number == score.bits() and cell.link == origin
+    :split(rule, left, right) => cell.word == word_of(slots.of_rule(rule))
+      and cell.number == number_of(slots.of_rule(rule))
+      and at < cell.link <= 2 * at + 1
+      and cell.link % 2 == 1
+      and cell.link + 1 < origins.size
+      and origins[cell.link] == left
+      and origins[cell.link + 1] == right
+  }
 }
 
 type Shift = Int where 6 <= it <= 30
 
 pub fn BreadthFirstTree.new(tree: Tree) -> BreadthFirstTree {
+  claim identical(result.source, tree)
+  claim never panics
+  claim terminates
+
   link_shift = (tree.feature_count * lanes - 1).bit_width()
+  prove 6 <= link_shift <= 30 and tree.feature_count * lanes <= 1 << link_shift
   is_wide = tree.nodes.size > 1 << (32 - link_shift)
 
   // The nodes that are in `origins` but have no cell yet are the search's queue.
   var cells = List<Slot>(), wide_links = List<u32>(), origins: List<Size> = [0]
   cells.reserve(tree.nodes.size)
   while cells.size < origins.size {
+    invariant cells.size <= origins.size <= min(2 * cells.size + 1, tree.nodes.size)
+    invariant origins.size % 2 == 1 and is_search(tree, origins, cells.size)
+    invariant wide_links.size == if is_wide { cells.size } else { 0 }
+    invariant every at, cell in cells {
+      stands_for(unpacked(cell, link_shift, wide_links.get(at)), at, tree, origins)
+    }
+
+    decreases tree.nodes.size - cells.size
+
+    proof search_goes_on(tree, origins, cells.size)
     origin = origins[cells.size]
     (slot, link) = match tree.nodes[origin] {
       :leaf(score) => (slots.pack(leaf_flag, score.bits()), u32(origin))
@@ -41,11 +96,36 @@ pub fn BreadthFirstTree.new(tree: Tree) -> BreadthFirstTree {
       }
     }
 
+    prove stands_for(
+      Cell { word: word_of(slot), number: number_of(slot), link },
+      cells.size,
+      tree,
+      origins,
+    )
     if is_wide { wide_links.push(link) }
-    cells.push(if is_wide { slot } else { slot | (u64(link) << link_shift) })
+    cells.push(with_link(slot, if is_wide { 0 } else { link }, link_shift))
   }
 
-  BreadthFirstTree { depth: tree.depth, cells, link_shift, wide_links }
+  BreadthFirstTree {
+    depth: tree.depth,
+    cells,
+    link_shift,
+    wide_links,
+    source: proof_only(tree),
+    origins: proof_only(origins),
+  }
+}
+
+inline fn with_link(slot: Slot, link: u32, link_shift: Shift) -> Slot {
+  proved require word_of(slot) < 1 << link_shift, link < 1 << (32 - link_shift)
+  claim unpacked(result, link_shift, none)
+      == Cell { word: word_of(slot), number: number_of(slot), link } by {
+    cases link_shift
+  }
+
+  claim never panics
+
+  slot | (u64(link) << link_shift)
 }
 
 inline fn is_split(word: u32) -> Bool { word & leaf_flag == 0 }
