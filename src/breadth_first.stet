@@ -138,14 +138,41 @@ inline fn BreadthFirstTree.link(self, at: u32) -> u32 {
   if @wide_links.is_empty() { word_of(@cells[at]) >> @link_shift } else { @wide_links[at] }
 }
 
-inline fn BreadthFirstTree.is_split_at(self, at: u32) -> Bool { is_split(word_of(@cells[at])) }
+inline fn BreadthFirstTree.is_split_at(self, at: u32) -> Bool {
+  proved require at < @cells.size
+  claim result == @splits_at(at)
+  claim never panics
+
+  proof cell_is_sound(self, at)
+  is_split(word_of(@cells[at]))
+}
 
 inline fn BreadthFirstTree.leaf_at(self, at: u32) -> Slot {
+  proved require at < @cells.size, not @splits_at(at)
+  claim every row: List<Key> {
+    if @is_on_way(at, row) { result == leaf_for(@source, 0, row) }
+  }
+
+  claim never panics
+
   slots.pack(@link(at), number_of(@cells[at]))
 }
 
 // The child of split `at` that a row goes to. `keys` starts at the row's first key.
-inline fn BreadthFirstTree.child(self, at: u32, keys: [Key], spacing: Size) -> u32 {
+inline fn BreadthFirstTree.child(
+  self,
+  at: u32,
+  keys: [Key],
+  spacing: Size,
+  row: ProofOnly<List<Key>>,
+) -> u32 {
+  proved require row.size == @source.feature_count, starts_row(keys, spacing, row)
+  proved require @is_on_way(at, row), @splits_at(at)
+  claim result > at and @is_on_way(result, row)
+  claim never panics
+
+  proof cell_is_sound(self, at)
+  proof step_stays_on_way(self, at, row)
   word = @without_link(word_of(@cells[at]))
   @link(at) + turn(word, number_of(@cells[at]), keys[Int(word / lanes) * spacing])
 }
@@ -153,6 +180,13 @@ inline fn BreadthFirstTree.child(self, at: u32, keys: [Key], spacing: Size) -> u
 // Writes the leaf that each row reaches in each tree. A tree takes `block.height()` of `leaves`.
 pub fn find_leaves(group: [BreadthFirstTree], block: Block, edit leaves: [Slot]) {
   require leaves.size == group.size * block.height()
+  proved require every tree in group { tree.source.feature_count == block.width }
+  claim every index, tree in group {
+    has_leaves(leaves.chunk(index, block.height()), tree.source, block)
+  }
+
+  claim never panics
+  claim terminates
 
   if not block.is_tiled() or group.any(tree => not tree.wide_links.is_empty()) {
     walk_singly(group, block, edit leaves)
@@ -160,80 +194,267 @@ pub fn find_leaves(group: [BreadthFirstTree], block: Block, edit leaves: [Slot])
   }
 
   for index, tree in group {
-    // If the rows will read most of a tree anyway, it comes from memory much faster in order.
-    if tree.cells.size <= 8 * block.row_count { slots.prefetch_all(tree.cells) }
-
-    edit own = leaves.chunk(index, block.height())
-    for tile in 0..block.tile_count() {
-      tree.walk_tile(block.tile(tile), block.rows_in(tile), edit own.chunk(tile, lanes))
+    invariant every done in 0..index {
+      has_leaves(leaves.chunk(done, block.height()), group[done].source, block)
     }
+
+    spec before = leaves
+    tree.walk_tiles(block, edit leaves.chunk(index, block.height()))
+    prove every done in 0..index {
+      leaves.chunk(done, block.height()) == before.chunk(done, block.height())
+    }
+  }
+}
+
+inline fn BreadthFirstTree.walk_tiles(self, block: Block, edit leaves: [Slot]) {
+  proved require block.is_tiled(), leaves.size == block.height()
+  proved require @source.feature_count == block.width, @wide_links.is_empty()
+  claim has_leaves(leaves, @source, block)
+  claim never panics
+  claim terminates
+
+  // If the rows will read most of a tree anyway, it comes from memory much faster in order.
+  if @cells.size <= 8 * block.row_count { slots.prefetch_all(@cells) }
+
+  for tile in 0..block.tile_count() {
+    invariant every row in 0..min(tile * lanes, block.row_count) {
+      leaves[row] == leaf_for(@source, 0, block.keys_of(row))
+    }
+
+    @walk_tile(block.tile(tile), block.rows_in(tile), edit leaves.chunk(tile, lanes))
   }
 }
 
 // Takes one step in each tree that a row hasn't finished, again and again. So no load has to wait
 // for the one before it, and no branch depends on the row.
 fn walk_singly(group: [BreadthFirstTree], block: Block, edit leaves: [Slot]) {
-  spacing = block.spacing()
+  proved require leaves.size == group.size * block.height()
+  proved require every tree in group { tree.source.feature_count == block.width }
+  claim every index, tree in group {
+    has_leaves(leaves.chunk(index, block.height()), tree.source, block)
+  }
+
+  claim never panics
+  claim terminates
+
+  spec height = block.height()
   var reached = List.filled(group.size, u32(0)), unfinished = List<Size>.filled(group.size, 0)
   for row in 0..block.row_count {
-    keys = block.keys_from(row)
-    reached.fill(0)
-    var count = 0
-    for index, tree in group {
-      unfinished[count] = index
-      count += Int(tree.depth > 0)
+    invariant reached.size == group.size and unfinished.size == group.size
+    invariant every index, tree in group {
+      every done in 0..row {
+        leaf_at(leaves, height, index, done) == leaf_for(tree.source, 0, block.keys_of(done))
+      }
     }
 
-    while count > 0 {
-      var kept = 0
-      for turn_index in 0..count {
-        index = unfinished[turn_index]
-        at = group[index].child(reached[index], keys, spacing)
-        reached[index] = at
-        unfinished[kept] = index
-        kept += Int(group[index].is_split_at(at))
+    spec keys = block.keys_of(row)
+    walk_row(
+      group,
+      block.keys_from(row),
+      block.spacing(),
+      proof_only(keys),
+      edit reached,
+      edit unfinished,
+    )
+
+    spec before = leaves
+    for index, tree in group {
+      invariant only_row_differs(before, leaves, height, row)
+      invariant every done in 0..index {
+        leaf_at(leaves, height, done, row) == leaf_for(group[done].source, 0, keys)
       }
 
-      count = kept
+      put_leaf(edit leaves, block.height(), index, row, tree.leaf_at(reached[index]))
+    }
+  }
+
+  prove every index in 0..group.size {
+    every row in 0..height {
+      leaves.chunk(index, height)[row] == leaf_at(leaves, height, index, row)
+    }
+  }
+}
+
+// Finds the cell of the row's leaf in each tree. `unfinished` is room to work in.
+inline fn walk_row(
+  group: [BreadthFirstTree],
+  keys: [Key],
+  spacing: Size,
+  row: ProofOnly<List<Key>>,
+  edit reached: [u32],
+  edit unfinished: [Size],
+) {
+  proved require reached.size == group.size, unfinished.size == group.size
+  proved require starts_row(keys, spacing, row),
+    every tree in group { tree.source.feature_count == row.size }
+  claim every index, tree in group {
+    tree.is_on_way(reached[index], row) and not tree.splits_at(reached[index])
+  }
+
+  claim never panics
+  claim terminates
+
+  reached.fill(0)
+  var count = 0
+  for index, tree in group {
+    invariant 0 <= count <= index
+    invariant is_rising(unfinished, 0, count, 0, index)
+    invariant every at in 0..count { group[unfinished[at]].splits_at(0) }
+    invariant every done in 0..index {
+      if group[done].splits_at(0) { is_listed(unfinished, 0, count, done) }
     }
 
-    for index, tree in group {
-      leaves[index * block.height() + row] = tree.leaf_at(reached[index])
+    proof root_splits_unless_alone(tree)
+    unfinished[count] = index
+    count += Int(tree.depth > 0)
+  }
+
+  // Each round takes every unfinished walk to a later cell.
+  spec var rounds = 0
+  while count > 0 {
+    invariant 0 <= count <= group.size and is_rising(unfinished, 0, count, 0, group.size)
+    invariant every index, tree in group {
+      tree.is_on_way(reached[index], row)
+        and if tree.splits_at(reached[index]) {
+          is_listed(unfinished, 0, count, index) and reached[index] >= rounds
+        }
     }
+
+    invariant every at in 0..count { group[unfinished[at]].splits_at(reached[unfinished[at]]) }
+    decreases (1 << 32) - rounds
+
+    prove reached[unfinished[0]] >= rounds
+    var kept = 0
+    spec waiting = unfinished
+    spec start = reached
+    for turn_index in 0..count {
+      spec next = if turn_index < count { waiting[turn_index] } else { group.size }
+
+      invariant 0 <= kept <= turn_index and is_rising(unfinished, 0, kept, 0, next)
+      invariant every at in turn_index..count { unfinished[at] == waiting[at] }
+      invariant every index in next..group.size { reached[index] == start[index] }
+      invariant every index in 0..next {
+        group[index].is_on_way(reached[index], row)
+          and if group[index].splits_at(reached[index]) {
+            is_listed(unfinished, 0, kept, index) and reached[index] > rounds
+          }
+      }
+
+      invariant every at in 0..kept { group[unfinished[at]].splits_at(reached[unfinished[at]]) }
+
+      index = unfinished[turn_index]
+      at = group[index].child(reached[index], keys, spacing, row)
+      reached[index] = at
+      unfinished[kept] = index
+      kept += Int(group[index].is_split_at(at))
+    }
+
+    count = kept
+    spec rounds += 1
   }
 }
 
 // Walks a tile's rows side by side. A row that has reached its leaf stays there.
 simd fn BreadthFirstTree.walk_tile(self, tile: [Key], rows: u64, edit leaves: [Slot]) {
   require leaves.size == lanes, tile.size <= 1 << 30, @wide_links.is_empty()
+  proved require @can_walk(tile)
+  claim every k in 0..lanes {
+    if has_bit(rows, k) { leaves[k] == leaf_for(@source, 0, row_in(tile, k)) }
+  }
+
+  claim never panics
+  claim terminates
 
   simd.enable_gathers()
   simd512.enable()
   var at: Lanes = [0; lanes]
   @walk_top(tile, edit at)
+
+  // Each step takes every row that's at a split to a later cell.
+  spec var steps = 0
   loop {
+    invariant @are_on_way(at, tile) and 0 <= steps <= 1 << 32
+    invariant every k in 0..lanes {
+      if @splits_at(at[k]) { at[k] >= steps }
+    }
+
+    decreases (1 << 32) - steps
+
     (words, numbers) = tiles.gather_slots(@cells, at)
-    var unfinished = rows & tiles.mask_where(words, word => is_split(word))
+    prove every k in 0..lanes { is_split(words[k]) == @splits_at(at[k]) } by {
+      cell_is_sound(self, at[k])
+    }
+
+    unfinished = tiles.mask_where(rows, words, word => is_split(word))
     if unfinished.count_ones() > max_stragglers {
-      @step(words, numbers, @gather_keys(words, tile), edit at)
+      prove has_bit(unfinished, masks.first_set_bit(unfinished))
+      @step(words, numbers, @gather_keys(words, tile, proof_only(at)), proof_only(tile), edit at)
+      spec steps += 1
       continue
     }
 
     for k in 0..lanes { leaves[k] = slots.pack(words[k] >> @link_shift, numbers[k]) }
-    while unfinished != 0 {
-      lane = masks.first_set_bit(unfinished)
-      var straggler = at[lane]
-      while @is_split_at(straggler) { straggler = @child(straggler, tile[lane..], lanes) }
-      leaves[lane] = @leaf_at(straggler)
-      unfinished = masks.clear_first_set_bit(unfinished)
+    prove every k in 0..lanes {
+      if not @splits_at(at[k]) { leaves[k] == leaf_for(@source, 0, row_in(tile, k)) }
     }
 
+    @finish_stragglers(tile, at, unfinished, edit leaves)
     return
+  }
+}
+
+inline fn BreadthFirstTree.finish_stragglers(
+  self,
+  tile: [Key],
+  at: Lanes,
+  stragglers: u64,
+  edit leaves: [Slot],
+) {
+  proved require leaves.size == lanes, @can_walk(tile), @are_on_way(at, tile)
+  claim every k in 0..lanes {
+    leaves[k]
+      == if has_bit(stragglers, k) {
+        leaf_for(@source, 0, row_in(tile, k))
+      } else {
+        (old leaves)[k]
+      }
+  }
+
+  claim never panics
+  claim terminates
+
+  var unfinished = stragglers
+  while unfinished != 0 {
+    invariant every k in 0..lanes {
+      if has_bit(stragglers, k) and not has_bit(unfinished, k) {
+        leaves[k] == leaf_for(@source, 0, row_in(tile, k))
+      } else {
+        leaves[k] == (old leaves)[k] and has_bit(stragglers, k) == has_bit(unfinished, k)
+      }
+    }
+
+    decreases unfinished
+
+    lane = masks.first_set_bit(unfinished)
+    var straggler = at[lane]
+    while @is_split_at(straggler) {
+      invariant @is_on_way(straggler, row_in(tile, lane))
+      decreases @cells.size - straggler
+
+      straggler = @child(straggler, tile[lane..], lanes, proof_only(row_in(tile, lane)))
+    }
+
+    leaves[lane] = @leaf_at(straggler)
+    unfinished = masks.clear_first_set_bit(unfinished)
   }
 }
 
 // Takes the first five steps. They stay within the first 31 cells, which fit in registers.
 inline fn BreadthFirstTree.walk_top(self, tile: [Key], edit at: Lanes) {
+  proved require @can_walk(tile), every k in 0..lanes { at[k] == 0 }
+  claim @are_on_way(at, tile)
+  claim never panics
+
   var top = [Slot(0); 32]
   if @cells.size >= 32 {
     for place in 0..32 { top[place] = @cells[place] }
@@ -242,13 +463,14 @@ inline fn BreadthFirstTree.walk_top(self, tile: [Key], edit at: Lanes) {
   }
 
   // These are the cells that each level's splits can be in, whatever the tree's shape.
+  prove @is_top(top) and @are_on_way(at, tile)
   if @depth > 0 { @step_by_columns(top, 0, 1, tile, edit at) }
   if @depth > 1 { @step_by_columns(top, 1, 3, tile, edit at) }
   if @depth > 2 { @step_by_columns(top, 3, 7, tile, edit at) }
   if @depth > 3 { @step_by_columns(top, 5, 15, tile, edit at) }
   if @depth > 4 {
     (words, limits) = tiles.look_up<32>(top, at)
-    @step(words, limits, @gather_keys(words, tile), edit at)
+    @step(words, limits, @gather_keys(words, tile, proof_only(at)), proof_only(tile), edit at)
   }
 }
 
@@ -260,20 +482,75 @@ inline fn BreadthFirstTree.step_by_columns(
   tile: [Key],
   edit at: Lanes,
 ) {
+  proved require @can_walk(tile), @is_top(top), end <= 16
+  proved require @are_on_way(at, tile), @are_between(at, first, end)
+  claim @are_on_way(at, tile) and @are_between(at, first + 1 + first % 2, 2 * end + 1)
+  claim never panics
+
+  prove every place in 0..32 { has_column(tile, @without_link(word_of(top[place]))) } by {
+    if place < @cells.size { cell_is_sound(self, place) }
+  }
+
   keys = tiles.choose_keys(tile, at, first, end, place => @without_link(word_of(top[place])))
   (words, limits) = tiles.look_up<16>(top[..16], at)
-  @step(words, limits, keys, edit at)
+  @step(words, limits, keys, proof_only(tile), edit at)
 }
 
-inline fn BreadthFirstTree.gather_keys(self, words: Lanes, tile: [Key]) -> Lanes {
+inline fn BreadthFirstTree.gather_keys(
+  self,
+  words: Lanes,
+  tile: [Key],
+  at: ProofOnly<Lanes>,
+) -> Lanes {
+  proved require @can_walk(tile)
+  proved require every k in 0..lanes { at[k] < @cells.size and words[k] == word_of(@cells[at[k]]) }
+  claim every k in 0..lanes { result[k] == key_for(tile, @cell(at[k]).word, k) }
+  claim never panics
+
   var plain_words: Lanes = [0; lanes]
   for k in 0..lanes { plain_words[k] = @without_link(words[k]) }
+  prove every k in 0..lanes { has_column(tile, plain_words[k]) } by { cell_is_sound(self, at[k]) }
   tiles.gather_keys(plain_words, tile)
 }
 
-inline fn BreadthFirstTree.step(self, words: Lanes, limits: Lanes, keys: Lanes, edit at: Lanes) {
+inline fn BreadthFirstTree.step(
+  self,
+  words: Lanes,
+  limits: Lanes,
+  keys: Lanes,
+  tile: ProofOnly<List<Key>>,
+  edit at: Lanes,
+) {
+  proved require @can_walk(tile),
+    @are_on_way(at, tile),
+    tiles.are_halves((words, limits), @cells, at)
+  proved require every k in 0..lanes {
+    if @splits_at(at[k]) { keys[k] == key_for(tile, @cell(at[k]).word, k) }
+  }
+
+  claim @are_on_way(at, tile)
+  claim every k in 0..lanes {
+    if @splits_at((old at)[k]) {
+      (old at)[k] + 1 + (old at)[k] % 2 <= at[k] <= 2 * (old at)[k] + 2
+    } else {
+      at[k] == (old at)[k]
+    }
+  }
+
+  claim never panics
+
+  spec before = at
   for k in 0..lanes {
+    invariant every j in 0..lanes {
+      at[j] == if j < k { @next_cell(before[j], row_in(tile, j)) } else { before[j] }
+    }
+
+    proof cell_is_sound(self, at[k])
     child = (words[k] >> @link_shift) + turn(words[k], limits[k], keys[k])
     at[k] = if is_split(words[k]) { child } else { at[k] }
+  }
+
+  prove every k in 0..lanes { @is_on_way(at[k], row_in(tile, k)) } by {
+    step_stays_on_way(self, before[k], row_in(tile, k))
   }
 }

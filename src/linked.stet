@@ -194,7 +194,7 @@ simd fn Top.walk_tile(self, tile: [Key], rows: u64, edit leaves: [Slot]) {
   for k in 0..lanes { is_split[k] = (@exit_is_split >> at[k]) & 1 }
   for k in 0..lanes { nodes[k] = @exits[Int(at[k])] }
 
-  var unfinished = rows & tiles.mask_where(is_split, flag => flag != 0)
+  var unfinished = tiles.mask_where(rows, is_split, flag => flag != 0)
   while unfinished.count_ones() > max_stragglers {
     // A leaf's word isn't a feature, so its row asks about the first one.
     var words: Lanes = [0; lanes], limits: Lanes = [0; lanes], sides: Lanes = [0; lanes]
@@ -208,9 +208,9 @@ simd fn Top.walk_tile(self, tile: [Key], rows: u64, edit leaves: [Slot]) {
     for k in 0..lanes { sides[k] = turn(words[k], limits[k], keys[k]) }
     for k in 0..lanes { is_split[k] = goes_on(words[k], sides[k]) }
 
-    rights = tiles.mask_where(sides, side => side != 0)
+    rights = tiles.mask_where(unfinished, sides, side => side != 0)
     var waiting = unfinished
-    unfinished = rows & tiles.mask_where(is_split, flag => flag != 0)
+    unfinished = tiles.mask_where(rows, is_split, flag => flag != 0)
     while waiting != 0 {
       lane = masks.first_set_bit(waiting)
       nodes[lane] = nodes[lane].child(Int((rights >> lane) & 1))

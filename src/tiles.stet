@@ -186,12 +186,27 @@ pub inline fn choose_keys(
   keys
 }
 
-// A bit for each row whose number passes the test. Four short masks are quicker than one long one.
-pub inline fn mask_where(numbers: Lanes, passes: fn(u32) -> Bool) -> u64 {
-  var bits: u64 = 0
-  for part in 0..lanes / 16 {
-    bits |= u64(masks.bitmask_x16(k => passes(numbers[16 * part + k]))) << (16 * part)
+// Those of `rows` whose number passes the test. Four short masks are quicker than one long one.
+pub inline fn mask_where(rows: u64, numbers: Lanes, passes: fn(u32) -> Bool) -> u64 {
+  claim every k in 0..lanes {
+    has_bit(result, k) == (has_bit(rows, k) and passes(numbers[k]))
   }
 
-  bits
+  var bits: u64 = 0
+  for part in 0..lanes / 16 {
+    invariant every k in 0..lanes { has_bit(bits, k) == (k < 16 * part and passes(numbers[k])) }
+
+    bits = with_part(bits, part, masks.bitmask_x16(k => passes(numbers[16 * part + k])))
+  }
+
+  rows & bits
+}
+
+inline fn with_part(bits: u64, part: Size, mask: u16) -> u64 {
+  proved require part < 4
+  claim every k in 0..lanes {
+    has_bit(result, k) == (has_bit(bits, k) or has_bit(u64(mask), k - 16 * part))
+  }
+
+  bits | (u64(mask) << (16 * part))
 }

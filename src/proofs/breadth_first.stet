@@ -36,3 +36,71 @@ proof fn search_goes_on(tree: Tree, origins: [Size], done: Int) {
     pigeonhole_in_range(origins + [left] + [right], origin => origin, 0, tree.nodes.size)
   }
 }
+
+spec fn BreadthFirstTree.cell(self, at: Int) -> Cell {
+  unpacked(@cells.get(at) else 0, @link_shift, @wide_links.get(at))
+}
+
+spec fn BreadthFirstTree.splits_at(self, at: Int) -> Bool { @cell(at).word != leaf_flag }
+
+// Whether a row that's at this cell will still reach its leaf.
+spec fn BreadthFirstTree.is_on_way(self, at: Int, row: [Key]) -> Bool {
+  0 <= at < @cells.size and leaf_for(@source, @origins[at], row) == leaf_for(@source, 0, row)
+}
+
+// The cell that a row goes to from this one. At a leaf, it stays.
+spec fn BreadthFirstTree.next_cell(self, at: Int, row: [Key]) -> Int {
+  cell = @cell(at)
+  if not @splits_at(at) { return at }
+  cell.link + turn(cell.word, cell.number, row.get(cell.word / lanes) else 0)
+}
+
+spec fn BreadthFirstTree.can_walk(self, tile: [Key]) -> Bool {
+  @wide_links.is_empty() and tile.size == lanes * @source.feature_count
+}
+
+spec fn BreadthFirstTree.are_on_way(self, at: Lanes, tile: [Key]) -> Bool {
+  every k in 0..lanes { @is_on_way(at[k], row_in(tile, k)) }
+}
+
+// Whether every row is before cell `end`, and any that's before cell `first` is at its leaf.
+spec fn BreadthFirstTree.are_between(self, at: Lanes, first: Int, end: Int) -> Bool {
+  every k in 0..lanes { at[k] < end and (at[k] >= first or not @splits_at(at[k])) }
+}
+
+spec fn BreadthFirstTree.is_top(self, top: [Slot; 32]) -> Bool {
+  every at in 0..32 { top[at] == (@cells.get(at) else 0) }
+}
+
+// Whether the indexes from place `from` up to `to` rise, and are from `least` up to `end`.
+spec fn is_rising(indexes: [Size], from: Int, to: Int, least: Int, end: Int) -> Bool {
+  0 <= from and to <= indexes.size and every b in from..to {
+    least <= indexes[b] < end and every a in from..b { indexes[a] < indexes[b] }
+  }
+}
+
+spec fn is_listed(indexes: [Size], from: Int, to: Int, index: Int) -> Bool {
+  any at in from..to { indexes.get(at) == index }
+}
+
+// A link doesn't disturb the word's low bits, and the feature is one that rows have.
+proof fn cell_is_sound(tree: BreadthFirstTree, at: Int) {
+  require 0 <= at < tree.cells.size
+
+  spec word = word_of(tree.cells[at])
+  claim is_split(word) == tree.splits_at(at) and word & 1 == tree.cell(at).word & 1
+  claim asks_within(tree.cell(at).word, tree.source.feature_count)
+
+  prove word & 3 == tree.cell(at).word & 3
+}
+
+proof fn step_stays_on_way(tree: BreadthFirstTree, at: Int, row: [Key]) {
+  require tree.is_on_way(at, row)
+  claim tree.is_on_way(tree.next_cell(at, row), row)
+}
+
+proof fn root_splits_unless_alone(tree: BreadthFirstTree) {
+  claim tree.splits_at(0) == (tree.depth > 0)
+
+  if tree.source.nodes.size > 1 { prove trees.has_parent(tree.source.nodes, 1) }
+}
