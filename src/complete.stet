@@ -7,7 +7,7 @@ import cpu/simd
 import cpu/simd512
 import ./blocks { Block, row_in }
 import ./results { leaf_at, only_row_differs, put_leaf }
-import ./reference { asks_within, has_leaves, leaf_for, side_for }
+import ./reference { asks_within, has_leaves, leaf_for, origin_of }
 import ./slots { Key, Slot, lanes, number_of, turn, word_of }
 import ./tiles { place_after }
 import ./trees { Leaf, Tree }
@@ -24,16 +24,6 @@ const padding: Slot = 0
 pub type CompleteTree { depth: Depth, slots: List<Slot>, pub readonly source: ProofOnly<Tree> }
   claim @depth == @source.depth and @slots.size == (1 << (@depth + 1)) - 1
   claim every at, slot in @slots { slot == slot_for(@source, at) }
-
-// The node that slot `at` stands for. Padding stands for the same leaf as its parent.
-spec fn origin_of(tree: Tree, at: Int) -> Int {
-  claim 0 <= result < tree.nodes.size
-
-  if at <= 0 { return 0 }
-  parent = origin_of(tree, (at - 1) / 2)
-  :split(_, left, right) = tree.nodes[parent] else return parent
-  if at % 2 == 1 { left } else { right }
-}
 
 // What belongs in slot `at`.
 spec fn slot_for(tree: Tree, at: Int) -> Slot {

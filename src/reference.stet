@@ -27,6 +27,16 @@ pub spec fn leaf_for(tree: Tree, at: Int, row: [Key]) -> Slot {
   }
 }
 
+// The node that slot `at` of a complete tree stands for. Padding stands for its parent's leaf.
+pub spec fn origin_of(tree: Tree, at: Int) -> Int {
+  claim 0 <= result < tree.nodes.size
+
+  if at <= 0 { return 0 }
+  parent = origin_of(tree, (at - 1) / 2)
+  :split(_, left, right) = tree.nodes[parent] else return parent
+  if at % 2 == 1 { left } else { right }
+}
+
 // Whether `leaves` starts with the leaf that each of the block's rows reaches in the tree.
 pub spec fn has_leaves(leaves: [Slot], tree: Tree, block: Block) -> Bool {
   leaves.size >= block.row_count

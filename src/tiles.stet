@@ -2,8 +2,9 @@
 // position among some slots. Slots come back as their words and their numbers.
 import masks
 import ./blocks { row_in }
-import ./reference { asks_within, side_for }
+import ./reference { asks_within, leaf_for, origin_of, side_for }
 import ./slots { Key, Slot, column_of, lanes, number_of, turn, word_of }
+import ./trees { Node, Tree }
 
 // A number for each row.
 pub type Lanes = [u32; lanes]
@@ -19,6 +20,30 @@ pub spec fn place_after(splits: [Slot], depth: Int, row: [Key]) -> Int {
   if depth == 0 { return 0 }
   place = place_after(splits, depth - 1, row)
   2 * place + side_for(splits.get((1 << (depth - 1)) - 1 + place) else 0, row)
+}
+
+// Whether the slot asks what its node does, if that's a split. It may have more bits in its word.
+pub spec fn asks_as(slot: Slot, node: Node) -> Bool {
+  :split(rule, _, _) = node else return true
+  word_of(slot) / lanes == rule.feature
+    and word_of(slot) & 1 == Int(rule.missing is :right)
+    and number_of(slot) == number_of(slots.of_rule(rule))
+}
+
+// Steps through the top of a tree keep a row on the way to its leaf.
+pub proof fn steps_keep_leaf(splits: [Slot], depth: Int, tree: Tree, row: [Key]) {
+  require depth >= 0, splits.size >= (1 << depth) - 1
+  require every at in 0..(1 << depth) - 1 { asks_as(splits[at], tree.nodes[origin_of(tree, at)]) }
+
+  spec reached = (1 << depth) - 1 + place_after(splits, depth, row)
+  claim leaf_for(tree, origin_of(tree, reached), row) == leaf_for(tree, 0, row)
+
+  if depth > 0 {
+    steps_keep_leaf(splits, depth - 1, tree, row)
+    spec at = (1 << (depth - 1)) - 1 + place_after(splits, depth - 1, row)
+    prove at < (1 << depth) - 1
+    prove reached == 2 * at + 1 + side_for(splits[at], row)
+  }
 }
 
 // Whether a tile has the column that a split with this word asks about.

@@ -93,23 +93,9 @@ proof fn splits_ask_within(tree: CompleteTree) {
   }
 }
 
-// Each step keeps a row on the way to its leaf.
-proof fn steps_keep_leaf(tree: CompleteTree, steps: Int, row: [Key]) {
-  require 0 <= steps <= tree.depth
-  claim leaf_for(tree.source, origin_of(tree.source, tree.slot_after(steps, row)), row)
-    == leaf_for(tree.source, 0, row)
-
-  if steps > 0 {
-    steps_keep_leaf(tree, steps - 1, row)
-    spec at = tree.slot_after(steps - 1, row)
-    prove at < (1 << tree.depth) - 1
-    prove tree.slot_after(steps, row) == 2 * at + 1 + side_for(tree.slots[at], row)
-  }
-}
-
 proof fn last_step_is_at_leaf(tree: CompleteTree, row: [Key]) {
   claim tree.slots[tree.slot_after(tree.depth, row)] == leaf_for(tree.source, 0, row)
 
-  steps_keep_leaf(tree, tree.depth, row)
+  tiles.steps_keep_leaf(tree.slots, tree.depth, tree.source, row)
   split_is_at_its_level(tree.source, tree.slot_after(tree.depth, row))
 }
