@@ -74,7 +74,8 @@ fn grove_size(packed: [PackedTree], is_padded: Bool) -> Size {
 }
 
 // Some of an ensemble's trees, with a forest of them in each layout.
-data Grove { trees_before: Size, sources: List<Tree>, built: List<Forest> }
+type Grove { trees_before: Size, sources: List<Tree>, built: List<Forest> }
+  claim every forest in @built { identical(forest.sources, @sources) }
 
 // Adds the trees' scores to each row's total. Nothing is timed, so this uses all cores.
 fn Grove.check(self, rows: Batch, edit totals: [F32]) fails Disagreement {
@@ -125,7 +126,7 @@ fn Grove.check_block(self, block: Block, first_row: Int, edit totals: [F32]) {
       }
     }
 
-    forests.add_scores(found[0][..size], height, edit totals)
+    forests.add_scores(found[0][..size], block, proof_only(@sources[first..end]), edit totals)
   }
 }
 

@@ -16,6 +16,15 @@ pub spec fn rows_of(blocks: [Block]) -> [[Key]] { blocks.flat_map(block => block
 
 pub spec fn Batch.rows(self) -> [[Key]] { rows_of(@blocks) }
 
+// A block's rows come after those of the blocks before it.
+pub proof fn block_follows(blocks: [Block], at: Int) {
+  require 0 <= at < blocks.size
+  claim rows_of(blocks[..at + 1]) == rows_of(blocks[..at]) + blocks[at].rows()
+  claim rows_of(blocks[..at + 1]).is_prefix_of(rows_of(blocks))
+
+  prove blocks == blocks[..at + 1] + blocks[at + 1..]
+}
+
 // `keys` has one row after another.
 pub fn Batch.new(width: FeatureCount, keys: [Key]) -> Batch {
   require keys.size % width == 0

@@ -1,11 +1,11 @@
 // An ensemble whose trees are all in one layout, and the scoring code that's timed.
 import parallel
-import ./batches { Batch }
+import ./batches { Batch, rows_of }
 import ./blocks { Block }
 import ./breadth_first { BreadthFirstTree }
 import ./complete { CompleteTree }
 import ./linked { LinkedTree }
-import ./reference
+import ./reference { has_all_leaves, leaf_for, plain_score, score_for }
 import ./slots { Slot }
 import ./trees { FeatureCount, Tree }
 
@@ -25,11 +25,23 @@ pub type Forest {
   pub readonly feature_count: FeatureCount,
   pub readonly tree_count: Size,
   laid_out: LaidOutTrees,
+  pub readonly sources: ProofOnly<List<Tree>>,
+}
+  claim @tree_count == @sources.size >= 1 and identical(sources_of(@laid_out), @sources)
+  claim every tree in @sources { tree.feature_count == @feature_count }
+
+spec fn sources_of(laid_out: LaidOutTrees) -> List<Tree> {
+  match laid_out {
+    :linked(all) => all.map(tree => tree.source)
+    :breadth_first(all) => all.map(tree => tree.source)
+    :complete(all) => all.map(tree => tree.source)
+  }
 }
 
 // The layout has to be one that `layouts_for` gives.
 pub fn Forest.new(layout: Layout, sources: [Tree]) -> Forest {
   require sources.size >= 1, sources.all(tree => tree.feature_count == sources[0].feature_count)
+  claim result.layout == layout and identical(result.sources, sources)
 
   Forest.of(layout, sources[0].feature_count, sources.size, index => copy sources[index])
 }
@@ -43,15 +55,30 @@ pub fn Forest.of(
 ) -> Forest {
   require tree_count >= 1
   claim result.layout == layout and result.tree_count == tree_count
+  claim every index, tree in result.sources { identical(tree, source(index)) }
 
   laid_out: LaidOutTrees = match layout {
-    :linked => :linked(parallel.filled_by(tree_count, index => LinkedTree(source(index))))
-    :breadth_first =>
-      :breadth_first(parallel.filled_by(tree_count, index => BreadthFirstTree(source(index))))
-    :complete => :complete(parallel.filled_by(tree_count, index => CompleteTree(source(index))))
+    :linked => :linked(
+      parallel.filled_by(tree_count, index => LinkedTree(checked(source(index), feature_count)))
+    )
+    :breadth_first => :breadth_first(
+      parallel.filled_by(
+        tree_count,
+        index => BreadthFirstTree(checked(source(index), feature_count)),
+      )
+    )
+    :complete => :complete(
+      parallel.filled_by(tree_count, index => CompleteTree(checked(source(index), feature_count)))
+    )
   }
 
-  Forest { layout, feature_count, tree_count, laid_out }
+  Forest { layout, feature_count, tree_count, laid_out, sources: proof_only(sources_of(laid_out)) }
+}
+
+// A forest's trees all score the same rows.
+fn checked(take tree: Tree, feature_count: FeatureCount) -> Tree {
+  if tree.feature_count != feature_count { panic("the trees have the same features") }
+  tree
 }
 
 // The layouts that trees of these depths can take. Padding doubles a tree's size with each level,
@@ -75,6 +102,10 @@ pub fn group_size(block: Block) -> Size { max(1, 512 / block.height()) }
 // `block.height()` of `leaves`.
 pub fn Forest.find_leaves(self, first: Size, end: Size, block: Block, edit leaves: [Slot]) {
   require block.width == @feature_count
+  proved require first <= end <= @tree_count, leaves.size == (end - first) * block.height()
+  claim has_all_leaves(leaves, @sources[first..end], block)
+  claim never panics
+  claim terminates
 
   match @laid_out {
     :linked(all) => linked.find_leaves(all[first..end], block, edit leaves)
@@ -85,28 +116,130 @@ pub fn Forest.find_leaves(self, first: Size, end: Size, block: Block, edit leave
 
 // Each row adds its leaves' scores in the trees' order, so its sum rounds as the plain one does.
 pub fn Forest.score(self, batch: Batch) -> List<F32> {
-  var totals = List.filled(batch.row_count, F32(0)), done = 0
-  for block in batch.blocks {
-    step = min(group_size(block), @tree_count)
-    var room = List.filled(step * block.height(), Slot(0))
-    for first in 0..@tree_count by step {
-      end = min(first + step, @tree_count)
-      edit leaves = room[..(end - first) * block.height()]
-      @find_leaves(first, end, block, edit leaves)
-      add_scores(leaves, block.height(), edit totals[done..done + block.row_count])
-    }
+  require batch.width == @feature_count
+  claim result.size == batch.row_count
+  claim every index, row in batch.rows() { identical(result[index], score_for(0.0, @sources, row)) }
+  claim never panics
+  claim terminates
 
+  var totals = List.filled(batch.row_count, F32(0)), done = 0
+  for at, block in batch.blocks {
+    spec scored = rows_of(batch.blocks[..at])
+
+    invariant totals.size == batch.row_count and done == scored.size <= totals.size
+    invariant every index, row in scored { identical(totals[index], score_for(0.0, @sources, row)) }
+    invariant every index in done..totals.size { identical(totals[index], 0.0) }
+
+    proof batches.block_follows(batch.blocks, at)
+    @score_block(block, edit totals[done..done + block.row_count])
     done += block.row_count
   }
 
   totals
 }
 
-// Each tree takes `height` of `leaves`.
-pub simd fn add_scores(leaves: [Slot], height: Size, edit totals: [F32]) {
-  require 1 <= totals.size <= height
+inline fn Forest.score_block(self, block: Block, edit totals: [F32]) {
+  proved require block.width == @feature_count, totals.size == block.row_count
+  claim has_added(old totals, totals, @sources, block)
+  claim never panics
 
-  for start in 0..leaves.size by height {
-    for row, slot in leaves[start..start + totals.size] { totals[row] += slots.leaf_in(slot).score }
+  step = min(group_size(block), @tree_count)
+  var room = List.filled(step * block.height(), Slot(0))
+  var first = 0
+  while first < @tree_count {
+    invariant 0 <= first <= @tree_count and room.size == step * block.height()
+    invariant has_added(old totals, totals, @sources[..first], block)
+
+    end = min(first + step, @tree_count)
+    edit leaves = room[..(end - first) * block.height()]
+    @find_leaves(first, end, block, edit leaves)
+    spec before = totals
+    add_scores(leaves, block, proof_only(@sources[first..end]), edit totals)
+    proof adding_goes_on(old totals, before, totals, @sources, first, end, block)
+    first = end
+  }
+}
+
+// Whether each of the block's rows has had these trees' scores added to its total, in order.
+pub spec fn has_added(before: [F32], after: [F32], sources: [Tree], block: Block) -> Bool {
+  before.size == after.size == block.row_count and every row, total in after {
+    identical(total, score_for(before[row], sources, block.keys_of(row)))
+  }
+}
+
+pub proof fn adding_goes_on(
+  start: [F32],
+  before: [F32],
+  after: [F32],
+  sources: [Tree],
+  first: Int,
+  end: Int,
+  block: Block,
+) {
+  require 0 <= first <= end <= sources.size
+  require has_added(start, before, sources[..first], block)
+  require has_added(before, after, sources[first..end], block)
+  claim has_added(start, after, sources[..end], block)
+
+  prove every row, total in after {
+    identical(total, score_for(start[row], sources[..end], block.keys_of(row)))
+  } by {
+    reference.score_goes_on(start[row], sources, first, end, block.keys_of(row))
+  }
+}
+
+// Adds the scores of the leaves that were found in a group of trees.
+pub simd fn add_scores(
+  leaves: [Slot],
+  block: Block,
+  group: ProofOnly<List<Tree>>,
+  edit totals: [F32],
+) {
+  require totals.size == block.row_count
+  proved require has_all_leaves(leaves, group, block)
+  claim has_added(old totals, totals, group, block)
+  claim never panics
+  claim terminates
+
+  height = block.height()
+  var start = 0
+  spec var count = 0
+  while start < leaves.size {
+    invariant 0 <= count <= group.size and start == count * height
+    invariant has_added(old totals, totals, group[..count], block)
+
+    prove count < group.size
+    spec before = totals
+    own = leaves[start..start + totals.size]
+    prove every row, slot in own { slot == leaf_for(group[count], 0, block.keys_of(row)) } by {
+      prove slot == leaves.chunk(count, height)[row]
+    }
+
+    for row, slot in own { totals[row] += slots.leaf_in(slot).score }
+    start += height
+    spec count += 1
+  }
+}
+
+// The main rule. In every layout, each row's score is the one that the plain walk gives it.
+pub proof fn scores_are_plain(layout: Layout, sources: [Tree], width: FeatureCount, values: [F32]) {
+  require sources.size >= 1, every tree in sources { tree.feature_count == width }
+  require values.size % width == 0
+
+  spec keys = values.map(value => slots.key_of(value))
+  claim if Forest(layout, sources) returns forest and Batch(width, keys) returns batch {
+    forest.score(batch).size == values.size / width and every row, score in forest.score(batch) {
+      identical(score, plain_score(sources, values.chunk(row, width)))
+    }
+  }
+
+  prove every row in 0..values.size / width {
+    identical(
+      score_for(0.0, sources, keys.chunk(row, width)),
+      plain_score(sources, values.chunk(row, width)),
+    )
+  } by {
+    reference.keys_give_plain_score(sources, values.chunk(row, width))
+    prove keys.chunk(row, width) == values.chunk(row, width).map(value => slots.key_of(value))
   }
 }

@@ -43,6 +43,50 @@ pub spec fn has_leaves(leaves: [Slot], tree: Tree, block: Block) -> Bool {
     and every row in 0..block.row_count { leaves[row] == leaf_for(tree, 0, block.keys_of(row)) }
 }
 
+// The same for a group of trees, each of which takes `block.height()` of `leaves`.
+pub spec fn has_all_leaves(leaves: [Slot], group: [Tree], block: Block) -> Bool {
+  leaves.size == group.size * block.height()
+    and every index, tree in group { has_leaves(leaves.chunk(index, block.height()), tree, block) }
+}
+
+// A row's score by the plain walk: its leaves' scores, added in the trees' order.
+pub spec fn plain_score(sources: [Tree], values: [F32]) -> F32 {
+  require every tree in sources { tree.feature_count == values.size }
+
+  last = sources.last() else return 0.0
+  plain_score(sources[..sources.size - 1], values) + trees.leaf_below(last, 0, values).score
+}
+
+// The same for a row of keys, starting from `total`.
+pub spec fn score_for(total: F32, sources: [Tree], row: [Key]) -> F32 {
+  last = sources.last() else return total
+  score_for(total, sources[..sources.size - 1], row) + slots.leaf_in(leaf_for(last, 0, row)).score
+}
+
+// Trees can be added a group at a time, and the sum rounds in the same way.
+pub proof fn score_goes_on(total: F32, sources: [Tree], first: Int, end: Int, row: [Key]) {
+  require 0 <= first <= end <= sources.size
+  decreases end
+  claim identical(
+    score_for(score_for(total, sources[..first], row), sources[first..end], row),
+    score_for(total, sources[..end], row),
+  )
+
+  if end > first { score_goes_on(total, sources, first, end - 1, row) }
+}
+
+pub proof fn keys_give_plain_score(sources: [Tree], values: [F32]) {
+  require every tree in sources { tree.feature_count == values.size }
+
+  spec row = values.map(value => key_of(value))
+  claim identical(score_for(0.0, sources, row), plain_score(sources, values))
+
+  if sources.last() is some(last) {
+    keys_give_plain_score(sources[..sources.size - 1], values)
+    from_any_node(last, 0, values, row)
+  }
+}
+
 // A row's keys reach the leaf that the plain walk finds for its values, missing ones included.
 pub proof fn keys_reach_plain_leaf(tree: Tree, values: [F32]) {
   require values.size == tree.feature_count
