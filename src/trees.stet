@@ -158,6 +158,14 @@ fn adopt(edit depths: [Size], parent: Size, child: Size) {
   depths[child] = depths[parent] + 1
 }
 
+// Trees with the same nodes have the same depths.
+pub proof fn nodes_decide_tree(a: Tree, b: Tree) {
+  require identical(a.nodes, b.nodes), a.feature_count == b.feature_count
+  claim identical(a, b)
+
+  prove every at in 0..a.nodes.size { a.depths[at] == b.depths[at] }
+}
+
 // The leaf that a row reaches from node `at`.
 pub spec fn leaf_below(tree: Tree, at: Int, row: [F32]) -> Leaf {
   require 0 <= at < tree.nodes.size, row.size == tree.feature_count
