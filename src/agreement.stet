@@ -4,9 +4,10 @@ import parallel
 import ./batches { Batch }
 import ./blocks { Block }
 import ./complete
-import ./forests { Forest, Layout }
+import ./forests { Forest, Layout, has_added }
 import ./packing { PackedTree }
-import ./slots { Slot }
+import ./reference { has_all_leaves, leaf_for, score_for }
+import ./slots { Key, Slot }
 import ./trees { Tree, walk }
 
 // Trees are laid out a *grove* at a time, which has at most this many nodes and slots, or one tree.
@@ -31,9 +32,19 @@ Disagreement is Shown {
 // Returns each row's score, if all the layouts agree on every leaf.
 pub fn checked_scores(packed: [PackedTree], layouts: [Layout], rows: Batch) -> List<F32>
     fails Disagreement {
+  require layouts.size >= 1, packed.all(tree => tree.feature_count == rows.width)
+  spec sources = sources_of(packed)
+  claim if succeeds { are_scores(result, sources, rows) }
+
   var totals = List.filled(rows.row_count, F32(0))
   var grove = lay_out_grove(packed, 0, layouts), finished: Grove? = none
   while grove is some(current) {
+    invariant if grove is some(next) { next.is_part_of(sources) }
+    invariant are_scores(totals, sources[..grove?.trees_before else sources.size], rows)
+
+    spec before = totals
+    spec end = current.trees_before + current.sources.size
+
     // Dropping a grove is work for one core, so it's done while the others check the next.
     (_, next) = parallel.both_complete(
       () => current.check(rows, edit totals),
@@ -43,14 +54,34 @@ pub fn checked_scores(packed: [PackedTree], layouts: [Layout], rows: Batch) -> L
       },
     )
 
+    prove every index, row in rows.rows() {
+      identical(totals[index], score_for(0.0, sources[..end], row))
+    } by {
+      reference.score_goes_on(0.0, sources, current.trees_before, end, row)
+    }
+
     finished = replace(edit grove, next)
   }
 
   totals
 }
 
+spec fn sources_of(packed: [PackedTree]) -> [Tree] { packed.map(tree => tree.source) }
+
+// Whether each row's score is its leaves' scores in these trees, added in order.
+spec fn are_scores(scores: [F32], sources: [Tree], rows: Batch) -> Bool {
+  scores.size == rows.row_count
+    and every index, row in rows.rows() { identical(scores[index], score_for(0.0, sources, row)) }
+}
+
 // Returns none if no trees are left.
 fn lay_out_grove(packed: [PackedTree], trees_before: Size, layouts: [Layout]) -> Grove? {
+  proved require trees_before <= packed.size, layouts.size >= 1
+  claim match result {
+    some(grove) => grove.trees_before == trees_before and grove.is_part_of(sources_of(packed))
+    none => trees_before == packed.size
+  }
+
   rest = packed[trees_before..]
   if rest.is_empty() { return none }
 
@@ -60,6 +91,8 @@ fn lay_out_grove(packed: [PackedTree], trees_before: Size, layouts: [Layout]) ->
 }
 
 fn grove_size(packed: [PackedTree], is_padded: Bool) -> Size {
+  claim min(1, packed.size) <= result <= packed.size
+
   var node_count = 0, slot_count = 0
   for index, tree in packed {
     node_count += tree.node_count
@@ -75,19 +108,62 @@ fn grove_size(packed: [PackedTree], is_padded: Bool) -> Size {
 
 // Some of an ensemble's trees, with a forest of them in each layout.
 type Grove { trees_before: Size, sources: List<Tree>, built: List<Forest> }
-  claim every forest in @built { identical(forest.sources, @sources) }
+  claim @built.size >= 1 and every forest in @built { identical(forest.sources, @sources) }
+
+spec fn Grove.is_part_of(self, all: [Tree]) -> Bool {
+  @trees_before + @sources.size <= all.size
+    and identical(@sources, all[@trees_before..@trees_before + @sources.size])
+}
 
 // Adds the trees' scores to each row's total. Nothing is timed, so this uses all cores.
 fn Grove.check(self, rows: Batch, edit totals: [F32]) fails Disagreement {
-  var bounds: List<Int> = [0]
-  for index, block in rows.blocks { bounds.push(bounds[index] + block.row_count) }
+  require totals.size == rows.row_count
+  claim if succeeds {
+    every index, row in rows.rows() {
+      identical(totals[index], score_for((old totals)[index], @sources, row))
+    }
+  }
 
-  parallel.parts(edit totals, bounds, (index, edit part) => {
-    @check_block(rows.blocks[index], bounds[index] + 1, edit part)
+  starts = rows.block_starts()
+  outcomes = parallel.filled_by(rows.blocks.size, index => {
+    @try_block(rows.blocks[index], starts[index] + 1, totals[starts[index]..starts[index + 1]])
   })
+
+  for index, outcome in outcomes {
+    invariant every at, row in rows.rows() {
+      identical(
+        totals[at],
+        if at < starts[index] {
+          score_for((old totals)[at], @sources, row)
+        } else {
+          (old totals)[at]
+        },
+      )
+    }
+
+    proof batches.block_follows(rows.blocks, index)
+    match outcome {
+      :agreed(added) => totals[starts[index]..starts[index + 1]].copy_from(added)
+      :disagreed(disagreement) => fail disagreement
+    }
+  }
+}
+
+// A parallel loop that fails can't be proved about, so a block's failure is returned.
+type Outcome = agreed(totals: List<F32>) | disagreed(Disagreement)
+
+fn Grove.try_block(self, block: Block, first_row: Int, totals: [F32]) -> Outcome {
+  claim if result is :agreed(added) { has_added(totals, added, @sources, block) }
+
+  var added = copy totals
+  @check_block(block, first_row, edit added) catch disagreement { return :disagreed(disagreement) }
+  :agreed(added)
 }
 
 fn Grove.check_block(self, block: Block, first_row: Int, edit totals: [F32]) {
+  require totals.size == block.row_count
+  claim if succeeds { has_added(old totals, totals, @sources, block) }
+
   slots.prefetch_all(block.keys)
   height = block.height()
   step = min(forests.group_size(block), @sources.size)
@@ -96,10 +172,20 @@ fn Grove.check_block(self, block: Block, first_row: Int, edit totals: [F32]) {
   // This moves on with each block and grove, so that every lane of a tile gets its turn.
   spot = (first_row / block.row_count + @trees_before) % block.row_count
   spot_values = block.row(spot)
-  for first in 0..@sources.size by step {
+  var first = 0
+  while first < @sources.size {
+    invariant 0 <= first <= @sources.size
+      and has_added(old totals, totals, @sources[..first], block)
+
     end = min(first + step, @sources.size)
     size = (end - first) * height
     for index, forest in @built {
+      invariant if index > 0 {
+        found.size >= 1
+          and size <= found[0].size
+          and has_all_leaves(found[0][..size], @sources[first..end], block)
+      }
+
       forest.find_leaves(first, end, block, edit found[index][..size])
     }
 
@@ -126,7 +212,10 @@ fn Grove.check_block(self, block: Block, first_row: Int, edit totals: [F32]) {
       }
     }
 
+    spec before = totals
     forests.add_scores(found[0][..size], block, proof_only(@sources[first..end]), edit totals)
+    proof forests.adding_goes_on(old totals, before, totals, @sources, first, end, block)
+    first = end
   }
 }
 

@@ -60,6 +60,23 @@ pub fn Batch.push(edit self, take block: Block) {
   @blocks.push(block)
 }
 
+// The index of each block's first row, and last the number of rows.
+pub fn Batch.block_starts(self) -> List<Size> {
+  claim result.size == @blocks.size + 1
+  claim every at, start in result { start == rows_of(@blocks[..at]).size }
+
+  var starts: List<Size> = [0]
+  for index, block in @blocks {
+    invariant starts.size == index + 1
+    invariant every at, start in starts { start == rows_of(@blocks[..at]).size }
+
+    proof block_follows(@blocks, index)
+    starts.push(starts[index] + block.row_count)
+  }
+
+  starts
+}
+
 // The keys of at most `count` rows, one row after another. They're evenly spaced, since a
 // recording's start may not be like the rest.
 pub fn Batch.sample(self, count: Size) -> List<Key> {
