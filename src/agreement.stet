@@ -29,21 +29,40 @@ Disagreement is Shown {
   }
 }
 
-// Returns each row's score, if all the layouts agree on every leaf.
-pub fn checked_scores(packed: [PackedTree], layouts: [Layout], rows: Batch) -> List<F32>
-    fails Disagreement {
+// Batches of the first few rows, on which to check the code that `bench` times. A row by itself, a
+// few rows and a tile of them each take their own way through it.
+pub fn probes_of(rows: Batch) -> List<Batch> {
+  claim result.size >= 1
+
+  var sizes = [1, blocks.min_tiled_rows - 1, slots.lanes].map(size => min(size, rows.row_count))
+  sizes.dedup()
+  sizes.map(size => rows.first_rows(size))
+}
+
+// Returns each row's score, if all the layouts agree on every leaf, and score the probes rightly.
+pub fn checked_scores(
+  packed: [PackedTree],
+  layouts: [Layout],
+  rows: Batch,
+  probes: [Batch] = [],
+) -> List<F32> fails Disagreement {
   require layouts.size >= 1, packed.all(tree => tree.feature_count == rows.width)
   spec sources = sources_of(packed)
   claim if succeeds { are_scores(result, sources, rows) }
+  claim if succeeds and packed.size >= 1 and probes.size >= 1 { Grove.check_probe called }
 
   var totals = List.filled(rows.row_count, F32(0))
   var grove = lay_out_grove(packed, 0, layouts), finished: Grove? = none
   while grove is some(current) {
     invariant if grove is some(next) { next.is_part_of(sources) }
     invariant are_scores(totals, sources[..grove?.trees_before else sources.size], rows)
+    invariant if probes.size >= 1 and (grove?.trees_before else sources.size) > 0 {
+      Grove.check_probe called
+    }
 
-    spec before = totals
     spec end = current.trees_before + current.sources.size
+
+    for probe in probes { current.check_probe(probe) }
 
     // Dropping a grove is work for one core, so it's done while the others check the next.
     (_, next) = parallel.both_complete(
@@ -147,6 +166,31 @@ fn Grove.check(self, rows: Batch, edit totals: [F32]) fails Disagreement {
       :disagreed(disagreement) => fail disagreement
     }
   }
+}
+
+// Compares the layouts' leaves, and what `Forest.score` gives every row with the plain walk's
+// score.
+fn Grove.check_probe(self, probe: Batch) fails Disagreement {
+  var totals = List.filled(probe.row_count, F32(0))
+  @check(probe, edit totals)
+
+  expected = probe.blocks.flat_map(block => {
+    List.filled_by(block.row_count, row => @plain_score(block.row(row)))
+  })
+
+  for forest in @built {
+    for row, score in forest.score(probe) {
+      if score.bits() != expected[row].bits() {
+        fail Disagreement.wrong_score(forest.layout, row + 1)
+      }
+    }
+  }
+}
+
+fn Grove.plain_score(self, values: [F32]) -> F32 {
+  var total = F32(0)
+  for tree in @sources { total += walk(tree, values).score }
+  total
 }
 
 // A parallel loop that fails can't be proved about, so a block's failure is returned.

@@ -49,3 +49,27 @@ test "scores are added over several groves" {
   expect checked_scores(packed, [:linked, :breadth_first], samples.batch_of([[1.0], [5.0]]))
     == [4.0, 17.0]
 }
+
+test "the probes are the first row, the most that are walked singly, and a tile" {
+  probes = probes_of(counting_rows())
+  expect probes.map(probe => (probe.row_count, probe.blocks[0].is_tiled()))
+    == [(1, false), (15, false), (64, true)]
+  expect probes[2].sample(64).map(slots.value_of) == samples.counting_rows(64, 64).flatten()
+  expect probes_of(samples.batch_of([[1.0], [2.0]])).map(probe => probe.row_count) == [1, 2]
+}
+
+test "layouts that are all wrong in the same way are caught on any row of a probe" {
+  wrong_row = each(0..64)
+  sources = [stump(F32(wrong_row + 1), 1.0)]
+  built = Layout.all.map(layout => Forest(layout, [stump(F32(wrong_row), 1.0)]))
+  grove = Grove { trees_before: 0, sources, built }
+  for probe in probes_of(counting_rows()) {
+    if wrong_row < probe.row_count {
+      expect grove.check_probe(probe) fails :wrong_leaf(:linked, row, 1)
+          | :wrong_score(:linked, row)
+        and row == wrong_row + 1
+    } else {
+      expect grove.check_probe(probe) succeeds
+    }
+  }
+}

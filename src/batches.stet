@@ -77,6 +77,14 @@ pub fn Batch.block_starts(self) -> List<Size> {
   starts
 }
 
+// A batch of the first rows. Even the smallest block has room for `lanes` of them.
+pub fn Batch.first_rows(self, count: Size) -> Batch {
+  require count <= min(@row_count, slots.lanes)
+
+  keys = List.filled_by(count * @width, at => @blocks[0].key(at / @width, at % @width))
+  Batch(@width, keys)
+}
+
 // The keys of at most `count` rows, one row after another. They're evenly spaced, since a
 // recording's start may not be like the rest.
 pub fn Batch.sample(self, count: Size) -> List<Key> {

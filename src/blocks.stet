@@ -3,7 +3,7 @@ import ./slots { Key, lanes }
 import ./trees { FeatureCount }
 
 // Fewer rows than this are quicker to walk one at a time than in a tile that's mostly empty.
-const min_tiled_rows = lanes / 4
+pub const min_tiled_rows = lanes / 4
 
 // Many rows are held in tiles of `lanes` rows. A tile has a column of keys for each feature, and
 // the last tile is filled up with missing values. A few rows are just held one after another.

@@ -98,7 +98,7 @@ fn unreadable(error: io.Error) -> Failure {
 // Prints CSV, with a column for each ensemble.
 fn score(model: Model, rows: Batch, max_slots: Size) {
   for ensemble in model.ensembles { warn_if_unpadded(ensemble, max_slots) }
-  columns = model.ensembles.map(ensemble => check(ensemble, rows, max_slots))
+  columns = model.ensembles.map(ensemble => check(ensemble, rows, [], max_slots))
 
   print(model.ensembles.map(ensemble => ensemble.name).join(",") + "\n")
   for first in 0..rows.row_count by lines_per_print {
@@ -108,6 +108,9 @@ fn score(model: Model, rows: Batch, max_slots: Size) {
 
 // Prints each ensemble's results as soon as they're known, since timing takes a while.
 fn bench(model: Model, take rows: Batch, plan: Plan) {
+  // The code that's timed is always among what's checked.
+  claim before agreement.checked_scores(_, _, _, probes) { probes.size >= 1 }
+
   needed = plan.batch_sizes.max() else 1
   if rows.row_count < needed {
     found = rows.row_count.with_noun("row", "rows")
@@ -115,7 +118,8 @@ fn bench(model: Model, take rows: Batch, plan: Plan) {
   }
 
   // Timing needs the most memory, so the rows are all checked first, and only a sample is kept.
-  for ensemble in model.ensembles { _ = check(ensemble, rows, plan.max_slots) }
+  probes = agreement.probes_of(rows)
+  for ensemble in model.ensembles { _ = check(ensemble, rows, probes, plan.max_slots) }
   row_count = copy rows.row_count
   sample = Sample(rows, plan)
 
@@ -131,9 +135,9 @@ fn bench(model: Model, take rows: Batch, plan: Plan) {
 }
 
 // Returns the rows' scores, if every layout that the ensemble can take agrees on them.
-fn check(ensemble: Ensemble, rows: Batch, max_slots: Size) -> List<F32> {
+fn check(ensemble: Ensemble, rows: Batch, probes: [Batch], max_slots: Size) -> List<F32> {
   layouts = forests.layouts_for(ensemble.depths(), max_slots)
-  agreement.checked_scores(ensemble.trees, layouts, rows) catch disagreement {
+  agreement.checked_scores(ensemble.trees, layouts, rows, probes) catch disagreement {
     fail Failure { fault: :disagreement, message: "{ensemble.name}: {disagreement}" }
   }
 }
