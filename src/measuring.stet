@@ -55,6 +55,7 @@ pub fn measure(ensemble: Ensemble, sample: Sample, plan: Plan) -> List<Trial> {
         built,
         whole_batches(sample.width, sample.keys, batch_size),
         plan.time_per_case,
+        (forest, batch) => forest.score(batch),
       )
       trials.push(Trial { depth, batch_size, timings })
     }
@@ -114,7 +115,12 @@ fn whole_batches(width: FeatureCount, keys: [Key], size: BatchSize) -> List<Batc
 // The layouts take turns within each round, so a busy moment on the machine slows them all. Each
 // goes on from the batch where its last turn ended. If every turn had to score all of the batches,
 // timing would take several times as long as was asked.
-fn time_forests(built: [Forest], batches: [Batch], time_per_case: Duration) -> List<Timing> {
+fn time_forests(
+  built: [Forest],
+  batches: [Batch],
+  time_per_case: Duration,
+  score: fn(Forest, Batch) -> List<F32>,
+) -> List<Timing> {
   one_call = timing.inputs([0])
   var positions = List<Size>.filled(built.size, 0)
   report = timing.run(timing.Options { time_per_case, rounds }, (edit bench) => {
@@ -126,7 +132,7 @@ fn time_forests(built: [Forest], batches: [Batch], time_per_case: Duration) -> L
           0
         }
 
-        forest.score(batches[positions[index]])
+        score(forest, batches[positions[index]])
       })
     }
   })

@@ -42,3 +42,56 @@ test "a batch's time is shared among its rows" {
 
   expect Trial { depth: 1, batch_size: 16, timings: [timed, timed] }.nanos_per_row(timed) == 5.0
 }
+
+test "the timed batches have each row once, and aren't in the recording's order" {
+  keys = List.filled_by(2 * 100, index => slots.key_of(F32(index)))
+  timed = whole_batches(2, keys, 4).map(batch => batch.sample(4))
+  expect timed.sorted() == keys.chunks(8).map(part => copy part) and not timed.is_sorted()
+}
+
+// Each reading is a nanosecond after the last, unless work has been done meanwhile.
+shared type WorkClock { now: Int = 0 }
+
+fn WorkClock.spend(edit self, nanos: Int) { @now += nanos }
+
+WorkClock is FineClock {
+  fn nanos(edit self) -> Int {
+    @now += 1
+    @now
+  }
+}
+
+test "each layout's timed calls go from one batch to the next, and round again"
+    with FineClock = WorkClock {} {
+  batch_count = each(1, 2, 5)
+  built = Layout.all.map(layout => Forest(layout, [samples.chain(5)]))
+  batches = List.filled_by(batch_count, index => samples.batch_of([[F32(index)]]))
+
+  // Batch n scores n.
+  var seen = Map<Layout, List<F32>>()
+  _ = time_forests(built, batches, 1ms, (forest, batch) => {
+    FineClock.spend(20_000)
+    scores = forest.score(batch)
+    seen.get_or_insert(forest.layout, []).extend(scores)
+    scores
+  })
+
+  for layout in Layout.all {
+    expect seen[layout].size >= rounds
+    expect seen[layout] == List.filled_by(seen[layout].size, call => F32((call + 1) % batch_count))
+  }
+}
+
+test "each layout is given its own time, and about as long as was asked"
+    with FineClock = WorkClock {} {
+  built = Layout.all.map(layout => Forest(layout, [samples.chain(1)]))
+  micros = [30, 10, 20]
+  timings = time_forests(built, [samples.batch_of([[0.0]])], 12ms, (forest, batch) => {
+    FineClock.spend(1000 * micros[Int(forest.layout)])
+    forest.score(batch)
+  })
+
+  expect timings.map(timed => (timed.layout, (timed.case.median() / 1000.0).round()))
+    == [(:linked, 30.0), (:breadth_first, 10.0), (:complete, 20.0)]
+  expect 30 <= FineClock.nanos() / 1_000_000 <= 45
+}
