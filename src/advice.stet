@@ -16,31 +16,63 @@ pub data Exception { batch_size: BatchSize, layout: Layout, lead: F64 }
 
 pub data Advice { best: Standing, rivals: List<Rival>, exceptions: List<Exception> }
 
+// The claims' own account of the timings. It shares no code with `recommend`, and finds a layout's
+// time by its name. Only the uncut trees count, since they're the ones that will be served.
+spec fn was_timed(trials: [Trial], full_depth: Int, layout: Layout) -> Bool {
+  any trial in trials {
+    trial.depth == full_depth and any timed in trial.timings { timed.layout == layout }
+  }
+}
+
+// The geometric mean of a layout's times for a row.
+spec fn overall(trials: [Trial], full_depth: Int, layout: Layout) -> F64 {
+  count = trials.count(trial => trial.depth == full_depth)
+  (log_sum(trials, full_depth, layout) / F64(count)).exp()
+}
+
+spec fn log_sum(trials: [Trial], full_depth: Int, layout: Layout) -> F64 {
+  last = trials.last() else return 0.0
+  earlier = log_sum(trials[..trials.size - 1], full_depth, layout)
+  if last.depth != full_depth { return earlier }
+  timed = last.timings.first_where(timed => timed.layout == layout) else return earlier
+  earlier + (timed.case.median() / F64(last.batch_size)).ln()
+}
+
 pub fn recommend(all_trials: [Trial], full_depth: Size) -> Advice {
   // It recommends a layout that was timed, and no layout that was timed is faster overall.
-  spec timed = standings_of(uncut(all_trials, full_depth))
-  claim any standing in timed { identical(standing, result.best) }
-  claim every standing in timed { not standing.nanos_per_row < result.best.nanos_per_row }
+  claim was_timed(all_trials, full_depth, result.best.layout)
+  claim identical(result.best.nanos_per_row, overall(all_trials, full_depth, result.best.layout))
+  claim every layout: Layout {
+    if was_timed(all_trials, full_depth, layout) {
+      not overall(all_trials, full_depth, layout) < result.best.nanos_per_row
+    }
+  }
+
   claim every rival in result.rivals {
     not rival.standing.nanos_per_row < result.best.nanos_per_row
   }
 
-  trials = uncut(all_trials, full_depth)
-  standings = standings_of(trials)
+  standings = standings_of(all_trials, full_depth)
+  trials = all_trials.filter(trial => trial.depth == full_depth)
   best = find_least(standings.map(standing => standing.nanos_per_row))
 
   var rivals = List<Rival>()
   for index, standing in standings {
     if index == best { continue }
     ratio = standing.nanos_per_row / standings[best].nanos_per_row
-    has_won = trials.any(trial => is_clearly_faster(trial.timings[best], trial.timings[index]))
+    has_won = trials.any(trial => {
+      is_clearly_faster(timing_in(trial, standings[best].layout), timing_in(trial, standing.layout))
+    })
+
     rivals.push(Rival { standing, lead: if has_won and ratio > clear_lead { ratio } else { none } })
   }
 
   Advice {
     best: standings[best],
     rivals,
-    exceptions: trials.filter_map(trial => exception_to(trial.timings[best], trial)),
+    exceptions: trials.filter_map(
+      trial => exception_to(timing_in(trial, standings[best].layout), trial)
+    ),
   }
 }
 
@@ -50,23 +82,48 @@ pub fn front_runners(trial: Trial) -> List<Layout> {
   trial.timings.filter(other => not is_clearly_faster(first, other)).map(timed => timed.layout)
 }
 
-// Only the uncut trees count, since they're the ones that will be served.
-fn uncut(trials: [Trial], full_depth: Size) -> List<Trial> {
-  trials.filter(trial => trial.depth == full_depth)
-}
-
-// Trials at one depth all have the same layouts, in the same order.
-fn standings_of(trials: [Trial]) -> List<Standing> {
-  List.filled_by(trials[0].timings.size, index => standing_of(trials, index))
-}
-
-fn standing_of(trials: [Trial], index: Size) -> Standing {
-  var logs = 0.0
-  for trial in trials { logs += trial.nanos_per_row(trial.timings[index]).ln() }
-  Standing {
-    layout: trials[0].timings[index].layout,
-    nanos_per_row: (logs / F64(trials.size)).exp(),
+// A standing for each layout that was timed on the uncut trees, in the layouts' order.
+fn standings_of(trials: [Trial], full_depth: Size) -> List<Standing> {
+  claim every standing in result {
+    was_timed(trials, full_depth, standing.layout)
+      and identical(standing.nanos_per_row, overall(trials, full_depth, standing.layout))
   }
+
+  claim every layout: Layout {
+    if was_timed(trials, full_depth, layout) {
+      any standing in result { standing.layout == layout }
+    }
+  }
+
+  Layout.all.filter_map(layout => standing_of(trials, full_depth, layout))
+}
+
+fn standing_of(trials: [Trial], full_depth: Size, layout: Layout) -> Standing? {
+  claim (result is not none) == was_timed(trials, full_depth, layout)
+  claim if result is some(standing) {
+    standing.layout == layout
+      and identical(standing.nanos_per_row, overall(trials, full_depth, layout))
+  }
+
+  if not trials.any(trial => trial.depth == full_depth and trial.timing_of(layout) is not none) {
+    return none
+  }
+
+  var logs = 0.0, count = 0
+  for at, trial in trials {
+    invariant identical(logs, log_sum(trials[..at], full_depth, layout))
+    invariant count == trials[..at].count(done => done.depth == full_depth)
+
+    if trial.depth != full_depth { continue }
+    logs += trial.nanos_per_row(timing_in(trial, layout)).ln()
+    count += 1
+  }
+
+  Standing { layout, nanos_per_row: (logs / F64(count)).exp() }
+}
+
+fn timing_in(trial: Trial, layout: Layout) -> read Timing {
+  trial.timing_of(layout) else panic("trials at one depth all have the same layouts")
 }
 
 fn exception_to(best: Timing, trial: Trial) -> Exception? {

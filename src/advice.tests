@@ -48,3 +48,17 @@ test "no layout is faster overall than the one recommended" (times: [[u8; 3]; 2]
   products = List.filled_by(3, k => (Int(times[0][k]) + 1) * (Int(times[1][k]) + 1))
   expect products[Int(recommend(trials, 4).best.layout)] == products.min()
 }
+
+test "a layout's times are found by its name, whatever their order in a trial" {
+  var second = steady(8, 16, [20.0, 5.0, 10.0])
+  second.timings.reverse()
+  advice = recommend([steady(8, 1, [40.0, 10.0, 20.0]), second], 8)
+  expect advice.best.layout == :breadth_first
+  expect leads(advice) == ["linked 4.0", "complete 2.0"] and advice.exceptions == []
+}
+
+test "a layout that another beat at every batch size is never recommended" (times: [[u16; 3]; 4]) {
+  trials = List.filled_by(4, i => steady(4, 1 << (4 * i), times[i].map(time => F64(time) + 1.0)))
+  best = Int(recommend(trials, 4).best.layout)
+  for other in 0..3 { expect times.any(trial => trial[best] <= trial[other]) }
+}

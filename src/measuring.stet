@@ -32,6 +32,10 @@ pub data Timing { layout: Layout, case: timing.Case }
 // The layouts' times at one depth and one batch size.
 pub data Trial { depth: Size, batch_size: BatchSize, timings: List<Timing> } where timings.size >= 2
 
+pub fn Trial.timing_of(self, layout: Layout) -> read Timing? {
+  @timings.first_where(timed => timed.layout == layout)
+}
+
 pub fn Trial.nanos_per_row(self, timed: Timing) -> F64 { timed.case.median() / F64(@batch_size) }
 
 // The rows that are timed, and the sizes of the batches that they're cut into.

@@ -58,7 +58,7 @@ fn cells(trial: Trial, full_depth: Size) -> List<Text> {
   depth = if trial.depth < full_depth { "cut to {trial.depth}" } else { "{trial.depth}" }
   var row: List<Text> = [depth, "{trial.batch_size}"]
   for layout in Layout.all {
-    timed = trial.timings.first_where(timed => timed.layout == layout)
+    timed = trial.timing_of(layout)
     row.push(if timed is some(found) { trial.nanos_per_row(found).to_fixed(1) } else { "-" })
   }
 
