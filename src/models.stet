@@ -37,11 +37,45 @@ const name_bytes = ascii_set_where(c => c is 'a'..='z' | 'A'..='Z' | '0'..='9' |
 pub fn parse(contents: [u8]) -> Model fails BadLine {
   text = contents.strip_prefix("\u{feff}") else contents
   parse_model(text) catch mistake {
-    // What's missing from the end belongs on a line of its own.
-    is_past_last_line = mistake.offset == text.size and text.last() is some(last) and last != '\n'
-    line = text[..mistake.offset].count(byte => byte == '\n') + 1 + Int(is_past_last_line)
-    fail BadLine { line, message: mistake.message }
+    fail BadLine { line: line_number(text, mistake.offset), message: mistake.message }
   }
+}
+
+fn line_number(text: [u8], offset: Size) -> Int {
+  // If the text is split into lines, those from this number on are the text from the offset on.
+  claim if offset < text.size and starts_line(text, offset) {
+    1 <= result <= text.parts('\n').size
+      and text.parts('\n')[result - 1..] == text[offset..].parts('\n')
+  }
+
+  proof if offset > 0 and starts_line(text, offset) {
+    prove text == text[..offset - 1] + ['\n'] + text[offset..]
+    parts_join(text[..offset - 1], '\n', text[offset..])
+    prove text[..offset - 1].parts('\n').size == text[..offset - 1].count(byte => byte == '\n') + 1
+  }
+
+  // What's missing from the end belongs on a line of its own.
+  is_past_last_line = offset == text.size and text.last() is some(last) and last != '\n'
+  text[..offset].count(byte => byte == '\n') + 1 + Int(is_past_last_line)
+}
+
+spec fn starts_line(text: [u8], offset: Int) -> Bool { offset == 0 or text.get(offset - 1) == '\n' }
+
+// The words from this offset to the end of its line, without any comment.
+spec fn words_at(text: [u8], offset: Int) -> [[u8]] {
+  require 0 <= offset <= text.size
+
+  rest = text[offset..]
+  rest[..rest.find_where(byte => byte == '#' or byte == '\n') else rest.size].word_list()
+}
+
+// Whether a line's words have this node's index, and a split's children.
+spec fn declares(words: [[u8]], index: Int, node: Node) -> Bool {
+  words.size >= 1
+    and parsed_int(words[0]) == index
+    and if node is :split(_, left, right) {
+      words.size == 7 and parsed_int(words[4]) == left and parsed_int(words[5]) == right
+    }
 }
 
 // Finds the trees first, so that their nodes can be read on all cores.
@@ -138,15 +172,13 @@ simd fn skip_numbered_lines(text: [u8], start: Size) -> Size {
 }
 
 fn parse_tree(text: [u8], section: Section, feature_count: FeatureCount) -> Tree {
-  var lines = Lines(text[..section.end], section.start)
-  var nodes = List<Node>()
-  var offsets = List<Size>()
-  while not lines.is_at_end() {
-    nodes.push(parse_node(lines.line, nodes.size))
-    offsets.push(lines.line.offset)
-    lines.advance()
+  // The first node with a child outside the tree is blamed, by the offset of its own line.
+  claim if parse_nodes(text[..section.end], section.start) returns (nodes, offsets)
+      and nodes.find_where(node => trees.points_outside(node, nodes.size)) is some(first) {
+    fails Mistake { offset, .. } and offset == offsets[first]
   }
 
+  (nodes, offsets) = parse_nodes(text[..section.end], section.start)
   if nodes.is_empty() {
     fail Mistake { offset: section.header, message: "this tree has no nodes" }
   }
@@ -156,6 +188,34 @@ fn parse_tree(text: [u8], section: Section, feature_count: FeatureCount) -> Tree
       offset: offsets[flaw.node],
       message: describe(flaw, offsets.size, feature_count),
     }
+  }
+}
+
+// Returns the nodes from `start` to the end of the text, and the offset of each one's line.
+fn parse_nodes(text: [u8], start: Size) -> (List<Node>, List<Size>) {
+  claim if succeeds { are_lines_of(text, start, result.1, result.0) }
+
+  var lines = Lines(text, start)
+  var nodes = List<Node>()
+  var offsets = List<Size>()
+  while not lines.is_at_end() {
+    invariant lines.text == text
+      and lines.is_in_step(start)
+      and are_lines_of(text, start, offsets, nodes)
+
+    nodes.push(parse_node(lines.line, nodes.size))
+    offsets.push(lines.line.offset)
+    lines.advance()
+  }
+
+  (nodes, offsets)
+}
+
+spec fn are_lines_of(text: [u8], start: Int, offsets: [Size], nodes: [Node]) -> Bool {
+  offsets.size == nodes.size and every index, offset in offsets {
+    offset < text.size
+      and (offset == start or starts_line(text, offset))
+      and declares(words_at(text, offset), index, nodes[index])
   }
 }
 
@@ -172,6 +232,8 @@ fn describe(flaw: trees.Flaw, node_count: Size, feature_count: FeatureCount) -> 
 }
 
 fn parse_node(line: Line, index: Size) -> Node {
+  claim if succeeds { declares(line.words, index, result) }
+
   if line.words[0].to_int() != index { fail line.error("expected node {index}") }
 
   match line.words[1..] {
@@ -219,16 +281,35 @@ fn parse_side(line: Line, word: [u8]) -> Side {
 
 fn Line.error(self, message: Str) -> Mistake { Mistake { offset: @offset, message } }
 
+// Whether `line` has the words of the line at its offset, and the next offset starts a line too.
+spec fn Lines.is_in_step(self, start: Int) -> Bool {
+  @line.words.is_empty()
+    or (@line.offset < @text.size
+      and (@line.offset == start or starts_line(@text, @line.offset))
+      and @line.words == words_at(@text, @line.offset)
+      and (@next_offset >= @text.size or starts_line(@text, @next_offset)))
+}
+
 // Starts at the first line from `offset` on.
 fn Lines.new(text: [u8], offset: Size) -> Lines {
+  claim result.text == text and result.is_in_step(offset)
+
   var lines = Lines { text, next_offset: offset, line: Line { offset, words: [] } }
   lines.advance()
   lines
 }
 
 fn Lines.advance(edit self) {
+  claim @text == old @text and @is_in_step(old @next_offset)
+  claim if old @next_offset >= @text.size { @line.words.is_empty() }
+
   @line.words.clear()
   while @next_offset < @text.size {
+    invariant @line.words.is_empty() and @next_offset >= old @next_offset
+    invariant @next_offset == old @next_offset
+      or @next_offset >= @text.size
+      or starts_line(@text, @next_offset)
+
     rest = @text[@next_offset..]
     content = rest[..rest.find_in_or_end(content_ends)]
     @line.offset = @next_offset
@@ -236,7 +317,13 @@ fn Lines.advance(edit self) {
 
     // Only the rare line that doesn't begin with a digit has to be decoded, to see if it's blank.
     if content.first() is some('0'..='9') or not content.utf8_lossy().is_blank() {
-      for word in content.words() { @line.words.push(word) }
+      prove content.word_list() == words_at(@text, @line.offset)
+      for word in content.words() {
+        invariant @line.words + _rest.remaining() == content.word_list()
+
+        @line.words.push(word)
+      }
+
       return
     }
   }

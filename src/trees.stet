@@ -98,7 +98,7 @@ pub type Problem =
   | unreachable
   | too_many_nodes
 
-spec fn points_outside(node: Node, node_count: Int) -> Bool {
+pub spec fn points_outside(node: Node, node_count: Int) -> Bool {
   node is :split(_, left, right) and not (0 <= left < node_count and 0 <= right < node_count)
 }
 
