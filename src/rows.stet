@@ -90,12 +90,53 @@ inline fn short_decimal(text: [u8], start: Size, end: Size) -> F32? {
   require start <= end < text.size
   tested claim if result is not none { identical(parse_value(text[start..end]), result) }
 
+  // It reads nothing but short decimals, and test/decimals.stet tries every one of those.
+  claim if result is not none { is_short_decimal(text[start..end]) }
+
   is_negative = text[start] == '-'
   size = end - start - Int(is_negative)
   if not 1 <= size <= 8 or end < 8 { return none }
 
+  word = text.load_le64(end - 8)
+  prove every k in 0..8 { byte_of(word, k) == text[end - 8 + k] }
+  magnitude = try unsigned_decimal(word, size)
+  prove every at in end - size..end { text[at] == byte_of(word, at - end + 8) }
+  F32.from_bits(magnitude.bits() | (u32(Int(is_negative)) << 31))
+}
+
+// After any minus sign, up to 8 digits, one of which may be a point unless it's the only one.
+spec fn is_short_decimal(field: [u8]) -> Bool {
+  digits = if field.first() == '-' { field[1..] } else { field }
+  1 <= digits.size <= 8 and every at, byte in digits {
+    byte.is_digit() or (byte == '.' and digits.size > 1 and not digits[..at].has('.'))
+  }
+}
+
+spec fn byte_of(word: u64, at: Int) -> u8 {
+  require 0 <= at < 8
+
+  u8((word >> (8 * at)) & 0xff)
+}
+
+// Reads the last `size` bytes of a word, whose first byte is its lowest.
+inline fn unsigned_decimal(word: u64, size: Int) -> F32? {
+  require 1 <= size <= 8
+  claim if result is not none {
+    every at in 0..8 {
+      at < 8 - size or byte_of(word, at).is_digit() or (byte_of(word, at) == '.' and size > 1)
+    }
+  }
+
+  claim if result is not none {
+    every b in 0..8 {
+      every a in 0..8 {
+        not (8 - size <= a < b and byte_of(word, a) == '.' and byte_of(word, b) == '.')
+      }
+    }
+  }
+
   // Each byte becomes its digit, and the last is the highest. Those before the field become 0.
-  bytes = (text.load_le64(end - 8) ^ (each_byte * '0')) & (u64.max_value() <<% (64 - 8 * size))
+  bytes = (word ^ (each_byte * '0')) & (u64.max_value() <<% (64 - 8 * size))
 
   // Of a digit and a point, only a point has this bit. The digits before it move up into its place.
   point = (bytes >> 4) & each_byte
@@ -110,8 +151,16 @@ inline fn short_decimal(text: [u8], start: Size, end: Size) -> F32? {
 
   // With a point there are at most 7 digits, so both numbers are exact, and it's rounded only once.
   places = (point.leading_zeros() / 8) % 8
-  magnitude = F32(number_from(digits)) / powers_of_ten[places]
-  F32.from_bits(magnitude.bits() | (u32(Int(is_negative)) << 31))
+  F32(number_from(digits)) / powers_of_ten[places]
+}
+
+// The bytes before a field make no difference, so it's enough to try each field after any one text.
+pub proof fn earlier_bytes_are_ignored(a: u64, b: u64, size: Int) {
+  require 1 <= size <= 8, a >> (64 - 8 * size) == b >> (64 - 8 * size)
+  claim identical(unsigned_decimal(a, size), unsigned_decimal(b, size))
+
+  prove (a ^ (each_byte * '0')) & (u64.max_value() <<% (64 - 8 * size))
+    == (b ^ (each_byte * '0')) & (u64.max_value() <<% (64 - 8 * size))
 }
 
 // Joins 8 digits in pairs, then in fours, and then all together. The first is in the lowest byte.
