@@ -84,6 +84,11 @@ fn checked(take tree: Tree, feature_count: FeatureCount) -> Tree {
 // The layouts that trees of these depths can take. Padding doubles a tree's size with each level,
 // so the complete layout is left out if it would take more than `max_slots` in all.
 pub fn layouts_for(depths: [Size], max_slots: Size) -> List<Layout> {
+  claim result.has(:linked) and result.has(:breadth_first)
+  claim result.has(:complete)
+    == ((every depth in depths { depth <= complete.max_depth })
+      and depths.sum(depth => (1 << (depth + 1)) - 1) <= max_slots)
+
   is_paddable = total_slots(depths) is some(total) and total <= max_slots
   Layout.all.filter(layout => is_paddable or layout != :complete)
 }
