@@ -142,8 +142,8 @@ inline fn LinkedTree.walk_tiles(self, block: Block, edit leaves: [Slot]) {
   }
 }
 
-// A row's way down one of a group's trees.
-data Walker { node: read Node, tree: Size }
+// A row's way down one of a group's trees. Its leaf belongs at `leaves[out]`.
+data Walker { node: read Node, out: Int, tree: ProofOnly<Size> }
 
 // Takes one step in each tree that a row hasn't finished, again and again. So no load has to wait
 // for the one before it, and no branch depends on the row.
@@ -171,7 +171,7 @@ fn walk_few_rows(group: [LinkedTree], block: Block, edit leaves: [Slot]) {
     spec start = leaves
     for index, tree in group {
       invariant only_row_differs(start, leaves, height, row) and walkers.size <= index
-      invariant are_walking(walkers, group, index, keys, 0)
+      invariant are_walking(walkers, group, index, keys, 0) and write_to_row(walkers, height, row)
       invariant every done in 0..index {
         has_walker(walkers, done)
           or leaf_at(leaves, height, done, row) == leaf_for(group[done].source, 0, keys)
@@ -180,7 +180,9 @@ fn walk_few_rows(group: [LinkedTree], block: Block, edit leaves: [Slot]) {
       proof starts_on_way(tree, keys)
       proof step_stays_on_way(tree.root, tree.source, keys, 0)
       put_leaf(edit leaves, height, index, row, tree.root.slot)
-      if tree.root.is_split() { walkers.push(Walker { node: tree.root, tree: index }) }
+      if tree.root.is_split() {
+        walkers.push(Walker { node: tree.root, out: index * height + row, tree: proof_only(index) })
+      }
     }
 
     // Each round takes every walker to a later node.
@@ -188,6 +190,7 @@ fn walk_few_rows(group: [LinkedTree], block: Block, edit leaves: [Slot]) {
     while not walkers.is_empty() {
       invariant only_row_differs(start, leaves, height, row)
       invariant are_walking(walkers, group, group.size, keys, rounds)
+        and write_to_row(walkers, height, row)
       invariant every index, tree in group {
         has_walker(walkers, index)
           or leaf_at(leaves, height, index, row) == leaf_for(tree.source, 0, keys)
@@ -199,8 +202,8 @@ fn walk_few_rows(group: [LinkedTree], block: Block, edit leaves: [Slot]) {
       step_walkers(
         proof_only(group),
         keys,
-        height,
-        row,
+        proof_only(height),
+        proof_only(row),
         proof_only(rounds),
         edit walkers,
         edit leaves,
@@ -220,15 +223,16 @@ fn walk_few_rows(group: [LinkedTree], block: Block, edit leaves: [Slot]) {
 inline fn step_walkers(
   group: ProofOnly<List<LinkedTree>>,
   keys: [Key],
-  height: Size,
-  row: Size,
+  height: ProofOnly<Size>,
+  row: ProofOnly<Size>,
   rounds: ProofOnly<Int>,
   edit walkers: List<Walker>,
   edit leaves: [Slot],
 ) {
   proved require row < height, leaves.size == group.size * height
   proved require every tree in group { tree.source.feature_count == keys.size }
-  proved require are_walking(walkers, group, group.size, keys, rounds)
+  proved require are_walking(walkers, group, group.size, keys, rounds),
+    write_to_row(walkers, height, row)
   proved require every index, tree in group {
     has_walker(walkers, index)
       or leaf_at(leaves, height, index, row) == leaf_for(tree.source, 0, keys)
@@ -236,6 +240,7 @@ inline fn step_walkers(
 
   claim only_row_differs(old leaves, leaves, height, row)
   claim are_walking(walkers, group, group.size, keys, rounds + 1)
+    and write_to_row(walkers, height, row)
   claim every index, tree in group {
     has_walker(walkers, index)
       or leaf_at(leaves, height, index, row) == leaf_for(tree.source, 0, keys)
@@ -250,6 +255,7 @@ inline fn step_walkers(
 
     invariant 0 <= kept <= index and walkers.size == waiting.size
     invariant only_row_differs(old leaves, leaves, height, row)
+      and write_to_row(walkers, height, row)
     invariant are_walking(walkers[..kept], group, next, keys, rounds + 1)
     invariant every at in index..waiting.size { identical(walkers[at], waiting[at]) }
     invariant every other, tree in group {
@@ -258,12 +264,15 @@ inline fn step_walkers(
         or leaf_at(leaves, height, other, row) == leaf_for(tree.source, 0, keys)
     }
 
-    Walker { node, tree } = copy walkers[index]
+    Walker { node, out, tree } = copy walkers[index]
     proof step_stays_on_way(node, group[tree].source, keys, rounds)
     child: read Node = node.next(keys, 1, proof_only(keys))
     proof step_stays_on_way(child, group[tree].source, keys, rounds + 1)
-    put_leaf(edit leaves, height, tree, row, child.slot)
-    walkers[kept] = Walker { node: child, tree }
+    spec before = leaves
+    prove out == tree * height + row and (tree + 1) * height <= leaves.size
+    leaves[out] = child.slot
+    proof results.one_leaf_changes(before, leaves, height, tree, row, child.slot)
+    walkers[kept] = Walker { node: child, out, tree }
     kept += Int(child.is_split())
   }
 

@@ -38,6 +38,10 @@ spec fn are_walking(
   }
 }
 
+spec fn write_to_row(walkers: [Walker], height: Int, row: Int) -> Bool {
+  every walker in walkers { walker.out == walker.tree * height + row }
+}
+
 spec fn has_walker(walkers: [Walker], tree: Int) -> Bool {
   any walker in walkers { walker.tree == tree }
 }
