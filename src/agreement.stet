@@ -6,8 +6,8 @@ import ./blocks { Block }
 import ./complete
 import ./forests { Forest, Layout, has_added }
 import ./packing { PackedTree }
-import ./reference { has_all_leaves, leaf_for, score_for }
-import ./slots { Key, Slot }
+import ./reference { has_all_leaves, score_for }
+import ./slots { Slot }
 import ./trees { Tree, walk }
 
 // Trees are laid out a *grove* at a time, which has at most this many nodes and slots, or one tree.
@@ -149,17 +149,6 @@ fn Grove.check(self, rows: Batch, edit totals: [F32]) fails Disagreement {
   })
 
   for index, outcome in outcomes {
-    invariant every at, row in rows.rows() {
-      identical(
-        totals[at],
-        if at < starts[index] {
-          score_for((old totals)[at], @sources, row)
-        } else {
-          (old totals)[at]
-        },
-      )
-    }
-
     proof batches.block_follows(rows.blocks, index)
     match outcome {
       :agreed(added) => totals[starts[index]..starts[index + 1]].copy_from(added)
@@ -218,9 +207,6 @@ fn Grove.check_block(self, block: Block, first_row: Int, edit totals: [F32]) {
   spot_values = block.row(spot)
   var first = 0
   while first < @sources.size {
-    invariant 0 <= first <= @sources.size
-      and has_added(old totals, totals, @sources[..first], block)
-
     end = min(first + step, @sources.size)
     size = (end - first) * height
     for index, forest in @built {

@@ -21,8 +21,6 @@ pub proof fn block_follows(blocks: [Block], at: Int) {
   require 0 <= at < blocks.size
   claim rows_of(blocks[..at + 1]) == rows_of(blocks[..at]) + blocks[at].rows()
   claim rows_of(blocks[..at + 1]).is_prefix_of(rows_of(blocks))
-
-  prove blocks == blocks[..at + 1] + blocks[at + 1..]
 }
 
 // `keys` has one row after another.
@@ -34,17 +32,10 @@ pub fn Batch.new(width: FeatureCount, keys: [Key]) -> Batch {
   row_count = keys.size / width
   var batch = Batch { width }
   while batch.row_count < row_count {
-    invariant batch.width == width and batch.row_count <= row_count
-    invariant every index, row in batch.rows() { row == keys.chunk(index, width) }
-
     first = copy batch.row_count
     end = min(first + blocks.capacity(width), row_count)
     part = keys[first * width..end * width]
     block = Block(width, part)
-    prove block.row_count == end - first
-    prove every row in 0..end - first { block.keys_of(row) == keys.chunk(first + row, width) } by {
-      prove part.chunk(row, width) == keys.chunk(first + row, width)
-    }
 
     batch.push(block)
   }
@@ -66,13 +57,7 @@ pub fn Batch.block_starts(self) -> List<Size> {
   claim every at, start in result { start == rows_of(@blocks[..at]).size }
 
   var starts: List<Size> = [0]
-  for index, block in @blocks {
-    invariant starts.size == index + 1
-    invariant every at, start in starts { start == rows_of(@blocks[..at]).size }
-
-    proof block_follows(@blocks, index)
-    starts.push(starts[index] + block.row_count)
-  }
+  for index, block in @blocks { starts.push(starts[index] + block.row_count) }
 
   starts
 }

@@ -64,16 +64,11 @@ pub fn Block.new(width: FeatureCount, keys: [Key]) -> Block {
 
   var tiles = List.filled(height_for(row_count) * width, Key(0))
   for row in 0..row_count {
-    invariant tiles.size == height_for(row_count) * width
     invariant every done in 0..row {
       row_in(tiles.chunk(done / lanes, lanes * width), done % lanes) == keys.chunk(done, width)
     }
 
-    spec before = tiles
     put_row(edit tiles.chunk(row / lanes, lanes * width), row % lanes, keys.chunk(row, width))
-    prove every index in 0..row / lanes {
-      tiles.chunk(index, lanes * width) == before.chunk(index, lanes * width)
-    }
   }
 
   Block { width, row_count, keys: tiles }
@@ -84,12 +79,7 @@ inline fn put_row(edit tile: [Key], lane: Size, row: [Key]) {
   claim row_in(tile, lane) == row
   claim every other in 0..lane { row_in(tile, other) == row_in(old tile, other) }
 
-  for feature, key in row {
-    invariant every done in 0..feature { tile[done * lanes + lane] == row[done] }
-    invariant every at in 0..tile.size { at % lanes == lane or tile[at] == (old tile)[at] }
-
-    tile[feature * lanes + lane] = key
-  }
+  for feature, key in row { tile[feature * lanes + lane] = key }
 }
 
 fn height_for(row_count: RowCount) -> Size {
@@ -149,7 +139,6 @@ pub inline fn Block.keys_from(self, row: Size) -> [Key] {
   claim starts_row(result, @spacing(), @keys_of(row))
   claim never panics
 
-  proof unfold @keys_of(row)
   @keys[@start_of(row)..]
 }
 

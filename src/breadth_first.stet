@@ -6,11 +6,11 @@ import masks
 import cpu/simd
 import cpu/simd512
 import ./blocks { Block, row_in, starts_row }
-import ./reference { asks_within, has_leaves, leaf_for, side_for }
+import ./reference { asks_within, has_leaves, leaf_for }
 import ./results { leaf_at, only_row_differs, put_leaf }
 import ./slots { Key, Slot, lanes, number_of, turn, word_of }
 import ./tiles { Lanes, has_column, key_for, max_stragglers }
-import ./trees { Leaf, Tree, has_child }
+import ./trees { Tree, has_child }
 
 // A bit of the word that no split sets.
 const leaf_flag: u32 = 2
@@ -69,7 +69,6 @@ pub fn BreadthFirstTree.new(tree: Tree) -> BreadthFirstTree {
   claim terminates
 
   link_shift = (tree.feature_count * lanes - 1).bit_width()
-  prove 6 <= link_shift <= 30 and tree.feature_count * lanes <= 1 << link_shift
   is_wide = tree.nodes.size > 1 << (32 - link_shift)
 
   // The nodes that are in `origins` but have no cell yet are the search's queue.
@@ -79,9 +78,6 @@ pub fn BreadthFirstTree.new(tree: Tree) -> BreadthFirstTree {
     invariant cells.size <= origins.size <= min(2 * cells.size + 1, tree.nodes.size)
     invariant origins.size % 2 == 1 and is_search(tree, origins, cells.size)
     invariant wide_links.size == if is_wide { cells.size } else { 0 }
-    invariant every at, cell in cells {
-      stands_for(unpacked(cell, link_shift, wide_links.get(at)), at, tree, origins)
-    }
 
     decreases tree.nodes.size - cells.size
 
@@ -96,12 +92,6 @@ pub fn BreadthFirstTree.new(tree: Tree) -> BreadthFirstTree {
       }
     }
 
-    prove stands_for(
-      Cell { word: word_of(slot), number: number_of(slot), link },
-      cells.size,
-      tree,
-      origins,
-    )
     if is_wide { wide_links.push(link) }
     cells.push(with_link(slot, if is_wide { 0 } else { link }, link_shift))
   }
@@ -119,9 +109,7 @@ pub fn BreadthFirstTree.new(tree: Tree) -> BreadthFirstTree {
 inline fn with_link(slot: Slot, link: u32, link_shift: Shift) -> Slot {
   proved require word_of(slot) < 1 << link_shift, link < 1 << (32 - link_shift)
   claim unpacked(result, link_shift, none)
-      == Cell { word: word_of(slot), number: number_of(slot), link } by {
-    cases link_shift
-  }
+    == Cell { word: word_of(slot), number: number_of(slot), link }
 
   claim never panics
 
@@ -172,7 +160,6 @@ inline fn BreadthFirstTree.child(
   claim never panics
 
   proof cell_is_sound(self, at)
-  proof step_stays_on_way(self, at, row)
   word = @without_link(word_of(@cells[at]))
   @link(at) + turn(word, number_of(@cells[at]), keys[Int(word / lanes) * spacing])
 }
@@ -194,15 +181,7 @@ pub fn find_leaves(group: [BreadthFirstTree], block: Block, edit leaves: [Slot])
   }
 
   for index, tree in group {
-    invariant every done in 0..index {
-      has_leaves(leaves.chunk(done, block.height()), group[done].source, block)
-    }
-
-    spec before = leaves
     tree.walk_tiles(block, edit leaves.chunk(index, block.height()))
-    prove every done in 0..index {
-      leaves.chunk(done, block.height()) == before.chunk(done, block.height())
-    }
   }
 }
 
@@ -217,10 +196,6 @@ inline fn BreadthFirstTree.walk_tiles(self, block: Block, edit leaves: [Slot]) {
   if @cells.size <= 8 * block.row_count { slots.prefetch_all(@cells) }
 
   for tile in 0..block.tile_count() {
-    invariant every row in 0..min(tile * lanes, block.row_count) {
-      leaves[row] == leaf_for(@source, 0, block.keys_of(row))
-    }
-
     @walk_tile(block.tile(tile), block.rows_in(tile), edit leaves.chunk(tile, lanes))
   }
 }
@@ -240,7 +215,6 @@ fn walk_singly(group: [BreadthFirstTree], block: Block, edit leaves: [Slot]) {
   spec height = block.height()
   var reached = List.filled(group.size, u32(0)), unfinished = List<Size>.filled(group.size, 0)
   for row in 0..block.row_count {
-    invariant reached.size == group.size and unfinished.size == group.size
     invariant every index, tree in group {
       every done in 0..row {
         leaf_at(leaves, height, index, done) == leaf_for(tree.source, 0, block.keys_of(done))
@@ -267,12 +241,6 @@ fn walk_singly(group: [BreadthFirstTree], block: Block, edit leaves: [Slot]) {
       put_leaf(edit leaves, block.height(), index, row, tree.leaf_at(reached[index]))
     }
   }
-
-  prove every index in 0..group.size {
-    every row in 0..height {
-      leaves.chunk(index, height)[row] == leaf_at(leaves, height, index, row)
-    }
-  }
 }
 
 // Finds the cell of the row's leaf in each tree. `unfinished` is room to work in.
@@ -297,7 +265,6 @@ inline fn walk_row(
   reached.fill(0)
   var count = 0
   for index, tree in group {
-    invariant 0 <= count <= index
     invariant is_rising(unfinished, 0, count, 0, index)
     invariant every at in 0..count { group[unfinished[at]].splits_at(0) }
     invariant every done in 0..index {
@@ -486,10 +453,6 @@ inline fn BreadthFirstTree.step_by_columns(
   proved require @are_on_way(at, tile), @are_between(at, first, end)
   claim @are_on_way(at, tile) and @are_between(at, first + 1 + first % 2, 2 * end + 1)
   claim never panics
-
-  prove every place in 0..32 { has_column(tile, @without_link(word_of(top[place]))) } by {
-    if place < @cells.size { cell_is_sound(self, place) }
-  }
 
   keys = tiles.choose_keys(tile, at, first, end, place => @without_link(word_of(top[place])))
   (words, limits) = tiles.look_up<16>(top[..16], at)

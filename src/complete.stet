@@ -6,8 +6,8 @@ part proofs/complete
 import cpu/simd
 import cpu/simd512
 import ./blocks { Block, row_in }
-import ./results { leaf_at, only_row_differs, put_leaf }
 import ./reference { asks_within, has_leaves, leaf_for, origin_of }
+import ./results { leaf_at, only_row_differs, put_leaf }
 import ./slots { Key, Slot, lanes, number_of, turn, word_of }
 import ./tiles { place_after }
 import ./trees { Leaf, Tree }
@@ -86,8 +86,6 @@ fn fill_in(tree: Tree, origin: Size, place: Size, edit filled: [Slot]) {
         if is_under(at, top) {
           at == top or is_under(at, 2 * top + 1) or is_under(at, 2 * top + 2)
         }
-      } by {
-        is_under_a_child(at, top)
       }
     }
   }
@@ -128,15 +126,7 @@ pub fn find_leaves(group: [CompleteTree], block: Block, edit leaves: [Slot]) {
   }
 
   for index, tree in group {
-    invariant every done in 0..index {
-      has_leaves(leaves.chunk(done, block.height()), group[done].source, block)
-    }
-
-    spec before = leaves
     tree.walk_tiles(block, edit leaves.chunk(index, block.height()))
-    prove every done in 0..index {
-      leaves.chunk(done, block.height()) == before.chunk(done, block.height())
-    }
   }
 }
 
@@ -146,13 +136,7 @@ inline fn CompleteTree.walk_tiles(self, block: Block, edit leaves: [Slot]) {
   claim has_leaves(leaves, @source, block)
   claim never panics
 
-  for tile in 0..block.tile_count() {
-    invariant every row in 0..tile * lanes {
-      leaves[row] == leaf_for(@source, 0, block.keys_of(row))
-    }
-
-    @walk_tile(block.tile(tile), edit leaves.chunk(tile, lanes))
-  }
+  for tile in 0..block.tile_count() { @walk_tile(block.tile(tile), edit leaves.chunk(tile, lanes)) }
 }
 
 // Takes each level for all the trees and rows, so that no load has to wait for the one before it.
@@ -194,11 +178,8 @@ fn walk_few_rows(group: [CompleteTree], block: Block, edit leaves: [Slot]) {
           leaf_at(leaves, height, other, row) == own.slot_after(level + Int(other < index), keys)
         }
 
-        invariant only_row_differs(start, leaves, height, row)
-
         if level >= tree.depth { continue }
         at = leaves[index * block.row_count + row]
-        prove at == leaf_at(leaves, height, index, row)
         put_leaf(edit leaves, block.row_count, index, row, tree.step(at, keys, proof_only(level)))
       }
     }
@@ -212,17 +193,7 @@ fn walk_few_rows(group: [CompleteTree], block: Block, edit leaves: [Slot]) {
 
     invariant every at in index * height..leaves.size { leaves[at] == walked[at] }
 
-    spec before = leaves
-    prove every row, at in leaves.chunk(index, height) {
-      at == tree.slot_after(tree.depth, block.keys_of(row))
-    } by {
-      prove at == leaf_at(walked, height, index, row)
-      prove tree.slot_after(depth, block.keys_of(row))
-        == tree.slot_after(tree.depth, block.keys_of(row))
-    }
-
     tree.look_up_leaves(edit leaves.chunk(index, block.row_count), proof_only(block))
-    prove every done in 0..index { leaves.chunk(done, height) == before.chunk(done, height) }
   }
 }
 
@@ -238,7 +209,6 @@ inline fn CompleteTree.step(self, at: u64, keys: [Key], level: ProofOnly<Int>) -
   claim result == @slot_after(level + 1, keys)
   claim never panics
 
-  proof splits_ask_within(self)
   slot = @slots[Int(at)]
   2 * at + 1 + turn(word_of(slot), number_of(slot), keys[word_of(slot) / lanes])
 }

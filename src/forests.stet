@@ -5,7 +5,7 @@ import ./blocks { Block }
 import ./breadth_first { BreadthFirstTree }
 import ./complete { CompleteTree }
 import ./linked { LinkedTree }
-import ./reference { has_all_leaves, leaf_for, plain_score, score_for }
+import ./reference { has_all_leaves, plain_score, score_for }
 import ./slots { Slot }
 import ./trees { FeatureCount, Tree }
 
@@ -135,7 +135,6 @@ pub fn Forest.score(self, batch: Batch) -> List<F32> {
     invariant every index, row in scored { identical(totals[index], score_for(0.0, @sources, row)) }
     invariant every index in done..totals.size { identical(totals[index], 0.0) }
 
-    proof batches.block_follows(batch.blocks, at)
     @score_block(block, edit totals[done..done + block.row_count])
     done += block.row_count
   }
@@ -152,7 +151,7 @@ inline fn Forest.score_block(self, block: Block, edit totals: [F32]) {
   var room = List.filled(step * block.height(), Slot(0))
   var first = 0
   while first < @tree_count {
-    invariant 0 <= first <= @tree_count and room.size == step * block.height()
+    // The groups are added in order, so each sum rounds as if the trees were added one by one.
     invariant has_added(old totals, totals, @sources[..first], block)
 
     end = min(first + step, @tree_count)
@@ -185,12 +184,6 @@ pub proof fn adding_goes_on(
   require has_added(start, before, sources[..first], block)
   require has_added(before, after, sources[first..end], block)
   claim has_added(start, after, sources[..end], block)
-
-  prove every row, total in after {
-    identical(total, score_for(start[row], sources[..end], block.keys_of(row)))
-  } by {
-    reference.score_goes_on(start[row], sources, first, end, block.keys_of(row))
-  }
 }
 
 // Adds the scores of the leaves that were found in a group of trees.
@@ -213,12 +206,8 @@ pub simd fn add_scores(
     invariant 0 <= count <= group.size and start == count * height
     invariant has_added(old totals, totals, group[..count], block)
 
-    prove count < group.size
     spec before = totals
     own = leaves[start..start + totals.size]
-    prove every row, slot in own { slot == leaf_for(group[count], 0, block.keys_of(row)) } by {
-      prove slot == leaves.chunk(count, height)[row]
-    }
 
     for row, slot in own { totals[row] += slots.leaf_in(slot).score }
     start += height

@@ -113,15 +113,7 @@ pub fn find_leaves(group: [LinkedTree], block: Block, edit leaves: [Slot]) {
   }
 
   for index, tree in group {
-    invariant every done in 0..index {
-      has_leaves(leaves.chunk(done, block.height()), group[done].source, block)
-    }
-
-    spec before = leaves
     tree.walk_tiles(block, edit leaves.chunk(index, block.height()))
-    prove every done in 0..index {
-      leaves.chunk(done, block.height()) == before.chunk(done, block.height())
-    }
   }
 }
 
@@ -134,10 +126,6 @@ inline fn LinkedTree.walk_tiles(self, block: Block, edit leaves: [Slot]) {
 
   top = Top(self)
   for tile in 0..block.tile_count() {
-    invariant every row in 0..min(tile * lanes, block.row_count) {
-      leaves[row] == leaf_for(@source, 0, block.keys_of(row))
-    }
-
     top.walk_tile(block.tile(tile), block.rows_in(tile), edit leaves.chunk(tile, lanes))
   }
 }
@@ -160,7 +148,6 @@ fn walk_few_rows(group: [LinkedTree], block: Block, edit leaves: [Slot]) {
   height = block.row_count
   var walkers = List<Walker>()
   for row in 0..height {
-    invariant walkers.is_empty()
     invariant every index, tree in group {
       every done in 0..row {
         leaf_at(leaves, height, index, done) == leaf_for(tree.source, 0, block.keys_of(done))
@@ -178,7 +165,6 @@ fn walk_few_rows(group: [LinkedTree], block: Block, edit leaves: [Slot]) {
       }
 
       proof starts_on_way(tree, keys)
-      proof step_stays_on_way(tree.root, tree.source, keys, 0)
       put_leaf(edit leaves, height, index, row, tree.root.slot)
       if tree.root.is_split() {
         walkers.push(Walker { node: tree.root, out: index * height + row, tree: proof_only(index) })
@@ -198,7 +184,6 @@ fn walk_few_rows(group: [LinkedTree], block: Block, edit leaves: [Slot]) {
 
       decreases (1 << 32) - rounds
 
-      proof step_stays_on_way(walkers[0].node, group[walkers[0].tree].source, keys, rounds)
       step_walkers(
         proof_only(group),
         keys,
@@ -209,12 +194,6 @@ fn walk_few_rows(group: [LinkedTree], block: Block, edit leaves: [Slot]) {
         edit leaves,
       )
       spec rounds += 1
-    }
-  }
-
-  prove every index in 0..group.size {
-    every row in 0..height {
-      leaves.chunk(index, height)[row] == leaf_at(leaves, height, index, row)
     }
   }
 }
@@ -253,7 +232,6 @@ inline fn step_walkers(
   for index in 0..walkers.size {
     spec next = if index < waiting.size { waiting[index].tree } else { group.size }
 
-    invariant 0 <= kept <= index and walkers.size == waiting.size
     invariant only_row_differs(old leaves, leaves, height, row)
       and write_to_row(walkers, height, row)
     invariant are_walking(walkers[..kept], group, next, keys, rounds + 1)
@@ -268,10 +246,7 @@ inline fn step_walkers(
     proof step_stays_on_way(node, group[tree].source, keys, rounds)
     child: read Node = node.next(keys, 1, proof_only(keys))
     proof step_stays_on_way(child, group[tree].source, keys, rounds + 1)
-    spec before = leaves
-    prove out == tree * height + row and (tree + 1) * height <= leaves.size
     leaves[out] = child.slot
-    proof results.one_leaf_changes(before, leaves, height, tree, row, child.slot)
     walkers[kept] = Walker { node: child, out, tree }
     kept += Int(child.is_split())
   }
@@ -323,14 +298,9 @@ fn Top.new(tree: LinkedTree) -> Top {
   for level in 0..depth {
     invariant are_top_splits(splits, 0, (1 << level) - 1, source)
     invariant every at in (1 << level) - 1..31 { splits[at] == 0 }
-    invariant every at in 0..1 << level {
-      mirrors(exits[at], source, origin_of(source, (1 << level) - 1 + at))
-    }
 
     size = 1 << level
-    prove size <= 16
     for place in reverse 0..size {
-      invariant are_top_splits(splits, 0, size - 1, source)
       invariant are_top_splits(splits, size - 1 + place, 2 * size - 1, source)
       invariant every at in size - 1..31 {
         splits[at] == 0 or size - 1 + place <= at < 2 * size - 1
@@ -355,7 +325,6 @@ fn Top.new(tree: LinkedTree) -> Top {
   var exit_slots = [Slot(0); 32], exit_is_split: u32 = 0
   prove 1 << depth <= 32
   for place in 0..1 << depth {
-    invariant every at in 0..place { exit_slots[at] == exits[at].slot }
     invariant every at in 0..32 {
       has_bit(u64(exit_is_split), at) == (at < place and exits[at].is_split())
     }
@@ -561,7 +530,6 @@ inline fn Node.finish(
   var node: read Node = self
   spec var steps = 0
   while node.is_split() {
-    invariant is_on_way(node, source, row, steps)
     decreases (1 << 32) - steps
 
     proof step_stays_on_way(node, source, row, steps)
@@ -569,6 +537,5 @@ inline fn Node.finish(
     spec steps += 1
   }
 
-  proof step_stays_on_way(node, source, row, steps)
   node.slot
 }

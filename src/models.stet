@@ -50,8 +50,6 @@ fn line_number(text: [u8], offset: Size) -> Int {
 
   proof if offset > 0 and starts_line(text, offset) {
     prove text == text[..offset - 1] + ['\n'] + text[offset..]
-    parts_join(text[..offset - 1], '\n', text[offset..])
-    prove text[..offset - 1].parts('\n').size == text[..offset - 1].count(byte => byte == '\n') + 1
   }
 
   // What's missing from the end belongs on a line of its own.
@@ -317,7 +315,6 @@ fn Lines.advance(edit self) {
 
     // Only the rare line that doesn't begin with a digit has to be decoded, to see if it's blank.
     if content.first() is some('0'..='9') or not content.utf8_lossy().is_blank() {
-      prove content.word_list() == words_at(@text, @line.offset)
       for word in content.words() {
         invariant @line.words + _rest.remaining() == content.word_list()
 

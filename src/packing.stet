@@ -39,6 +39,7 @@ pub fn pack(tree: Tree) -> PackedTree {
 
   var bytes = List<u8>()
   for at, node in tree.nodes {
+    // What's written and what's still to write make up the whole.
     invariant bytes + encoding(tree.nodes, at) == encoding(tree.nodes, 0)
 
     put_node(edit bytes, node, at)
@@ -120,8 +121,6 @@ inline fn take_node(
   }
 
   kind = take_number(bytes, edit read, proof_only(code), proof_only(bits.le_bytes() + children))
-  prove bytes[read..read + 4] == bits.le_bytes() and bytes[read + 4..] == children
-  prove bytes.load_le32(read) == bits
   number = F32.from_bits(bytes.load_le32(read))
   read += 4
   if kind == 0 { return :leaf(number) }
@@ -154,6 +153,5 @@ inline fn take_number(
   claim result == number and 0 <= read <= bytes.size and bytes[read..] == rest
   claim never panics
 
-  proof leb128.reads_back(bytes[read..], u64(number))
   Int(leb128.read(bytes, edit read) else panic("a number was packed here"))
 }

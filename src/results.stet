@@ -23,25 +23,5 @@ pub inline fn put_leaf(edit leaves: [Slot], height: Size, tree: Size, row: Size,
   claim only_row_differs(old leaves, leaves, height, row)
   claim never panics
 
-  spec before = leaves
   leaves[tree * height + row] = leaf
-  proof one_leaf_changes(before, leaves, height, tree, row, leaf)
-}
-
-pub proof fn one_leaf_changes(
-  before: [Slot],
-  after: [Slot],
-  height: Size,
-  tree: Size,
-  row: Size,
-  leaf: Slot,
-) {
-  require row < height, (tree + 1) * height <= before.size
-  require after == before.with_item_at(tree * height + row, leaf)
-  claim every other: Size {
-    leaf_at(after, height, other, row)
-      == if other == tree { leaf } else { leaf_at(before, height, other, row) }
-  }
-
-  claim only_row_differs(before, after, height, row)
 }

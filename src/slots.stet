@@ -81,9 +81,9 @@ pub proof fn keys_turn_as_values(rule: Rule, row: [F32]) {
   claim turn(word_of(slot), number_of(slot), key_of(row[rule.feature]))
     == Int(rule.side(row) is :right)
 
+  // No value's key is a missing one's, whether or not that has wrapped around.
   spec value = row[rule.feature]
-  if not value.is_nan() { key_is_inside(value) }
-  if not rule.threshold.is_nan() { key_is_inside(rule.threshold) }
+  prove value.is_nan() or 0 < key_of(value) < u32.max_value()
   if not value.is_nan() and not rule.threshold.is_nan() { keys_are_in_order(value, rule.threshold) }
 }
 
@@ -92,11 +92,4 @@ proof fn keys_are_in_order(a: F32, b: F32) {
   claim (key_of(a) >= key_of(b)) == (a >= b)
 
   prove (a < b) == ((a + 0.0).ordered_bits() < (b + 0.0).ordered_bits())
-  prove (a >= b) == not a < b
-}
-
-// No value's key is a missing one's, whether or not that has wrapped around.
-proof fn key_is_inside(value: F32) {
-  require not value.is_nan()
-  claim 0 < key_of(value) < u32.max_value()
 }

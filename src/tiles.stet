@@ -38,12 +38,7 @@ pub proof fn steps_keep_leaf(splits: [Slot], depth: Int, tree: Tree, row: [Key])
   spec reached = (1 << depth) - 1 + place_after(splits, depth, row)
   claim leaf_for(tree, origin_of(tree, reached), row) == leaf_for(tree, 0, row)
 
-  if depth > 0 {
-    steps_keep_leaf(splits, depth - 1, tree, row)
-    spec at = (1 << (depth - 1)) - 1 + place_after(splits, depth - 1, row)
-    prove at < (1 << depth) - 1
-    prove reached == 2 * at + 1 + side_for(splits[at], row)
-  }
+  if depth > 0 { steps_keep_leaf(splits, depth - 1, tree, row) }
 }
 
 // Whether a tile has the column that a split with this word asks about.
@@ -67,13 +62,12 @@ pub inline fn walk_top(splits: [Slot], depth: Size, tile: [Key]) -> Lanes {
 
   var at: Lanes = [0; lanes]
   if depth > 0 { step_by_columns(splits[0..1], tile, edit at) }
-  prove every k in 0..lanes { at[k] == place_after(splits, min(depth, 1), row_in(tile, k)) }
   if depth > 1 { step_by_columns(splits[1..3], tile, edit at) }
+
+  // The prover can't follow all five steps at once.
   prove every k in 0..lanes { at[k] == place_after(splits, min(depth, 2), row_in(tile, k)) }
   if depth > 2 { step_by_columns(splits[3..7], tile, edit at) }
-  prove every k in 0..lanes { at[k] == place_after(splits, min(depth, 3), row_in(tile, k)) }
   if depth > 3 { step_by_columns(splits[7..15], tile, edit at) }
-  prove every k in 0..lanes { at[k] == place_after(splits, min(depth, 4), row_in(tile, k)) }
   if depth > 4 { step_by_table<16>(splits[15..31], tile, edit at) }
   at
 }
@@ -176,7 +170,6 @@ pub inline fn gather_keys(words: Lanes, tile: [Key]) -> Lanes {
   claim every k in 0..lanes { result[k] == key_for(tile, words[k], k) }
   claim never panics
 
-  prove every k in 0..lanes { column_of(words[k]) | u32(k) == words[k] / lanes * lanes + k }
   var keys: Lanes = [0; lanes]
   for k in 0..lanes { keys[k] = tile[Int(column_of(words[k]) | u32(k))] }
   keys
@@ -198,10 +191,6 @@ pub inline fn choose_keys(
 
   var keys: Lanes = [0; lanes]
   for place in first..end {
-    invariant every k in 0..lanes {
-      if first <= at[k] < place { keys[k] == key_for(tile, word_at(at[k]), k) }
-    }
-
     column = tile.chunk(word_at(place) / lanes, lanes)
     for k in 0..lanes {
       keys[k] = if at[k] == u32(place) { column[k] } else { keys[k] }

@@ -130,10 +130,6 @@ pub fn Tree.new(take nodes: List<Node>, feature_count: FeatureCount) -> Tree fai
       (depths[i] != 0) == any parent in 0..at { has_child(nodes[parent], i) }
     }
 
-    invariant every i in 1..at { depths[i] != 0 }
-    invariant every depth in depths { depth <= at }
-    invariant shares_no_child(nodes[..at])
-
     if at > 0 and depths[at] == 0 { fail Flaw { node: at, problem: :unreachable } }
     :split(rule, left, right) = node else continue
     if rule.feature >= feature_count {

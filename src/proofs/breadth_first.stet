@@ -24,15 +24,6 @@ proof fn search_goes_on(tree: Tree, origins: [Size], done: Int) {
   }
 
   if tree.nodes[origins[done]] is :split(_, left, right) {
-    prove every parent in 0..done {
-      not has_child(tree.nodes[origins[parent]], left)
-        and not has_child(tree.nodes[origins[parent]], right)
-    } by {
-      cases origins[parent] < origins[done]
-    }
-
-    prove every origin in origins { origin != left and origin != right }
-    prove is_search(tree, origins + [left] + [right], done + 1)
     pigeonhole_in_range(origins + [left] + [right], origin => origin, 0, tree.nodes.size)
   }
 }

@@ -6,13 +6,6 @@ spec fn is_under(at: Int, top: Int) -> Bool {
   at == top or (at > 0 and at > top and is_under((at - 1) / 2, top))
 }
 
-proof fn is_under_a_child(at: Int, top: Int) {
-  require top >= 0, is_under(at, top)
-  claim at == top or is_under(at, 2 * top + 1) or is_under(at, 2 * top + 2)
-
-  if at != top { is_under_a_child((at - 1) / 2, top) }
-}
-
 // The slots that are under a leaf all stand for it.
 proof fn padding_keeps_origin(tree: Tree, at: Int, top: Int) {
   require top >= 0, is_under(at, top), tree.nodes[origin_of(tree, top)] is :leaf(_)
@@ -28,11 +21,7 @@ proof fn part_is_under(level: Int, place: Int, down: Int, below: Int) {
   claim is_under((1 << (level + down)) - 1 + below, (1 << level) - 1 + place)
     == (place * (1 << down) <= below < (place + 1) * (1 << down))
 
-  if down > 0 {
-    part_is_under(level, place, down - 1, below / 2)
-    prove 1 << down == 2 * (1 << (down - 1))
-    prove 1 << level <= 1 << (level + down - 1)
-  }
+  if down > 0 { part_is_under(level, place, down - 1, below / 2) }
 }
 
 proof fn leaf_has_its_part(tree: Tree, origin: Int, place: Int) {

@@ -56,8 +56,6 @@ spec fn are_top_splits(splits: [Slot; 31], first: Int, end: Int, tree: Tree) -> 
 
 proof fn starts_on_way(tree: LinkedTree, row: [Key]) {
   claim is_on_way(tree.root, tree.source, row, 0)
-
-  unfold is_on_way(tree.root, tree.source, row, 0)
 }
 
 // The bits that say whether the children are splits don't change what a split asks.
@@ -89,7 +87,6 @@ proof fn step_stays_on_way(node: Node, tree: Tree, row: [Key], least: Int) {
   require is_on_way(node, tree, row, least)
   claim can_go_on(node, tree, row, least)
 
-  unfold is_on_way(node, tree, row, least)
   prove every at in 0..tree.nodes.size {
     if at >= least
         and mirrors(node, tree, at)
@@ -97,22 +94,13 @@ proof fn step_stays_on_way(node: Node, tree: Tree, row: [Key], least: Int) {
       can_go_on(node, tree, row, least)
     }
   } by {
-    unfold is_on_way(node, tree, row, 0)
     if tree.nodes[at] is :split(rule, left, right) {
-      prove rule.feature < tree.feature_count
       prove node.slot == split_slot(rule, node.on_side(0).is_split(), node.on_side(1).is_split())
       split_keeps_rule(rule, node.on_side(0).is_split(), node.on_side(1).is_split())
-      prove asks_within(word_of(node.slot), tree.feature_count)
       prove goes_on(word_of(node.slot), u32(side_for(node.slot, row)))
-          == Int(node.after(row).is_split()) by {
-        cases side_for(node.slot, row) == 0
-      }
+        == Int(node.after(row).is_split())
 
       prove side_for(node.slot, row) == side_for(slots.of_rule(rule), row)
-      spec child = if side_for(node.slot, row) == 0 { left } else { right }
-      prove mirrors(node.after(row), tree, child)
-        and leaf_for(tree, child, row) == leaf_for(tree, 0, row)
-      unfold is_on_way(node.after(row), tree, row, least + 1)
     }
   }
 }
@@ -138,8 +126,6 @@ proof fn exit_is_on_way(top: Top, row: [Key]) {
   claim place < 32 and is_on_way(top.exits[place], top.source, row, 0)
 
   tiles.steps_keep_leaf(top.splits, top.depth, top.source, row)
-  prove 1 << top.depth <= 32
-  unfold is_on_way(top.exits[place], top.source, row, 0)
 }
 
 // Whether each of a tile's `rows` is at a node on its way, and the arrays agree about which.
