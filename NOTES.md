@@ -13,6 +13,7 @@
 - **Does every row have to be checked against the plain walk too?** The spec only asks that the
   layouts agree, and the plain walk would take longer than all three together. So they're compared
   with each other for every row, and with the plain walk for one row in each block of up to 4,096.
+  `bench` also compares the scores of the first 64 rows with it.
 
 ## Rules that must always hold
 1. For every row, all three layouts reach the same leaf of each tree, and so give the same score.
