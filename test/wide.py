@@ -1,0 +1,59 @@
+#!/usr/bin/env python3
+"""Runs the built program, $PROGRAM, on the same trees and rows with and without an unused column.
+
+With 8,192 features, the links of a breadth-first tree of depth 12 just fit in its cells, and with
+one more they don't. That mustn't change the scores, or which layout looks fastest.
+"""
+import os
+import random
+import subprocess
+
+WIDTH = 8192
+SPLITS = 2**12 - 1
+rng = random.Random(1)
+used = rng.sample(range(WIDTH), 50)
+
+
+def tree():
+    lines = ["tree"]
+    for at in range(SPLITS):
+        rule = f"{rng.choice(used)} {rng.randrange(1, 100)}"
+        lines.append(f"{at} split {rule} {2 * at + 1} {2 * at + 2} {rng.choice(['left', 'right'])}")
+    return lines + [f"{at} leaf {at}" for at in range(SPLITS, 2 * SPLITS + 1)]
+
+
+def row():
+    fields = [""] * WIDTH
+    for feature in rng.sample(used, 45):
+        fields[feature] = str(rng.randrange(100))
+    return ",".join(fields)
+
+
+trees = "\n".join(line for _ in range(20) for line in tree())
+rows = [row() for _ in range(512)]
+
+
+def run(command, unused_columns, *options):
+    with open("model.txt", "w") as out:
+        out.write(f"features {WIDTH + unused_columns}\nensemble test\n{trees}\n")
+    with open("rows.csv", "w") as out:
+        out.writelines(fields + "," * unused_columns + "\n" for fields in rows)
+
+    arguments = [os.environ["PROGRAM"], command, "model.txt", "rows.csv", *options]
+    done = subprocess.run(arguments, capture_output=True, text=True, timeout=300)
+    assert done.returncode == 0, done.stderr
+    return done.stdout.splitlines()
+
+
+def time_against_linked(unused_columns):
+    """The layouts take turns within a run, so their ratio holds on a busy machine."""
+    lines = run("bench", unused_columns, "--batch", "256", "--depth", "12")
+    [cells] = [line.split() for line in lines if line.split()[:2] == ["12", "256"]]
+    return float(cells[3]) / float(cells[2])
+
+
+assert run("score", 0) == run("score", 1)
+
+# Reading the links from a second array costs something, but far less than leaving the vectors.
+narrow, wide = time_against_linked(0), time_against_linked(1)
+assert wide < 3 * narrow, f"breadth-first takes {narrow:.2f} of linked's time, and then {wide:.2f}"
