@@ -203,7 +203,7 @@ inline fn BreadthFirstTree.walk_tiles(self, block: Block, edit leaves: [Slot]) {
 // Takes one step in each tree that a row hasn't finished, again and again. So no load has to wait
 // for the one before it, and no branch depends on the row.
 fn walk_singly(group: [BreadthFirstTree], block: Block, edit leaves: [Slot]) {
-  proved require leaves.size == group.size * block.height()
+  proved require not block.is_tiled(), leaves.size == group.size * block.height()
   proved require every tree in group { tree.source.feature_count == block.width }
   claim every index, tree in group {
     has_leaves(leaves.chunk(index, block.height()), tree.source, block)
