@@ -17,7 +17,7 @@ const leaf_flag: u32 = 2
 
 // A cell is a slot with a *link*, which is the position of a split's left child, or a leaf's index
 // in the exported tree. The link is in the word, from bit `link_shift` up. If a tree has too many
-// features and nodes for both to fit there, its links are in `wide_links`, and it's walked singly.
+// features and nodes for both to fit there, its links are in `wide_links`.
 pub type BreadthFirstTree {
   depth: Size,
   cells: List<Slot>,
@@ -122,8 +122,10 @@ inline fn BreadthFirstTree.without_link(self, word: u32) -> u32 {
   word & ((u32(1) << @link_shift) - 1)
 }
 
+inline fn BreadthFirstTree.is_wide(self) -> Bool { not @wide_links.is_empty() }
+
 inline fn BreadthFirstTree.link(self, at: u32) -> u32 {
-  if @wide_links.is_empty() { word_of(@cells[at]) >> @link_shift } else { @wide_links[at] }
+  if @is_wide() { @wide_links[at] } else { word_of(@cells[at]) >> @link_shift }
 }
 
 inline fn BreadthFirstTree.is_split_at(self, at: u32) -> Bool {
@@ -175,7 +177,7 @@ pub fn find_leaves(group: [BreadthFirstTree], block: Block, edit leaves: [Slot])
   claim never panics
   claim terminates
 
-  if not block.is_tiled() or group.any(tree => not tree.wide_links.is_empty()) {
+  if not block.is_tiled() {
     walk_singly(group, block, edit leaves)
     return
   }
@@ -187,7 +189,7 @@ pub fn find_leaves(group: [BreadthFirstTree], block: Block, edit leaves: [Slot])
 
 inline fn BreadthFirstTree.walk_tiles(self, block: Block, edit leaves: [Slot]) {
   proved require block.is_tiled(), leaves.size == block.height()
-  proved require @source.feature_count == block.width, @wide_links.is_empty()
+  proved require @source.feature_count == block.width
   claim has_leaves(leaves, @source, block)
   claim never panics
   claim terminates
@@ -323,7 +325,7 @@ inline fn walk_row(
 
 // Walks a tile's rows side by side. A row that has reached its leaf stays there.
 simd fn BreadthFirstTree.walk_tile(self, tile: [Key], rows: u64, edit leaves: [Slot]) {
-  require leaves.size == lanes, tile.size <= 1 << 30, @wide_links.is_empty()
+  require leaves.size == lanes, tile.size <= 1 << 30
   proved require @can_walk(tile)
   claim every k in 0..lanes {
     if has_bit(rows, k) { leaves[k] == leaf_for(@source, 0, row_in(tile, k)) }
@@ -348,6 +350,7 @@ simd fn BreadthFirstTree.walk_tile(self, tile: [Key], rows: u64, edit leaves: [S
     decreases (1 << 32) - steps
 
     (words, numbers) = tiles.gather_slots(@cells, at)
+    links = @links(words, at)
     prove every k in 0..lanes { is_split(words[k]) == @splits_at(at[k]) } by {
       cell_is_sound(self, at[k])
     }
@@ -355,12 +358,19 @@ simd fn BreadthFirstTree.walk_tile(self, tile: [Key], rows: u64, edit leaves: [S
     unfinished = tiles.mask_where(rows, words, word => is_split(word))
     if unfinished.count_ones() > max_stragglers {
       prove has_bit(unfinished, masks.first_set_bit(unfinished))
-      @step(words, numbers, @gather_keys(words, tile, proof_only(at)), proof_only(tile), edit at)
+      @step(
+        words,
+        numbers,
+        links,
+        @gather_keys(words, tile, proof_only(at)),
+        proof_only(tile),
+        edit at,
+      )
       spec steps += 1
       continue
     }
 
-    for k in 0..lanes { leaves[k] = slots.pack(words[k] >> @link_shift, numbers[k]) }
+    for k in 0..lanes { leaves[k] = slots.pack(links[k], numbers[k]) }
     prove every k in 0..lanes {
       if not @splits_at(at[k]) { leaves[k] == leaf_for(@source, 0, row_in(tile, k)) }
     }
@@ -437,7 +447,14 @@ inline fn BreadthFirstTree.walk_top(self, tile: [Key], edit at: Lanes) {
   if @depth > 3 { @step_by_columns(top, 5, 15, tile, edit at) }
   if @depth > 4 {
     (words, limits) = tiles.look_up<32>(top, at)
-    @step(words, limits, @gather_keys(words, tile, proof_only(at)), proof_only(tile), edit at)
+    @step(
+      words,
+      limits,
+      @links(words, at),
+      @gather_keys(words, tile, proof_only(at)),
+      proof_only(tile),
+      edit at,
+    )
   }
 }
 
@@ -456,7 +473,7 @@ inline fn BreadthFirstTree.step_by_columns(
 
   keys = tiles.choose_keys(tile, at, first, end, place => @without_link(word_of(top[place])))
   (words, limits) = tiles.look_up<16>(top[..16], at)
-  @step(words, limits, keys, proof_only(tile), edit at)
+  @step(words, limits, @links(words, at), keys, proof_only(tile), edit at)
 }
 
 inline fn BreadthFirstTree.gather_keys(
@@ -476,10 +493,29 @@ inline fn BreadthFirstTree.gather_keys(
   tiles.gather_keys(plain_words, tile)
 }
 
+// The link of each row's cell. `words` has those cells' words.
+inline fn BreadthFirstTree.links(self, words: Lanes, at: Lanes) -> Lanes {
+  proved require every k in 0..lanes { at[k] < @cells.size and words[k] == word_of(@cells[at[k]]) }
+  claim every k in 0..lanes { result[k] == @cell(at[k]).link }
+  claim never panics
+
+  var links: Lanes = [0; lanes]
+  if @is_wide() {
+    // No row is past the last cell, but without the `min` this isn't compiled to a vector gather.
+    last = u32(@wide_links.size - 1)
+    for k in 0..lanes { links[k] = @wide_links[Int(min(at[k], last))] }
+  } else {
+    for k in 0..lanes { links[k] = words[k] >> @link_shift }
+  }
+
+  links
+}
+
 inline fn BreadthFirstTree.step(
   self,
   words: Lanes,
   limits: Lanes,
+  links: Lanes,
   keys: Lanes,
   tile: ProofOnly<List<Key>>,
   edit at: Lanes,
@@ -487,6 +523,7 @@ inline fn BreadthFirstTree.step(
   proved require @can_walk(tile),
     @are_on_way(at, tile),
     tiles.are_halves((words, limits), @cells, at)
+  proved require every k in 0..lanes { links[k] == @cell(at[k]).link }
   proved require every k in 0..lanes {
     if @splits_at(at[k]) { keys[k] == key_for(tile, @cell(at[k]).word, k) }
   }
@@ -509,7 +546,9 @@ inline fn BreadthFirstTree.step(
     }
 
     proof cell_is_sound(self, at[k])
-    child = (words[k] >> @link_shift) + turn(words[k], limits[k], keys[k])
+
+    // This never wraps, and a plain sum would keep a guard in every step.
+    child = links[k] +% turn(words[k], limits[k], keys[k])
     at[k] = if is_split(words[k]) { child } else { at[k] }
   }
 

@@ -47,7 +47,7 @@ spec fn BreadthFirstTree.next_cell(self, at: Int, row: [Key]) -> Int {
 }
 
 spec fn BreadthFirstTree.can_walk(self, tile: [Key]) -> Bool {
-  @wide_links.is_empty() and tile.size == lanes * @source.feature_count
+  tile.size == lanes * @source.feature_count
 }
 
 spec fn BreadthFirstTree.are_on_way(self, at: Lanes, tile: [Key]) -> Bool {
