@@ -124,22 +124,13 @@ inline fn Block.start_of(self, row: Size) -> Size {
 }
 
 // How far apart a row's keys are.
-pub inline fn Block.spacing(self) -> Size {
+inline fn Block.spacing(self) -> Size {
   if @is_tiled() { lanes } else { 1 }
 }
 
 // Whether a row's keys are this far apart, from the start of `keys`.
 pub spec fn starts_row(keys: [Key], spacing: Int, row: [Key]) -> Bool {
   every feature in 0..row.size { keys.get(feature * spacing) == row[feature] }
-}
-
-// The keys from a row's first one on.
-pub inline fn Block.keys_from(self, row: Size) -> [Key] {
-  proved require row < @row_count
-  claim starts_row(result, @spacing(), @keys_of(row))
-  claim never panics
-
-  @keys[@start_of(row)..]
 }
 
 pub inline fn Block.key(self, row: Size, feature: Size) -> Key {

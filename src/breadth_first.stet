@@ -178,7 +178,7 @@ pub fn find_leaves(group: [BreadthFirstTree], block: Block, edit leaves: [Slot])
   claim terminates
 
   if not block.is_tiled() {
-    walk_singly(group, block, edit leaves)
+    walk_few_rows(group, block, edit leaves)
     return
   }
 
@@ -204,7 +204,7 @@ inline fn BreadthFirstTree.walk_tiles(self, block: Block, edit leaves: [Slot]) {
 
 // Takes one step in each tree that a row hasn't finished, again and again. So no load has to wait
 // for the one before it, and no branch depends on the row.
-fn walk_singly(group: [BreadthFirstTree], block: Block, edit leaves: [Slot]) {
+fn walk_few_rows(group: [BreadthFirstTree], block: Block, edit leaves: [Slot]) {
   proved require not block.is_tiled(), leaves.size == group.size * block.height()
   proved require every tree in group { tree.source.feature_count == block.width }
   claim every index, tree in group {
@@ -223,15 +223,8 @@ fn walk_singly(group: [BreadthFirstTree], block: Block, edit leaves: [Slot]) {
       }
     }
 
-    spec keys = block.keys_of(row)
-    walk_row(
-      group,
-      block.keys_from(row),
-      block.spacing(),
-      proof_only(keys),
-      edit reached,
-      edit unfinished,
-    )
+    keys = block.row_keys(row)
+    walk_row(group, keys, edit reached, edit unfinished)
 
     spec before = leaves
     for index, tree in group {
@@ -248,15 +241,12 @@ fn walk_singly(group: [BreadthFirstTree], block: Block, edit leaves: [Slot]) {
 // Finds the cell of the row's leaf in each tree. `unfinished` is room to work in.
 inline fn walk_row(
   group: [BreadthFirstTree],
-  keys: [Key],
-  spacing: Size,
-  row: ProofOnly<List<Key>>,
+  row: [Key],
   edit reached: [u32],
   edit unfinished: [Size],
 ) {
   proved require reached.size == group.size, unfinished.size == group.size
-  proved require starts_row(keys, spacing, row),
-    every tree in group { tree.source.feature_count == row.size }
+  proved require every tree in group { tree.source.feature_count == row.size }
   claim every index, tree in group {
     tree.is_on_way(reached[index], row) and not tree.splits_at(reached[index])
   }
@@ -312,7 +302,7 @@ inline fn walk_row(
       invariant every at in 0..kept { group[unfinished[at]].splits_at(reached[unfinished[at]]) }
 
       index = unfinished[turn_index]
-      at = group[index].child(reached[index], keys, spacing, row)
+      at = group[index].child(reached[index], row, 1, proof_only(row))
       reached[index] = at
       unfinished[kept] = index
       kept += Int(group[index].is_split_at(at))
