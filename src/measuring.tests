@@ -49,6 +49,23 @@ test "the timed batches have each row once, and aren't in the recording's order"
   expect timed.sorted() == keys.chunks(8).map(part => copy part) and not timed.is_sorted()
 }
 
+// The indexes of the rows that are timed in batches of this size, out of a recording of
+// `row_count`.
+fn timed_rows(row_count: Size, batch_size: BatchSize) -> List<Int> {
+  rows = samples.batch_of(samples.counting_rows(row_count, row_count))
+  sample = Sample(rows, Plan { ..usual, batch_sizes: [batch_size] })
+  keys = whole_batches(1, sample.keys, batch_size).flat_map(batch => batch.sample(batch_size))
+  keys.map(key => slots.value_of(key).to_int() else panic("a row holds its index"))
+}
+
+test "the end of a recording is timed too, when the rows don't divide into whole batches" {
+  expect 900 <= timed_rows(50_000, 2049).count(row => row >= 25_000) <= 1150
+}
+
+test "both kinds of row are timed, when a recording has them by turns" {
+  expect 1850 <= timed_rows(8192, 256).count(row => row % 2 == 1) <= 2250
+}
+
 // Each reading is a nanosecond after the last, unless work has been done meanwhile.
 shared type WorkClock { now: Int = 0 }
 
