@@ -66,6 +66,29 @@ test "both kinds of row are timed, when a recording has them by turns" {
   expect 1850 <= timed_rows(8192, 256).count(row => row % 2 == 1) <= 2250
 }
 
+// A fair choice strays this far from a share less than once in ten million times.
+fn has_fair_share(timed: [Int], row_count: Size, is_of_kind: fn(Int) -> Bool) -> Bool {
+  recorded = List.filled_by(row_count, row => row).count(is_of_kind)
+  (timed.count(is_of_kind) - timed.size * recorded / row_count).abs() <= 3 * timed.size.isqrt() + 4
+}
+
+test "any stretch or pattern of a recording has its share of the timed rows" (seed: u64) {
+  var rng = random.new(seed)
+  row_count = if rng.below(2) == 0 { 1 + rng.below(12_000) } else { 2048 * (1 + rng.below(6)) }
+  batch_size = 1 + rng.below(min(row_count, 6000))
+  timed = timed_rows(row_count, batch_size)
+
+  // As many rows are timed as fill whole batches, and none twice.
+  available = min(row_count, max(4096, batch_size))
+  expect Set.of(timed).size == timed.size == available - available % batch_size
+
+  edge = rng.below(row_count)
+  expect has_fair_share(timed, row_count, row => row < edge)
+  for period in 2..=6 {
+    expect has_fair_share(timed, row_count, row => row % period == 0)
+  }
+}
+
 // Each reading is a nanosecond after the last, unless work has been done meanwhile.
 shared type WorkClock { now: Int = 0 }
 
