@@ -34,8 +34,9 @@
   before its shape is checked.
 - A blank line among the rows is a row with one missing field, so it's a mistake unless the model has
   one feature. Fields can't be quoted.
-- Every row is checked, but only 4,096 evenly spaced ones are timed, or as many as the largest batch.
-  Their batches are timed in a shuffled order, and a layout that's too slow to finish them in
+- Every row is checked, but only 4,096 are timed, or as many as the largest batch, less any that
+  don't fill a batch. They're chosen at random from the whole recording, in the same way on every
+  run. Their batches are timed in a shuffled order, and a layout that's too slow to finish them in
   `--time` is timed on those that it reaches.
 - `bench` checks every ensemble before it prints anything.
 - Rows are never repeated to fill a batch. A usual batch size that's more than the rows is skipped,

@@ -1,4 +1,5 @@
 // Recorded feature rows, held in blocks.
+import random
 import ./blocks { Block }
 import ./slots { Key }
 import ./trees { FeatureCount }
@@ -70,19 +71,21 @@ pub fn Batch.first_rows(self, count: Size) -> Batch {
   Batch(@width, keys)
 }
 
-// The keys of at most `count` rows, one row after another. They're evenly spaced, since a
-// recording's start may not be like the rest.
+// The keys of at most `count` rows, one row after another. Each row is as likely to be chosen as
+// any other, since a recording may drift, or have a pattern that evenly spaced rows would keep in
+// step with. The choice is the same on every run.
 pub fn Batch.sample(self, count: Size) -> List<Key> {
-  kept = min(count, @row_count)
-  var keys = List<Key>(), at = 0, first_row = 0
-  for index in 0..kept {
-    row = index * @row_count / kept
-    while row >= first_row + @blocks[at].row_count {
-      first_row += @blocks[at].row_count
-      at += 1
-    }
+  var rng = random.new(0), keys = List<Key>()
+  var wanted = copy count, left = copy @row_count
+  for block in @blocks {
+    for row in 0..block.row_count {
+      if rng.below(left) < wanted {
+        for feature in 0..@width { keys.push(block.key(row, feature)) }
+        wanted -= 1
+      }
 
-    for feature in 0..@width { keys.push(@blocks[at].key(row - first_row, feature)) }
+      left -= 1
+    }
   }
 
   keys

@@ -6,8 +6,10 @@ test "a batch keeps every row, in order" {
   expect batch.sample(count) == keys
 }
 
-test "a sample is spread over all the rows, and repeats none" {
+test "a sample keeps the rows' order, and repeats none" {
   batch = Batch(1, List.filled_by(7, index => slots.key_of(F32(index))))
-  expect batch.sample(3).map(slots.value_of) == [0.0, 2.0, 4.0]
+  count = each(0..7)
+  chosen = batch.sample(count)
+  expect chosen.size == count and chosen == batch.blocks[0].keys.filter(key => chosen.has(key))
   expect batch.sample(each(7, 100)) == batch.blocks[0].keys
 }

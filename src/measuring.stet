@@ -4,8 +4,6 @@ import extra/timing
 import ./batches { Batch }
 import ./forests { Forest, Layout }
 import ./models { Ensemble }
-import ./slots { Key }
-import ./trees { FeatureCount }
 
 // Enough different rows that the processor can't learn their branches by heart.
 pub const sample_rows = 4096
@@ -39,14 +37,14 @@ pub fn Trial.timing_of(self, layout: Layout) -> read Timing? {
 pub fn Trial.nanos_per_row(self, timed: Timing) -> F64 { timed.case.median() / F64(@batch_size) }
 
 // The rows that are timed, and the sizes of the batches that they're cut into.
-pub type Sample { width: FeatureCount, keys: List<Key>, batch_sizes: List<BatchSize> }
+pub type Sample { rows: Batch, batch_sizes: List<BatchSize> }
 
 pub fn Sample.new(take rows: Batch, plan: Plan) -> Sample {
   require rows.row_count >= 1, plan.batch_sizes.all(size => size <= rows.row_count)
 
   batch_sizes = plan.batch_sizes_for(rows.row_count)
   keys = rows.sample(max(sample_rows, batch_sizes[batch_sizes.size - 1]))
-  Sample { width: rows.width, keys, batch_sizes }
+  Sample { rows: Batch(rows.width, keys), batch_sizes }
 }
 
 // Returns the trials in order of depth and then of batch size, so the uncut trees come last.
@@ -57,7 +55,7 @@ pub fn measure(ensemble: Ensemble, sample: Sample, plan: Plan) -> List<Trial> {
     for batch_size in sample.batch_sizes {
       timings = time_forests(
         built,
-        whole_batches(sample.width, sample.keys, batch_size),
+        whole_batches(sample.rows, batch_size),
         plan.time_per_case,
         (forest, batch) => forest.score(batch),
       )
@@ -105,12 +103,11 @@ fn sorted_without_repeats<T: Ordered + Equal + Copy>(numbers: [T]) -> List<T> {
   sorted
 }
 
-// They're shuffled, so that a layout that only gets through some of them still sees a fair spread.
-fn whole_batches(width: FeatureCount, keys: [Key], size: BatchSize) -> List<Batch> {
-  var batches = List.filled_by(
-    keys.size / (size * width),
-    index => Batch(width, keys.chunk(index, size * width)),
-  )
+// The rows that don't fill a batch are left out from all over, and not from the end. The batches
+// are shuffled, so that a layout that only gets through some of them still sees a fair spread.
+fn whole_batches(rows: Batch, size: BatchSize) -> List<Batch> {
+  keys = rows.sample(rows.row_count / size * size)
+  var batches = keys.chunks(size * rows.width).map(part => Batch(rows.width, part))
   var rng = random.new(0)
   rng.shuffle(edit batches)
   batches

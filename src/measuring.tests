@@ -1,8 +1,9 @@
 import ./samples { packed_chains }
+import ./slots
 
 const usual = Plan { depths: [], batch_sizes: [], time_per_case: 1ms, max_slots: 1000 }
 
-fn zeros(count: Size) -> List<Key> { List.filled(count, slots.key_of(0.0)) }
+fn zeros(count: Size) -> List<slots.Key> { List.filled(count, slots.key_of(0.0)) }
 
 test "the usual depths double up to the ensemble's own" {
   expect usual.depths_for(0) == [0]
@@ -22,7 +23,7 @@ test "batch sizes are the chosen ones, or else the usual ones that the rows can 
 }
 
 test "only full batches are timed" {
-  expect whole_batches(1, zeros(11), 4).map(batch => batch.row_count) == [4, 4]
+  expect whole_batches(Batch(1, zeros(11)), 4).map(batch => batch.row_count) == [4, 4]
 }
 
 test "every depth is timed at every batch size, in each layout that fits there" {
@@ -45,7 +46,7 @@ test "a batch's time is shared among its rows" {
 
 test "the timed batches have each row once, and aren't in the recording's order" {
   keys = List.filled_by(2 * 100, index => slots.key_of(F32(index)))
-  timed = whole_batches(2, keys, 4).map(batch => batch.sample(4))
+  timed = whole_batches(Batch(2, keys), 4).map(batch => batch.sample(4))
   expect timed.sorted() == keys.chunks(8).map(part => copy part) and not timed.is_sorted()
 }
 
@@ -54,7 +55,7 @@ test "the timed batches have each row once, and aren't in the recording's order"
 fn timed_rows(row_count: Size, batch_size: BatchSize) -> List<Int> {
   rows = samples.batch_of(samples.counting_rows(row_count, row_count))
   sample = Sample(rows, Plan { ..usual, batch_sizes: [batch_size] })
-  keys = whole_batches(1, sample.keys, batch_size).flat_map(batch => batch.sample(batch_size))
+  keys = whole_batches(sample.rows, batch_size).flat_map(batch => batch.sample(batch_size))
   keys.map(key => slots.value_of(key).to_int() else panic("a row holds its index"))
 }
 
