@@ -37,6 +37,15 @@ test "a lead that the rounds don't agree on is too close to call" {
   expect leads(recommend([trial], 1)) == ["breadth_first unclear"]
 }
 
+// Linked is steadily a little faster at one size, and far slower at another. It's only ahead
+// overall because of a third, where the machine was busy during most of the other layout's turns.
+test "a clear win at one batch size doesn't make a noisy lead clear" {
+  noisy = by_round(1, 256, [List.filled(10, 10.0), [80.0, 9.0, 80.0, 9.0, 80.0].repeat(2)])
+  advice = recommend([steady(1, 1, [10.0, 11.0]), steady(1, 16, [20.0, 10.0]), noisy], 1)
+  expect advice.best.layout == :linked and front_runners(noisy) == [:linked, :breadth_first]
+  expect leads(advice) == ["breadth_first unclear"]
+}
+
 test "a trial's winner has to beat both of the others" {
   expect front_runners(steady(1, 1, [20.0, 30.0, 10.0])) == [:complete]
   expect front_runners(steady(1, 1, [10.1, 30.0, 10.0])) == [:linked, :complete]
