@@ -1,3 +1,4 @@
+import random
 import ./timings { by_round, steady }
 
 fn leads(advice: Advice) -> List<Text> {
@@ -44,6 +45,34 @@ test "a clear win at one batch size doesn't make a noisy lead clear" {
   advice = recommend([steady(1, 1, [10.0, 11.0]), steady(1, 16, [20.0, 10.0]), noisy], 1)
   expect advice.best.layout == :linked and front_runners(noisy) == [:linked, :breadth_first]
   expect leads(advice) == ["breadth_first unclear"]
+}
+
+// A steady time, which on a busy machine is far longer in some of the 12 rounds.
+fn random_rounds(edit rng: random.Rng) -> List<F64> {
+  usual = 10 + rng.below(20)
+  slow_rounds = rng.below(2) * rng.below(12)
+  List.filled_by(12, _ => F64(if rng.below(12) < slow_rounds { 8 * usual } else { usual }))
+}
+
+test "a lead is clear if every round has it, and never if a quarter go the other way" (seed: u64) {
+  var rng = random.new(seed)
+  times = List.filled_by(3, _ => List.filled_by(2, _ => random_rounds(edit rng)))
+  advice = recommend(List.filled_by(3, i => by_round(4, 1 << (4 * i), times[i])), 4)
+  best = Int(advice.best.layout)
+  rival = advice.rivals[0]
+
+  // A round's lead over the three batch sizes, cubed.
+  cubes = List.filled_by(12, round => {
+    ratios = times.map(pair => pair[1 - best][round] / pair[best][round])
+    ratios[0] * ratios[1] * ratios[2]
+  })
+
+  overall_lead = rival.standing.nanos_per_row / advice.best.nanos_per_row
+  if cubes.count(cube => cube < 0.999) >= 3 or overall_lead <= 1.05 {
+    expect rival.lead is none
+  } else if cubes.all(cube => cube > 1.16) {
+    expect rival.lead == overall_lead
+  }
 }
 
 test "a trial's winner has to beat both of the others" {
