@@ -42,5 +42,6 @@
 - Rows are never repeated to fill a batch. A usual batch size that's more than the rows is skipped,
   and one that `--batch` asks for is refused.
 - A `--depth` that isn't less than the ensemble's own adds nothing. The uncut trees are always timed.
-- A lead is only called clear if it's over 5% and the rounds of timing agree on it. An exact tie goes
-  to linked, and then to breadth-first.
+- A lead is only called clear if it's over 5% and the rounds of timing agree on it. For the overall
+  lead, each round is taken over all the batch sizes. An exact tie goes to linked, and then to
+  breadth-first.

@@ -1,4 +1,5 @@
 // Chooses a layout from an ensemble's timings, and says how sure that choice is.
+import extra/timing
 import ./forests { Layout }
 import ./measuring { BatchSize, Timing, Trial }
 
@@ -56,14 +57,12 @@ pub fn recommend(all_trials: [Trial], full_depth: Size) -> Advice {
   trials = all_trials.filter(trial => trial.depth == full_depth)
   best = find_least(standings.map(standing => standing.nanos_per_row))
 
+  best_rounds = overall_rounds(trials, standings[best].layout)
   var rivals = List<Rival>()
   for index, standing in standings {
     if index == best { continue }
     ratio = standing.nanos_per_row / standings[best].nanos_per_row
-    has_won = trials.any(trial => {
-      is_clearly_faster(timing_in(trial, standings[best].layout), timing_in(trial, standing.layout))
-    })
-
+    has_won = best_rounds.compare(overall_rounds(trials, standing.layout)) is :faster(_)
     rivals.push(Rival { standing, lead: if has_won and ratio > clear_lead { ratio } else { none } })
   }
 
@@ -121,6 +120,23 @@ fn standing_of(trials: [Trial], full_depth: Size, layout: Layout) -> Standing? {
 
   Standing { layout, nanos_per_row: (logs / F64(count)).exp() }
 }
+
+// A layout's time in each round, as a geometric mean over the batch sizes. Timing that's too slow
+// is cut short, so this only has the rounds that every size reached.
+fn overall_rounds(trials: [Trial], layout: Layout) -> timing.Case {
+  cases = trials.map(trial => copy timing_in(trial, layout).case)
+  round_count = cases.map(case => case.samples_ns.size).min() else panic("the layout was timed")
+  timing.Case {
+    name: layout.name,
+    samples_ns: List.filled_by(
+      round_count,
+      round => geometric_mean(cases.map(case => case.samples_ns[round])),
+    ),
+    overhead_ns: geometric_mean(cases.map(case => case.overhead_ns)),
+  }
+}
+
+fn geometric_mean(times: [F64]) -> F64 { (times.sum(time => time.ln()) / F64(times.size)).exp() }
 
 fn timing_in(trial: Trial, layout: Layout) -> read Timing {
   trial.timing_of(layout) else panic("trials at one depth all have the same layouts")

@@ -47,6 +47,11 @@ test "a clear win at one batch size doesn't make a noisy lead clear" {
   expect leads(advice) == ["breadth_first unclear"]
 }
 
+test "a lead can be clear although a slow batch size had fewer rounds" {
+  slow = by_round(1, 4096, [List.filled(7, 10.0), List.filled(6, 20.0)])
+  expect leads(recommend([steady(1, 1, [10.0, 20.0]), slow], 1)) == ["breadth_first 2.0"]
+}
+
 // A steady time, which on a busy machine is far longer in some of the 12 rounds.
 fn random_rounds(edit rng: random.Rng) -> List<F64> {
   usual = 10 + rng.below(20)
