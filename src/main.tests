@@ -63,8 +63,15 @@ test "rows are read across blocks, after a byte-order mark, and with no last lin
       == "churn,upsell\n" + "1.5,0.125\n".repeat(4096) + "-0.625,0.75\n"
     expect run_command("score model -", input: rows + "1,2,3\n\n1,x,3\n")
       == refusal(1, "-: line 4098: the row has 1 field, but the model needs 3")
+  })
+}
+
+test "an empty file has no rows, even with a byte-order mark" with scenarios {
+  with_sample(() => {
+    write_file("narrow", chain_model(1))
+    expect run_command("score narrow -", input: "\u{feff}") == CommandResult { stdout: "deep\n" }
     expect run_command("score model -", input: "\u{feff}")
-      == refusal(1, "-: line 1: the row has 1 field, but the model needs 3")
+      == CommandResult { stdout: "churn,upsell\n" }
   })
 }
 
