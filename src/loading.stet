@@ -46,11 +46,11 @@ fn Source.next(edit self) -> Piece? {
     @reader.skip(size)
   }
 
-  if (try text.last()) != '\n' { text.push('\n') }
   if first_line == 1 and text.starts_with(byte_order_mark) {
     text.remove_range(0, byte_order_mark.size)
   }
 
+  if (try text.last()) != '\n' { text.push('\n') }
   Piece { first_line, text }
 }
 
