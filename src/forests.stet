@@ -29,6 +29,15 @@ pub type Forest {
 }
   claim @tree_count == @sources.size >= 1 and identical(sources_of(@laid_out), @sources)
   claim every tree in @sources { tree.feature_count == @feature_count }
+  claim @layout == layout_of(@laid_out)  // So one layout is never timed under another's name.
+
+spec fn layout_of(laid_out: LaidOutTrees) -> Layout {
+  match laid_out {
+    :linked(_) => :linked
+    :breadth_first(_) => :breadth_first
+    :complete(_) => :complete
+  }
+}
 
 spec fn sources_of(laid_out: LaidOutTrees) -> List<Tree> {
   match laid_out {

@@ -68,6 +68,13 @@ pub fn measure(ensemble: Ensemble, sample: Sample, plan: Plan) -> List<Trial> {
 
 // The ensemble's trees, cut at `depth`, in each layout that they can take.
 fn lay_out(ensemble: Ensemble, depth: Size, max_slots: Size) -> List<Forest> {
+  // At their full depth, the trees that are timed are the ensemble's own, all of them and in order.
+  claim if every tree in ensemble.trees { tree.depth <= depth } {
+    every forest in result {
+      identical(forest.sources, ensemble.trees.map(tree => tree.source))
+    }
+  }
+
   sources = ensemble.trees
   forests.layouts_for(ensemble.depths().map(own => min(own, depth)), max_slots).map(layout => {
     Forest.of(

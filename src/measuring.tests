@@ -35,6 +35,15 @@ test "every depth is timed at every batch size, in each layout that fits there" 
   expect trials[2].timings.map(timed => timed.layout) == [:linked, :breadth_first]
 }
 
+// Past the cut, a row scores 0.
+test "the forests that are timed have every tree, cut at the trial's depth" {
+  ensemble = Ensemble { name: "a", trees: packed_chains([1, 3, 2]) }
+  rows = samples.batch_of([[0.0], [1.0], [2.0], [3.0]])
+  forest = each(0..3)
+  expect lay_out(ensemble, 2, 1000)[forest].score(rows) == [0.0, 3.0, 3.0, 3.0]
+  expect lay_out(ensemble, 3, 1000)[forest].score(rows) == [0.0, 3.0, 5.0, 6.0]
+}
+
 test "a batch's time is shared among its rows" {
   timed = Timing {
     layout: :linked,

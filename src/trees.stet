@@ -198,6 +198,11 @@ pub fn walk(tree: Tree, row: [F32]) -> Leaf {
 // The top of the tree, down to `depth`. A split at that depth becomes a leaf that scores 0, so the
 // result is only good for timing.
 pub fn Tree.cut(self, depth: Size) -> Tree {
+  // The recommendation comes from trees that were cut at their own depth, or deeper.
+  claim if depth >= @depth { identical(result, self) }
+
+  if depth >= @depth { return self }
+
   var new_indexes = List<Int>(), kept = 0
   for node_depth in @depths {
     new_indexes.push(kept)
