@@ -111,6 +111,11 @@ fn bench(model: Model, take rows: Batch, plan: Plan) {
   // The code that's timed is always among what's checked.
   claim before agreement.checked_scores(_, _, _, probes) { probes.size >= 1 }
 
+  // It never says that an ensemble's layouts agree without having compared them.
+  claim before report.introduction(introduced, _, _) {
+    any check(checked, _, _, _) returned _ { identical(checked, introduced) }
+  }
+
   needed = plan.batch_sizes.max() else 1
   if rows.row_count < needed {
     found = rows.row_count.with_noun("row", "rows")
@@ -119,7 +124,14 @@ fn bench(model: Model, take rows: Batch, plan: Plan) {
 
   // Timing needs the most memory, so the rows are all checked first, and only a sample is kept.
   probes = agreement.probes_of(rows)
-  for ensemble in model.ensembles { _ = check(ensemble, rows, probes, plan.max_slots) }
+  for index, ensemble in model.ensembles {
+    invariant every done in 0..index {
+      any check(checked, _, _, _) returned _ { identical(checked, model.ensembles[done]) }
+    }
+
+    _ = check(ensemble, rows, probes, plan.max_slots)
+  }
+
   row_count = copy rows.row_count
   sample = Sample(rows, plan)
 
@@ -136,6 +148,10 @@ fn bench(model: Model, take rows: Batch, plan: Plan) {
 
 // Returns the rows' scores, if every layout that the ensemble can take agrees on them.
 fn check(ensemble: Ensemble, rows: Batch, probes: [Batch], max_slots: Size) -> List<F32> {
+  claim if succeeds {
+    any agreement.checked_scores(packed, _, _, _) returned _ { identical(packed, ensemble.trees) }
+  }
+
   layouts = forests.layouts_for(ensemble.depths(), max_slots)
   agreement.checked_scores(ensemble.trees, layouts, rows, probes) catch disagreement {
     fail Failure { fault: :disagreement, message: "{ensemble.name}: {disagreement}" }
