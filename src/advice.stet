@@ -53,6 +53,17 @@ pub fn recommend(all_trials: [Trial], full_depth: Size) -> Advice {
     not rival.standing.nanos_per_row < result.best.nanos_per_row
   }
 
+  // A lead is the ratio of the two layouts' own overall times, and is over 5%.
+  claim every rival in result.rivals {
+    if rival.lead is some(lead) {
+      lead > 1.05
+        and identical(
+          lead,
+          overall(all_trials, full_depth, rival.standing.layout) / result.best.nanos_per_row,
+        )
+    }
+  }
+
   standings = standings_of(all_trials, full_depth)
   trials = all_trials.filter(trial => trial.depth == full_depth)
   best = find_least(standings.map(standing => standing.nanos_per_row))
