@@ -14,6 +14,14 @@
   layouts agree, and the plain walk would take longer than all three together. So they're compared
   with each other for every row, and with the plain walk for one row in each block of up to 4,096.
   `bench` also compares the scores of the first 64 rows with it.
+- **How should a breadth-first tree be stored when a node doesn't fit in 8 bytes?** That's above
+  8,192 nodes with 8,192 features, or 64 nodes with a million. Its children's positions then go in a
+  second array, which is slower to walk, and can lose it a close race. One array of larger nodes
+  hasn't been tried, and serving code that uses one may get other times.
+- **Should a timed batch be rows that were recorded together?** Its rows are in the recording's
+  order, but from a long recording they're far apart. If neighboring rows are alike, as one query's
+  candidates are, a served batch may be faster than a timed one. To time such batches as they are,
+  give `bench` just 4,096 consecutive rows.
 
 ## Rules that must always hold
 1. For every row, all three layouts reach the same leaf of each tree, and so give the same score.
@@ -34,6 +42,7 @@
   before its shape is checked.
 - A blank line among the rows is a row with one missing field, so it's a mistake unless the model has
   one feature. Fields can't be quoted.
+- Either file may start with a byte-order mark, which is ignored.
 - Every row is checked, but only 4,096 are timed, or as many as the largest batch, less any that
   don't fill a batch. They're chosen at random from the whole recording, in the same way on every
   run. Their batches are timed in a shuffled order, and a layout that's too slow to finish them in
