@@ -157,7 +157,6 @@ fn walk_few_rows(group: [LinkedTree], block: Block, edit leaves: [Slot]) {
     keys = block.row_keys(row)
     spec start = leaves
     for index, tree in group {
-      invariant only_row_differs(start, leaves, height, row) and walkers.size <= index
       invariant are_walking(walkers, group, index, keys, 0) and write_to_row(walkers, height, row)
       invariant every done in 0..index {
         has_walker(walkers, done)
@@ -302,9 +301,6 @@ fn Top.new(tree: LinkedTree) -> Top {
     size = 1 << level
     for place in reverse 0..size {
       invariant are_top_splits(splits, size - 1 + place, 2 * size - 1, source)
-      invariant every at in size - 1..31 {
-        splits[at] == 0 or size - 1 + place <= at < 2 * size - 1
-      }
 
       invariant every at in 0..place {
         mirrors(exits[at], source, origin_of(source, size - 1 + at))

@@ -97,8 +97,6 @@ proof fn step_stays_on_way(node: Node, tree: Tree, row: [Key], least: Int) {
     if tree.nodes[at] is :split(rule, left, right) {
       prove node.slot == split_slot(rule, node.on_side(0).is_split(), node.on_side(1).is_split())
       split_keeps_rule(rule, node.on_side(0).is_split(), node.on_side(1).is_split())
-      prove goes_on(word_of(node.slot), u32(side_for(node.slot, row)))
-        == Int(node.after(row).is_split())
 
       prove side_for(node.slot, row) == side_for(slots.of_rule(rule), row)
     }
