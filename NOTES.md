@@ -1,35 +1,26 @@
 # Notes
 
 ## Open questions about the spec
-- **What should happen to a tree that's too deep to pad?** The spec gives every tree a complete
-  array, but one of depth 40 would need 16 TiB. If an ensemble's complete trees would pass
-  `--max-slots`, they aren't built. The program says so, and goes on with the other two layouts.
-- **Which side does a value equal to the threshold take, and at what precision?** It goes right,
-  and all numbers are 32-bit floats, as in XGBoost. An exporter for a library that tests `<=` has to
-  write the next float above each threshold.
-- **What does "across tree depths" mean for a trained ensemble,** whose trees mostly have one depth?
-  The same trees are also timed cut short at smaller depths. Only the uncut trees decide the
-  recommendation.
-- **Does every row have to be checked against the plain walk too?** The spec only asks that the
-  layouts agree, and the plain walk would take longer than all three together. So they're compared
-  with each other for every row, and with the plain walk for one row in each block of up to 4,096.
-  `bench` also compares the scores of the first 64 rows with it.
-- **How should a breadth-first tree be stored when a node doesn't fit in 8 bytes?** That's above
-  8,192 nodes with 8,192 features, or 64 nodes with a million. Its children's positions then go in a
-  second array, which is slower to walk, and can lose it a close race. One array of larger nodes
-  hasn't been tried, and serving code that uses one may get other times.
-- **Should a timed batch be rows that were recorded together?** Its rows are in the recording's
-  order, but from a long recording they're far apart. If neighboring rows are alike, as one query's
-  candidates are, a served batch may be faster than a timed one. To time such batches as they are,
-  give `bench` just 4,096 consecutive rows.
+- **Is a bare `NaN` or `Infinity` in XGBoost's file broken JSON?** JSON has neither, so the file is
+  refused, even if it's in a pruned node or a field that's ignored. XGBoost can write them.
+- **What about a LightGBM split or leaf that the root doesn't reach?** Only XGBoost is said to leave
+  such nodes, so the file is taken to be damaged, and is refused. So is one whose `Tree=` lines don't
+  count up from 0, since a lost tree would move the later ones to other classes.
+- **Should `num_class` count XGBoost's classes?** It isn't among the fields to read, so the classes go
+  up to the highest in `tree_info`. A last class that has no trees isn't noticed.
 
 ## Rules that must always hold
 1. For every row, all three layouts reach the same leaf of each tree, and so give the same score.
 2. A tree of depth d becomes a complete array of exactly 2^(d+1) − 1 slots.
 3. A padding slot always leads to the leaf that its parent would reach.
 4. A missing feature follows its node's default direction, in every layout.
-5. A tree with a child index that points outside it is rejected, with that node's line number.
+5. A tree with a child index that points outside it is rejected, with that node's line number. In
+   a saved model, that's the line where the index stands, and its parent as `tree T, node N`.
 6. I'm never told to keep a layout that measured slower overall than another.
+7. In every layout, a row reaches the leaf that the saved model's own rule gives, also at a threshold
+   and with missing features.
+8. A saved model's trees are read whole or refused, never approximated.
+9. Reordering named columns, or adding unused ones, never changes a score.
 
 ## Other rules
 - A model has from 1 to 2^24 features, and a tree has fewer than 2^32 nodes, since the layouts use
@@ -37,16 +28,28 @@
 - An ensemble's name has only ASCII letters, digits, `_`, `-` and `.`, so it's safe in CSV.
 - A threshold or a row's value may be `inf` or `-inf`. A threshold can't be `nan`, and a leaf's score
   has to be finite. A number that's too large for 32 bits is rejected, but a sum that grows too large
-  is printed as `inf`.
-- Only the first mistake that's found is reported, and nothing is scored. A tree's lines are all read
-  before its shape is checked.
-- A blank line among the rows is a row with one missing field, so it's a mistake unless the model has
-  one feature. Fields can't be quoted.
+  is printed as `inf`. Only LightGBM's thresholds may take all of 64 bits.
+- Only the first mistake that's found is reported, and nothing is scored. In treebench's own format, a
+  tree's lines are all read before its shape is checked.
+- A saved model is refused if a field that's read is repeated or missing, though `split_type`,
+  `size_leaf_vector`, `is_linear` and `feature_names` may be missing. So may the lists of splits of a
+  LightGBM tree with one leaf. `feature_names` has to be empty or name every feature, even without
+  `--header`.
+- An XGBoost split's `default_left` has to be 0, 1, `false` or `true`, and its `split_type` 0. Of a
+  leaf, only `left_children` and `split_conditions` are read.
+- A leaf's score is rounded to 32 bits straight from its digits, in every format.
+- With `--header`, all of the model's names are needed, even one that no split asks about. A name
+  that the model itself repeats is refused. Spaces around a name are part of it. `Column_0`,
+  `Column_1` and so on only count as no names in a LightGBM file, and in that order.
+- A blank line among the rows is a row with one missing field, so it's a mistake unless rows have
+  one field. Fields can't be quoted, even in the header or in a column that's ignored.
 - Either file may start with a byte-order mark, which is ignored.
 - Every row is checked, but only 4,096 are timed, or as many as the largest batch, less any that
   don't fill a batch. They're chosen at random from the whole recording, in the same way on every
   run. Their batches are timed in a shuffled order, and a layout that's too slow to finish them in
   `--time` is timed on those that it reaches.
+- A timed batch's rows are in the recording's order, but from a long recording they're far apart. To
+  time neighboring rows together, give `bench` just 4,096 consecutive rows.
 - `bench` checks every ensemble before it prints anything.
 - Rows are never repeated to fill a batch. A usual batch size that's more than the rows is skipped,
   and one that `--batch` asks for is refused.
