@@ -9,7 +9,8 @@ const max_nodes = 0xffff_ffff
 pub type FeatureCount = Int where 1 <= it <= max_features
 pub type Side = left | right
 
-// The question that a split asks of a row. `missing` is its default direction.
+// The question that a split asks of a row. `missing` is its default direction. No value reaches a
+// threshold of NaN, so with that one they all go left, even infinity.
 pub data Rule { feature: u32, threshold: F32, missing: Side }
 
 // A child is an index into its tree's nodes. `Tree.new` checks that it's a valid one.
