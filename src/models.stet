@@ -13,7 +13,7 @@ pub data Model { feature_count: FeatureCount, ensembles: List<Ensemble> }
 pub data BadLine { line: Int, message: Text }
 
 // A mistake on the line that has this byte of the text. Lines are only counted to report it.
-data Mistake { offset: Size, message: Text }
+pub data Mistake { offset: Size, message: Text }
 
 // A line that isn't blank, without its comment.
 data Line { offset: Size, words: List<[u8]> }

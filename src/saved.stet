@@ -1,0 +1,102 @@
+// What the readers of XGBoost's and LightGBM's saved models share.
+import ./models { Ensemble, Mistake }
+import ./packing { PackedTree }
+import ./trees { FeatureCount, Node, Tree }
+
+// A value as it's written. A mistake in it is blamed on the line that has this offset.
+pub data Field { offset: Size, text: [u8] }
+
+pub fn Field.error(self, message: Str) -> Mistake { Mistake { offset: @offset, message } }
+
+pub fn Field.score(self) -> F32 {
+  @text.to_f32() else fail @error("the score isn't a finite 32-bit float")
+}
+
+pub fn Field.feature(self, feature_count: FeatureCount) -> u32 {
+  feature = @text.to_int() else fail @error("the feature isn't a column's index")
+  if not 0 <= feature < feature_count {
+    fail @error("feature {feature} is outside 0 to {feature_count - 1}")
+  }
+
+  u32(feature)
+}
+
+// The tree's nodes are numbered from `first` up to `end`.
+pub fn Field.child(self, first: Int, end: Int) -> Int {
+  child = @text.to_int() else fail @error("a child isn't the index of a node in the tree")
+  if not first <= child < end { fail @error("child {child} is outside the tree") }
+  child
+}
+
+// A saved file's lines are long, so a message also says which tree or node it's about.
+pub fn within(place: Str, mistake: Mistake) -> Mistake {
+  Mistake { offset: mistake.offset, message: "{place}: {mistake.message}" }
+}
+
+// A tree's number in its file, and the fields that give each split's children.
+pub data Links { tree: Size, left: [Field], right: [Field] }
+
+// `origins` has the saved index of each of the tree's nodes.
+pub data Rebuilt { tree: Tree, origins: List<Size> }
+
+// Numbers the nodes that node 0 reaches level by level, so that each comes after its parent. The
+// others are never read. `node_at` has to check a split's feature and children.
+pub fn rebuild(
+  links: Links,
+  node_count: Size,
+  feature_count: FeatureCount,
+  node_at: pure fn(Size) -> Node fails Mistake,
+) -> Rebuilt fails Mistake {
+  require node_count >= 1
+
+  var nodes = List<Node>(), origins: List<Size> = [0], is_reached = List.filled(node_count, false)
+  is_reached[0] = true
+  while nodes.size < origins.size {
+    at = copy origins[nodes.size]
+    node = node_at(at)
+    :split(rule, left, right) = node else {
+      nodes.push(node)
+      continue
+    }
+
+    nodes.push(:split(rule, origins.size, origins.size + 1))
+    if replace(edit is_reached[left], true) { fail reached_twice(links.tree, at, links.left[at]) }
+    if replace(edit is_reached[right], true) { fail reached_twice(links.tree, at, links.right[at]) }
+    origins.push(left)
+    origins.push(right)
+  }
+
+  tree = Tree(nodes, feature_count) catch flaw {
+    if flaw.problem is not :too_many_nodes { panic("the nodes are numbered as a tree's") }
+    fail links.left[0].error("tree {links.tree} has too many nodes to number in 32 bits")
+  }
+
+  Rebuilt { tree, origins }
+}
+
+fn reached_twice(tree: Size, parent: Size, child: Field) -> Mistake {
+  child.error("tree {tree}, node {parent}: child {child.text.utf8_lossy()} is reached twice")
+}
+
+// Makes an ensemble of each class's trees. `classes` has each tree's class, as `source` gives it.
+pub fn by_class(
+  take all: List<PackedTree>,
+  classes: [Size],
+  class_count: Int,
+  source: Field,
+) -> List<Ensemble> {
+  require classes.size == all.size, classes.all(class => class < class_count)
+
+  // The count comes from the file, so nothing is allocated for it.
+  var groups = Map<Int, List<PackedTree>>()
+  for index, tree in take all { groups.get_or_insert(classes[index], []).push(tree) }
+
+  var ensembles = List<Ensemble>()
+  for class in 0..class_count {
+    own = groups.swap_remove(class) else fail source.error("class {class} has no trees")
+    name: Text = if class_count == 1 { "model" } else { "class{class}" }
+    ensembles.push(Ensemble { name, trees: own })
+  }
+
+  ensembles
+}
