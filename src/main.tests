@@ -152,3 +152,36 @@ test "a reader that goes away ends the tool with 141" with scenarios {
     expect process.wait_for_exit(1m) == 141
   })
 }
+
+const lightgbm_model: [u8] = embed "../test/cases/lightgbm.txt"
+const lightgbm_classes: [u8] = embed "../test/cases/lightgbm_classes.txt"
+const lightgbm_outside: [u8] = embed "../test/cases/lightgbm_outside.txt"
+const lightgbm_categorical: [u8] = embed "../test/cases/lightgbm_categorical.txt"
+
+// Scores these rows with this model, on the machine of `with_sample`.
+fn scored(model: [u8], rows: Str, options: Str = "") -> CommandResult {
+  write_file("saved", model)
+  write_file("recorded", rows)
+  run_command("score saved recorded {options}")
+}
+
+test "a LightGBM model is scored as it was saved" with scenarios {
+  with_sample(() => {
+    rows = "0.1,2.5,7\n0.15,2.5,inf\n0,2.5000002,-inf\n,,\n0.14999999,-1,0\n"
+    expect scored(lightgbm_model, rows)
+      == CommandResult { stdout: "model\n131.5\n132.5\n123.5\n223.5\n111.5\n" }
+    expect scored(lightgbm_classes, "1.5,3.4028235e38\n-3,inf\n,\n4,1\n") == CommandResult {
+      stdout: "class0,class1,class2\n1.25,220,-1.5\n1.5,120,-1.5\n1.25,210,-1.25\n2.25,210,-1.25\n",
+    }
+  })
+}
+
+test "a LightGBM model with a child outside its tree, or a categorical split, is refused"
+    with scenarios {
+  with_sample(() => {
+    expect scored(lightgbm_outside, "1,2,3\n")
+      == refusal(1, "saved: line 39: tree 1, node 1: child -4 is outside the tree")
+    expect scored(lightgbm_categorical, "1,2,3\n")
+      == refusal(1, "saved: line 37: tree 1, node 0: the layouts can't hold a categorical split")
+  })
+}

@@ -1,6 +1,8 @@
-// Reads the text format that ensembles are exported in. README.md describes it.
+// Reads a model: the text format that ensembles are exported in, which README.md describes, or a
+// file that a library saved.
 import masks
 import parallel
+import ./lightgbm
 import ./packing { PackedTree }
 import ./trees { FeatureCount, Node, Rule, Side, Tree }
 
@@ -36,9 +38,13 @@ const name_bytes = ascii_set_where(c => c is 'a'..='z' | 'A'..='Z' | '0'..='9' |
 
 pub fn parse(contents: [u8]) -> Model fails BadLine {
   text = contents.strip_prefix("\u{feff}") else contents
-  parse_model(text) catch mistake {
+  parse_any(text) catch mistake {
     fail BadLine { line: line_number(text, mistake.offset), message: mistake.message }
   }
+}
+
+fn parse_any(text: [u8]) -> Model fails Mistake {
+  if lightgbm.is_model(text) { lightgbm.parse(text) } else { parse_model(text) }
 }
 
 fn line_number(text: [u8], offset: Size) -> Int {

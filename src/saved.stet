@@ -3,10 +3,23 @@ import ./models { Ensemble, Mistake }
 import ./packing { PackedTree }
 import ./trees { FeatureCount, Node, Tree }
 
+pub const categorical = "the layouts can't hold a categorical split"
+
 // A value as it's written. A mistake in it is blamed on the line that has this offset.
 pub data Field { offset: Size, text: [u8] }
 
 pub fn Field.error(self, message: Str) -> Mistake { Mistake { offset: @offset, message } }
+
+pub fn Field.wrong_length(self, name: Str, found: Size, expected: Int) -> Mistake {
+  @error("`{name}` has {found.with_noun("item", "items")}, but needs {expected}")
+}
+
+pub fn Field.int(self, name: Str, low: Int, high: Int? = none) -> Int {
+  if @text.to_int() is some(number) and low <= number <= (high else number) { return number }
+
+  range = if high is some(most) { "from {low} to {most}" } else { "that's at least {low}" }
+  fail @error("`{name}` has to be a whole number {range}")
+}
 
 pub fn Field.score(self) -> F32 {
   @text.to_f32() else fail @error("the score isn't a finite 32-bit float")

@@ -1,0 +1,173 @@
+// Reads the text that LightGBM saves a model as. README.md says which of its fields count.
+import parallel
+import ./models { Mistake, Model }
+import ./packing
+import ./saved { Field, Links }
+import ./thresholds
+import ./trees { FeatureCount, Node, Rule, Side, Tree }
+
+// The `key=value` lines of the file's header, or of one tree.
+data Section { first_line: Field, entries: List<([u8], Field)> }
+
+// A tree's lists, which have an item for each split or for each leaf.
+data Lists {
+  features: List<Field>,
+  thresholds: List<Field>,
+  decisions: List<Field>,
+  left: List<Field>,
+  right: List<Field>,
+  scores: List<Field>,
+}
+  where features.size == thresholds.size == decisions.size == left.size == right.size
+    and scores.size == left.size + 1
+
+pub fn is_model(text: [u8]) -> Bool {
+  text.starts_with("tree\nversion=") or text.starts_with("tree\r\nversion=")
+}
+
+pub fn parse(text: [u8]) -> Model fails Mistake {
+  starts = section_starts(text)
+  header = Section(text[..starts[0]], 0)
+  feature_count =
+    header.field("max_feature_idx").int("max_feature_idx", 0, trees.max_features - 1) + 1
+  per_iteration = header.field("num_tree_per_iteration")
+  class_count = per_iteration.int("num_tree_per_iteration", 1)
+
+  found = parallel.filled_by(starts.size - 1, index => {
+    section = Section(text[..starts[index + 1]], starts[index])
+    lists = Lists(section, index) catch mistake { fail saved.within("tree {index}", mistake) }
+    packing.pack(lists.tree(index, feature_count))
+  })
+
+  classes = List<Size>.filled_by(found.size, index => index % class_count)
+  Model { feature_count, ensembles: saved.by_class(found, classes, class_count, per_iteration) }
+}
+
+// The offset of each `Tree=` line, and last that of `end of trees`. Nothing after that is read.
+fn section_starts(text: [u8]) -> List<Size> {
+  var starts = List<Size>(), offset = 0
+  for line in text.split('\n') {
+    if line.trim_end() == "end of trees" { return starts + [offset] }
+    if line.starts_with("Tree=") { starts.push(offset) }
+    offset += line.size + 1
+  }
+
+  fail Mistake { offset: text.size, message: "expected `end of trees`, but the file ends" }
+}
+
+// Reads the lines from `start` to the end of the text.
+fn Section.new(text: [u8], start: Size) -> Section {
+  var entries = List<([u8], Field)>(), offset = copy start
+  for line in text[start..].split('\n') {
+    if line.trim_end().cut('=') is (key, some(value)) {
+      entries.push((key, Field { offset, text: value }))
+    }
+
+    offset += line.size + 1
+  }
+
+  Section {
+    first_line: Field { offset: start, text: text[start..].cut('\n').0.trim_end() },
+    entries,
+  }
+}
+
+fn Section.get(self, key: Str) -> Field? {
+  var found: Field? = none
+  for (name, field) in @entries {
+    if name != key { continue }
+    if found is not none { fail field.error("`{key}` is repeated") }
+    found = field
+  }
+
+  found
+}
+
+fn Section.field(self, key: Str) -> Field {
+  @get(key) else fail @first_line.error("`{key}` is missing")
+}
+
+// A list that should be empty may be left out.
+fn Section.list(self, key: Str, size: Int) -> List<Field> {
+  if size == 0 and @get(key) is none { return [] }
+
+  field = @field(key)
+  items = field.text.words().map(word => Field { offset: field.offset, text: word })
+  if items.size != size { fail field.wrong_length(key, items.size, size) }
+  items
+}
+
+fn Lists.new(section: Section, index: Size) -> Lists {
+  // If a tree were lost, those after it would be put in the wrong classes.
+  if section.first_line.text != "Tree={index}" {
+    fail section.first_line.error("expected `Tree={index}`")
+  }
+
+  if section.get("is_linear") is some(linear) and linear.text != "0" {
+    fail linear.error("the layouts can't hold a linear tree, so `is_linear` has to be 0")
+  }
+
+  leaf_count = section.field("num_leaves").int("num_leaves", 1)
+  Lists {
+    features: section.list("split_feature", leaf_count - 1),
+    thresholds: section.list("threshold", leaf_count - 1),
+    decisions: section.list("decision_type", leaf_count - 1),
+    left: section.list("left_child", leaf_count - 1),
+    right: section.list("right_child", leaf_count - 1),
+    scores: section.list("leaf_value", leaf_count),
+  }
+}
+
+// The nodes are numbered with the splits first and then the leaves, so node 0 is always the root.
+fn Lists.tree(self, index: Size, feature_count: FeatureCount) -> Tree {
+  links = Links { tree: index, left: @left, right: @right }
+  rebuilt = saved.rebuild(links, @left.size + @scores.size, feature_count, at => {
+    @node(at, feature_count) catch mistake {
+      name = if at < @left.size { "node {at}" } else { "leaf {at - @left.size}" }
+      fail saved.within("tree {index}, {name}", mistake)
+    }
+  })
+
+  // LightGBM doesn't leave pruned nodes behind, so this is damage.
+  if rebuilt.origins.size < @left.size + @scores.size {
+    fail @left[0].error("tree {index}: the root doesn't reach all {@scores.size} leaves")
+  }
+
+  rebuilt.tree
+}
+
+fn Lists.node(self, at: Size, feature_count: FeatureCount) -> Node {
+  if at >= @left.size { return :leaf(@scores[at - @left.size].score()) }
+
+  default = parse_default(@decisions[at])
+  limit = parse_limit(@thresholds[at])
+  rule = Rule {
+    feature: @features[at].feature(feature_count),
+    threshold: thresholds.above(limit),
+    missing: default else if 0.0 <= limit { :left } else { :right },
+  }
+
+  :split(rule, @child(@left[at]), @child(@right[at]))
+}
+
+fn Lists.child(self, field: Field) -> Int {
+  child = field.child(-@scores.size, @left.size)
+  if child >= 0 { child } else { @left.size - child - 1 }
+}
+
+// The side that a missing feature takes, or none if it goes where 0 would.
+fn parse_default(decision: Field) -> Side? {
+  match decision.text.to_int() {
+    some(0 | 2) => none
+    some(8) => Side.right
+    some(10) => Side.left
+    some(odd) if odd % 2 != 0 => fail decision.error(saved.categorical)
+    else => fail decision.error("the layouts can only hold a `decision_type` of 0, 2, 8 or 10")
+  }
+}
+
+fn parse_limit(threshold: Field) -> F64 {
+  limit = threshold.text.to_float() else threshold.text.to_inf_or_nan()
+  if limit is some(number) and not number.is_nan() { return number }
+  fail threshold.error("the threshold isn't a 64-bit float")
+}
