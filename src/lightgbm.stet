@@ -2,12 +2,9 @@
 import parallel
 import ./models { Mistake, Model }
 import ./packing
-import ./saved { Field, Links }
+import ./saved { Field, Links, Record }
 import ./thresholds
 import ./trees { FeatureCount, Node, Rule, Side, Tree }
-
-// The `key=value` lines of the file's header, or of one tree.
-data Section { first_line: Field, entries: List<([u8], Field)> }
 
 // A tree's lists, which have an item for each split or for each leaf.
 data Lists {
@@ -27,14 +24,14 @@ pub fn is_model(text: [u8]) -> Bool {
 
 pub fn parse(text: [u8]) -> Model fails Mistake {
   starts = section_starts(text)
-  header = Section(text[..starts[0]], 0)
+  header = parse_record(text[..starts[0]], 0)
   feature_count =
     header.field("max_feature_idx").int("max_feature_idx", 0, trees.max_features - 1) + 1
   per_iteration = header.field("num_tree_per_iteration")
   class_count = per_iteration.int("num_tree_per_iteration", 1)
 
   found = parallel.filled_by(starts.size - 1, index => {
-    section = Section(text[..starts[index + 1]], starts[index])
+    section = parse_record(text[..starts[index + 1]], starts[index])
     lists = Lists(section, index) catch mistake { fail saved.within("tree {index}", mistake) }
     packing.pack(lists.tree(index, feature_count))
   })
@@ -55,53 +52,33 @@ fn section_starts(text: [u8]) -> List<Size> {
   fail Mistake { offset: text.size, message: "expected `end of trees`, but the file ends" }
 }
 
-// Reads the lines from `start` to the end of the text.
-fn Section.new(text: [u8], start: Size) -> Section {
-  var entries = List<([u8], Field)>(), offset = copy start
+// Reads the `key=value` lines from `start` to the end of the text.
+fn parse_record(text: [u8], start: Size) -> Record {
+  var entries = List<(Text, Field)>(), offset = copy start
   for line in text[start..].split('\n') {
     if line.trim_end().cut('=') is (key, some(value)) {
-      entries.push((key, Field { offset, text: value }))
+      entries.push((key.utf8_lossy(), Field { offset, text: value }))
     }
 
     offset += line.size + 1
   }
 
-  Section {
-    first_line: Field { offset: start, text: text[start..].cut('\n').0.trim_end() },
-    entries,
-  }
-}
-
-fn Section.get(self, key: Str) -> Field? {
-  var found: Field? = none
-  for (name, field) in @entries {
-    if name != key { continue }
-    if found is not none { fail field.error("`{key}` is repeated") }
-    found = field
-  }
-
-  found
-}
-
-fn Section.field(self, key: Str) -> Field {
-  @get(key) else fail @first_line.error("`{key}` is missing")
+  Record { start: Field { offset: start, text: text[start..].cut('\n').0.trim_end() }, entries }
 }
 
 // A list that should be empty may be left out.
-fn Section.list(self, key: Str, size: Int) -> List<Field> {
-  if size == 0 and @get(key) is none { return [] }
+fn parse_list(section: Record, key: Str, size: Int) -> List<Field> {
+  if size == 0 and section.get(key) is none { return [] }
 
-  field = @field(key)
+  field = section.field(key)
   items = field.text.words().map(word => Field { offset: field.offset, text: word })
   if items.size != size { fail field.wrong_length(key, items.size, size) }
   items
 }
 
-fn Lists.new(section: Section, index: Size) -> Lists {
+fn Lists.new(section: Record, index: Size) -> Lists {
   // If a tree were lost, those after it would be put in the wrong classes.
-  if section.first_line.text != "Tree={index}" {
-    fail section.first_line.error("expected `Tree={index}`")
-  }
+  if section.start.text != "Tree={index}" { fail section.start.error("expected `Tree={index}`") }
 
   if section.get("is_linear") is some(linear) and linear.text != "0" {
     fail linear.error("the layouts can't hold a linear tree, so `is_linear` has to be 0")
@@ -109,12 +86,12 @@ fn Lists.new(section: Section, index: Size) -> Lists {
 
   leaf_count = section.field("num_leaves").int("num_leaves", 1)
   Lists {
-    features: section.list("split_feature", leaf_count - 1),
-    thresholds: section.list("threshold", leaf_count - 1),
-    decisions: section.list("decision_type", leaf_count - 1),
-    left: section.list("left_child", leaf_count - 1),
-    right: section.list("right_child", leaf_count - 1),
-    scores: section.list("leaf_value", leaf_count),
+    features: parse_list(section, "split_feature", leaf_count - 1),
+    thresholds: parse_list(section, "threshold", leaf_count - 1),
+    decisions: parse_list(section, "decision_type", leaf_count - 1),
+    left: parse_list(section, "left_child", leaf_count - 1),
+    right: parse_list(section, "right_child", leaf_count - 1),
+    scores: parse_list(section, "leaf_value", leaf_count),
   }
 }
 

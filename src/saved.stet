@@ -41,6 +41,24 @@ pub fn Field.child(self, first: Int, end: Int) -> Int {
   child
 }
 
+// Fields that have names. One that's missing is blamed on `start`.
+pub data Record { start: Field, entries: List<(Text, Field)> }
+
+pub fn Record.get(self, key: Str) -> Field? {
+  var found: Field? = none
+  for (name, field) in @entries {
+    if name != key { continue }
+    if found is not none { fail field.error("`{key}` is repeated") }
+    found = field
+  }
+
+  found
+}
+
+pub fn Record.field(self, key: Str) -> Field {
+  @get(key) else fail @start.error("`{key}` is missing")
+}
+
 // A saved file's lines are long, so a message also says which tree or node it's about.
 pub fn within(place: Str, mistake: Mistake) -> Mistake {
   Mistake { offset: mistake.offset, message: "{place}: {mistake.message}" }
