@@ -185,3 +185,23 @@ test "a LightGBM model with a child outside its tree, or a categorical split, is
       == refusal(1, "saved: line 37: tree 1, node 0: the layouts can't hold a categorical split")
   })
 }
+
+const xgboost_model: [u8] = embed "../test/cases/xgboost.json"
+const xgboost_classes: [u8] = embed "../test/cases/xgboost_classes.json"
+const xgboost_outside: [u8] = embed "../test/cases/xgboost_outside.json"
+
+test "an XGBoost model is scored as it was saved" with scenarios {
+  with_sample(() => {
+    expect scored(xgboost_model, "3,5,99.9\n12,0,79.5\n11.5,2,0.1\n0,3,0.09\n,,\n")
+      == CommandResult { stdout: "model\n9\n7.5\n4.25\n3\n9\n" }
+    expect scored(xgboost_classes, "12,3,49.5\n11,2,50\n,,\n")
+      == CommandResult { stdout: "class0,class1\n2.25,120\n1.5,110\n1.5,120\n" }
+  })
+}
+
+test "an XGBoost model with a child outside its tree is refused" with scenarios {
+  with_sample(() => {
+    expect scored(xgboost_outside, "1,2,3\n")
+      == refusal(1, "saved: line 1: tree 1, node 2: child 5 is outside the tree")
+  })
+}

@@ -5,6 +5,7 @@ import parallel
 import ./lightgbm
 import ./packing { PackedTree }
 import ./trees { FeatureCount, Node, Rule, Side, Tree }
+import ./xgboost
 
 pub data Ensemble { name: Text, trees: List<PackedTree> }
 
@@ -44,7 +45,9 @@ pub fn parse(contents: [u8]) -> Model fails BadLine {
 }
 
 fn parse_any(text: [u8]) -> Model fails Mistake {
-  if lightgbm.is_model(text) { lightgbm.parse(text) } else { parse_model(text) }
+  if xgboost.is_model(text) { return xgboost.parse(text) }
+  if lightgbm.is_model(text) { return lightgbm.parse(text) }
+  parse_model(text)
 }
 
 fn line_number(text: [u8], offset: Size) -> Int {

@@ -1,0 +1,132 @@
+// Reads the JSON that XGBoost saves a model as. README.md says which of its fields count.
+import parallel
+import ./json_fields { items, members, object }
+import ./models { Mistake, Model }
+import ./packing
+import ./saved { Field, Links, Record }
+import ./trees { FeatureCount, Node, Rule, Side, Tree }
+
+// A tree's lists, which have an item for each node. Older files have no `split_types`.
+data Lists {
+  left: List<Field>,
+  right: List<Field>,
+  features: List<Field>,
+  conditions: List<Field>,
+  defaults: List<Field>,
+  split_types: List<Field>?,
+}
+  where left.size >= 1
+    and left.size == right.size == features.size == conditions.size == defaults.size
+
+pub fn is_model(text: [u8]) -> Bool { text.trim_start().starts_with("\{") }
+
+pub fn parse(text: [u8]) -> Model fails Mistake {
+  root = json_fields.parse(text)
+  learner = object(root, "learner")
+  booster = object(learner, "gradient_booster")
+  name = booster.field("name")
+  if json_fields.string(name) != "gbtree" {
+    fail name.error("the layouts can only hold a booster whose `name` is gbtree")
+  }
+
+  parameters = object(learner, "learner_model_param")
+  feature_count =
+    unquoted(parameters.field("num_feature")).int("num_feature", 1, trees.max_features)
+
+  model = object(booster, "model")
+  saved_trees = items(model.field("trees"), "trees")
+  tree_info = model.field("tree_info")
+  classes = parse_list(model, "tree_info", saved_trees.size).map(parse_class)
+
+  found = parallel.filled_by(saved_trees.size, index => {
+    tree = members(saved_trees[index], "tree {index}")
+    lists = Lists(tree) catch mistake { fail saved.within("tree {index}", mistake) }
+    packing.pack(lists.tree(index, feature_count))
+  })
+
+  class_count = (classes.max() else 0) + 1
+  Model { feature_count, ensembles: saved.by_class(found, classes, class_count, tree_info) }
+}
+
+// XGBoost writes a parameter's number as a string.
+fn unquoted(parameter: Field) -> Field {
+  Field { offset: parameter.offset, text: parameter.text.trim_chars("\"") }
+}
+
+fn parse_class(item: Field) -> Size {
+  if item.text.to_int() is some(number) and Size.of(number) is some(class) { return class }
+  fail item.error("an item of `tree_info` isn't the index of a class")
+}
+
+fn parse_list(parent: Record, key: Str, size: Size) -> List<Field> {
+  list = parent.field(key)
+  found = items(list, key)
+  if found.size != size { fail list.wrong_length(key, found.size, size) }
+  found
+}
+
+fn Lists.new(tree: Record) -> Lists {
+  if tree.get("tree_param") is some(parameters)
+      and members(parameters, "`tree_param`").get("size_leaf_vector") is some(size)
+      and unquoted(size).int("size_leaf_vector", 0) > 1 {
+    fail size.error("the layouts hold one score in a leaf, so `size_leaf_vector` can't be above 1")
+  }
+
+  left_children = tree.field("left_children")
+  left = items(left_children, "left_children")
+  node_count = copy left.size
+  if node_count == 0 { fail left_children.error("this tree has no nodes") }
+
+  has_types = tree.get("split_type") is not none
+  Lists {
+    left,
+    right: parse_list(tree, "right_children", node_count),
+    features: parse_list(tree, "split_indices", node_count),
+    conditions: parse_list(tree, "split_conditions", node_count),
+    defaults: parse_list(tree, "default_left", node_count),
+    split_types: if has_types { parse_list(tree, "split_type", node_count) } else { none },
+  }
+}
+
+fn Lists.tree(self, index: Size, feature_count: FeatureCount) -> Tree {
+  links = Links { tree: index, left: @left, right: @right }
+  rebuilt = saved.rebuild(links, @left.size, feature_count, at => {
+    @node(at, feature_count) catch mistake { fail saved.within("tree {index}, node {at}", mistake) }
+  })
+
+  rebuilt.tree
+}
+
+fn Lists.node(self, at: Size, feature_count: FeatureCount) -> Node {
+  if @left[at].text.to_int() == -1 { return :leaf(@conditions[at].score()) }
+
+  left = @left[at].child(0, @left.size)
+  right = @right[at].child(0, @left.size)
+  if @split_types is some(types) { check_numerical(types[at]) }
+  rule = Rule {
+    feature: @features[at].feature(feature_count),
+    threshold: parse_threshold(@conditions[at]),
+    missing: parse_default(@defaults[at]),
+  }
+
+  :split(rule, left, right)
+}
+
+fn check_numerical(split_type: Field) {
+  if split_type.text == "1" { fail split_type.error(saved.categorical) }
+  if split_type.text != "0" {
+    fail split_type.error("the layouts can only hold a `split_type` of 0")
+  }
+}
+
+fn parse_threshold(condition: Field) -> F32 {
+  condition.text.to_f32() else fail condition.error("the threshold isn't a 32-bit float")
+}
+
+fn parse_default(default_left: Field) -> Side {
+  match default_left.text {
+    "1" | "true" => :left
+    "0" | "false" => :right
+    else => fail default_left.error("`default_left` has to be 0, 1, false or true")
+  }
+}

@@ -1,0 +1,103 @@
+import ./samples { split }
+
+// In tree 1, node 4 is the parent of nodes 1 and 2, and node 3 was pruned.
+const small = `
+  {"learner": {
+    "learner_model_param": {"num_feature": "2"},
+    "gradient_booster": {"name": "gbtree", "model": {
+      "tree_info": [0, 0],
+      "trees": [
+        {"left_children": [-1], "right_children": [-1], "split_indices": [0],
+         "split_conditions": [5E-1], "default_left": [false]},
+        {"left_children": [4, -1, -1, 99, 2, -1],
+         "right_children": [5, -1, 77, 0,
+           1, -1],
+         "split_indices": [0, 0, 2147483647, 2147483647, 1, 0],
+         "split_conditions": [1.5E0, 1E1, 2E1, 1E99, -1E-1, 3E1],
+         "default_left": [true, 0, 0, null, 0, 0],
+         "split_type": [0, 0, 1, 1, 0, 0],
+         "tree_param": {"size_leaf_vector": "1"}}]}}}}
+  `
+
+// What's said of the small model, once this part of it is replaced.
+fn complaint(part: Str, replacement: Str) -> Text {
+  _ = models.parse(small.replace(part, replacement)) catch bad {
+    return "{bad.line}: {bad.message}"
+  }
+
+  "accepted"
+}
+
+test "reads the nodes that the root reaches, after any white space or byte-order mark" {
+  model = models.parse(each("", " \r\n\t", "\u{feff}\n") + small)
+  [ensemble] = model.ensembles else panic("there's one class")
+  expect model.feature_count == 2 and ensemble.name == "model" and ensemble.trees.size == 2
+  expect ensemble.trees[0].unpack().nodes == [:leaf(0.5)]
+  expect ensemble.trees[1].unpack().nodes
+    == [split(0, 1.5, 1, 2), split(1, -0.1, 3, 4, :right), :leaf(30.0), :leaf(20.0), :leaf(10.0)]
+}
+
+test "a number is rounded to 32 bits only once" {
+  model = models.parse(small.replace("5E-1", "1.00000005960464477539062500000001"))
+  expect model.ensembles[0].trees[0].unpack().nodes == [:leaf(1.0000001)]
+}
+
+test "what the layouts can't hold is refused" {
+  expect complaint("1, 1, 0, 0]", "1, 1, 1, 0]")
+    == "14: tree 1, node 4: the layouts can't hold a categorical split"
+  expect complaint("1, 1, 0, 0]", "1, 1, 2, 0]")
+    == "14: tree 1, node 4: the layouts can only hold a `split_type` of 0"
+  expect complaint(`vector": "1"`, `vector": "2"`)
+    == "15: tree 1: the layouts hold one score in a leaf, so `size_leaf_vector` can't be above 1"
+  expect complaint(`vector": "1"`, `vector": "0"`) == "accepted"
+  expect complaint(`"gbtree", "model"`, each(`"dart", "gbtree"`, `"gblinear", "model"`))
+    == "3: the layouts can only hold a booster whose `name` is gbtree"
+}
+
+test "a child outside its tree is refused with its own line and its parent" {
+  child = each(6, -2, Int.max_value(), Int.min_value())
+  expect complaint("99, 2", "99, {child}") == "8: tree 1, node 4: child {child} is outside the tree"
+  expect complaint("  1, -1]", "{child}, -1]")
+    == "10: tree 1, node 4: child {child} is outside the tree"
+  expect complaint("[5, -1", "[-1, -1") == "9: tree 1, node 0: child -1 is outside the tree"
+}
+
+test "a node that's reached twice is refused" {
+  child = each(0, 2, 4, 5)
+  expect complaint("  1, -1]", "{child}, -1]")
+    == "10: tree 1, node 4: child {child} is reached twice"
+}
+
+test "a feature or a number that's out of bounds is refused" {
+  expect complaint("47, 1, 0]", "47, 2, 0]") == "11: tree 1, node 4: feature 2 is outside 0 to 1"
+  expect complaint("-1E-1", each("1E39", "null", `"1"`))
+    == "12: tree 1, node 4: the threshold isn't a 32-bit float"
+  expect complaint("3E1", "1E39") == "12: tree 1, node 5: the score isn't a finite 32-bit float"
+  expect complaint("true", "2")
+    == "13: tree 1, node 0: `default_left` has to be 0, 1, false or true"
+  expect complaint(`"2"`, each(`"0"`, `"16777217"`, `""`))
+    == "2: `num_feature` has to be a whole number from 1 to 16777216"
+}
+
+test "a list that's missing or of the wrong length is refused" {
+  expect complaint("[0, 0],", "[0],") == "4: `tree_info` has 1 item, but needs 2"
+  expect complaint("[5E-1]", "[1, 2]") == "7: tree 0: `split_conditions` has 2 items, but needs 1"
+  expect complaint("[0, 0, 1, 1, 0, 0]", "[]")
+    == "14: tree 1: `split_type` has 0 items, but needs 6"
+  expect complaint("[-1]", "[]") == "6: tree 0: this tree has no nodes"
+  expect complaint("default_left", "other") == "6: tree 0: `default_left` is missing"
+}
+
+test "every class up to the highest needs a tree" {
+  expect complaint("[0, 0],", "[0, {each(2, 1 << 40)}],") == "4: class 1 has no trees"
+  expect complaint("[0, 0],", "[0, -1],") == "4: an item of `tree_info` isn't the index of a class"
+  expect complaint("[0, 0],\n    \"trees\"", `[], "trees": [], "other"`)
+    == "4: class 0 has no trees"
+}
+
+test "a file that's cut off anywhere is refused, on its last line" {
+  for size in 1..small.size {
+    text = small.bytes[..size]
+    expect models.parse(text) fails bad and bad.line == text.trim_end().lines().size
+  }
+}
