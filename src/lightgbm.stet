@@ -27,6 +27,7 @@ pub fn parse(text: [u8]) -> Model fails Mistake {
   header = parse_record(text[..starts[0]], 0)
   feature_count =
     header.field("max_feature_idx").int("max_feature_idx", 0, trees.max_features - 1) + 1
+  feature_names = parse_names(header, feature_count)
   per_iteration = header.field("num_tree_per_iteration")
   class_count = per_iteration.int("num_tree_per_iteration", 1)
 
@@ -37,7 +38,20 @@ pub fn parse(text: [u8]) -> Model fails Mistake {
   })
 
   classes = List<Size>.filled_by(found.size, index => index % class_count)
-  Model { feature_count, ensembles: saved.by_class(found, classes, class_count, per_iteration) }
+  ensembles = saved.by_class(found, classes, class_count, per_iteration)
+  Model { feature_count, ensembles, feature_names }
+}
+
+fn parse_names(header: Record, feature_count: FeatureCount) -> List<List<u8>> {
+  list = header.get("feature_names") else return []
+  names = list.text.split(' ').filter(name => not name.is_empty())
+  if not names.is_empty() and names.size != feature_count {
+    fail list.wrong_length("feature_names", names.size, feature_count)
+  }
+
+  // These are what LightGBM makes up when it's given no names.
+  if every index, name in names { name == "Column_{index}" } { return [] }
+  names.map(name => copy name)
 }
 
 // The offset of each `Tree=` line, and last that of `end of trees`. Nothing after that is read.

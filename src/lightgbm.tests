@@ -52,6 +52,19 @@ test "a file that doesn't begin with both lines is read in treebench's own forma
   expect complaint("version=", each("\nversion=", "version ")) == "1: expected `features COUNT`"
 }
 
+fn names_from(line: Str) -> List<Text> {
+  models.parse(small.replace("average_output", line)).feature_names.map(name => name.utf8_lossy())
+}
+
+test "the features have names, unless they're only those that LightGBM makes up" {
+  expect names_from("feature_names=a=1 #é\r") == ["a=1", "#é"]
+  expect names_from("feature_names=Column_1 Column_0") == ["Column_1", "Column_0"]
+  expect names_from("feature_names=Column_0 b") == ["Column_0", "b"]
+  expect names_from(each("", "feature_names=", "feature_names=Column_0 Column_1")).is_empty()
+  expect complaint("average_output", "feature_names=a")
+    == "5: `feature_names` has 1 item, but needs 2"
+}
+
 test "what the layouts can't hold is refused" {
   expect complaint("2 0 10", "2 {each(1, 3, 9, 11)} 10")
     == "15: tree 1, node 1: the layouts can't hold a categorical split"

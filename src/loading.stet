@@ -3,6 +3,7 @@ import cores
 import io
 import ./batches { Batch }
 import ./blocks { Block }
+import ./columns { BadName, Columns }
 import ./rows
 import ./trees { FeatureCount }
 
@@ -11,18 +12,32 @@ const byte_order_mark = "\u{feff}"
 // Lines are numbered from 1.
 pub data BadRow { line: Int, problem: rows.BadRow }
 
-type Source { reader: io.Reader, lines_per_piece: Size, line_count: Size = 0 }
+type Source { reader: io.Reader, lines_per_piece: Size, line_count: Size }
 
 // The lines of one block. Each ends with a line feed.
 data Piece { first_line: Int, text: List<u8> }
 
-pub fn read_rows(take reader: io.Reader, width: FeatureCount) -> Batch fails io.Error | BadRow {
+// If there's a header, the features are taken from the columns with these names, if there are any.
+pub fn read_rows(
+  take reader: io.Reader,
+  width: FeatureCount,
+  has_header: Bool = false,
+  names: [List<u8>] = [],
+) -> Batch fails io.Error | BadName | BadRow {
+  require names.is_empty() or names.size == width
+
+  var named: Columns? = none
+  if has_header {
+    header = reader.read_line() else []
+    if not names.is_empty() { named = Columns(header.split(',').list(), names) }
+  }
+
   (batch, _) = cores.fold_stream(
-    Source { reader, lines_per_piece: blocks.capacity(width) },
+    Source { reader, lines_per_piece: blocks.capacity(width), line_count: Int(has_header) },
     Source.next,
     :in_order,
     Batch(width, []),
-    piece => piece.parse(width),
+    piece => piece.parse(width, named),
     (edit batch, take block) => batch.push(block),
   )
 
@@ -54,8 +69,11 @@ fn Source.next(edit self) -> Piece? {
   Piece { first_line, text }
 }
 
-fn Piece.parse(self, width: FeatureCount) -> Block fails io.Error | BadRow {
-  keys = rows.parse(@text, width) catch bad {
+fn Piece.parse(self, width: FeatureCount, named: Columns?) -> Block fails io.Error | BadRow {
+  keys = match named {
+    some(found) => rows.parse_named(@text, found)
+    none => rows.parse(@text, width)
+  } catch bad {
     fail BadRow { line: @first_line + bad.index, problem: bad.problem }
   }
 

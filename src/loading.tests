@@ -20,3 +20,27 @@ test "a file has a row for each of its lines, however it starts and ends" (seed:
   expect read_rows(io.reader("rows"), 1).sample(count + 1)
     == lines.map(line => slots.key_of(line.to_f32() else F32.nan()))
 }
+
+test "the order of named columns, and other columns among them, change no row" (seed: u64)
+    with Fs, Disk, FileInfo, FileControl = FakeDisk.new() {
+  var rng = random.new(seed)
+  width = 1 + rng.below(4)
+  values = List.filled_by(rng.below(20), _ => {
+    List.filled_by(width, _ => copy fields[rng.below(fields.size)])
+  })
+
+  // A column whose number isn't a feature's is unused.
+  var order = List.filled_by(width + rng.below(4), column => column)
+  rng.shuffle(edit order)
+  junk = concat([`"x 1e99`, [0xff, 0]])
+  var lines = [copy order.map(column => "f{min(column, width)}").join(",").bytes] + List<List<u8>>()
+  for row in values {
+    lines.push(order.map(at => if at < width { copy row[at].bytes } else { copy junk }).join(","))
+  }
+
+  ending = ["\n", "\r\n"][rng.below(2)]
+  Fs.files["rows"] = concat([lines.join(ending), ending])
+  names = List.filled_by(width, feature => "f{feature}".into_bytes())
+  expect read_rows(io.reader("rows"), width, true, names).sample(values.size + 1)
+    == values.flatten().map(field => slots.key_of(field.to_f32() else F32.nan()))
+}

@@ -4,6 +4,7 @@ import io
 import system
 import ./agreement
 import ./batches { Batch }
+import ./columns
 import ./forests
 import ./loading
 import ./measuring { BatchSize, Plan, Sample }
@@ -13,6 +14,7 @@ import ./report
 // Scores rows with decision trees in three memory layouts, and finds the fastest.
 data Options {
   max_slots: Size = 1 << 27,  // the most 8-byte slots that an ensemble's complete trees may take
+  header: Bool,               // the first line of ROWS names its columns
   command: Command,
 }
 
@@ -55,7 +57,7 @@ fn run(options: Options) fails Failure {
   match options.command {
     :score(model_file, rows_file) => {
       model = read_model(model_file)
-      score(model, read_rows(rows_file, model), options.max_slots)
+      score(model, read_rows(rows_file, model, options.header), options.max_slots)
     }
     :bench(model_file, rows_file, chosen) => {
       model = read_model(model_file)
@@ -66,7 +68,7 @@ fn run(options: Options) fails Failure {
         max_slots: options.max_slots,
       }
 
-      bench(model, read_rows(rows_file, model), plan)
+      bench(model, read_rows(rows_file, model, options.header), plan)
     }
   }
 }
@@ -79,10 +81,16 @@ fn read_model(file: cli.File) -> Model {
   }
 }
 
-fn read_rows(file: cli.FileOrDash, model: Model) -> Batch {
-  loading.read_rows(io.reader_or_stdin(file.path()), model.feature_count) catch e {
+fn read_rows(file: cli.FileOrDash, model: Model, has_header: Bool) -> Batch {
+  loading.read_rows(
+    io.reader_or_stdin(file.path()),
+    model.feature_count,
+    has_header,
+    model.feature_names,
+  ) catch e {
     fail match e {
       io.Error(error) => unreadable(error)
+      columns.BadName(bad) => Failure { fault: :invalid_input, message: "{file}: line 1: {bad}" }
       loading.BadRow(bad) => Failure {
         fault: :invalid_input,
         message: "{file}: line {bad.line}: {bad.problem}",

@@ -205,3 +205,61 @@ test "an XGBoost model with a child outside its tree is refused" with scenarios 
       == refusal(1, "saved: line 1: tree 1, node 2: child 5 is outside the tree")
   })
 }
+
+test "with --header, features are taken from their columns by name" with scenarios {
+  with_sample(() => {
+    write_file("saved", xgboost_classes)
+    rows = "id,bill,label,calls,months\nu-17,49.5,yes,3,12\nu-18,50,no,2,11\nu-19,,n/a,,\n"
+    for input in [copy rows, "\u{feff}" + rows.replace("\n", "\r\n").trim_end()] {
+      expect run_command("score saved - --header", input: input)
+        == CommandResult { stdout: "class0,class1\n2.25,120\n1.5,110\n1.5,120\n" }
+    }
+
+    timed = run_command("bench saved - --header", input: rows)
+    expect timed.exit_code == 0 and timed.stdout.contains("same leaves for 3 rows")
+    expect timed.stdout.contains("Recommended for class1")
+
+    expect scored(lightgbm_model, "\u{feff}bill,rate,calls\r\n7,0.1,2.5\r\n", "--header")
+      == CommandResult { stdout: "model\n131.5\n" }
+    expect scored(lightgbm_model, "bill,rate,calls", "--header")
+      == CommandResult { stdout: "model\n" }
+  })
+}
+
+test "the header is just skipped if the model has no names" with scenarios {
+  with_sample(() => {
+    expect scored(lightgbm_classes, "width,height\n1.5,3.4028235e38\n-3,inf\n,\n4,1\n", "--header")
+      == CommandResult {
+        stdout: "class0,class1,class2\n1.25,220,-1.5\n1.5,120,-1.5\n1.25,210,-1.25\n2.25,210,-1.25\n",
+      }
+
+    expect scored(sample_model, "anything\n{sample_rows.utf8_lossy()}", "--header")
+      == CommandResult { stdout: sample_scores }
+    expect scored(sample_model, "", "--header") == CommandResult { stdout: "churn,upsell\n" }
+    expect scored(sample_model, "a,b\n1,2\n", "--header")
+      == refusal(1, "recorded: line 2: the row has 2 fields, but the model needs 3")
+  })
+}
+
+test "a needed name that's absent or repeated is refused" with scenarios {
+  with_sample(() => {
+    expect scored(xgboost_model, "months,Calls,bill\n3,5,99.9\n", "--header")
+      == refusal(1, "recorded: line 1: the model needs a column named `calls`, but there's none")
+    expect scored(xgboost_model, "", "--header")
+      == refusal(1, "recorded: line 1: the model needs a column named `months`, but there's none")
+    expect scored(xgboost_model, "bill,months,calls,bill\n", "--header")
+      == refusal(1, "recorded: line 1: more than one column is named `bill`")
+  })
+}
+
+test "a bad row's line counts the header, and its field counts the other columns" with scenarios {
+  with_sample(() => {
+    header = "id,bill,calls,months\n"
+    expect scored(xgboost_model, header + "1,2,3\n", "--header")
+      == refusal(1, "recorded: line 2: the row has 3 fields, but the header has 4")
+    expect scored(xgboost_model, header + "x,1,2,3\nx,1,2,3,\n", "--header")
+      == refusal(1, "recorded: line 3: the row has 5 fields, but the header has 4")
+    expect scored(xgboost_model, header + "x,1,2,3\n".repeat(4096) + "x,x,2,3\n", "--header")
+      == refusal(1, "recorded: line 4098: field 2 isn't a 32-bit float")
+  })
+}

@@ -9,8 +9,12 @@ import ./xgboost
 
 pub data Ensemble { name: Text, trees: List<PackedTree> }
 
-// All of a model's ensembles score the same rows.
-pub data Model { feature_count: FeatureCount, ensembles: List<Ensemble> }
+// All of a model's ensembles score the same rows. Either each feature has a name, or none does.
+pub data Model {
+  feature_count: FeatureCount,
+  ensembles: List<Ensemble>,
+  feature_names: List<List<u8>> = [],
+} where feature_names.is_empty() or feature_names.size == feature_count
 
 // Lines are numbered from 1.
 pub data BadLine { line: Int, message: Text }

@@ -1,16 +1,22 @@
 // Reads rows of CSV. README.md describes them.
 import masks
+import ./columns { Columns }
 import ./slots { Key, key_of }
 import ./trees { FeatureCount }
 
 // Fields are numbered from 1.
-pub type BadRow = wrong_width(found: Size, expected: Size) | bad_field(number: Size)
+pub type BadRow =
+  | wrong_width(found: Size, expected: Size)
+  | unlike_header(found: Size, expected: Size)
+  | bad_field(number: Size)
 
 BadRow is Shown {
   fn text(self) -> Text {
     match self {
       :wrong_width(found, expected) =>
         "the row has {found.with_noun("field", "fields")}, but the model needs {expected}"
+      :unlike_header(found, expected) =>
+        "the row has {found.with_noun("field", "fields")}, but the header has {expected}"
       :bad_field(number) => "field {number} isn't a 32-bit float"
     }
   }
@@ -51,6 +57,27 @@ pub simd fn parse(text: [u8], width: FeatureCount) -> List<Key> fails BadLine {
   }
 
   keys
+}
+
+// The same for lines that follow a header. Only the features' fields are read, in the model's
+// order.
+pub fn parse_named(text: [u8], columns: Columns) -> List<Key> fails BadLine {
+  require text.ends_with("\n")
+
+  var keys = List<Key>()
+  for index, line in text[..text.size - 1].split('\n').list() {
+    keys.append(pick(line.split(',').list(), columns) catch problem {
+      fail BadLine { index, problem }
+    })
+  }
+
+  keys
+}
+
+fn pick(fields: [[u8]], columns: Columns) -> List<Key> fails BadRow {
+  if fields.size != columns.count { fail BadRow.unlike_header(fields.size, columns.count) }
+
+  columns.positions.map(at => key_of(parse_value(fields[at]) else fail BadRow.bad_field(at + 1)))
 }
 
 // A bit for each comma and line feed in the first 64 bytes.

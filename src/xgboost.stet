@@ -32,6 +32,7 @@ pub fn parse(text: [u8]) -> Model fails Mistake {
   parameters = object(learner, "learner_model_param")
   feature_count =
     unquoted(parameters.field("num_feature")).int("num_feature", 1, trees.max_features)
+  feature_names = parse_names(learner, feature_count)
 
   model = object(booster, "model")
   saved_trees = items(model.field("trees"), "trees")
@@ -45,7 +46,21 @@ pub fn parse(text: [u8]) -> Model fails Mistake {
   })
 
   class_count = (classes.max() else 0) + 1
-  Model { feature_count, ensembles: saved.by_class(found, classes, class_count, tree_info) }
+  ensembles = saved.by_class(found, classes, class_count, tree_info)
+  Model { feature_count, ensembles, feature_names }
+}
+
+fn parse_names(learner: Record, feature_count: FeatureCount) -> List<List<u8>> {
+  list = learner.get("feature_names") else return []
+  names = items(list, "feature_names")
+  if not names.is_empty() and names.size != feature_count {
+    fail list.wrong_length("feature_names", names.size, feature_count)
+  }
+
+  names.map(name => {
+    text = json_fields.string(name) else fail name.error("a feature's name has to be a string")
+    text.into_bytes()
+  })
 }
 
 // XGBoost writes a parameter's number as a string.

@@ -42,6 +42,19 @@ test "a number is rounded to 32 bits only once" {
   expect model.ensembles[0].trees[0].unpack().nodes == [:leaf(1.0000001)]
 }
 
+fn named(list: Str) -> Text {
+  small.replace(`"learner": {`, `"learner": {"feature_names": ` + list + ",")
+}
+
+test "the features have names, unless the list is empty or missing" {
+  names = models.parse(named(`["a \"b\"", "caf\u00e9"]`)).feature_names
+  expect names.map(name => name.utf8_lossy()) == [`a "b"`, "café"]
+  expect models.parse(named("[]")).feature_names.is_empty()
+  expect models.parse(small).feature_names.is_empty()
+  expect complaint(small, named(`["a"]`)) == "1: `feature_names` has 1 item, but needs 2"
+  expect complaint(small, named(`["a", 1]`)) == "1: a feature's name has to be a string"
+}
+
 test "what the layouts can't hold is refused" {
   expect complaint("1, 1, 0, 0]", "1, 1, 1, 0]")
     == "14: tree 1, node 4: the layouts can't hold a categorical split"
