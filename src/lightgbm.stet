@@ -3,6 +3,7 @@ import parallel
 import ./models { Mistake, Model }
 import ./packing
 import ./saved { Field, Links, Record }
+import ./saved_walks { Step, scores_as, takes_step }
 import ./thresholds
 import ./trees { FeatureCount, Node, Rule, Side, Tree }
 
@@ -109,8 +110,35 @@ fn Lists.new(section: Record, index: Size) -> Lists {
   }
 }
 
+// LightGBM's own rule for a row at one node.
+spec fn Lists.step(self, at: Int, row: [F32]) -> Step? {
+  if @scores.get(at - @left.size) is some(leaf) { return :score(try leaf.text.to_f32()) }
+
+  value = try row.get(try parsed_int((try @features.get(at)).text))
+  limit = try (@thresholds[at].text.to_float() else @thresholds[at].text.to_inf_or_nan())
+  decision = try parsed_int(@decisions[at].text)
+  goes_left = if not value.is_nan() {
+    F64(value) <= limit
+  } else {
+    decision == 10 or (decision != 8 and 0.0 <= limit)
+  }
+
+  child = try parsed_int(if goes_left { @left[at].text } else { @right[at].text })
+  :go_to(if child >= 0 { child } else { @left.size + (-child - 1) })
+}
+
+spec fn Lists.steps(self, row: [F32]) -> [Step] {
+  range_list(0, @left.size + @scores.size).map(at => @step(at, row) else :unreadable)
+}
+
 // The nodes are numbered with the splits first and then the leaves, so node 0 is always the root.
 fn Lists.tree(self, index: Size, feature_count: FeatureCount) -> Tree {
+  claim if succeeds {
+    result.feature_count == feature_count and every row: [F32] {
+      if row.size == feature_count { scores_as(@steps(row), result, row) }
+    }
+  }
+
   links = Links { tree: index, left: @left, right: @right }
   rebuilt = saved.rebuild(links, @left.size + @scores.size, feature_count, at => {
     @node(at, feature_count) catch mistake {
@@ -124,10 +152,22 @@ fn Lists.tree(self, index: Size, feature_count: FeatureCount) -> Tree {
     fail @left[0].error("tree {index}: the root doesn't reach all {@scores.size} leaves")
   }
 
+  prove every row: [F32] {
+    if row.size == feature_count { scores_as(@steps(row), rebuilt.tree, row) }
+  } by {
+    saved_walks.same_steps_score_alike(rebuilt, row, @steps(row))
+  }
+
   rebuilt.tree
 }
 
 fn Lists.node(self, at: Size, feature_count: FeatureCount) -> Node {
+  claim if succeeds {
+    every row: [F32] {
+      if row.size == feature_count { takes_step(result, row, @step(at, row) else :unreadable) }
+    }
+  }
+
   if at >= @left.size { return :leaf(@scores[at - @left.size].score()) }
 
   default = parse_default(@decisions[at])

@@ -22,6 +22,8 @@ pub fn Field.int(self, name: Str, low: Int, high: Int? = none) -> Int {
 }
 
 pub fn Field.score(self) -> F32 {
+  claim if succeeds { identical(@text.to_f32(), some(result)) }
+
   @text.to_f32() else fail @error("the score isn't a finite 32-bit float")
 }
 
@@ -36,6 +38,12 @@ pub fn Field.feature(self, feature_count: FeatureCount) -> u32 {
 
 // The tree's nodes are numbered from `first` up to `end`.
 pub fn Field.child(self, first: Int, end: Int) -> Int {
+  claim if parsed_int(@text) is some(child) and first <= child < end {
+    succeeds and result == child
+  } else {
+    fails Mistake { offset, .. } and offset == @offset
+  }
+
   child = @text.to_int() else fail @error("a child isn't the index of a node in the tree")
   if not first <= child < end { fail @error("child {child} is outside the tree") }
   child
@@ -70,6 +78,15 @@ pub data Links { tree: Size, left: [Field], right: [Field] }
 // `origins` has the saved index of each of the tree's nodes.
 pub data Rebuilt { tree: Tree, origins: List<Size> }
 
+// Whether a node is the saved one, with its children numbered as in `origins`.
+pub spec fn is_copy(node: Node, original: Node, origins: [Size]) -> Bool {
+  :split(rule, left, right) = node else return identical(node, original)
+  original is :split(saved_rule, saved_left, saved_right)
+    and identical(rule, saved_rule)
+    and origins.get(left) == saved_left
+    and origins.get(right) == saved_right
+}
+
 // Numbers the nodes that node 0 reaches level by level, so that each comes after its parent. The
 // others are never read. `node_at` has to check a split's feature and children.
 pub fn rebuild(
@@ -79,10 +96,26 @@ pub fn rebuild(
   node_at: pure fn(Size) -> Node fails Mistake,
 ) -> Rebuilt fails Mistake {
   require node_count >= 1
+  claim if succeeds {
+    result.tree.feature_count == feature_count
+      and result.origins.size == result.tree.nodes.size
+      and result.origins[0] == 0
+      and every at, origin in result.origins {
+        origin < node_count
+          and node_at(origin) returns original
+          and is_copy(result.tree.nodes[at], original, result.origins)
+      }
+  }
 
   var nodes = List<Node>(), origins: List<Size> = [0], is_reached = List.filled(node_count, false)
   is_reached[0] = true
   while nodes.size < origins.size {
+    invariant nodes.size <= origins.size and origins.size >= 1 and origins[0] == 0
+    invariant is_reached.size == node_count and every origin in origins { origin < node_count }
+    invariant every done, made in nodes {
+      node_at(origins[done]) returns original and is_copy(made, original, origins)
+    }
+
     at = copy origins[nodes.size]
     node = node_at(at)
     :split(rule, left, right) = node else {

@@ -4,6 +4,7 @@ import ./json_fields { items, members, object }
 import ./models { Mistake, Model }
 import ./packing
 import ./saved { Field, Links, Record }
+import ./saved_walks { Step, scores_as, takes_step }
 import ./trees { FeatureCount, Node, Rule, Side, Tree }
 
 // A tree's lists, which have an item for each node. Older files have no `split_types`.
@@ -17,6 +18,7 @@ data Lists {
 }
   where left.size >= 1
     and left.size == right.size == features.size == conditions.size == defaults.size
+    and (split_types?.size else left.size) == left.size
 
 pub fn is_model(text: [u8]) -> Bool { text.trim_start().starts_with("\{") }
 
@@ -103,16 +105,56 @@ fn Lists.new(tree: Record) -> Lists {
   }
 }
 
+// XGBoost's own rule for a row at one node.
+spec fn Lists.step(self, at: Int, row: [F32]) -> Step? {
+  left = try parsed_int((try @left.get(at)).text)
+  condition = try @conditions[at].text.to_f32()
+  if left == -1 { return :score(condition) }
+
+  value = try row.get(try parsed_int(@features[at].text))
+  goes_left = if value.is_nan() {
+    @defaults[at].text is "1" | "true"
+  } else {
+    not value >= condition
+  }
+
+  :go_to(if goes_left { left } else { try parsed_int(@right[at].text) })
+}
+
+spec fn Lists.steps(self, row: [F32]) -> [Step] {
+  range_list(0, @left.size).map(at => @step(at, row) else :unreadable)
+}
+
 fn Lists.tree(self, index: Size, feature_count: FeatureCount) -> Tree {
+  claim if succeeds {
+    result.feature_count == feature_count and every row: [F32] {
+      if row.size == feature_count { scores_as(@steps(row), result, row) }
+    }
+  }
+
   links = Links { tree: index, left: @left, right: @right }
   rebuilt = saved.rebuild(links, @left.size, feature_count, at => {
     @node(at, feature_count) catch mistake { fail saved.within("tree {index}, node {at}", mistake) }
   })
 
+  prove every row: [F32] {
+    if row.size == feature_count { scores_as(@steps(row), rebuilt.tree, row) }
+  } by {
+    saved_walks.same_steps_score_alike(rebuilt, row, @steps(row))
+  }
+
   rebuilt.tree
 }
 
 fn Lists.node(self, at: Size, feature_count: FeatureCount) -> Node {
+  require at < @left.size
+  claim never panics
+  claim if succeeds {
+    every row: [F32] {
+      if row.size == feature_count { takes_step(result, row, @step(at, row) else :unreadable) }
+    }
+  }
+
   if @left[at].text.to_int() == -1 { return :leaf(@conditions[at].score()) }
 
   left = @left[at].child(0, @left.size)
