@@ -75,9 +75,43 @@ pub fn parse_named(text: [u8], columns: Columns) -> List<Key> fails BadLine {
 }
 
 fn pick(fields: [[u8]], columns: Columns) -> List<Key> fails BadRow {
+  claim succeeds
+    == (fields.size == columns.count
+      and every at in columns.positions { parse_value(fields[at]) is not none })
+  claim if succeeds {
+    result.size == columns.positions.size and every feature, at in columns.positions {
+      parse_value(fields[at]) is some(value) and result[feature] == key_of(value)
+    }
+  }
+
   if fields.size != columns.count { fail BadRow.unlike_header(fields.size, columns.count) }
 
   columns.positions.map(at => key_of(parse_value(fields[at]) else fail BadRow.bad_field(at + 1)))
+}
+
+// Two rows that have the same field under each needed name are read alike, wherever those columns
+// are, and whatever the others hold.
+pub proof fn only_names_matter(
+  names: [List<u8>],
+  header: [[u8]],
+  fields: [[u8]],
+  other_header: [[u8]],
+  other_fields: [[u8]],
+) {
+  require fields.size == header.size, other_fields.size == other_header.size
+  require every at, name in header {
+    every other, other_name in other_header {
+      if name == other_name and names.any(needed => needed == name) {
+        fields[at] == other_fields[other]
+      }
+    }
+  }
+
+  claim if Columns(header, names) returns first
+      and Columns(other_header, names) returns second
+      and pick(fields, first) returns keys {
+    pick(other_fields, second) == keys
+  }
 }
 
 // A bit for each comma and line feed in the first 64 bytes.

@@ -142,6 +142,15 @@ fn reached_twice(tree: Size, parent: Size, child: Field) -> Mistake {
   child.error("tree {tree}, node {parent}: child {child.text.utf8_lossy()} is reached twice")
 }
 
+// Those of the first `count` trees that are in this class, in order.
+spec fn of_class(all: [PackedTree], classes: [Size], class: Int, count: Int) -> [PackedTree] {
+  decreases count
+
+  last = all.get(count - 1) else return []
+  before = of_class(all, classes, class, count - 1)
+  if classes.get(count - 1) == class { before + [last] } else { before }
+}
+
 // Makes an ensemble of each class's trees. `classes` has each tree's class, as `source` gives it.
 pub fn by_class(
   take all: List<PackedTree>,
@@ -149,14 +158,33 @@ pub fn by_class(
   class_count: Int,
   source: Field,
 ) -> List<Ensemble> {
-  require classes.size == all.size, classes.all(class => class < class_count)
+  require class_count >= 1, classes.size == all.size, classes.all(class => class < class_count)
+  claim if succeeds {
+    result.size == class_count and every class, ensemble in result {
+      identical(ensemble.trees, of_class(old all, classes, class, classes.size))
+    }
+  }
 
   // The count comes from the file, so nothing is allocated for it.
   var groups = Map<Int, List<PackedTree>>()
-  for index, tree in take all { groups.get_or_insert(classes[index], []).push(tree) }
+  for index, tree in take all {
+    invariant every class: Int {
+      identical(groups.get(class) else [], of_class(old all, classes, class, index))
+    }
+
+    groups.get_or_insert(classes[index], []).push(tree)
+  }
 
   var ensembles = List<Ensemble>()
   for class in 0..class_count {
+    invariant ensembles.size == class and every done, ensemble in ensembles {
+      identical(ensemble.trees, of_class(old all, classes, done, classes.size))
+    }
+
+    invariant every later in class..class_count {
+      identical(groups.get(later) else [], of_class(old all, classes, later, classes.size))
+    }
+
     own = groups.swap_remove(class) else fail source.error("class {class} has no trees")
     name: Text = if class_count == 1 { "model" } else { "class{class}" }
     ensembles.push(Ensemble { name, trees: own })
