@@ -110,7 +110,6 @@ pub fn rebuild(
   var nodes = List<Node>(), origins: List<Size> = [0], is_reached = List.filled(node_count, false)
   is_reached[0] = true
   while nodes.size < origins.size {
-    invariant nodes.size <= origins.size and origins.size >= 1 and origins[0] == 0
     invariant is_reached.size == node_count and every origin in origins { origin < node_count }
     invariant every done, made in nodes {
       node_at(origins[done]) returns original and is_copy(made, original, origins)

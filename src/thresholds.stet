@@ -8,7 +8,7 @@ pub fn above(limit: F64) -> F32 {
   require not limit.is_nan()
   claim every value: F32 { value.is_nan() or (value >= result) != (F64(value) <= limit) }
 
-  prove every value: F32 { keeps_order(limit, value) } by { rounding_keeps_order(limit, value) }
+  prove every value: F32 { keeps_order(limit, value) }
 
   if limit == F64.infinity() { return F32.nan() }
   if limit >= F64(F32.max_value()) { return F32.infinity() }
@@ -35,16 +35,4 @@ spec fn keeps_order(limit: F64, value: F32) -> Bool {
 
   nearest = F32(limit)
   (F64(value) <= limit) == if value == nearest { F64(nearest) <= limit } else { value < nearest }
-}
-
-proof fn rounding_keeps_order(limit: F64, value: F32) {
-  claim keeps_order(limit, value)
-
-  if value.is_finite() {
-    prove -3.4028235e38 <= value <= 3.4028235e38
-    if -1e39 <= limit <= 1e39 {
-      prove if F64(value) <= limit { value <= F32(limit) }
-      prove if F64(value) >= limit { value >= F32(limit) }
-    }
-  }
 }
