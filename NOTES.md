@@ -1,13 +1,8 @@
 # Notes
 
 ## Open questions about the spec
-- **Is a bare `NaN` or `Infinity` in XGBoost's file broken JSON?** JSON has neither, so the file is
-  refused, even if it's in a pruned node or a field that's ignored. XGBoost can write them.
-- **What about a LightGBM split or leaf that the root doesn't reach?** Only XGBoost is said to leave
-  such nodes, so the file is taken to be damaged, and is refused. So is one whose `Tree=` lines don't
-  count up from 0, since a lost tree would move the later ones to other classes.
-- **Should `num_class` count XGBoost's classes?** It isn't among the fields to read, so the classes go
-  up to the highest in `tree_info`. A last class that has no trees isn't noticed.
+- **Should `bench` still time a layout that's over `--max-bytes`?** It doesn't. If that layout were
+  the fastest, rule 6 and rule 11 couldn't both hold. Run without the option to see what it would gain.
 
 ## Rules that must always hold
 1. For every row, all three layouts reach the same leaf of each tree, and so give the same score.
@@ -21,6 +16,8 @@
    and with missing features.
 8. A saved model's trees are read whole or refused, never approximated.
 9. Reordering named columns, or adding unused ones, never changes a score.
+10. A size is exactly what the rules in README.md give for the layout's trees.
+11. I'm never recommended a layout that's over my budget.
 
 ## Other rules
 - A model has from 1 to 2^24 features, and a tree has fewer than 2^32 nodes, since the layouts use
@@ -35,6 +32,12 @@
   `size_leaf_vector`, `is_linear` and `feature_names` may be missing. So may the lists of splits of a
   LightGBM tree with one leaf. `feature_names` has to be empty or name every feature, even without
   `--header`.
+- A LightGBM file is refused as damaged if a tree has a split or a leaf that its root doesn't reach,
+  or if its `Tree=` lines don't count up from 0.
+- XGBoost's classes go up to the highest in `tree_info`. `num_class` is ignored, so a last class that
+  has no trees isn't noticed.
+- In XGBoost's file, a bare `NaN`, `Infinity` or `-Infinity` is a number, but never a whole one. Any
+  other spelling, such as `nan` or `-NaN`, is broken JSON, and in quotes it's just a string.
 - An XGBoost split's `default_left` has to be 0, 1, `false` or `true`, and its `split_type` 0. Of a
   leaf, only `left_children` and `split_conditions` are read.
 - A leaf's score is rounded to 32 bits straight from its digits, in every format.
@@ -50,7 +53,12 @@
   `--time` is timed on those that it reaches.
 - A timed batch's rows are in the recording's order, but from a long recording they're far apart. To
   time neighboring rows together, give `bench` just 4,096 consecutive rows.
-- `bench` checks every ensemble before it prints anything.
+- `bench` checks every ensemble before it prints anything. That check includes the layouts that are
+  over `--max-bytes`.
+- `--max-bytes` is for each ensemble by itself, and may be 0. It goes by the uncut trees, even for
+  the "cut to" lines. A complete layout whose size is `-` is over every budget.
+- A layout that `--max-slots` leaves out isn't recommended, even if it's within `--max-bytes`. If it's
+  the only one that is, the ensemble has no layout.
 - Rows are never repeated to fill a batch. A usual batch size that's more than the rows is skipped,
   and one that `--batch` asks for is refused.
 - A `--depth` that isn't less than the ensemble's own adds nothing. The uncut trees are always timed.
