@@ -7,6 +7,52 @@ import ./saved { Field, Record }
 // Reading this checks the syntax of any object, and keeps none of it.
 data AnyObject is Json {}
 
+const quote_or_initial = ascii_set(`"NI`)
+const quote_or_escape = ascii_set(`"\`)
+const word_bytes = ascii_set_where(c => c is 'a'..='z' | 'A'..='Z' | '0'..='9' | '+' | '-' | '.')
+
+// JSON has no bare `NaN`, `Infinity` or `-Infinity`, so this replaces each with a number of the
+// same length, which isn't a whole one either. Returns none if the text has none of them.
+pub fn with_stand_ins(text: [u8]) -> List<u8>? {
+  var replaced: List<u8>? = none, at = 0
+  while text[at..].find_in(quote_or_initial) is some(gap) {
+    found = at + gap
+    if text[found] == '"' {
+      at = string_end(text, found + 1)
+      continue
+    }
+
+    start = (text[..found].find_last_where(byte => not word_bytes.has(byte)) else -1) + 1
+    at = text.skip(found, word_bytes)
+    if text[start..at] is not "NaN" | "Infinity" | "-Infinity" { continue }
+
+    if replaced is none { replaced = copy text }
+    edit strict = replaced else panic("the text was copied")
+    strict[start..at].fill('0')
+    strict[start + 1] = 'E'
+  }
+
+  replaced
+}
+
+// Returns the offset after the quote that closes a string, or the text's size if none does.
+fn string_end(text: [u8], start: Size) -> Size {
+  var at = start
+  while at < text.size and text[at..].find_in(quote_or_escape) is some(gap) {
+    if text[at + gap] == '"' { return at + gap + 1 }
+    at += gap + 2
+  }
+
+  text.size
+}
+
+// A field as it was in `text`, before any stand-in took its place.
+pub fn as_written(field: Field, text: [u8]) -> Field {
+  from text
+
+  Field { offset: field.offset, text: text[field.offset..field.offset + field.text.size] }
+}
+
 // Checks all of the text. The other functions here only take fields that come from this one.
 pub fn parse(text: [u8]) -> Record fails Mistake {
   if json.find_read_error<AnyObject>(text) is some(error) {

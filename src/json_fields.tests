@@ -34,3 +34,13 @@ test "a value of the wrong kind, or one that's missing or repeated, is refused i
   expect root.field("b") fails Mistake { offset: 17, message: "`b` is repeated" }
   expect root.field("c") fails Mistake { offset: 0, message: "`c` is missing" }
 }
+
+test "only a whole bare word gets a stand-in, and never one in a string" {
+  text = `{"NaN":[NaN,"\"NaN\\",-Infinity],"a":Infinity}`
+  strict = with_stand_ins(text) else panic("there are bare words")
+  expect strict == `{"NaN":[0E0,"\"NaN\\",0E0000000],"a":0E000000}`
+  expect as_written(parse(strict).field("a"), text).text == "Infinity"
+
+  other = each("1NaN", "NaN1", "-NaN", "+Infinity", "1e-Infinity", "Inf", "nan", `"NaN`, `" NaN\`)
+  expect with_stand_ins(other) is none
+}

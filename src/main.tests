@@ -189,6 +189,7 @@ test "a LightGBM model with a child outside its tree, or a categorical split, is
 const xgboost_model: [u8] = embed "../test/cases/xgboost.json"
 const xgboost_classes: [u8] = embed "../test/cases/xgboost_classes.json"
 const xgboost_outside: [u8] = embed "../test/cases/xgboost_outside.json"
+const xgboost_bare_words: [u8] = embed "../test/cases/xgboost_bare_words.json"
 
 test "an XGBoost model is scored as it was saved" with scenarios {
   with_sample(() => {
@@ -196,6 +197,14 @@ test "an XGBoost model is scored as it was saved" with scenarios {
       == CommandResult { stdout: "model\n9\n7.5\n4.25\n3\n9\n" }
     expect scored(xgboost_classes, "12,3,49.5\n11,2,50\n,,\n")
       == CommandResult { stdout: "class0,class1\n2.25,120\n1.5,110\n1.5,120\n" }
+  })
+}
+
+test "an XGBoost model may have a bare NaN or infinity" with scenarios {
+  with_sample(() => {
+    rows = "bill,NaN,calls\n99.9,3.4028235e38,-inf\n0.1,inf,0\n0.09,,\n"
+    expect scored(xgboost_bare_words, rows, "--header")
+      == CommandResult { stdout: "model\n9\n3.5\n3\n" }
   })
 }
 

@@ -271,11 +271,15 @@ fn parse_feature(line: Line, word: [u8]) -> u32 {
   fail line.error("the feature isn't a column's index")
 }
 
-// An infinite threshold is how exporters write a split that only asks whether a value is missing.
 fn parse_threshold(line: Line, word: [u8]) -> F32 {
+  to_threshold(word) else fail line.error("the threshold isn't a 32-bit float")
+}
+
+// An infinite threshold is how exporters write a split that only asks whether a value is missing.
+pub fn to_threshold(word: [u8]) -> F32? {
   if word.to_f32() is some(threshold) { return threshold }
-  if word.to_inf_or_nan() is some(special) and not special.is_nan() { return F32(special) }
-  fail line.error("the threshold isn't a 32-bit float")
+  special = try word.to_inf_or_nan()
+  if special.is_nan() { none } else { F32(special) }
 }
 
 fn parse_child(line: Line, word: [u8]) -> Int {

@@ -1,6 +1,6 @@
 // Reads the JSON that XGBoost saves a model as. README.md says which of its fields count.
 import parallel
-import ./json_fields { items, members, object }
+import ./json_fields { as_written, items, members, object }
 import ./models { Mistake, Model }
 import ./packing
 import ./saved { Field, Links, Record }
@@ -23,7 +23,8 @@ data Lists {
 pub fn is_model(text: [u8]) -> Bool { text.trim_start().starts_with("\{") }
 
 pub fn parse(text: [u8]) -> Model fails Mistake {
-  root = json_fields.parse(text)
+  strict = json_fields.with_stand_ins(text)
+  root = json_fields.parse(strict else text)
   learner = object(root, "learner")
   booster = object(learner, "gradient_booster")
   name = booster.field("name")
@@ -43,7 +44,7 @@ pub fn parse(text: [u8]) -> Model fails Mistake {
 
   found = parallel.filled_by(saved_trees.size, index => {
     tree = members(saved_trees[index], "tree {index}")
-    lists = Lists(tree) catch mistake { fail saved.within("tree {index}", mistake) }
+    lists = Lists(tree, text) catch mistake { fail saved.within("tree {index}", mistake) }
     packing.pack(lists.tree(index, feature_count))
   })
 
@@ -82,7 +83,8 @@ fn parse_list(parent: Record, key: Str, size: Size) -> List<Field> {
   found
 }
 
-fn Lists.new(tree: Record) -> Lists {
+// `text` is the whole file. Only the conditions can be numbers that JSON lacks.
+fn Lists.new(tree: Record, text: [u8]) -> Lists {
   if tree.get("tree_param") is some(parameters)
       and members(parameters, "`tree_param`").get("size_leaf_vector") is some(size)
       and unquoted(size).int("size_leaf_vector", 0) > 1 {
@@ -99,7 +101,8 @@ fn Lists.new(tree: Record) -> Lists {
     left,
     right: parse_list(tree, "right_children", node_count),
     features: parse_list(tree, "split_indices", node_count),
-    conditions: parse_list(tree, "split_conditions", node_count),
+    conditions: parse_list(tree, "split_conditions", node_count)
+      .map(item => as_written(item, text)),
     defaults: parse_list(tree, "default_left", node_count),
     split_types: if has_types { parse_list(tree, "split_type", node_count) } else { none },
   }
@@ -108,7 +111,8 @@ fn Lists.new(tree: Record) -> Lists {
 // XGBoost's own rule for a row at one node.
 spec fn Lists.step(self, at: Int, row: [F32]) -> Step? {
   left = try parsed_int((try @left.get(at)).text)
-  condition = try @conditions[at].text.to_f32()
+  written = @conditions[at].text
+  condition = written.to_f32() else F32(try written.to_inf_or_nan())
   if left == -1 { return :score(condition) }
 
   value = try row.get(try parsed_int(@features[at].text))
@@ -177,7 +181,8 @@ fn check_numerical(split_type: Field) {
 }
 
 fn parse_threshold(condition: Field) -> F32 {
-  condition.text.to_f32() else fail condition.error("the threshold isn't a 32-bit float")
+  models.to_threshold(condition.text)
+    else fail condition.error("the threshold isn't a 32-bit float")
 }
 
 fn parse_default(default_left: Field) -> Side {

@@ -83,13 +83,51 @@ test "a node that's reached twice is refused" {
 
 test "a feature or a number that's out of bounds is refused" {
   expect complaint("47, 1, 0]", "47, 2, 0]") == "11: tree 1, node 4: feature 2 is outside 0 to 1"
-  expect complaint("-1E-1", each("1E39", "null", `"1"`))
+  expect complaint("-1E-1", each("1E39", "null", `"1"`, "NaN", `"Infinity"`))
     == "12: tree 1, node 4: the threshold isn't a 32-bit float"
   expect complaint("3E1", "1E39") == "12: tree 1, node 5: the score isn't a finite 32-bit float"
   expect complaint("true", "2")
     == "13: tree 1, node 0: `default_left` has to be 0, 1, false or true"
   expect complaint(`"2"`, each(`"0"`, `"16777217"`, `""`))
     == "2: `num_feature` has to be a whole number from 1 to 16777216"
+}
+
+test "a threshold can be a bare infinity" {
+  model = models.parse(small.replace("1.5E0", "Infinity").replace("-1E-1", "-Infinity"))
+  expect model.ensembles[0].trees[1].unpack().nodes[..2]
+    == [split(0, F32.infinity(), 1, 2), split(1, -F32.infinity(), 3, 4, :right)]
+}
+
+test "a bare NaN or infinity does no harm where it isn't read" {
+  word = each("NaN", "Infinity", "-Infinity")
+  for unread in ["1E99", " 99", "77", "2147483647", "null"] {
+    expect complaint(unread, word) == "accepted"
+  }
+
+  expect complaint(`"name"`, `"other": ` + word + `, "name"`) == "accepted"
+}
+
+test "a bare NaN or infinity is refused where the number has to be finite or whole" {
+  word = each("NaN", "Infinity", "-Infinity")
+  expect complaint("3E1", word) == "12: tree 1, node 5: the score isn't a finite 32-bit float"
+  expect complaint("99, 2", "99, {word}")
+    == "8: tree 1, node 4: a child isn't the index of a node in the tree"
+  expect complaint("47, 1, 0]", "47, {word}, 0]")
+    == "11: tree 1, node 4: the feature isn't a column's index"
+  expect complaint("true", word)
+    == "13: tree 1, node 0: `default_left` has to be 0, 1, false or true"
+  expect complaint("1, 1, 0, 0]", "1, 1, {word}, 0]")
+    == "14: tree 1, node 4: the layouts can only hold a `split_type` of 0"
+  expect complaint("[0, 0],", "[0, {word}],")
+    == "4: an item of `tree_info` isn't the index of a class"
+  expect complaint(`"2"`, word) == "2: `num_feature` has to be a whole number from 1 to 16777216"
+  expect complaint(small, named(word)) == "1: `feature_names` has to be a list"
+  expect complaint(small, named(`["a", ` + word + "]")) == "1: a feature's name has to be a string"
+}
+
+test "any other word is still broken JSON, and so is a bare one as a key" {
+  broken = each("nan", "inf", "-NaN", "+Infinity", "1NaN", "NaN NaN", "\{NaN: 1}", "[NaN,]")
+  expect complaint("1E99", broken).starts_with("12: the model must be JSON")
 }
 
 test "a list that's missing or of the wrong length is refused" {

@@ -47,8 +47,8 @@ def xgboost_tree(splits, leaves):
         "left_children": [splits.get(at, (-1, -1))[0] for at in range(size)] + pruned,
         "right_children": [splits.get(at, (-1, -1))[1] for at in range(size)] + pruned,
         "split_conditions": [
-            rng.choice(FINITE) if at in splits else f32(rng.gauss(0, 1)) for at in range(size)
-        ] + [1e99] * len(pruned),
+            rng.choice(VALUES) if at in splits else f32(rng.gauss(0, 1)) for at in range(size)
+        ] + rng.choices([1e99, math.nan, -math.inf], k=len(pruned)),
         "split_indices": rng.choices(range(len(NAMES)), k=size) + pruned,
         "split_type": [0] * size + [1] * len(pruned),
     }
