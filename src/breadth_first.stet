@@ -10,7 +10,7 @@ import ./reference { asks_within, has_leaves, leaf_for }
 import ./results { leaf_at, only_row_differs, put_leaf }
 import ./slots { Key, Slot, lanes, number_of, turn, word_of }
 import ./tiles { Lanes, has_column, key_for, max_stragglers }
-import ./trees { Tree, has_child }
+import ./trees { FeatureCount, Tree, has_child }
 
 // A bit of the word that no split sets.
 const leaf_flag: u32 = 2
@@ -63,13 +63,20 @@ spec fn stands_for(cell: Cell, at: Int, tree: Tree, origins: [Size]) -> Bool {
 
 type Shift = Int where 6 <= it <= 30
 
+fn link_shift_for(feature_count: FeatureCount) -> Shift { (feature_count * lanes - 1).bit_width() }
+
+// Whether a tree's links don't fit in its cells.
+pub fn needs_wide_links(node_count: Size, feature_count: FeatureCount) -> Bool {
+  node_count > 1 << (32 - link_shift_for(feature_count))
+}
+
 pub fn BreadthFirstTree.new(tree: Tree) -> BreadthFirstTree {
   claim identical(result.source, tree)
   claim never panics
   claim terminates
 
-  link_shift = (tree.feature_count * lanes - 1).bit_width()
-  is_wide = tree.nodes.size > 1 << (32 - link_shift)
+  link_shift = link_shift_for(tree.feature_count)
+  is_wide = needs_wide_links(tree.nodes.size, tree.feature_count)
 
   // The nodes that are in `origins` but have no cell yet are the search's queue.
   var cells = List<Slot>(), wide_links = List<u32>(), origins: List<Size> = [0]

@@ -20,6 +20,7 @@ data Options {
 
 type Command =
   | score(model: cli.File, rows: cli.FileOrDash)  // print each row's scores
+  | size(model: cli.File)                         // print each layout's bytes
   // time the layouts, and recommend one
   | bench(model: cli.File, rows: cli.FileOrDash, BenchOptions)
 
@@ -59,6 +60,7 @@ fn run(options: Options) fails Failure {
       model = read_model(model_file)
       score(model, read_rows(rows_file, model, options.header), options.max_slots)
     }
+    :size(model_file) => print(report.size_lines(read_model(model_file).ensembles))
     :bench(model_file, rows_file, chosen) => {
       model = read_model(model_file)
       plan = Plan {

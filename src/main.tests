@@ -19,8 +19,10 @@ fn refusal(exit_code: u8, message: Str) -> CommandResult {
 }
 
 // One ensemble with one tree, in which a missing feature goes all the way down to a score of 1.
-fn chain_model(depth: Size) -> Text {
-  var text = "features 1\nensemble deep\ntree\n"
+fn chain_model(depth: Size) -> Text { "features 1\nensemble deep\n{chain_tree(depth)}" }
+
+fn chain_tree(depth: Size) -> Text {
+  var text = "tree\n"
   for k in 0..depth {
     text.add("{2 * k} split 0 {k} {2 * k + 1} {2 * k + 2} right\n{2 * k + 1} leaf 0\n")
   }
@@ -270,5 +272,59 @@ test "a bad row's line counts the header, and its field counts the other columns
       == refusal(1, "recorded: line 3: the row has 5 fields, but the header has 4")
     expect scored(xgboost_model, header + "x,1,2,3\n".repeat(4096) + "x,x,2,3\n", "--header")
       == refusal(1, "recorded: line 4098: field 2 isn't a 32-bit float")
+  })
+}
+
+fn two_ensembles() -> Text {
+  "features 2\nensemble prior\n{chain_tree(0)}ensemble churn\n{chain_tree(1)}{chain_tree(3)}"
+}
+
+// With this many features, only the second tree's positions need the second array.
+fn hashed_model() -> Text {
+  "features 8388609\nensemble hashed\n{chain_tree(1)}{chain_tree(2)}"
+}
+
+fn sized(model: [u8], options: Str = "") -> CommandResult {
+  write_file("saved", model)
+  run_command("size saved {options}")
+}
+
+fn size_table(lines: Str) -> CommandResult {
+  CommandResult { stdout: "ensemble,linked,breadth-first,complete\n{lines}" }
+}
+
+test "size prints each layout's bytes for each ensemble" with scenarios {
+  with_sample(() => {
+    expect sized(two_ensembles()) == size_table("prior,24,8,8\nchurn,240,80,144\n")
+    expect sized(hashed_model()) == size_table("hashed,192,84,80\n")
+  })
+}
+
+test "size reads saved models, and doesn't count pruned nodes" with scenarios {
+  with_sample(() => {
+    expect sized(xgboost_model) == size_table("model,240,80,112\n")
+    expect sized(lightgbm_classes)
+      == size_table("class0,144,48,48\nclass1,144,48,48\nclass2,96,32,32\n")
+  })
+}
+
+test "size answers for a layout that wouldn't fit, whatever --max-slots is" with scenarios {
+  with_sample(() => {
+    model = "{chain_model(30)}ensemble deeper\n{chain_tree(1)}{chain_tree(31)}"
+    expect sized(model, "--max-slots 10")
+      == size_table("deep,1464,488,17179869176\ndeeper,1584,528,-\n")
+  })
+}
+
+test "size refuses a model as score does" with scenarios {
+  with_sample(() => {
+    outside = chain_model(1) + chain_tree(1).replace("1 2 right", "1 3 right")
+    expect sized(outside)
+      == refusal(1, "saved: line 8: child 3 is outside the tree, whose nodes are 0 to 2")
+    for model in [lightgbm_outside, lightgbm_categorical, xgboost_outside] {
+      expect sized(model) == scored(model, "")
+    }
+
+    expect run_command("size x") == refusal(2, "x: no such file or folder")
   })
 }

@@ -1,10 +1,11 @@
-// Puts the scores, and the bench command's findings, into words.
+// Puts the scores, the sizes and the bench command's findings, into words.
 import parallel
 import unicode
 import ./advice { Advice, Rival }
 import ./forests { Layout }
 import ./measuring { Trial }
 import ./models { Ensemble }
+import ./sizes
 
 // A line of CSV for each row from `first` up to `end`. They're formatted on all cores.
 pub fn score_lines(columns: [List<F32>], first: Size, end: Size) -> Text {
@@ -23,6 +24,21 @@ pub fn score_lines(columns: [List<F32>], first: Size, end: Size) -> Text {
   })
 
   parts.join("")
+}
+
+// CSV, with a line for each ensemble and a column for each layout.
+pub fn size_lines(ensembles: [Ensemble]) -> Text {
+  var lines = "ensemble,{Layout.all.map(layout => layout.title).join(",")}\n"
+  for ensemble in ensembles {
+    bytes = Layout.all.map(layout => size_text(ensemble, layout))
+    lines.add("{ensemble.name},{bytes.join(",")}\n")
+  }
+
+  lines
+}
+
+fn size_text(ensemble: Ensemble, layout: Layout) -> Text {
+  if sizes.bytes_of(ensemble, layout) is some(bytes) { "{bytes}" } else { "-" }
 }
 
 pub fn introduction(ensemble: Ensemble, layout_count: Size, row_count: Size) -> Text {

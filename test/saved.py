@@ -1,7 +1,8 @@
 #!/usr/bin/env python3
 """Runs the built program, $PROGRAM, on generated XGBoost and LightGBM files.
 
-Every score is compared with one from a walk of the saved lists, by the library's own rule.
+Every score is compared with one from a walk of the saved lists, by the library's own rule, and
+every size with one from the generated trees' shapes.
 """
 import json
 import math
@@ -112,15 +113,30 @@ def lightgbm_file(trees, class_count):
 
 
 def run(command, *options):
-    arguments = [os.environ["PROGRAM"], command, "model", "rows.csv", "--header", *options]
+    rows = [] if command == "size" else ["rows.csv", "--header"]
+    arguments = [os.environ["PROGRAM"], command, "model", *rows, *options]
     done = subprocess.run(arguments, capture_output=True, text=True, timeout=120)
     assert done.returncode == 0, done.stderr
     return done.stdout.splitlines()
 
 
+def size_line(name, shapes):
+    """With so few features, no tree here needs the breadth-first layout's second array."""
+    nodes = sum(len(splits) + len(leaves) for splits, leaves in shapes)
+    depths = []
+    for splits, _ in shapes:
+        level, depth = [0], 0
+        while level := [child for node in level for child in splits.get(node, ())]:
+            depth += 1
+        depths.append(depth)
+    padded = "-" if max(depths) > 30 else sum(8 * (2 ** (depth + 1) - 1) for depth in depths)
+    return f"{name},{24 * nodes},{8 * nodes},{padded}"
+
+
 def check(library, split_counts, class_count, row_count, is_chain=False):
     make_tree, make_file, leaf_score = library
-    trees = [make_tree(*shape(count, is_chain)) for count in split_counts]
+    shapes = [shape(count, is_chain) for count in split_counts]
+    trees = [make_tree(splits, leaves) for splits, leaves in shapes]
     text, classes = make_file(trees, class_count)
     with open("model", "w") as out:
         out.write(text)
@@ -141,6 +157,11 @@ def check(library, split_counts, class_count, row_count, is_chain=False):
         for tree, own_class in zip(trees, classes):
             sums[own_class] = f32(sums[own_class] + leaf_score(tree, row))
         assert [f32(float(field)) for field in line.split(",")] == sums, (row, line, sums)
+
+    assert run("size")[1:] == [
+        size_line(name, [own for own, own_class in zip(shapes, classes) if own_class == k])
+        for k, name in enumerate(ensembles)
+    ]
 
 
 for library in [
