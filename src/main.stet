@@ -150,6 +150,7 @@ fn bench(model: Model, take rows: Batch, plan: Plan) {
     if index > 0 { print("\n") }
     layout_count = forests.layouts_for(ensemble.depths(), plan.max_slots).size
     print(report.introduction(ensemble, layout_count, row_count))
+    print("{report.memory(ensemble)}\n")
 
     trials = measuring.measure(ensemble, sample, plan)
     print(report.findings(ensemble.name, ensemble.depth(), trials))

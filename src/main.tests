@@ -109,6 +109,7 @@ test "bench checks, times and recommends for each ensemble" with scenarios {
     expect run.stdout.lines().filter(line => not line.starts_with("With so few rows")) == [
       "churn: 2 trees, 8 nodes, depth 2",
       "The 3 layouts reach the same leaves for 4 rows.",
+      "Bytes: linked 192, breadth-first 64, complete 80",
       "",
       "Nanoseconds per row:",
       "   depth  batch  linked  breadth-first  complete  fastest",
@@ -123,6 +124,7 @@ test "bench checks, times and recommends for each ensemble" with scenarios {
       "",
       "upsell: 1 tree, 3 nodes, depth 1",
       "The 3 layouts reach the same leaves for 4 rows.",
+      "Bytes: linked 72, breadth-first 24, complete 24",
       "",
       "Nanoseconds per row:",
       "depth  batch  linked  breadth-first  complete  fastest",

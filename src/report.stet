@@ -37,6 +37,11 @@ pub fn size_lines(ensembles: [Ensemble]) -> Text {
   lines
 }
 
+pub fn memory(ensemble: Ensemble) -> Text {
+  bytes = Layout.all.map(layout => "{layout.title} {size_text(ensemble, layout)}")
+  "Bytes: {bytes.join(", ")}"
+}
+
 fn size_text(ensemble: Ensemble, layout: Layout) -> Text {
   if sizes.bytes_of(ensemble, layout) is some(bytes) { "{bytes}" } else { "-" }
 }

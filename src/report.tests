@@ -39,6 +39,11 @@ test "the introduction only warns when there are few rows" {
   expect introduction(ensemble, 3, 4095).ends_with("Give it 4,096 or more.\n")
 }
 
+test "a layout that can't hold the trees has no size" {
+  expect memory(Ensemble { name: "a", trees: packed_chains([31]) })
+    == "Bytes: linked 1512, breadth-first 504, complete -"
+}
+
 test "each row's scores get a line, in order" {
   columns = [List.filled_by(1200, row => F32(row)), List.filled(1200, F32(0.5))]
   expect score_lines(columns, 100, 1200)
