@@ -10,6 +10,7 @@ import ./loading
 import ./measuring { BatchSize, Plan, Sample }
 import ./models { Ensemble, Model }
 import ./report
+import ./sizes { Budget }
 
 // Scores rows with decision trees in three memory layouts, and finds the fastest.
 data Options {
@@ -26,12 +27,16 @@ type Command =
 
 data BenchOptions {
   batch_sizes: List<BatchSize>,  // a batch size to time, in place of 1, 16, 256 and 4096
-  depths: List<Size>,            // a depth to cut the trees at, in place of 2, 4, 8 and so on
-  time: Duration = 200ms,        // how long to time each layout at each depth and batch size
+  depths: List<Size>,  // a depth to cut the trees at, in place of 2, 4, 8 and so on
+  time: Duration = 200ms,  // how long to time each layout at each depth and batch size
+  max_bytes: Budget?,  // the most memory that the layout recommended for an ensemble may take
 } where time > 0s, "--time has to be more than 0"
 
 Options is cli.Cli { max_slots as "--max-slots N", command as "COMMAND" }
-BenchOptions is cli.Cli { batch_sizes as "--batch N", depths as "--depth N" }
+
+BenchOptions is cli.Cli {
+  batch_sizes as "--batch N", depths as "--depth N", max_bytes as "--max-bytes N"
+}
 
 table Fault     | exit_code: u8 {
   invalid_input | 1
@@ -68,6 +73,7 @@ fn run(options: Options) fails Failure {
         batch_sizes: chosen.batch_sizes,
         time_per_case: chosen.time,
         max_slots: options.max_slots,
+        max_bytes: chosen.max_bytes,
       }
 
       bench(model, read_rows(rows_file, model, options.header), plan)
@@ -126,6 +132,8 @@ fn bench(model: Model, take rows: Batch, plan: Plan) {
     any check(checked, _, _, _) returned _ { identical(checked, introduced) }
   }
 
+  for ensemble in model.ensembles { check_budget(ensemble, plan) }
+
   needed = plan.batch_sizes.max() else 1
   if rows.row_count < needed {
     found = rows.row_count.with_noun("row", "rows")
@@ -150,10 +158,21 @@ fn bench(model: Model, take rows: Batch, plan: Plan) {
     if index > 0 { print("\n") }
     layout_count = forests.layouts_for(ensemble.depths(), plan.max_slots).size
     print(report.introduction(ensemble, layout_count, row_count))
-    print("{report.memory(ensemble)}\n")
+    print("{report.memory(ensemble)}\n{report.too_large(ensemble, plan.max_bytes)}")
 
     trials = measuring.measure(ensemble, sample, plan)
     print(report.findings(ensemble.name, ensemble.depth(), trials))
+  }
+}
+
+fn check_budget(ensemble: Ensemble, plan: Plan) {
+  if not plan.layouts_at(ensemble, ensemble.depth()).is_empty() { return }
+
+  // The complete layout may be the smallest, so this explains why it wasn't an answer.
+  warn_if_unpadded(ensemble, plan.max_slots)
+  fail Failure {
+    fault: :invalid_input,
+    message: "{ensemble.name}: --max-bytes leaves it no layout. {report.memory(ensemble)}",
   }
 }
 

@@ -4,6 +4,7 @@ import extra/timing
 import ./batches { Batch }
 import ./forests { Forest, Layout }
 import ./models { Ensemble }
+import ./sizes { Budget }
 
 // Enough different rows that the processor can't learn their branches by heart.
 pub const sample_rows = 4096
@@ -22,13 +23,14 @@ pub data Plan {
   batch_sizes: List<BatchSize>,
   time_per_case: Duration,
   max_slots: Size,
+  max_bytes: Budget? = none,
 }
 
 // `case` has the time of one batch, in each round.
 pub data Timing { layout: Layout, case: timing.Case }
 
 // The layouts' times at one depth and one batch size.
-pub data Trial { depth: Size, batch_size: BatchSize, timings: List<Timing> } where timings.size >= 2
+pub data Trial { depth: Size, batch_size: BatchSize, timings: List<Timing> } where timings.size >= 1
 
 pub fn Trial.timing_of(self, layout: Layout) -> read Timing? {
   @timings.first_where(timed => timed.layout == layout)
@@ -47,11 +49,12 @@ pub fn Sample.new(take rows: Batch, plan: Plan) -> Sample {
   Sample { rows: Batch(rows.width, keys), batch_sizes }
 }
 
-// Returns the trials in order of depth and then of batch size, so the uncut trees come last.
+// Returns the trials in order of depth and then of batch size, so the uncut trees come last. The
+// plan has to leave them a layout.
 pub fn measure(ensemble: Ensemble, sample: Sample, plan: Plan) -> List<Trial> {
   var trials = List<Trial>()
   for depth in plan.depths_for(ensemble.depth()) {
-    built = lay_out(ensemble, depth, plan.max_slots)
+    built = lay_out(ensemble, depth, plan)
     for batch_size in sample.batch_sizes {
       timings = time_forests(
         built,
@@ -66,8 +69,8 @@ pub fn measure(ensemble: Ensemble, sample: Sample, plan: Plan) -> List<Trial> {
   trials
 }
 
-// The ensemble's trees, cut at `depth`, in each layout that they can take.
-fn lay_out(ensemble: Ensemble, depth: Size, max_slots: Size) -> List<Forest> {
+// The ensemble's trees, cut at `depth`, in each layout that's to be timed.
+fn lay_out(ensemble: Ensemble, depth: Size, plan: Plan) -> List<Forest> {
   // At their full depth, the trees that are timed are the ensemble's own, all of them and in order.
   claim if every tree in ensemble.trees { tree.depth <= depth } {
     every forest in result {
@@ -76,7 +79,7 @@ fn lay_out(ensemble: Ensemble, depth: Size, max_slots: Size) -> List<Forest> {
   }
 
   sources = ensemble.trees
-  forests.layouts_for(ensemble.depths().map(own => min(own, depth)), max_slots).map(layout => {
+  plan.layouts_at(ensemble, depth).map(layout => {
     Forest.of(
       layout,
       sources[0].feature_count,
@@ -84,6 +87,13 @@ fn lay_out(ensemble: Ensemble, depth: Size, max_slots: Size) -> List<Forest> {
       index => sources[index].unpack().cut(depth),
     )
   })
+}
+
+// The layouts to time with the trees cut at `depth`. One that's over the budget is never timed, so
+// nothing that's said about the times can point to it.
+pub fn Plan.layouts_at(self, ensemble: Ensemble, depth: Size) -> List<Layout> {
+  possible = forests.layouts_for(ensemble.depths().map(own => min(own, depth)), @max_slots)
+  possible.filter(layout => sizes.fits(ensemble, layout, @max_bytes))
 }
 
 // The depths to cut the trees at, and last their own.

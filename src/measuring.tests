@@ -35,13 +35,29 @@ test "every depth is timed at every batch size, in each layout that fits there" 
   expect trials[2].timings.map(timed => timed.layout) == [:linked, :breadth_first]
 }
 
+// Uncut, the layouts take 240, 80 and 144 bytes. Cut to 1, they'd take 144, 48 and 48.
+test "a layout is timed at every depth if its uncut trees are within the budget, or else at none" {
+  ensemble = Ensemble { name: "a", trees: packed_chains([1, 3]) }
+  (max_bytes, timed) = each(
+    (240, "linked breadth_first complete"),
+    (239, "breadth_first complete"),
+    (144, "breadth_first complete"),
+    (143, "breadth_first"),
+    (80, "breadth_first"),
+  )
+
+  plan = Plan { ..usual, depths: [1], max_bytes }
+  trials = measure(ensemble, Sample(Batch(1, zeros(1)), plan), plan)
+  expect trials.map(trial => trial.timings.map(own => own.layout.name).join(" ")) == [timed, timed]
+}
+
 // Past the cut, a row scores 0.
 test "the forests that are timed have every tree, cut at the trial's depth" {
   ensemble = Ensemble { name: "a", trees: packed_chains([1, 3, 2]) }
   rows = samples.batch_of([[0.0], [1.0], [2.0], [3.0]])
   forest = each(0..3)
-  expect lay_out(ensemble, 2, 1000)[forest].score(rows) == [0.0, 3.0, 3.0, 3.0]
-  expect lay_out(ensemble, 3, 1000)[forest].score(rows) == [0.0, 3.0, 5.0, 6.0]
+  expect lay_out(ensemble, 2, usual)[forest].score(rows) == [0.0, 3.0, 3.0, 3.0]
+  expect lay_out(ensemble, 3, usual)[forest].score(rows) == [0.0, 3.0, 5.0, 6.0]
 }
 
 test "a batch's time is shared among its rows" {

@@ -5,7 +5,7 @@ import ./advice { Advice, Rival }
 import ./forests { Layout }
 import ./measuring { Trial }
 import ./models { Ensemble }
-import ./sizes
+import ./sizes { Budget }
 
 // A line of CSV for each row from `first` up to `end`. They're formatted on all cores.
 pub fn score_lines(columns: [List<F32>], first: Size, end: Size) -> Text {
@@ -40,6 +40,15 @@ pub fn size_lines(ensembles: [Ensemble]) -> Text {
 pub fn memory(ensemble: Ensemble) -> Text {
   bytes = Layout.all.map(layout => "{layout.title} {size_text(ensemble, layout)}")
   "Bytes: {bytes.join(", ")}"
+}
+
+// A line that names the layouts that are over the budget, or nothing if none is.
+pub fn too_large(ensemble: Ensemble, max_bytes: Budget?) -> Text {
+  most = max_bytes else return ""
+  over = Layout.all.filter(layout => not sizes.fits(ensemble, layout, most))
+  if over.is_empty() { return "" }
+  titles = over.map(layout => layout.title).join(", ")
+  "Too large for --max-bytes {most}, and not timed: {titles}\n"
 }
 
 fn size_text(ensemble: Ensemble, layout: Layout) -> Text {

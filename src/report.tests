@@ -39,6 +39,15 @@ test "the introduction only warns when there are few rows" {
   expect introduction(ensemble, 3, 4095).ends_with("Give it 4,096 or more.\n")
 }
 
+test "the layouts that are over the budget are named, and one with no size is over any" {
+  ensemble = Ensemble { name: "a", trees: packed_chains([1, 3]) }
+  expect too_large(ensemble, none) == "" and too_large(ensemble, 240) == ""
+  expect too_large(ensemble, 239) == "Too large for --max-bytes 239, and not timed: linked\n"
+
+  deep = Ensemble { name: "a", trees: packed_chains([31]) }
+  expect too_large(deep, none) == "" and too_large(deep, Int.max_value()).ends_with(": complete\n")
+}
+
 test "a layout that can't hold the trees has no size" {
   expect memory(Ensemble { name: "a", trees: packed_chains([31]) })
     == "Bytes: linked 1512, breadth-first 504, complete -"

@@ -5,6 +5,8 @@ import ./forests { Layout }
 import ./models { Ensemble }
 import ./packing { PackedTree }
 
+pub type Budget = Int where it >= 0
+
 const slot_bytes = 8
 const pointer_bytes = 8
 const wide_link_bytes = 4
@@ -25,4 +27,10 @@ fn tree_bytes(tree: PackedTree, layout: Layout) -> Int? {
     }
     :complete => slot_bytes * try complete.slot_count(tree.depth)
   }
+}
+
+// With no budget, nothing is too large.
+pub fn fits(ensemble: Ensemble, layout: Layout, max_bytes: Budget?) -> Bool {
+  most = max_bytes else return true
+  bytes_of(ensemble, layout) is some(bytes) and bytes <= most
 }

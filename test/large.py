@@ -75,23 +75,37 @@ def check_scores(trees, rows, every=1, warning=""):
         assert round(float(lines[1 + index]) * 64) == expected * 64, (index, lines[1 + index])
 
 
-def check_bench(trees, rows):
+def bytes_of(trees, depth):
+    """For trees that all have this depth."""
+    node_count = sum(len(nodes) for nodes in trees)
+    return [24 * node_count, 8 * node_count, 8 * len(trees) * (2 ** (depth + 1) - 1)]
+
+
+def check_bench(trees, rows, max_bytes=None):
     """Which layout wins depends on the machine, but it has to be the one that the table shows."""
-    lines, _ = run("bench", trees, rows, "--time", "20ms")
+    budget = [] if max_bytes is None else ["--max-bytes", str(max_bytes)]
+    lines, _ = run("bench", trees, rows, "--time", "20ms", *budget)
     assert len([line for line in lines if line.startswith("cut to")]) == 8, lines
     uncut = [line.split() for line in lines if line.split()[:1] == ["8"]]
     assert [cells[1] for cells in uncut] == ["1", "16", "256", "4096"], lines
 
-    overall = [math.prod(float(cells[2 + k]) for cells in uncut) ** 0.25 for k in range(3)]
+    sizes = bytes_of(trees, 8)
+    assert "Bytes: linked {}, breadth-first {}, complete {}".format(*sizes) in lines, lines
+    within = [k for k in range(3) if max_bytes is None or sizes[k] <= max_bytes]
+    assert all([k for k in range(3) if cells[2 + k] != "-"] == within for cells in uncut), lines
+
+    overall = {LAYOUTS[k]: math.prod(float(cells[2 + k]) for cells in uncut) ** 0.25 for k in within}
     [chosen] = [line.split()[-1] for line in lines if line.startswith("Recommended for test:")]
     rounding = 1.001  # The table's times are rounded to 0.1 ns.
-    assert 0 < overall[LAYOUTS.index(chosen)] <= min(overall) * rounding, lines
+    assert 0 < overall[chosen] <= min(overall.values()) * rounding, lines
 
 
 rows = [[None if rng.random() < 0.05 else number() for _ in range(FEATURES)] for _ in range(50_000)]
 boosted = [random_tree(8, 0.05) for _ in range(300)]
 check_scores(boosted, rows, every=97)
 check_bench(boosted[:100], rows)
+for budget in bytes_of(boosted[:100], 8)[1:]:
+    check_bench(boosted[:100], rows, budget)
 
 # The program only compares a few rows with its plain walk, so every one is compared here.
 uneven = [random_tree(15, 0.3) for _ in range(40)]
