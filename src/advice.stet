@@ -53,6 +53,8 @@ pub fn recommend(all_trials: [Trial], full_depth: Size) -> Advice {
     not rival.standing.nanos_per_row < result.best.nanos_per_row
   }
 
+  claim every exception in result.exceptions { was_timed(all_trials, full_depth, exception.layout) }
+
   // A lead is the ratio of the two layouts' own overall times, and is over 5%.
   claim every rival in result.rivals {
     if rival.lead is some(lead) {

@@ -70,8 +70,17 @@ pub fn needs_wide_links(node_count: Size, feature_count: FeatureCount) -> Bool {
   node_count > 1 << (32 - link_shift_for(feature_count))
 }
 
+// README.md's rule for that: its nodes times its features, each rounded up to a power of two.
+pub spec fn has_second_array(tree: Tree) -> Bool {
+  (1 << (tree.nodes.size - 1).bit_width()) * (1 << (tree.feature_count - 1).bit_width()) > 1 << 26
+}
+
 pub fn BreadthFirstTree.new(tree: Tree) -> BreadthFirstTree {
   claim identical(result.source, tree)
+
+  // So the size that's reported for the tree is that of these arrays.
+  claim result.cells.size == tree.nodes.size
+  claim result.wide_links.size == if has_second_array(tree) { tree.nodes.size } else { 0 }
   claim never panics
   claim terminates
 
@@ -84,6 +93,7 @@ pub fn BreadthFirstTree.new(tree: Tree) -> BreadthFirstTree {
   while cells.size < origins.size {
     invariant cells.size <= origins.size <= min(2 * cells.size + 1, tree.nodes.size)
     invariant origins.size % 2 == 1 and is_search(tree, origins, cells.size)
+    invariant has_children(tree, origins, cells.size)
     invariant wide_links.size == if is_wide { cells.size } else { 0 }
 
     decreases tree.nodes.size - cells.size
@@ -103,6 +113,7 @@ pub fn BreadthFirstTree.new(tree: Tree) -> BreadthFirstTree {
     cells.push(with_link(slot, if is_wide { 0 } else { link }, link_shift))
   }
 
+  proof search_finds_all(tree, origins)
   BreadthFirstTree {
     depth: tree.depth,
     cells,

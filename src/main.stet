@@ -2,6 +2,7 @@
 import cli
 import io
 import system
+import ./advice
 import ./agreement
 import ./batches { Batch }
 import ./columns
@@ -127,6 +128,13 @@ fn bench(model: Model, take rows: Batch, plan: Plan) {
   // The code that's timed is always among what's checked.
   claim before agreement.checked_scores(_, _, _, probes) { probes.size >= 1 }
 
+  // Nothing is printed unless every ensemble has a layout.
+  claim before print(_) {
+    every ensemble in model.ensembles {
+      any layout: forests.Layout { measuring.is_allowed(ensemble, layout, plan) }
+    }
+  }
+
   // It never says that an ensemble's layouts agree without having compared them.
   claim before report.introduction(introduced, _, _) {
     any check(checked, _, _, _) returned _ { identical(checked, introduced) }
@@ -160,12 +168,31 @@ fn bench(model: Model, take rows: Batch, plan: Plan) {
     print(report.introduction(ensemble, layout_count, row_count))
     print("{report.memory(ensemble)}\n{report.too_large(ensemble, plan.max_bytes)}")
 
-    trials = measuring.measure(ensemble, sample, plan)
-    print(report.findings(ensemble.name, ensemble.depth(), trials))
+    print(findings(ensemble, sample, plan))
   }
 }
 
+fn findings(ensemble: Ensemble, sample: Sample, plan: Plan) -> Text {
+  // No layout that's over the budget is recommended, even for one batch size.
+  claim every advice.recommend(_, _) returned chosen {
+    sizes.is_within(ensemble, chosen.best.layout, plan.max_bytes)
+      and every exception in chosen.exceptions {
+        sizes.is_within(ensemble, exception.layout, plan.max_bytes)
+      }
+  }
+
+  // The choice is made on the uncut trees, among all of the layouts that are allowed.
+  claim before advice.recommend(trials, depth) {
+    depth == ensemble.depth()
+      and any trial in trials { measuring.has_all_allowed(trial, ensemble, plan) }
+  }
+
+  report.findings(ensemble.name, ensemble.depth(), measuring.measure(ensemble, sample, plan))
+}
+
 fn check_budget(ensemble: Ensemble, plan: Plan) {
+  claim succeeds == any layout: forests.Layout { measuring.is_allowed(ensemble, layout, plan) }
+
   if not plan.layouts_at(ensemble, ensemble.depth()).is_empty() { return }
 
   // The complete layout may be the smallest, so this explains why it wasn't an answer.

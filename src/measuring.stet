@@ -40,6 +40,7 @@ pub fn Trial.nanos_per_row(self, timed: Timing) -> F64 { timed.case.median() / F
 
 // The rows that are timed, and the sizes of the batches that they're cut into.
 pub type Sample { rows: Batch, batch_sizes: List<BatchSize> }
+  claim @batch_sizes.size >= 1
 
 pub fn Sample.new(take rows: Batch, plan: Plan) -> Sample {
   require rows.row_count >= 1, plan.batch_sizes.all(size => size <= rows.row_count)
@@ -49,13 +50,48 @@ pub fn Sample.new(take rows: Batch, plan: Plan) -> Sample {
   Sample { rows: Batch(rows.width, keys), batch_sizes }
 }
 
+pub spec fn keeps_budget(trial: Trial, ensemble: Ensemble, plan: Plan) -> Bool {
+  every timed in trial.timings { sizes.is_within(ensemble, timed.layout, plan.max_bytes) }
+}
+
+// Whether the uncut trees are within both limits in this layout.
+pub spec fn is_allowed(ensemble: Ensemble, layout: Layout, plan: Plan) -> Bool {
+  sizes.is_within(ensemble, layout, plan.max_bytes)
+    and forests.layouts_for(ensemble.depths(), plan.max_slots).has(layout)
+}
+
+pub spec fn has_all_allowed(trial: Trial, ensemble: Ensemble, plan: Plan) -> Bool {
+  trial.depth == ensemble.depth() and every layout: Layout {
+    if is_allowed(ensemble, layout, plan) {
+      any timed in trial.timings { timed.layout == layout }
+    }
+  }
+}
+
 // Returns the trials in order of depth and then of batch size, so the uncut trees come last. The
 // plan has to leave them a layout.
 pub fn measure(ensemble: Ensemble, sample: Sample, plan: Plan) -> List<Trial> {
+  claim every trial in result { keeps_budget(trial, ensemble, plan) }
+
+  // The uncut trees are timed in every layout that's allowed.
+  claim any trial in result { has_all_allowed(trial, ensemble, plan) }
+
   var trials = List<Trial>()
-  for depth in plan.depths_for(ensemble.depth()) {
+  depths = plan.depths_for(ensemble.depth())
+  for at, depth in depths {
+    invariant every trial in trials { keeps_budget(trial, ensemble, plan) }
+    invariant if depths[..at].has(ensemble.depth()) {
+      any trial in trials { has_all_allowed(trial, ensemble, plan) }
+    }
+
     built = lay_out(ensemble, depth, plan)
-    for batch_size in sample.batch_sizes {
+    prove every forest in built { sizes.is_within(ensemble, forest.layout, plan.max_bytes) }
+    for done, batch_size in sample.batch_sizes {
+      invariant every trial in trials { keeps_budget(trial, ensemble, plan) }
+      invariant if depths[..at].has(ensemble.depth()) or (depth == ensemble.depth() and done > 0) {
+        any trial in trials { has_all_allowed(trial, ensemble, plan) }
+      }
+
       timings = time_forests(
         built,
         whole_batches(sample.rows, batch_size),
@@ -71,6 +107,8 @@ pub fn measure(ensemble: Ensemble, sample: Sample, plan: Plan) -> List<Trial> {
 
 // The ensemble's trees, cut at `depth`, in each layout that's to be timed.
 fn lay_out(ensemble: Ensemble, depth: Size, plan: Plan) -> List<Forest> {
+  claim result.map(forest => forest.layout) == plan.layouts_at(ensemble, depth)
+
   // At their full depth, the trees that are timed are the ensemble's own, all of them and in order.
   claim if every tree in ensemble.trees { tree.depth <= depth } {
     every forest in result {
@@ -92,12 +130,19 @@ fn lay_out(ensemble: Ensemble, depth: Size, plan: Plan) -> List<Forest> {
 // The layouts to time with the trees cut at `depth`. One that's over the budget is never timed, so
 // nothing that's said about the times can point to it.
 pub fn Plan.layouts_at(self, ensemble: Ensemble, depth: Size) -> List<Layout> {
+  claim every layout in result { sizes.is_within(ensemble, layout, @max_bytes) }
+  claim if depth == ensemble.depth() {
+    every layout: Layout { result.has(layout) == is_allowed(ensemble, layout, self) }
+  }
+
   possible = forests.layouts_for(ensemble.depths().map(own => min(own, depth)), @max_slots)
   possible.filter(layout => sizes.fits(ensemble, layout, @max_bytes))
 }
 
 // The depths to cut the trees at, and last their own.
 fn Plan.depths_for(self, full_depth: Size) -> List<Size> {
+  claim result.has(full_depth)
+
   var depths = copy @depths
   if depths.is_empty() {
     depths = List.filled_by(full_depth.bit_width(), power => 2 << power)
@@ -139,6 +184,8 @@ fn time_forests(
   time_per_case: Duration,
   score: fn(Forest, Batch) -> List<F32>,
 ) -> List<Timing> {
+  claim result.map(timed => timed.layout) == built.map(forest => forest.layout)
+
   one_call = timing.inputs([0])
   var positions = List<Size>.filled(built.size, 0)
   report = timing.run(timing.Options { time_per_case, rounds }, (edit bench) => {

@@ -1,6 +1,5 @@
 import random
 import ./samples { chain, packed_chains }
-import ./trees { Tree }
 
 fn all_bytes(trees: [PackedTree]) -> List<Int?> {
   Layout.all.map(layout => bytes_of(Ensemble { name: "a", trees }, layout))

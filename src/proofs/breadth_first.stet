@@ -28,6 +28,43 @@ proof fn search_goes_on(tree: Tree, origins: [Size], done: Int) {
   }
 }
 
+// Whether the children of the first `done` of these nodes are among them too.
+spec fn has_children(tree: Tree, origins: [Size], done: Int) -> Bool {
+  every at in 0..done {
+    if origins.get(at) is some(origin) and tree.nodes.get(origin) is some(:split(_, left, right)) {
+      is_listed(origins, 0, origins.size, left) and is_listed(origins, 0, origins.size, right)
+    }
+  }
+}
+
+// Every node but the root comes after a parent, so a search that has ended has missed none.
+proof fn search_finds_all(tree: Tree, origins: [Size]) {
+  require origins.get(0) == 0, has_children(tree, origins, origins.size)
+  claim origins.size >= tree.nodes.size
+
+  prove every node in 0..tree.nodes.size { is_listed(origins, 0, origins.size, node) } by {
+    search_finds(tree, origins, node)
+  }
+
+  pigeonhole_in_range(
+    range_list(0, tree.nodes.size),
+    node => origins.find_where(origin => origin == node) else 0,
+    0,
+    origins.size,
+  )
+}
+
+proof fn search_finds(tree: Tree, origins: [Size], node: Int) {
+  require origins.get(0) == 0, has_children(tree, origins, origins.size)
+  require 0 <= node < tree.nodes.size
+  decreases node
+  claim is_listed(origins, 0, origins.size, node)
+
+  if node > 0 and tree.nodes.find_where(parent => has_child(parent, node)) is some(parent) {
+    search_finds(tree, origins, parent)
+  }
+}
+
 spec fn BreadthFirstTree.cell(self, at: Int) -> Cell {
   unpacked(@cells.get(at) else 0, @link_shift, @wide_links.get(at))
 }
