@@ -93,8 +93,10 @@ pub fn BreadthFirstTree.new(tree: Tree) -> BreadthFirstTree {
   while cells.size < origins.size {
     invariant cells.size <= origins.size <= min(2 * cells.size + 1, tree.nodes.size)
     invariant origins.size % 2 == 1 and is_search(tree, origins, cells.size)
-    invariant has_children(tree, origins, cells.size)
     invariant wide_links.size == if is_wide { cells.size } else { 0 }
+
+    // So once the queue is empty, no node has been missed.
+    invariant has_children(tree, origins, cells.size)
 
     decreases tree.nodes.size - cells.size
 

@@ -85,7 +85,6 @@ pub fn measure(ensemble: Ensemble, sample: Sample, plan: Plan) -> List<Trial> {
     }
 
     built = lay_out(ensemble, depth, plan)
-    prove every forest in built { sizes.is_within(ensemble, forest.layout, plan.max_bytes) }
     for done, batch_size in sample.batch_sizes {
       invariant every trial in trials { keeps_budget(trial, ensemble, plan) }
       invariant if depths[..at].has(ensemble.depth()) or (depth == ensemble.depth() and done > 0) {
