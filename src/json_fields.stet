@@ -14,6 +14,9 @@ const word_bytes = ascii_set_where(c => c is 'a'..='z' | 'A'..='Z' | '0'..='9' |
 // JSON has no bare `NaN`, `Infinity` or `-Infinity`, so this replaces each with a number of the
 // same length, which isn't a whole one either. Returns none if the text has none of them.
 pub fn with_stand_ins(text: [u8]) -> List<u8>? {
+  // Most files have none, and these searches are far quicker than the loop.
+  if not text.contains("NaN") and not text.contains("Infinity") { return none }
+
   var replaced: List<u8>? = none, at = 0
   while text[at..].find_in(quote_or_initial) is some(gap) {
     found = at + gap
