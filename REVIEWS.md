@@ -71,3 +71,60 @@ and no warning.
 - Three slips at once in a scratch copy: taking no tree as deeper than 8 when choosing layouts and
   depths, timing the first layout under every name, and inverting the lead for one batch size.
   `stet prove` still passed, so those jobs rest on the tests.
+
+## 2027-01-07, at c084118
+A second look, mostly at whether `bench`'s times can be trusted. One new bug. I found no wrong score
+or size, and no panic. The code hasn't changed, so the two bugs above are still open.
+
+### Bug
+**At the default `--time`, `bench` gives a clear lead to a layout that isn't faster.**
+- Input: the usual load's `boosted` trees twice over, so 1,000 trees of depth 8, which take 3 MB as
+  breadth-first and 4 MB as complete.
+
+      python3 slow/make_load.py .
+      head -4096 rows.csv > r.csv
+      sed -n '/^ensemble boosted/,/^ensemble uneven/p' model.txt | grep -v ensemble > trees
+      (printf 'features 50\nensemble boosted\n'; cat trees trees) > m.txt
+      treebench bench m.txt r.csv --batch 128
+
+- Right: complete, or "too close to call". Serving code keeps one layout, and when each runs by
+  itself, complete is at least as fast. README.md only warns of "a much shorter `--time`".
+- Seen: breadth-first in all 12 runs, and in 11 with a clear lead, from 1.21x to 2.41x, and no
+  warning. These are medians of 12 runs of each, taken in turn, in nanoseconds per row:
+
+  | Run | breadth-first | complete | Recommended |
+  |-|-|-|-|
+  | As above | 7,400 | 13,100 | breadth-first, 12 times |
+  | With `--depth 8 --time 4s` | 6,900 | 6,700 | complete 10 times, and never clearly breadth-first |
+  | Each layout alone, at the default `--time` | 7,200 | 6,600 | |
+
+  `--max-bytes 3500000` times breadth-first alone. For complete, I used a scratch copy whose only
+  change was to leave out the other two.
+- With `trees` three times and `--batch 64`, complete measured 27,800, against 10,400 alone. With the
+  usual four batch sizes, that model's winner was the same at `--time 2s`, but in batches of 16, both
+  layouts' default times were about 2.5 times as long.
+- The sizes that show this may depend on the processor. These are from 4 virtual cores with 2 MiB of
+  L2 cache each, with nothing else of mine running.
+
+### For the owner to decide
+- **A large `--batch` takes far longer than `--time` for each number,** though README.md says "about".
+  On the usual load, `--batch 200000 --time 1ms` took 109 s for 35 numbers.
+- **Rows that come in similar groups are timed as if they didn't.** NOTES.md says so, but README.md
+  doesn't. I recorded 800 groups of 256 rows that differ in two features, as in ranking, and used
+  `--batch 256 --time 1s`. `forest` took 9,100 ns as breadth-first, against 2,300 on the first 4,096
+  rows. For `uneven`, complete took 13,000 against 4,900. Neither winner changed.
+- **Quotes mean nothing, even in an ignored column.** With test/cases/xgboost.json and the header
+  `months,calls,bill,note`, the row `1,5,100,"Lee, A"` is refused. A quoted line break can add a row
+  with no warning: `1,5,100,"a\n20,5,1,b"` gives two scores.
+- **Rows that are cut short in their last field are scored.** For that model, `1,5,1` with no line end
+  scores 5, where `1,5,100` scores 9. With one feature, a blank last line gets a score too.
+
+### What was tried
+- Repeated runs of `bench`, on up to 10,000 trees or 12 million nodes. Cut depths, an earlier
+  ensemble and running on one core made no difference beyond the noise. Odd values of `--time`.
+- Complete trees really built and walked at five depths from 25 to 30. A tile of rows with 2^24
+  features, a JSON file over 4 GiB, 500,000 named columns in reverse, and 200,000 ensembles.
+- Scores without AVX-512 (under valgrind), on one core, and through a pipe and a link. All agreed.
+- Every byte and 11 Unicode spaces between trees, and 38 spellings of numbers, with underflow and
+  exact ties. JSON with lone surrogates, escaped keys, and a model inside an attribute. Headers
+  that are empty, repeated or followed by a byte-order mark.
