@@ -161,3 +161,34 @@ test "each layout is given its own time, and about as long as was asked"
     == [(:linked, 30.0), (:breadth_first, 10.0), (:complete, 20.0)]
   expect 30 <= FineClock.nanos() / 1_000_000 <= 45
 }
+
+// What a call costs a made-up layout. Once another layout has run, its trees are out of the cache,
+// and its next `cold_calls` take `cold_nanos` each.
+data Cost { warm_nanos: Int, cold_nanos: Int, cold_calls: Int }
+
+// The microseconds that a call is said to take in each of these layouts, at the default `--time`.
+fn reported_micros(layouts: [Layout], costs: [Cost], batch_size: BatchSize) -> List<F64> {
+  built = layouts.map(layout => Forest(layout, [samples.chain(1)]))
+  var cached: Layout? = none, calls = 0
+  with FineClock = WorkClock {} {
+    timings = time_forests(built, [Batch(1, zeros(batch_size))], 200ms, (forest, _) => {
+      calls = if cached == forest.layout { calls + 1 } else { 0 }
+      cached = forest.layout
+      own = costs[Int(forest.layout)]
+      FineClock.spend(if calls < own.cold_calls { own.cold_nanos } else { own.warm_nanos })
+      []
+    })
+
+    timings.map(timed => (timed.case.median() / 1000.0).round())
+  }
+}
+
+test "the fastest layout measures fastest, even if it's the slowest to get back into the cache" {
+  costs = [
+    Cost { warm_nanos: 1_400_000, cold_nanos: 2_900_000, cold_calls: 8 },
+    Cost { warm_nanos: 421_000, cold_nanos: 600_000, cold_calls: 2 },
+    Cost { warm_nanos: 381_000, cold_nanos: 880_000, cold_calls: 8 },
+  ]
+
+  expect reported_micros(Layout.all, costs, 64) == [1400.0, 421.0, 381.0]
+}
