@@ -192,3 +192,23 @@ test "the fastest layout measures fastest, even if it's the slowest to get back 
 
   expect reported_micros(Layout.all, costs, 64) == [1400.0, 421.0, 381.0]
 }
+
+// These are README.md's limits. The trees are back in the cache after 32 batches or 1,024 rows,
+// whichever is more, and within 8,192 rows and the default `--time`.
+fn random_cost(edit rng: random.Rng, batch_size: BatchSize) -> Cost {
+  most = min(max(32, 1024 / batch_size), 8192 / batch_size)
+  cold_calls = if rng.below(2) == 0 { most } else { rng.below(most + 1) }
+  cold_nanos = 100_000 + rng.below(199_000_000 / max(cold_calls, 1) - 100_000)
+  Cost { warm_nanos: cold_nanos / (1 + rng.below(4)) / 1000 * 1000, cold_nanos, cold_calls }
+}
+
+test "a layout's time is what it takes by itself, whichever others are timed with it" (seed: u64) {
+  var rng = random.new(seed)
+  size_limit = 1 << rng.below(14)
+  batch_size = 1 + rng.below(size_limit)
+  costs = Layout.all.map(_ => random_cost(edit rng, batch_size))
+  chosen = 1 + rng.below(7)
+  layouts = Layout.all.filter(layout => (chosen >> Int(layout)) & 1 == 1)
+  expect reported_micros(layouts, costs, batch_size)
+    == layouts.map(layout => F64(costs[Int(layout)].warm_nanos / 1000))
+}
