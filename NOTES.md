@@ -1,8 +1,7 @@
 # Notes
 
 ## Open questions about the spec
-- **Should `bench` still time a layout that's over `--max-bytes`?** It doesn't. If that layout were
-  the fastest, rule 6 and rule 11 couldn't both hold. Run without the option to see what it would gain.
+None.
 
 ## Rules that must always hold
 1. For every row, all three layouts reach the same leaf of each tree, and so give the same score.
@@ -18,6 +17,7 @@
 9. Reordering named columns, or adding unused ones, never changes a score.
 10. A size is exactly what the rules in README.md give for the layout's trees.
 11. I'm never recommended a layout that's over my budget.
+12. A layout's time doesn't depend on which others are timed with it, beyond the machine's noise.
 
 ## Other rules
 - A model has from 1 to 2^24 features, and a tree has fewer than 2^32 nodes, since the layouts use

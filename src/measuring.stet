@@ -11,9 +11,15 @@ pub const sample_rows = 4096
 
 const usual_batch_sizes: List<BatchSize> = [1, 16, 256, 4096]
 
-// A layout starts each turn with its trees out of the cache, so with more rounds, and shorter
-// turns, large ensembles measure slower than they are.
+// Enough to tell a lead from noise. Each one costs every layout a warm-up.
 const rounds = 12
+
+// A cache only keeps what's read again and again, and a batch reads the trees once, so times take
+// about 16 batches to settle. Small batches need more, to reach the deeper nodes. Large ones can do
+// with fewer, since they share each miss among so many rows.
+const warm_up_batches = 32
+const min_warm_up_rows = 512
+const max_warm_up_rows = 6000
 
 pub type BatchSize = Int where it >= 1
 
@@ -174,9 +180,10 @@ fn whole_batches(rows: Batch, size: BatchSize) -> List<Batch> {
   batches
 }
 
-// The layouts take turns within each round, so a busy moment on the machine slows them all. Each
-// goes on from the batch where its last turn ended. If every turn had to score all of the batches,
-// timing would take several times as long as was asked.
+// The layouts take turns within each round, so a busy moment on the machine slows them all. They
+// push each other out of the cache, so each turn follows a warm-up that isn't timed. A layout goes
+// on from the batch where it left off. If every turn had to score all of the batches, timing would
+// take several times as long as was asked.
 fn time_forests(
   built: [Forest],
   batches: [Batch],
@@ -187,16 +194,21 @@ fn time_forests(
 
   one_call = timing.inputs([0])
   var positions = List<Size>.filled(built.size, 0)
+
+  // A layout that overruns its time sits out the last rounds, and needs no warm-up for them.
+  var took_turn = List.filled(built.size, true)
   report = timing.run(timing.Options { time_per_case, rounds }, (edit bench) => {
     for index, forest in built {
-      bench.time(forest.layout.name, one_call, _ => {
-        positions[index] = if positions[index] + 1 < batches.size {
-          positions[index] + 1
-        } else {
-          0
-        }
+      edit position = positions[index]
+      if replace(edit took_turn[index], false) {
+        warm_up(batches[0].row_count, time_per_case, () => {
+          score(forest, batches[advance(edit position, batches.size)])
+        })
+      }
 
-        score(forest, batches[positions[index]])
+      bench.time(forest.layout.name, one_call, _ => {
+        took_turn[index] = true
+        score(forest, batches[advance(edit position, batches.size)])
       })
     }
   })
@@ -205,4 +217,19 @@ fn time_forests(
     layout: forest.layout,
     case: report.get(forest.layout.name) else panic("every layout was timed"),
   })
+}
+
+inline fn advance(edit position: Size, count: Size) -> Size {
+  position = if position + 1 < count { position + 1 } else { 0 }
+  position
+}
+
+// Brings a layout's trees back into the cache.
+fn warm_up(batch_size: BatchSize, time_limit: Duration, score_next: fn() -> List<F32>) {
+  start = FineClock.nanos()
+  row_count = (warm_up_batches * batch_size).clamp(min_warm_up_rows, max_warm_up_rows)
+  for _ in 0..row_count / batch_size {
+    _ = score_next()
+    if (FineClock.nanos() - start) / 1000 >= time_limit.micros() { return }
+  }
 }

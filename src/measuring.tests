@@ -159,7 +159,24 @@ test "each layout is given its own time, and about as long as was asked"
 
   expect timings.map(timed => (timed.layout, (timed.case.median() / 1000.0).round()))
     == [(:linked, 30.0), (:breadth_first, 10.0), (:complete, 20.0)]
-  expect 30 <= FineClock.nanos() / 1_000_000 <= 45
+
+  // Each round has a warm-up, and so does the trial before them. Linked's is stopped at 12ms.
+  warm_up_micros = (rounds + 1) * (12_000 + 512 * 10 + 512 * 20)
+  expect 30 <= (FineClock.nanos() / 1000 - warm_up_micros) / 1000 <= 45
+}
+
+test "a layout that's too slow for its time is only warmed up for the turns that it takes"
+    with FineClock = WorkClock {} {
+  var calls = 0
+  built = [Forest(:linked, [samples.chain(1)])]
+  timings = time_forests(built, [samples.batch_of([[0.0]])], 1ms, (forest, batch) => {
+    FineClock.spend(5_000_000)
+    calls += 1
+    forest.score(batch)
+  })
+
+  // The trial and six rounds have two calls each, and one more finds that its turns are over.
+  expect timings[0].case.samples_ns.size == 6 and calls <= 15
 }
 
 // What a call costs a made-up layout. Once another layout has run, its trees are out of the cache,
@@ -193,10 +210,10 @@ test "the fastest layout measures fastest, even if it's the slowest to get back 
   expect reported_micros(Layout.all, costs, 64) == [1400.0, 421.0, 381.0]
 }
 
-// These are README.md's limits. The trees are back in the cache after 32 batches or 1,024 rows,
-// whichever is more, and within 8,192 rows and the default `--time`.
+// These are README.md's limits. The trees are back in the cache after 32 batches or 512 rows,
+// whichever is more, and within 6,000 rows and the default `--time`.
 fn random_cost(edit rng: random.Rng, batch_size: BatchSize) -> Cost {
-  most = min(max(32, 1024 / batch_size), 8192 / batch_size)
+  most = min(max(32, 512 / batch_size), 6000 / batch_size)
   cold_calls = if rng.below(2) == 0 { most } else { rng.below(most + 1) }
   cold_nanos = 100_000 + rng.below(199_000_000 / max(cold_calls, 1) - 100_000)
   Cost { warm_nanos: cold_nanos / (1 + rng.below(4)) / 1000 * 1000, cold_nanos, cold_calls }
