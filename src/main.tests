@@ -405,3 +405,45 @@ test "the complete layout can be the only one within the budget, unless --max-sl
     }
   })
 }
+
+const xgboost_lost_tree: [u8] = embed "../test/cases/xgboost_lost_tree.json"
+
+fn expect_refused_by_all(model: [u8], message: Str) {
+  write_file("saved", model)
+  for command in ["score saved rows", "size saved", "bench saved rows"] {
+    expect run_command(command) == refusal(1, "saved: {message}")
+  }
+}
+
+test "an XGBoost model that has lost a tree or a class is refused" with scenarios {
+  with_sample(() => {
+    expect_refused_by_all(xgboost_lost_tree, "line 1: `num_trees` is 2, but the model has 1 tree")
+    expect_refused_by_all(
+      xgboost_classes.replace(`"num_class": "2"`, `"num_class": "3"`),
+      "line 271: `num_class` is 3, but class 2 has no trees",
+    )
+  })
+}
+
+test "an XGBoost model needs no count of its trees, and a num_class of 0 allows several classes"
+    with scenarios {
+  with_sample(() => {
+    model =
+      xgboost_classes.replace(`"num_class": "2"`, `"num_class": "0"`).replace("num_trees", "x")
+    expect scored(model, "bill,calls,months\r\n100,5,1\r\n10,1,20\r\n", "--header")
+      == CommandResult { stdout: "class0,class1\n1.5,120\n2.25,110\n" }
+  })
+}
+
+test "a LightGBM model that has lost its last trees is refused" with scenarios {
+  with_sample(() => {
+    expect_refused_by_all(
+      lightgbm_model.replace("Tree=3", "end of trees"),
+      "line 10: `tree_sizes` has 4 items, but the model has 3 trees",
+    )
+    expect_refused_by_all(
+      lightgbm_classes.replace("Tree=4", "end of trees").replace("tree_sizes", "x"),
+      "line 4: the model has 4 trees, which isn't a multiple of its `num_tree_per_iteration` of 3",
+    )
+  })
+}
