@@ -126,3 +126,25 @@ test "every class needs a tree" {
   expect complaint("iteration=1", "iteration=0")
     == "3: `num_tree_per_iteration` has to be a whole number that's at least 1"
 }
+
+test "a model is accepted exactly when it has the trees that it lists, in whole iterations" {
+  tree_count = each(1..=6)
+  class_count = each(1..=4)
+  listed: Int? = if each(true, false) { each(0..=7) } else { none }
+
+  var text = "tree\nversion=v4\nnum_tree_per_iteration={class_count}\nmax_feature_idx=0\n"
+  if listed is some(count) { text.add("tree_sizes={"x ".repeat(count)}\n") }
+  for index in 0..tree_count { text.add("Tree={index}\nnum_leaves=1\nleaf_value=1\n") }
+  text.add("end of trees\n")
+
+  if listed is not none and listed != tree_count {
+    expect models.parse(text) fails bad and bad.line == 5 and bad.message.contains("tree_sizes")
+  } else if tree_count % class_count != 0 {
+    expect models.parse(text) fails bad
+      and bad.line == 3
+      and bad.message.contains("num_tree_per_iteration")
+  } else {
+    expect models.parse(text).ensembles.map(ensemble => ensemble.trees.size)
+      == List.filled(class_count, tree_count / class_count)
+  }
+}

@@ -152,3 +152,51 @@ test "a file that's cut off anywhere is refused, on its last line" {
     expect models.parse(text) fails bad and bad.line == text.trim_end().lines().size
   }
 }
+
+// A model with a one-leaf tree for each of these classes. It declares its trees on line 2, and its
+// classes on line 3.
+fn declaring(classes: [Int], tree_count: Int?, class_count: Int?) -> Text {
+  leaf = `{"left_children": [-1], "right_children": [-1], "split_indices": [0], `
+    + `"split_conditions": [1], "default_left": [0]}`
+  outline = `
+    {"learner": {"gradient_booster": {"name": "gbtree", "model": {"tree_info": CLASSES,
+      "trees": [TREES], "gbtree_model_param": {TREE_COUNT "num_parallel_tree": "1"}}},
+      "learner_model_param": {CLASS_COUNT "num_feature": "1"}}}
+    `
+
+  outline
+    .replace("CLASSES", "{classes}")
+    .replace("TREES", classes.map(_ => copy leaf).join(","))
+    .replace("TREE_COUNT", tree_count.map(count => "\"num_trees\": \"{count}\",") else "")
+    .replace("CLASS_COUNT", class_count.map(count => "\"num_class\": \"{count}\",") else "")
+}
+
+test "a model is accepted exactly when it has the trees and the classes that it declares" {
+  // Any of the trees of two rounds of three classes may have been lost.
+  classes = [0, 1, 2, 0, 1, 2].filter(_ => each(true, false))
+  counts: List<Int?> = [none, 0, 1, 2, 3, 6, Int.max_value()]
+  first_empty = [0, 1, 2].find_where(class => not classes.has(class)) else 3
+  for tree_count in counts {
+    for class_count in counts {
+      text = declaring(classes, tree_count, class_count)
+      if tree_count is not none and tree_count != classes.size {
+        expect models.parse(text) fails bad and bad.line == 2 and bad.message.contains("num_trees")
+      } else if first_empty < (class_count else 0) {
+        expect models.parse(text) fails bad and bad.line == 3 and bad.message.contains("num_class")
+      } else if first_empty <= (classes.max() else 0) {
+        expect models.parse(text) fails bad and bad.message == "class {first_empty} has no trees"
+      } else {
+        expect models.parse(text).ensembles.map(ensemble => ensemble.trees.size)
+          == List.filled_by(first_empty, class => classes.count(own => own == class))
+      }
+    }
+  }
+}
+
+test "a count of trees or classes that can't be read is refused" {
+  count = each("-1", "", "1.0", "99999999999999999999")
+  expect complaint(small, declaring([0], 7, 1).replace("7", count))
+    == "2: `num_trees` has to be a whole number that's at least 0"
+  expect complaint(small, declaring([0], 1, 7).replace("7", count))
+    == "3: `num_class` has to be a whole number that's at least 0"
+}
