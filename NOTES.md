@@ -1,7 +1,9 @@
 # Notes
 
 ## Open questions about the spec
-None.
+- **Do XGBoost's `num_target` and LightGBM's `num_class` declare classes, for rule 13?** They're
+  ignored. Only the four counts in README.md are checked, and those catch any lost tree in a file
+  that still has them.
 
 ## Rules that must always hold
 1. For every row, all three layouts reach the same leaf of each tree, and so give the same score.
@@ -18,6 +20,7 @@ None.
 10. A size is exactly what the rules in README.md give for the layout's trees.
 11. I'm never recommended a layout that's over my budget.
 12. A layout's time doesn't depend on which others are timed with it, beyond the machine's noise.
+13. A saved model that has fewer trees or classes than it declares is refused.
 
 ## Other rules
 - A model has from 1 to 2^24 features, and a tree has fewer than 2^32 nodes, since the layouts use
@@ -29,13 +32,14 @@ None.
 - Only the first mistake that's found is reported, and nothing is scored. In treebench's own format, a
   tree's lines are all read before its shape is checked.
 - A saved model is refused if a field that's read is repeated or missing, though `split_type`,
-  `size_leaf_vector`, `is_linear` and `feature_names` may be missing. So may the lists of splits of a
-  LightGBM tree with one leaf. `feature_names` has to be empty or name every feature, even without
-  `--header`.
+  `size_leaf_vector`, `is_linear`, `feature_names`, `num_trees`, `num_class` and `tree_sizes` may be
+  missing. So may the lists of splits of a LightGBM tree with one leaf. `feature_names` has to be empty
+  or name every feature, even without `--header`.
 - A LightGBM file is refused as damaged if a tree has a split or a leaf that its root doesn't reach,
   or if its `Tree=` lines don't count up from 0.
-- XGBoost's classes go up to the highest in `tree_info`. `num_class` is ignored, so a last class that
-  has no trees isn't noticed.
+- XGBoost's classes go up to the highest in `tree_info`, even if `num_class` is less. `num_trees`
+  and `num_class` have to be whole numbers, from 0.
+- A saved model's counts of trees and classes are checked before any of its trees is read.
 - In XGBoost's file, a bare `NaN`, `Infinity` or `-Infinity` is a number, but never a whole one. Any
   other spelling, such as `nan` or `-NaN`, is broken JSON, and in quotes it's just a string.
 - An XGBoost split's `default_left` has to be 0, 1, `false` or `true`, and its `split_type` 0. Of a

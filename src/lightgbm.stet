@@ -32,7 +32,16 @@ pub fn parse(text: [u8]) -> Model fails Mistake {
   per_iteration = header.field("num_tree_per_iteration")
   class_count = per_iteration.int("num_tree_per_iteration", 1)
 
-  found = parallel.filled_by(starts.size - 1, index => {
+  tree_count = starts.size - 1
+  check_tree_sizes(header, tree_count)
+  if tree_count % class_count != 0 {
+    fail per_iteration.error(
+      "{saved.describe_count(tree_count)}, which isn't a multiple of its "
+        + "`num_tree_per_iteration` of {class_count}"
+    )
+  }
+
+  found = parallel.filled_by(tree_count, index => {
     section = parse_record(text[..starts[index + 1]], starts[index])
     lists = Lists(section, index) catch mistake { fail saved.within("tree {index}", mistake) }
     packing.pack(lists.tree(index, feature_count))
@@ -41,6 +50,15 @@ pub fn parse(text: [u8]) -> Model fails Mistake {
   classes = List<Size>.filled_by(found.size, index => index % class_count)
   ensembles = saved.by_class(found, classes, class_count, per_iteration)
   Model { feature_count, ensembles, feature_names }
+}
+
+fn check_tree_sizes(header: Record, tree_count: Size) {
+  list = header.get("tree_sizes") else return
+  listed = list.text.words().count()
+  if listed != tree_count {
+    items = listed.with_noun("item", "items")
+    fail list.error("`tree_sizes` has {items}, but {saved.describe_count(tree_count)}")
+  }
 }
 
 fn parse_names(header: Record, feature_count: FeatureCount) -> List<List<u8>> {

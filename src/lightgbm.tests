@@ -120,8 +120,9 @@ test "a file that has lost a line or a tree is refused" {
 }
 
 test "every class needs a tree" {
-  expect complaint("iteration=1", "iteration={each(3, Int.max_value())}")
-    == "3: class 2 has no trees"
+  count = each(3, Int.max_value())
+  expect complaint("iteration=1", "iteration={count}")
+    == "3: the model has 2 trees, which isn't a multiple of its `num_tree_per_iteration` of {count}"
   expect complaint("Tree=0", "end of trees") == "3: class 0 has no trees"
   expect complaint("iteration=1", "iteration=0")
     == "3: `num_tree_per_iteration` has to be a whole number that's at least 1"

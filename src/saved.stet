@@ -72,6 +72,8 @@ pub fn within(place: Str, mistake: Mistake) -> Mistake {
   Mistake { offset: mistake.offset, message: "{place}: {mistake.message}" }
 }
 
+pub fn describe_count(count: Size) -> Text { "the model has {count.with_noun("tree", "trees")}" }
+
 // A tree's number in its file, and the fields that give each split's children.
 pub data Links { tree: Size, left: [Field], right: [Field] }
 

@@ -39,8 +39,10 @@ pub fn parse(text: [u8]) -> Model fails Mistake {
 
   model = object(booster, "model")
   saved_trees = items(model.field("trees"), "trees")
+  check_tree_count(model, saved_trees.size)
   tree_info = model.field("tree_info")
   classes = parse_list(model, "tree_info", saved_trees.size).map(parse_class)
+  check_classes(parameters, classes)
 
   found = parallel.filled_by(saved_trees.size, index => {
     tree = members(saved_trees[index], "tree {index}")
@@ -51,6 +53,27 @@ pub fn parse(text: [u8]) -> Model fails Mistake {
   class_count = (classes.max() else 0) + 1
   ensembles = saved.by_class(found, classes, class_count, tree_info)
   Model { feature_count, ensembles, feature_names }
+}
+
+fn check_tree_count(model: Record, tree_count: Size) {
+  parameters = model.get("gbtree_model_param") else return
+  field = members(parameters, "`gbtree_model_param`").get("num_trees") else return
+  declared = unquoted(field).int("num_trees", 0)
+  if declared != tree_count {
+    fail field.error("`num_trees` is {declared}, but {saved.describe_count(tree_count)}")
+  }
+}
+
+// There may be more classes than are declared, since a model with several targets declares none.
+fn check_classes(parameters: Record, classes: [Size]) {
+  field = parameters.get("num_class") else return
+  declared = unquoted(field).int("num_class", 0)
+  found = Set.of(classes)
+  for class in 0..declared {
+    if not found.has(class) {
+      fail field.error("`num_class` is {declared}, but class {class} has no trees")
+    }
+  }
 }
 
 fn parse_names(learner: Record, feature_count: FeatureCount) -> List<List<u8>> {
