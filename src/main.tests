@@ -447,3 +447,14 @@ test "a LightGBM model that has lost its last trees is refused" with scenarios {
     )
   })
 }
+
+test "a header with a CR inside it is refused, even if the model has no names" with scenarios {
+  with_sample(() => {
+    for model in [xgboost_model, sample_model] {
+      expect scored(model, "months,calls,bill,n\r1,5,100,a\r20,5,100,b\r", "--header") == refusal(
+        1,
+        "recorded: line 1: the header has a CR in it, and lines must end in LF or CRLF",
+      )
+    }
+  })
+}
