@@ -44,3 +44,23 @@ test "the order of named columns, and other columns among them, change no row" (
   expect read_rows(io.reader("rows"), width, true, names).sample(values.size + 1)
     == values.flatten().map(field => slots.key_of(field.to_f32() else F32.nan()))
 }
+
+test "however its lines end, a file with a header is refused or has all of its rows"
+    with Fs, Disk, FileInfo, FileControl = FakeDisk.new() {
+  row_count = each(0..4)
+  var text = each("", byte_order_mark) + each("a,b", "b,a"), has_bare_cr = false
+  for _ in 0..row_count {
+    ending = each("\n", "\r\n", "\r")
+    has_bare_cr = has_bare_cr or ending == "\r"
+    text.add("{ending}1,2")
+  }
+
+  Fs.files["rows"] = concat([text, each("", "\n", "\r\n", "\r")])
+  names = List.filled(each(0, 1), copy "a".bytes)
+  width = if names.is_empty() { 2 } else { 1 }
+  if has_bare_cr {
+    expect read_rows(io.reader("rows"), width, true, names) fails _
+  } else {
+    expect read_rows(io.reader("rows"), width, true, names).row_count == row_count
+  }
+}
