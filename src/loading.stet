@@ -28,7 +28,11 @@ pub fn read_rows(
 
   var named: Columns? = none
   if has_header {
-    header = reader.read_line() else []
+    line = reader.read_line() else []
+    header = line.strip_suffix("\r") else line
+
+    // Lines that end in a bare CR would all be taken as the header.
+    if header.has('\r') { fail BadRow { line: 1, problem: :cr_in_header } }
     if not names.is_empty() { named = Columns(header.split(',').list(), names) }
   }
 

@@ -9,6 +9,7 @@ pub type BadRow =
   | wrong_width(found: Size, expected: Size)
   | unlike_header(found: Size, expected: Size)
   | bad_field(number: Size)
+  | cr_in_header
 
 BadRow is Shown {
   fn text(self) -> Text {
@@ -18,6 +19,7 @@ BadRow is Shown {
       :unlike_header(found, expected) =>
         "the row has {found.with_noun("field", "fields")}, but the header has {expected}"
       :bad_field(number) => "field {number} isn't a 32-bit float"
+      :cr_in_header => "the header has a CR in it, and lines must end in LF or CRLF"
     }
   }
 }
