@@ -458,3 +458,12 @@ test "a header with a CR inside it is refused, even if the model has no names" w
     }
   })
 }
+
+test "a sum that's too large is printed as inf or -inf" with scenarios {
+  with_sample(() => {
+    model = "features 1\nensemble high\ntree\n0 leaf 3e38\n"
+      + "tree\n0 split 0 1 1 2 left\n1 leaf 3e38\n2 leaf -3e38\n"
+      + "ensemble low\ntree\n0 leaf -3e38\ntree\n0 leaf -3e38\n"
+    expect scored(model, "0\n1\n") == CommandResult { stdout: "high,low\ninf,-inf\n0,-inf\n" }
+  })
+}
