@@ -58,3 +58,17 @@ test "each row's scores get a line, in order" {
   expect score_lines(columns, 100, 1200)
     == List.filled_by(1100, row => "{100 + row},0.5\n").join("")
 }
+
+test "a score of any size is printed as digits that read back the same, or as inf or -inf" {
+  for exponent in 0..=255 {
+    for sign in [F32(1), F32(-1)] {
+      score = sign * F32.from_bits(u32(exponent) << 23)
+      line = score_lines([[score]], 0, 1)
+      if exponent < 255 {
+        expect line.trim_end().to_f32() == score
+      } else {
+        expect line == if score > 0.0 { "inf\n" } else { "-inf\n" }
+      }
+    }
+  }
+}
