@@ -28,7 +28,7 @@
 - An ensemble's name has only ASCII letters, digits, `_`, `-` and `.`, so it's safe in CSV.
 - A threshold or a row's value may be `inf` or `-inf`. A threshold can't be `nan`, and a leaf's score
   has to be finite. A number that's too large for 32 bits is rejected, but a sum that grows too large
-  is printed as `inf`. Only LightGBM's thresholds may take all of 64 bits.
+  is printed as `inf` or `-inf`. Only LightGBM's thresholds may take all of 64 bits.
 - Only the first mistake that's found is reported, and nothing is scored. In treebench's own format, a
   tree's lines are all read before its shape is checked.
 - A saved model is refused if a field that's read is repeated or missing, though `split_type`,

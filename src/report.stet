@@ -15,7 +15,7 @@ pub fn score_lines(columns: [List<F32>], first: Size, end: Size) -> Text {
     var lines = ""
     for row in start..min(start + part_size, end) {
       for index, column in columns {
-        lines.add("{column[row]}")
+        add_score(edit lines, column[row])
         lines.push(if index + 1 < columns.size { ',' } else { '\n' })
       }
     }
@@ -24,6 +24,14 @@ pub fn score_lines(columns: [List<F32>], first: Size, end: Size) -> Text {
   })
 
   parts.join("")
+}
+
+inline fn add_score(edit text: Text, score: F32) {
+  if score.abs() == F32.infinity() {
+    text.add(if score > 0.0 { "inf" } else { "-inf" })
+  } else {
+    text.add("{score}")
+  }
 }
 
 // CSV, with a line for each ensemble and a column for each layout.
