@@ -1,0 +1,53 @@
+#!/usr/bin/env python3
+"""Checks that features that no split asks about only cost the built program, $PROGRAM, their reading.
+
+Runs are compared by their processor time, which holds better than the clock's on a busy machine.
+"""
+import os
+import subprocess
+
+WIDE = 50_000
+ROW_COUNT = 2048
+
+
+def chain(features):
+    """A tree with one split on each of these features."""
+    lines = ["tree\n"]
+    for k, feature in enumerate(features):
+        lines.append(f"{2 * k} split {feature} 0.5 {2 * k + 1} {2 * k + 2} left\n{2 * k + 1} leaf 0\n")
+    return "".join(lines) + f"{2 * len(features)} leaf 1\n"
+
+
+def seconds(command, width, ensembles):
+    """Each ensemble is a list of chains' features."""
+    with open("model.txt", "w") as out:
+        out.write(f"features {width}\n")
+        for index, trees in enumerate(ensembles):
+            out.writelines([f"ensemble c{index}\n", *map(chain, trees)])
+
+    rows = f"rows{width}.csv"
+    if not os.path.exists(rows):
+        with open(rows, "w") as out:
+            out.write(("1" + "," * (width - 1) + "\n") * ROW_COUNT)
+
+    arguments = [os.environ["PROGRAM"], *command.split(), "model.txt", rows]
+    child = subprocess.Popen(arguments, stdout=subprocess.DEVNULL)
+    _, status, usage = os.wait4(child.pid, 0)
+    assert status == 0, arguments
+    return usage.ru_utime + usage.ru_stime
+
+
+def stumps(ensemble_count, tree_count):
+    return [[[k + t] for t in range(tree_count)] for k in range(ensemble_count)]
+
+
+def expect_near(what, taken, fair):
+    print(f"{what} took {taken:.1f} s, against {fair:.1f} s")
+    assert taken < 3 * fair
+
+
+expect_near(
+    "score on 1,000 ensembles",
+    seconds("score", WIDE, stumps(1000, 10)),
+    seconds("score", WIDE, stumps(1, 10_000)),
+)
