@@ -4,10 +4,13 @@
 Runs are compared by their processor time, which holds better than the clock's on a busy machine.
 """
 import os
+import random
 import subprocess
 
+NARROW = 50
 WIDE = 50_000
 ROW_COUNT = 2048
+rng = random.Random(1)
 
 
 def chain(features):
@@ -51,3 +54,24 @@ expect_near(
     seconds("score", WIDE, stumps(1000, 10)),
     seconds("score", WIDE, stumps(1, 10_000)),
 )
+
+
+def check_drawn_model(command, ensemble_count):
+    """Spread over wide rows, trees should take their time on narrow ones, plus the rows' reading."""
+    narrow = [
+        [rng.choices(range(NARROW), k=rng.randrange(6)) for _ in range(rng.randrange(1, 30))]
+        for _ in range(ensemble_count)
+    ]
+
+    # Each ensemble has its own features, so many of them leave few that none asks about.
+    wide = []
+    for trees in narrow:
+        spread = rng.sample(range(WIDE), NARROW)
+        wide.append([[spread[feature] for feature in tree] for tree in trees])
+
+    fair = seconds(command, NARROW, narrow) + seconds("score", WIDE, stumps(1, 1))
+    expect_near(f"{command} on {ensemble_count} drawn", seconds(command, WIDE, wide), fair)
+
+
+for ensemble_count in [1, 100, 2000]:
+    check_drawn_model("score", ensemble_count)
