@@ -6,7 +6,8 @@
   that still has them.
 
 ## Rules that must always hold
-1. For every row, all three layouts reach the same leaf of each tree, and so give the same score.
+1. For every row, however wide the model, all three layouts reach the same leaf of each tree, and so
+   give the same score.
 2. A tree of depth d becomes a complete array of exactly 2^(d+1) − 1 slots.
 3. A padding slot always leads to the leaf that its parent would reach.
 4. A missing feature follows its node's default direction, in every layout.

@@ -8,7 +8,7 @@ import ./forests { Forest, Layout, has_added }
 import ./packing { PackedTree }
 import ./reference { has_all_leaves, score_for }
 import ./slots { Slot }
-import ./trees { Tree, walk }
+import ./trees { Leaf, Tree }
 
 // Trees are laid out a *grove* at a time, which has at most this many nodes and slots, or one tree.
 const grove_nodes = 50_000
@@ -164,7 +164,7 @@ fn Grove.check_probe(self, probe: Batch) fails Disagreement {
   @check(probe, edit totals)
 
   expected = probe.blocks.flat_map(block => {
-    List.filled_by(block.row_count, row => @plain_score(block.row(row)))
+    List.filled_by(block.row_count, row => @plain_score(block, row))
   })
 
   for forest in @built {
@@ -176,10 +176,18 @@ fn Grove.check_probe(self, probe: Batch) fails Disagreement {
   }
 }
 
-fn Grove.plain_score(self, values: [F32]) -> F32 {
+fn Grove.plain_score(self, block: Block, row: Size) -> F32 {
   var total = F32(0)
-  for tree in @sources { total += walk(tree, values).score }
+  for tree in @sources { total += plain_leaf(tree, block, row).score }
   total
+}
+
+fn plain_leaf(tree: Tree, block: Block, row: Size) -> Leaf {
+  require tree.feature_count == block.width, row < block.row_count
+  claim never panics
+  claim terminates
+
+  trees.walk_by(tree, feature => block.value(row, feature))
 }
 
 // A parallel loop that fails can't be proved about, so a block's failure is returned.
@@ -197,14 +205,15 @@ fn Grove.check_block(self, block: Block, first_row: Int, edit totals: [F32]) {
   require totals.size == block.row_count
   claim if succeeds { has_added(old totals, totals, @sources, block) }
 
-  slots.prefetch_all(block.keys)
+  // A block comes from memory much faster in order, but few trees only read a little of a wide one.
+  if @sources.sum(tree => tree.depth) >= block.width { slots.prefetch_all(block.keys) }
+
   height = block.height()
   step = min(forests.group_size(block), @sources.size)
   var found = @built.map(_ => List.filled(step * height, Slot(0)))
 
   // This moves on with each block and grove, so that every lane of a tile gets its turn.
   spot = (first_row / block.row_count + @trees_before) % block.row_count
-  spot_values = block.row(spot)
   var first = 0
   while first < @sources.size {
     end = min(first + step, @sources.size)
@@ -224,11 +233,7 @@ fn Grove.check_block(self, block: Block, first_row: Int, edit totals: [F32]) {
     for tree in first..end {
       start = (tree - first) * height
       row = first_disputed(found, start, block.row_count) else spot
-      expected = if row == spot {
-        walk(@sources[tree], spot_values)
-      } else {
-        walk(@sources[tree], block.row(row))
-      }
+      expected = plain_leaf(@sources[tree], block, row)
 
       for index, forest in @built {
         leaf = found[index][start + row]

@@ -140,9 +140,8 @@ pub inline fn Block.key(self, row: Size, feature: Size) -> Key {
 }
 
 // A missing feature is NaN.
-pub fn Block.row(self, index: Size) -> List<F32> {
-  require index < @row_count
-  claim result.size == @width
+pub fn Block.value(self, row: Size, feature: Size) -> F32 {
+  require row < @row_count, feature < @width
 
-  List.filled_by(@width, feature => slots.value_of(@key(index, feature)))
+  slots.value_of(@key(row, feature))
 }

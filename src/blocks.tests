@@ -4,7 +4,9 @@ test "a block gives its rows back, at each edge of a tile" {
   block = Block(width, List.filled_by(count * width, index => slots.key_of(F32(index))))
   expect block.row_count == count and block.is_tiled() == (count >= 16)
   for row in 0..count {
-    expect block.row(row) == List.filled_by(width, feature => F32(row * width + feature))
+    for feature in 0..width {
+      expect block.value(row, feature) == F32(row * width + feature)
+    }
   }
 }
 

@@ -467,3 +467,34 @@ test "a sum that's too large is printed as inf or -inf" with scenarios {
     expect scored(model, "0\n1\n") == CommandResult { stdout: "high,low\ninf,-inf\n0,-inf\n" }
   })
 }
+
+// A row of 1,000 features. No split asks about those but the first, the middle and the last.
+fn wide_row(first: Str, middle: Str, last: Str) -> Text {
+  "{first},-7{",".repeat(499)}{middle}{",".repeat(498)}7,{last}\n"
+}
+
+test "a wide model is scored, and a bad value is refused where no split asks" with scenarios {
+  with_sample(() => {
+    model = "features 1000\nensemble ends\n"
+      + "tree\n0 split 999 0.5 1 2 right\n1 leaf 1\n2 split 0 2 3 4 left\n3 leaf 2\n4 leaf 4\n"
+      + "ensemble prior\ntree\n0 leaf 0.25\n"
+      + "ensemble middle\ntree\n0 split 500 0 1 2 left\n1 leaf 10\n2 leaf 20\n"
+      + "tree\n0 split 999 3 1 2 left\n1 leaf 100\n2 leaf 200\n"
+    rows = [
+      wide_row("", "", ""),
+      wide_row("2", "0", "0.5"),
+      wide_row("9", "-1", "0.25"),
+      wide_row("1", "5", "3"),
+      wide_row("3", "", ""),
+      wide_row("", "-0.5", "inf"),
+    ].join("").repeat(3)
+
+    scores = "2,0.25,110\n4,0.25,120\n1,0.25,110\n2,0.25,220\n4,0.25,110\n2,0.25,210\n".repeat(3)
+    expect scored(model, rows) == CommandResult { stdout: "ends,prior,middle\n{scores}" }
+    expect benched(model, rows, "--batch 16").stdout.count("same leaves for 18 rows") == 3
+
+    bad = rows + wide_row("", "", "").replace("-7", "x")
+    expect scored(model, bad) == refusal(1, "recorded: line 19: field 2 isn't a 32-bit float")
+    expect benched(model, bad, "") == refusal(1, "-: line 19: field 2 isn't a 32-bit float")
+  })
+}

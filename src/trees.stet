@@ -26,7 +26,10 @@ pub inline fn Rule.side(self, row: [F32]) -> Side {
   claim if row[@feature] < @threshold { result == :left }
   claim if row[@feature] >= @threshold { result == :right }
 
-  value = row[@feature]
+  @side_of(row[@feature])
+}
+
+inline fn Rule.side_of(self, value: F32) -> Side {
   if value.is_nan() { @missing } else if value >= @threshold { :right } else { :left }
 }
 
@@ -185,13 +188,25 @@ pub fn walk(tree: Tree, row: [F32]) -> Leaf {
   claim never panics
   claim terminates
 
+  walk_by(tree, feature => row[feature])
+}
+
+// The same, for a row whose values are only fetched as the splits ask about them.
+pub inline fn walk_by(tree: Tree, value_of: pure fn(Size) -> F32) -> Leaf {
+  spec row = range_list(0, tree.feature_count).map(feature => value_of(feature))
+  claim identical(result, leaf_below(tree, 0, row))
+
   var at = 0
   loop {
     invariant identical(leaf_below(tree, at, row), leaf_below(tree, 0, row))
 
     match tree.nodes[at] {
       :leaf(score) => return Leaf { node: u32(at), score }
-      :split(rule, left, right) => at = if rule.side(row) is :left { left } else { right }
+      :split(rule, left, right) => at = if rule.side_of(value_of(rule.feature)) is :left {
+        left
+      } else {
+        right
+      }
     }
   }
 }
