@@ -10,6 +10,7 @@ import subprocess
 NARROW = 50
 WIDE = 50_000
 ROW_COUNT = 2048
+BENCH = "bench --time 1ms"
 rng = random.Random(1)
 
 
@@ -21,7 +22,7 @@ def chain(features):
     return "".join(lines) + f"{2 * len(features)} leaf 1\n"
 
 
-def seconds(command, width, ensembles):
+def usage_of(command, width, ensembles):
     """Each ensemble is a list of chains' features."""
     with open("model.txt", "w") as out:
         out.write(f"features {width}\n")
@@ -37,6 +38,11 @@ def seconds(command, width, ensembles):
     child = subprocess.Popen(arguments, stdout=subprocess.DEVNULL)
     _, status, usage = os.wait4(child.pid, 0)
     assert status == 0, arguments
+    return usage
+
+
+def seconds(command, width, ensembles):
+    usage = usage_of(command, width, ensembles)
     return usage.ru_utime + usage.ru_stime
 
 
@@ -54,6 +60,16 @@ expect_near(
     seconds("score", WIDE, stumps(1000, 10)),
     seconds("score", WIDE, stumps(1, 10_000)),
 )
+
+classifier = stumps(20, 100)
+expect_near(
+    "bench on 20 ensembles",
+    seconds(BENCH, WIDE, classifier),
+    seconds(BENCH, 500, classifier) + seconds("score", WIDE, classifier),
+)
+
+peaks = [usage_of(command, WIDE, classifier).ru_maxrss for command in [BENCH, "score"]]
+assert peaks[0] < 1.5 * peaks[1], f"bench and score took {peaks} KB"
 
 
 def check_drawn_model(command, ensemble_count):
