@@ -91,3 +91,6 @@ def check_drawn_model(command, ensemble_count):
 
 for ensemble_count in [1, 100, 2000]:
     check_drawn_model("score", ensemble_count)
+
+for ensemble_count in [1, 10]:
+    check_drawn_model(BENCH, ensemble_count)
