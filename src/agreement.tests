@@ -54,7 +54,7 @@ test "the probes are the first row, the most that are walked singly, and a tile"
   probes = probes_of(counting_rows())
   expect probes.map(probe => (probe.row_count, probe.blocks[0].is_tiled()))
     == [(1, false), (15, false), (64, true)]
-  expect probes[2].sample(64).map(slots.value_of) == samples.counting_rows(64, 64).flatten()
+  expect samples.keys_in(probes[2]).map(slots.value_of) == samples.counting_rows(64, 64).flatten()
   expect probes_of(samples.batch_of([[1.0], [2.0]])).map(probe => probe.row_count) == [1, 2]
 }
 

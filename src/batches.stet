@@ -1,4 +1,5 @@
 // Recorded feature rows, held in blocks.
+import parallel
 import random
 import ./blocks { Block }
 import ./slots { Key }
@@ -71,22 +72,36 @@ pub fn Batch.first_rows(self, count: Size) -> Batch {
   Batch(@width, keys)
 }
 
-// The keys of at most `count` rows, one row after another. Each row is as likely to be chosen as
-// any other, since a recording may drift, or have a pattern that evenly spaced rows would keep in
-// step with. The choice is the same on every run.
-pub fn Batch.sample(self, count: Size) -> List<Key> {
-  var rng = random.new(0), keys = List<Key>()
-  var wanted = copy count, left = copy @row_count
-  for block in @blocks {
-    for row in 0..block.row_count {
-      if rng.below(left) < wanted {
-        for feature in 0..@width { keys.push(block.key(row, feature)) }
-        wanted -= 1
-      }
+// Where a row is in its batch.
+pub data Place { block: Size, row: Size }
 
+// At most `count` rows, in order. Each row is as likely to be chosen as any other, since a
+// recording may drift, or have a pattern that evenly spaced rows would keep in step with. The
+// choice is the same on every run.
+pub fn Batch.sample(self, count: Size) -> List<Place> {
+  var rng = random.new(0), places = List<Place>(), left = copy @row_count
+  for index, block in @blocks {
+    for row in 0..block.row_count {
+      if rng.below(left) < count - places.size { places.push(Place { block: index, row }) }
       left -= 1
     }
   }
 
-  keys
+  places
+}
+
+// A batch of the rows at these places.
+pub fn Batch.select(self, places: [Place]) -> Batch {
+  parts = places.chunks(blocks.capacity(@width)).list()
+  made = parallel.map(parts, part => {
+    Block.of(
+      @width,
+      part.size,
+      (row, feature) => @blocks[part[row].block].key(part[row].row, feature),
+    )
+  })
+
+  var batch = Batch { width: @width }
+  for block in take made { batch.push(block) }
+  batch
 }

@@ -1,15 +1,25 @@
+import ./samples { keys_in }
+
 test "a batch keeps every row, in order" {
   count = each(0, 1, 4096, 4097, 8230)
   keys = List.filled_by(2 * count, index => slots.key_of(F32(index)))
   batch = Batch(2, keys)
   expect batch.row_count == count and batch.blocks.size == count.ceil_div(4096)
-  expect batch.sample(count) == keys
+  expect keys_in(batch) == keys
 }
 
 test "a sample keeps the rows' order, and repeats none" {
   batch = Batch(1, List.filled_by(7, index => slots.key_of(F32(index))))
   count = each(0..7)
-  chosen = batch.sample(count)
+  chosen = keys_in(batch.select(batch.sample(count)))
   expect chosen.size == count and chosen == batch.blocks[0].keys.filter(key => chosen.has(key))
-  expect batch.sample(each(7, 100)) == batch.blocks[0].keys
+  expect keys_in(batch.select(batch.sample(each(7, 100)))) == batch.blocks[0].keys
+}
+
+test "selected rows are held just as if they'd been read, at each edge of a tile and a block" {
+  batch = Batch(3, List.filled_by(3 * 4110, index => Key(index + 1)))
+  places = batch.sample(each(0, 1, 15, 16, 64, 65, 4096, 4097, 4110))
+  starts = places.map(place => 3 * (4096 * place.block + place.row))
+  keys = starts.flat_map(start => List.filled_by(3, feature => Key(start + feature + 1)))
+  expect batch.select(places) == Batch(3, keys)
 }

@@ -74,6 +74,26 @@ pub fn Block.new(width: FeatureCount, keys: [Key]) -> Block {
   Block { width, row_count, keys: tiles }
 }
 
+// The same, from each row's key for each feature. It goes down a tile's columns in turn, which is
+// far quicker for wide rows that come from other tiles.
+pub inline fn Block.of(
+  width: FeatureCount,
+  row_count: RowCount,
+  key_at: pure fn(Size, Size) -> Key,
+) -> Block {
+  var block = Block { width, row_count, keys: List.filled(height_for(row_count) * width, Key(0)) }
+  for first in 0..row_count by lanes {
+    for feature in 0..width {
+      for row in first..min(first + lanes, row_count) {
+        at = block.start_of(row) + feature * block.spacing()
+        block.keys[at] = key_at(row, feature)
+      }
+    }
+  }
+
+  block
+}
+
 inline fn put_row(edit tile: [Key], lane: Size, row: [Key]) {
   proved require lane < lanes, tile.size == lanes * row.size
   claim row_in(tile, lane) == row

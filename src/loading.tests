@@ -1,5 +1,6 @@
 import random
 import system { FakeDisk }
+import ./samples { keys_in }
 import ./slots
 
 // Lines of one field, among which a blank one is a row too.
@@ -17,7 +18,7 @@ test "a file has a row for each of its lines, however it starts and ends" (seed:
   mark = byte_order_mark.repeat(rng.below(2))
   Fs.files["rows"] = concat([mark, lines.join(ending), ending.repeat(Int(is_ended))])
 
-  expect read_rows(io.reader("rows"), 1).sample(count + 1)
+  expect keys_in(read_rows(io.reader("rows"), 1))
     == lines.map(line => slots.key_of(line.to_f32() else F32.nan()))
 }
 
@@ -41,7 +42,7 @@ test "the order of named columns, and other columns among them, change no row" (
   ending = ["\n", "\r\n"][rng.below(2)]
   Fs.files["rows"] = concat([lines.join(ending), ending])
   names = List.filled_by(width, feature => "f{feature}".into_bytes())
-  expect read_rows(io.reader("rows"), width, true, names).sample(values.size + 1)
+  expect keys_in(read_rows(io.reader("rows"), width, true, names))
     == values.flatten().map(field => slots.key_of(field.to_f32() else F32.nan()))
 }
 

@@ -1,4 +1,5 @@
 // Times an ensemble in each layout, across tree depths and batch sizes.
+import parallel
 import random
 import extra/timing
 import ./batches { Batch }
@@ -52,8 +53,9 @@ pub fn Sample.new(take rows: Batch, plan: Plan) -> Sample {
   require rows.row_count >= 1, plan.batch_sizes.all(size => size <= rows.row_count)
 
   batch_sizes = plan.batch_sizes_for(rows.row_count)
-  keys = rows.sample(max(sample_rows, batch_sizes[batch_sizes.size - 1]))
-  Sample { rows: Batch(rows.width, keys), batch_sizes }
+  count = max(sample_rows, batch_sizes[batch_sizes.size - 1])
+  if rows.row_count > count { rows = rows.select(rows.sample(count)) }
+  Sample { rows, batch_sizes }
 }
 
 pub spec fn keeps_budget(trial: Trial, ensemble: Ensemble, plan: Plan) -> Bool {
@@ -173,8 +175,8 @@ fn sorted_without_repeats<T: Ordered + Equal + Copy>(numbers: [T]) -> List<T> {
 // The rows that don't fill a batch are left out from all over, and not from the end. The batches
 // are shuffled, so that a layout that only gets through some of them still sees a fair spread.
 fn whole_batches(rows: Batch, size: BatchSize) -> List<Batch> {
-  keys = rows.sample(rows.row_count / size * size)
-  var batches = keys.chunks(size * rows.width).map(part => Batch(rows.width, part))
+  places = rows.sample(rows.row_count / size * size)
+  var batches = parallel.filled_by(places.size / size, at => rows.select(places.chunk(at, size)))
   var rng = random.new(0)
   rng.shuffle(edit batches)
   batches

@@ -71,7 +71,7 @@ test "a batch's time is shared among its rows" {
 
 test "the timed batches have each row once, and aren't in the recording's order" {
   keys = List.filled_by(2 * 100, index => slots.key_of(F32(index)))
-  timed = whole_batches(Batch(2, keys), 4).map(batch => batch.sample(4))
+  timed = whole_batches(Batch(2, keys), 4).map(samples.keys_in)
   expect timed.sorted() == keys.chunks(8).map(part => copy part) and not timed.is_sorted()
 }
 
@@ -80,7 +80,7 @@ test "the timed batches have each row once, and aren't in the recording's order"
 fn timed_rows(row_count: Size, batch_size: BatchSize) -> List<Int> {
   rows = samples.batch_of(samples.counting_rows(row_count, row_count))
   sample = Sample(rows, Plan { ..usual, batch_sizes: [batch_size] })
-  keys = whole_batches(sample.rows, batch_size).flat_map(batch => batch.sample(batch_size))
+  keys = whole_batches(sample.rows, batch_size).flat_map(samples.keys_in)
   keys.map(key => slots.value_of(key).to_int() else panic("a row holds its index"))
 }
 

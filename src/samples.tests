@@ -65,6 +65,16 @@ pub fn batch_of(rows: [List<F32>]) -> Batch {
   Batch(rows[0].size, rows.flatten().map(slots.key_of))
 }
 
+// The batch's keys, one row after another.
+pub fn keys_in(batch: Batch) -> List<slots.Key> {
+  batch.blocks.flat_map(block => {
+    List.filled_by(
+      block.row_count * block.width,
+      at => block.key(at / block.width, at % block.width),
+    )
+  })
+}
+
 // Rows of one feature, which counts from 0 up to `limit`, again and again.
 pub fn counting_rows(count: Size, limit: Size) -> List<List<F32>> {
   List.filled_by(count, index => [F32(index % limit)])
