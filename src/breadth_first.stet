@@ -72,7 +72,7 @@ pub fn needs_wide_links(node_count: Size, feature_count: FeatureCount) -> Bool {
 
 // README.md's rule for that: its nodes times its features, each rounded up to a power of two.
 pub spec fn has_second_array(tree: Tree) -> Bool {
-  (1 << (tree.nodes.size - 1).bit_width()) * (1 << (tree.feature_count - 1).bit_width()) > 1 << 26
+  (1 << (tree.nodes.size - 1).bit_width()) * (1 << (tree.model_width - 1).bit_width()) > 1 << 26
 }
 
 pub fn BreadthFirstTree.new(tree: Tree) -> BreadthFirstTree {
@@ -84,8 +84,8 @@ pub fn BreadthFirstTree.new(tree: Tree) -> BreadthFirstTree {
   claim never panics
   claim terminates
 
-  link_shift = link_shift_for(tree.feature_count)
-  is_wide = needs_wide_links(tree.nodes.size, tree.feature_count)
+  link_shift = link_shift_for(tree.model_width)
+  is_wide = needs_wide_links(tree.nodes.size, tree.model_width)
 
   // The nodes that are in `origins` but have no cell yet are the search's queue.
   var cells = List<Slot>(), wide_links = List<u32>(), origins: List<Size> = [0]

@@ -55,3 +55,9 @@ test "the last link that fits in a word is followed, and so is the first that do
 
   expect found[0].map(leaf => leaf.score) == rows.flatten()
 }
+
+test "a narrowed tree keeps the second array that its model needs" {
+  (width, link_count) = each((1 << 23, 0), ((1 << 23) + 1, 5))
+  narrow = Tree(samples.lopsided().nodes, width).narrowed([0, 1])
+  expect BreadthFirstTree(narrow).wide_links.size == link_count
+}

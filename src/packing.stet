@@ -12,7 +12,7 @@ pub type PackedTree {
   bytes: List<u8>,
   pub readonly source: ProofOnly<Tree>,
 }
-  claim @feature_count == @source.feature_count and @depth == @source.depth
+  claim @feature_count == @source.feature_count == @source.model_width and @depth == @source.depth
   claim @node_count == @source.nodes.size and @bytes == encoding(@source.nodes, 0)
 
 // The bytes of the nodes from `at` on.
@@ -34,6 +34,7 @@ spec fn node_encoding(node: Node, at: Int) -> [u8] {
 }
 
 pub fn pack(tree: Tree) -> PackedTree {
+  require tree.feature_count == tree.model_width
   claim result.depth == tree.depth and result.node_count == tree.nodes.size
   claim identical(result.source, tree)
 

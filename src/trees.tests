@@ -71,3 +71,14 @@ test "a tree's depth is its longest path, and a cut one's is no more than the cu
   expect tree.depth == longest_path(tree.nodes, 0)
   expect tree.cut(depth).depth == min(depth, tree.depth)
 }
+
+test "a narrowed tree asks about its features' positions among those that are kept" {
+  tree = Tree(
+    [split(900, 0.5, 1, 2), :leaf(10.0), split(7, 2.0, 3, 4, :right), :leaf(30.0), :leaf(40.0)],
+    1000,
+  )
+  narrow = tree.narrowed([7, 8, 900])
+  expect narrow.feature_count == 3 and narrow.model_width == 1000
+  expect narrow.nodes
+    == [split(2, 0.5, 1, 2), :leaf(10.0), split(0, 2.0, 3, 4, :right), :leaf(30.0), :leaf(40.0)]
+}
