@@ -56,6 +56,8 @@
   don't fill a batch. They're chosen at random from the whole recording, in the same way on every
   run. Their batches are timed in a shuffled order, and a layout that's too slow to finish them in
   `--time` is timed on those that it reaches.
+- Timed rows leave out the features that the ensemble's uncut trees don't ask about. Whether a timed
+  breadth-first tree has a second array still goes by all of the model's features.
 - A timed batch's rows are in the recording's order, but from a long recording they're far apart. To
   time neighboring rows together, give `bench` just 4,096 consecutive rows.
 - `bench` checks every ensemble before it prints anything. That check includes the layouts that are

@@ -90,18 +90,18 @@ pub fn Batch.sample(self, count: Size) -> List<Place> {
   places
 }
 
-// A batch of the rows at these places.
-pub fn Batch.select(self, places: [Place]) -> Batch {
-  parts = places.chunks(blocks.capacity(@width)).list()
-  made = parallel.map(parts, part => {
-    Block.of(
-      @width,
-      part.size,
-      (row, feature) => @blocks[part[row].block].key(part[row].row, feature),
-    )
+// A batch of the rows at these places, with only these features.
+pub fn Batch.select(self, places: [Place], features: [u32]) -> Batch {
+  require 1 <= features.size <= @width
+
+  width = features.size
+  made = parallel.map(places.chunks(blocks.capacity(width)).list(), part => {
+    Block.of(width, part.size, (row, kept) => {
+      @blocks[part[row].block].key(part[row].row, features[kept])
+    })
   })
 
-  var batch = Batch { width: @width }
+  var batch = Batch { width }
   for block in take made { batch.push(block) }
   batch
 }

@@ -6,6 +6,7 @@ import ./batches { Batch }
 import ./forests { Forest, Layout }
 import ./models { Ensemble }
 import ./sizes { Budget }
+import ./trees
 
 // Enough different rows that the processor can't learn their branches by heart.
 pub const sample_rows = 4096
@@ -54,8 +55,10 @@ pub fn Sample.new(take rows: Batch, plan: Plan) -> Sample {
 
   batch_sizes = plan.batch_sizes_for(rows.row_count)
   count = max(sample_rows, batch_sizes[batch_sizes.size - 1])
-  if rows.row_count > count { rows = rows.select(rows.sample(count)) }
-  Sample { rows, batch_sizes }
+  if rows.row_count <= count { return Sample { rows, batch_sizes } }
+
+  features = List.filled_by(rows.width, feature => u32(feature))
+  Sample { rows: rows.select(rows.sample(count), features), batch_sizes }
 }
 
 pub spec fn keeps_budget(trial: Trial, ensemble: Ensemble, plan: Plan) -> Bool {
@@ -84,6 +87,8 @@ pub fn measure(ensemble: Ensemble, sample: Sample, plan: Plan) -> List<Trial> {
   // The uncut trees are timed in every layout that's allowed.
   claim any trial in result { has_all_allowed(trial, ensemble, plan) }
 
+  // The batches are made again for each trial, which would take minutes with all of a wide row.
+  features = ensemble.features()
   var trials = List<Trial>()
   depths = plan.depths_for(ensemble.depth())
   for at, depth in depths {
@@ -92,7 +97,7 @@ pub fn measure(ensemble: Ensemble, sample: Sample, plan: Plan) -> List<Trial> {
       any trial in trials { has_all_allowed(trial, ensemble, plan) }
     }
 
-    built = lay_out(ensemble, depth, plan)
+    built = lay_out(ensemble, depth, features, plan)
     for done, batch_size in sample.batch_sizes {
       invariant every trial in trials { keeps_budget(trial, ensemble, plan) }
       invariant if depths[..at].has(ensemble.depth()) or (depth == ensemble.depth() and done > 0) {
@@ -101,7 +106,7 @@ pub fn measure(ensemble: Ensemble, sample: Sample, plan: Plan) -> List<Trial> {
 
       timings = time_forests(
         built,
-        whole_batches(sample.rows, batch_size),
+        whole_batches(sample.rows, batch_size, features),
         plan.time_per_case,
         (forest, batch) => forest.score(batch),
       )
@@ -112,14 +117,17 @@ pub fn measure(ensemble: Ensemble, sample: Sample, plan: Plan) -> List<Trial> {
   trials
 }
 
-// The ensemble's trees, cut at `depth`, in each layout that's to be timed.
-fn lay_out(ensemble: Ensemble, depth: Size, plan: Plan) -> List<Forest> {
+// The ensemble's trees, cut at `depth`, in each layout that's to be timed. They score rows that
+// have only these features.
+fn lay_out(ensemble: Ensemble, depth: Size, features: [u32], plan: Plan) -> List<Forest> {
   claim result.map(forest => forest.layout) == plan.layouts_at(ensemble, depth)
 
   // At their full depth, the trees that are timed are the ensemble's own, all of them and in order.
   claim if every tree in ensemble.trees { tree.depth <= depth } {
     every forest in result {
-      identical(forest.sources, ensemble.trees.map(tree => tree.source))
+      forest.sources.size == ensemble.trees.size and every index, tree in forest.sources {
+        trees.is_narrowed(tree, ensemble.trees[index].source, features)
+      }
     }
   }
 
@@ -127,9 +135,9 @@ fn lay_out(ensemble: Ensemble, depth: Size, plan: Plan) -> List<Forest> {
   plan.layouts_at(ensemble, depth).map(layout => {
     Forest.of(
       layout,
-      sources[0].feature_count,
+      features.size,
       sources.size,
-      index => sources[index].unpack().cut(depth),
+      index => sources[index].unpack().cut(depth).narrowed(features),
     )
   })
 }
@@ -174,9 +182,11 @@ fn sorted_without_repeats<T: Ordered + Equal + Copy>(numbers: [T]) -> List<T> {
 
 // The rows that don't fill a batch are left out from all over, and not from the end. The batches
 // are shuffled, so that a layout that only gets through some of them still sees a fair spread.
-fn whole_batches(rows: Batch, size: BatchSize) -> List<Batch> {
+fn whole_batches(rows: Batch, size: BatchSize, features: [u32]) -> List<Batch> {
   places = rows.sample(rows.row_count / size * size)
-  var batches = parallel.filled_by(places.size / size, at => rows.select(places.chunk(at, size)))
+  var batches =
+    parallel.filled_by(places.size / size, at => { rows.select(places.chunk(at, size), features) })
+
   var rng = random.new(0)
   rng.shuffle(edit batches)
   batches

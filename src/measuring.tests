@@ -1,5 +1,7 @@
 import ./samples { packed_chains }
 import ./slots
+import ./trees
+import ./packing
 
 const usual = Plan { depths: [], batch_sizes: [], time_per_case: 1ms, max_slots: 1000 }
 
@@ -23,7 +25,7 @@ test "batch sizes are the chosen ones, or else the usual ones that the rows can 
 }
 
 test "only full batches are timed" {
-  expect whole_batches(Batch(1, zeros(11)), 4).map(batch => batch.row_count) == [4, 4]
+  expect whole_batches(Batch(1, zeros(11)), 4, [0]).map(batch => batch.row_count) == [4, 4]
 }
 
 test "every depth is timed at every batch size, in each layout that fits there" {
@@ -56,8 +58,32 @@ test "the forests that are timed have every tree, cut at the trial's depth" {
   ensemble = Ensemble { name: "a", trees: packed_chains([1, 3, 2]) }
   rows = samples.batch_of([[0.0], [1.0], [2.0], [3.0]])
   forest = each(0..3)
-  expect lay_out(ensemble, 2, usual)[forest].score(rows) == [0.0, 3.0, 3.0, 3.0]
-  expect lay_out(ensemble, 3, usual)[forest].score(rows) == [0.0, 3.0, 5.0, 6.0]
+  expect lay_out(ensemble, 2, [0], usual)[forest].score(rows) == [0.0, 3.0, 3.0, 3.0]
+  expect lay_out(ensemble, 3, [0], usual)[forest].score(rows) == [0.0, 3.0, 5.0, 6.0]
+}
+
+test "on a wide model, the timed trees and rows give the whole rows' scores" (seed: u64) {
+  var rng = random.new(seed)
+  width = 1 + rng.below(40)
+  sources = List.filled_by(3, _ => {
+    max_depth = rng.below(4)
+    var nodes = copy samples.random_tree(edit rng, max_depth).nodes
+    for edit node in nodes {
+      if edit node is :split(rule, _, _) { rule.feature = u32(rng.below(width)) }
+    }
+
+    trees.Tree(nodes, width)
+  })
+
+  rows = List.filled_by(1 + rng.below(70), _ => {
+    copy samples.random_rows(edit rng, width).flatten()[..width]
+  })
+
+  expected = rows.map(row => sources.sum(tree => samples.model_leaf(tree.nodes, row).score))
+  ensemble = Ensemble { name: "a", trees: sources.map(packing.pack) }
+  features = ensemble.features()
+  timed = whole_batches(samples.batch_of(rows), rows.size, features)
+  for forest in lay_out(ensemble, 3, features, usual) { expect forest.score(timed[0]) == expected }
 }
 
 test "a batch's time is shared among its rows" {
@@ -71,7 +97,7 @@ test "a batch's time is shared among its rows" {
 
 test "the timed batches have each row once, and aren't in the recording's order" {
   keys = List.filled_by(2 * 100, index => slots.key_of(F32(index)))
-  timed = whole_batches(Batch(2, keys), 4).map(samples.keys_in)
+  timed = whole_batches(Batch(2, keys), 4, [0, 1]).map(samples.keys_in)
   expect timed.sorted() == keys.chunks(8).map(part => copy part) and not timed.is_sorted()
 }
 
@@ -80,7 +106,7 @@ test "the timed batches have each row once, and aren't in the recording's order"
 fn timed_rows(row_count: Size, batch_size: BatchSize) -> List<Int> {
   rows = samples.batch_of(samples.counting_rows(row_count, row_count))
   sample = Sample(rows, Plan { ..usual, batch_sizes: [batch_size] })
-  keys = whole_batches(sample.rows, batch_size).flat_map(samples.keys_in)
+  keys = whole_batches(sample.rows, batch_size, [0]).flat_map(samples.keys_in)
   keys.map(key => slots.value_of(key).to_int() else panic("a row holds its index"))
 }
 

@@ -115,6 +115,19 @@ pub fn Ensemble.depths(self) -> List<Size> { @trees.map(tree => tree.depth) }
 // The depth of the deepest tree.
 pub fn Ensemble.depth(self) -> Size { @depths().max() else 0 }
 
+// The features that the splits ask about, in order. A row needs one, so with no splits it's the
+// first.
+pub fn Ensemble.features(self) -> List<u32> {
+  var asked = Set<u32>()
+  for tree in @trees {
+    for node in tree.unpack().nodes {
+      if node is :split(rule, _, _) { asked.add(rule.feature) }
+    }
+  }
+
+  if asked.is_empty() { [0] } else { asked.keys().sorted() }
+}
+
 fn Outline.read(edit self, text: [u8]) fails Mistake {
   var lines = Lines(text, 0), names = Set<Text>()
   @feature_count = parse_feature_count(lines.current("features COUNT"))
