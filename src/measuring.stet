@@ -5,8 +5,9 @@ import extra/timing
 import ./batches { Batch }
 import ./forests { Forest, Layout }
 import ./models { Ensemble }
+import ./packing { PackedTree }
 import ./sizes { Budget }
-import ./trees
+import ./trees { Tree }
 
 // Enough different rows that the processor can't learn their branches by heart.
 pub const sample_rows = 4096
@@ -137,9 +138,15 @@ fn lay_out(ensemble: Ensemble, depth: Size, features: [u32], plan: Plan) -> List
       layout,
       features.size,
       sources.size,
-      index => sources[index].unpack().cut(depth).narrowed(features),
+      index => timed_tree(sources[index], depth, features),
     )
   })
+}
+
+fn timed_tree(packed: PackedTree, depth: Size, features: [u32]) -> Tree {
+  claim if packed.depth <= depth { trees.is_narrowed(result, packed.source, features) }
+
+  packed.unpack().cut(depth).narrowed(features)
 }
 
 // The layouts to time with the trees cut at `depth`. One that's over the budget is never timed, so
