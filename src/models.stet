@@ -115,8 +115,7 @@ pub fn Ensemble.depths(self) -> List<Size> { @trees.map(tree => tree.depth) }
 // The depth of the deepest tree.
 pub fn Ensemble.depth(self) -> Size { @depths().max() else 0 }
 
-// The features that the splits ask about, in order. A row needs one, so with no splits it's the
-// first.
+// The features that the splits ask about, in order, or else the first, since a row needs one.
 pub fn Ensemble.features(self) -> List<u32> {
   var asked = Set<u32>()
   for tree in @trees {
