@@ -68,9 +68,10 @@ pub fn Batch.block_starts(self) -> List<Size> {
 pub fn Batch.first_rows(self, count: Size) -> Batch {
   require count <= min(@row_count, slots.lanes)
 
-  keys = List.filled_by(count * @width, at => @blocks[0].key(at / @width, at % @width))
-  Batch(@width, keys)
+  @select(List.filled_by(count, row => Place { block: 0, row }), @all_features())
 }
+
+pub fn Batch.all_features(self) -> List<u32> { List.filled_by(@width, feature => u32(feature)) }
 
 // Where a row is in its batch.
 pub data Place { block: Size, row: Size }

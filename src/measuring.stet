@@ -56,10 +56,8 @@ pub fn Sample.new(take rows: Batch, plan: Plan) -> Sample {
 
   batch_sizes = plan.batch_sizes_for(rows.row_count)
   count = max(sample_rows, batch_sizes[batch_sizes.size - 1])
-  if rows.row_count <= count { return Sample { rows, batch_sizes } }
-
-  features = List.filled_by(rows.width, feature => u32(feature))
-  Sample { rows: rows.select(rows.sample(count), features), batch_sizes }
+  if rows.row_count > count { rows = rows.select(rows.sample(count), rows.all_features()) }
+  Sample { rows, batch_sizes }
 }
 
 pub spec fn keeps_budget(trial: Trial, ensemble: Ensemble, plan: Plan) -> Bool {
