@@ -135,6 +135,9 @@ def size_line(name, shapes):
 
 def check(library, split_counts, class_count, row_count, is_chain=False):
     make_tree, make_file, leaf_score = library
+    if make_file is lightgbm_file:  # Its last iteration needs a tree for every class.
+        split_counts = split_counts + split_counts[: -len(split_counts) % class_count]
+
     shapes = [shape(count, is_chain) for count in split_counts]
     trees = [make_tree(splits, leaves) for splits, leaves in shapes]
     text, classes = make_file(trees, class_count)
