@@ -1,8 +1,8 @@
 // Takes JSON apart into fields that know where they stand, which those of a `json.Doc` don't. A
 // number stays as it's written, so it's only rounded once, and only if it's wanted.
 import json { Json }
-import ./models { Mistake }
-import ./saved { Field, Record }
+import ./fields { Field, Mistake }
+import ./saved { Record }
 
 // Reading this checks the syntax of any object, and keeps none of it.
 data AnyObject is Json {}

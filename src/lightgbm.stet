@@ -1,8 +1,9 @@
 // Reads the text that LightGBM saves a model as. README.md says which of its fields count.
 import parallel
-import ./models { Mistake, Model }
+import ./fields { Field, Mistake }
+import ./models { Model }
 import ./packing
-import ./saved { Field, Links, Record }
+import ./saved { Links, Record }
 import ./saved_walks { Step, scores_as, takes_step }
 import ./thresholds
 import ./trees { FeatureCount, Node, Rule, Side, Tree }
@@ -191,7 +192,7 @@ fn Lists.node(self, at: Size, feature_count: FeatureCount) -> Node {
   default = parse_default(@decisions[at])
   limit = parse_limit(@thresholds[at])
   rule = Rule {
-    feature: @features[at].feature(feature_count),
+    feature: @features[at].feature_within(feature_count),
     threshold: thresholds.above(limit),
     missing: default else if 0.0 <= limit { :left } else { :right },
   }
@@ -200,7 +201,7 @@ fn Lists.node(self, at: Size, feature_count: FeatureCount) -> Node {
 }
 
 fn Lists.child(self, field: Field) -> Int {
-  child = field.child(-@scores.size, @left.size)
+  child = field.child_within(-@scores.size, @left.size)
   if child >= 0 { child } else { @left.size - child - 1 }
 }
 

@@ -2,6 +2,7 @@
 // file that a library saved.
 import masks
 import parallel
+import ./fields { Field, Mistake }
 import ./lightgbm
 import ./packing { PackedTree }
 import ./trees { FeatureCount, Node, Rule, Side, Tree }
@@ -18,9 +19,6 @@ pub data Model {
 
 // Lines are numbered from 1.
 pub data BadLine { line: Int, message: Text }
-
-// A mistake on the line that has this byte of the text. Lines are only counted to report it.
-pub data Mistake { offset: Size, message: Text }
 
 // A line that isn't blank, without its comment.
 data Line { offset: Size, words: List<[u8]> }
@@ -244,11 +242,10 @@ spec fn are_lines_of(text: [u8], start: Int, offsets: [Size], nodes: [Node]) -> 
 
 fn describe(flaw: trees.Flaw, node_count: Size, feature_count: FeatureCount) -> Text {
   match flaw.problem {
-    :child_outside(child) =>
-      "child {child} is outside the tree, whose nodes are 0 to {node_count - 1}"
+    :child_outside(child) => "{fields.child_outside(child)}, whose nodes are 0 to {node_count - 1}"
     :child_before_parent(child) => "child {child} has to come after its parent"
     :second_parent(child) => "child {child} already has a parent"
-    :unknown_feature(feature) => "feature {feature} is outside 0 to {feature_count - 1}"
+    :unknown_feature(feature) => fields.feature_outside(feature, feature_count)
     :unreachable => "node {flaw.node} isn't the child of any node before it"
     :too_many_nodes => "the tree has too many nodes to number in 32 bits"
   }
@@ -260,51 +257,29 @@ fn parse_node(line: Line, index: Size) -> Node {
   if line.words[0].to_int() != index { fail line.error("expected node {index}") }
 
   match line.words[1..] {
-    ["leaf", score] => :leaf(parse_score(line, score))
+    ["leaf", score] => :leaf(line.field(score).score())
     ["split", feature, threshold, left, right, missing] => {
       rule = Rule {
-        feature: parse_feature(line, feature),
-        threshold: parse_threshold(line, threshold),
-        missing: parse_side(line, missing),
+        feature: line.field(feature).feature(),
+        threshold: line.field(threshold).threshold(),
+        missing: parse_side(line.field(missing)),
       }
 
-      :split(rule, parse_child(line, left), parse_child(line, right))
+      :split(rule, line.field(left).child(), line.field(right).child())
     }
     else => fail line.error("expected `leaf SCORE` or `split FEATURE THRESHOLD LEFT RIGHT DEFAULT`")
   }
 }
 
-fn parse_score(line: Line, word: [u8]) -> F32 {
-  word.to_f32() else fail line.error("the score isn't a finite 32-bit float")
-}
-
-fn parse_feature(line: Line, word: [u8]) -> u32 {
-  if word.to_int() is some(number) and u32.of(number) is some(feature) { return feature }
-  fail line.error("the feature isn't a column's index")
-}
-
-fn parse_threshold(line: Line, word: [u8]) -> F32 {
-  to_threshold(word) else fail line.error("the threshold isn't a 32-bit float")
-}
-
-// An infinite threshold is how exporters write a split that only asks whether a value is missing.
-pub fn to_threshold(word: [u8]) -> F32? {
-  if word.to_f32() is some(threshold) { return threshold }
-  special = try word.to_inf_or_nan()
-  if special.is_nan() { none } else { F32(special) }
-}
-
-fn parse_child(line: Line, word: [u8]) -> Int {
-  word.to_int() else fail line.error("a child isn't the index of a node in the tree")
-}
-
-fn parse_side(line: Line, word: [u8]) -> Side {
-  match word {
+fn parse_side(default: Field) -> Side {
+  match default.text {
     "left" => :left
     "right" => :right
-    else => fail line.error("the default direction has to be `left` or `right`")
+    else => fail default.error("the default direction has to be `left` or `right`")
   }
 }
+
+fn Line.field(self, word: [u8]) -> Field { Field { offset: @offset, text: word } }
 
 fn Line.error(self, message: Str) -> Mistake { Mistake { offset: @offset, message } }
 

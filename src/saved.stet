@@ -1,53 +1,10 @@
 // What the readers of XGBoost's and LightGBM's saved models share.
-import ./models { Ensemble, Mistake }
+import ./fields { Field, Mistake }
+import ./models { Ensemble }
 import ./packing { PackedTree }
 import ./trees { FeatureCount, Node, Tree }
 
 pub const categorical = "the layouts can't hold a categorical split"
-
-// A value as it's written. A mistake in it is blamed on the line that has this offset.
-pub data Field { offset: Size, text: [u8] }
-
-pub fn Field.error(self, message: Str) -> Mistake { Mistake { offset: @offset, message } }
-
-pub fn Field.wrong_length(self, name: Str, found: Size, expected: Int) -> Mistake {
-  @error("`{name}` has {found.with_noun("item", "items")}, but needs {expected}")
-}
-
-pub fn Field.int(self, name: Str, low: Int, high: Int? = none) -> Int {
-  if @text.to_int() is some(number) and low <= number <= (high else number) { return number }
-
-  range = if high is some(most) { "from {low} to {most}" } else { "that's at least {low}" }
-  fail @error("`{name}` has to be a whole number {range}")
-}
-
-pub fn Field.score(self) -> F32 {
-  claim if succeeds { identical(@text.to_f32(), some(result)) }
-
-  @text.to_f32() else fail @error("the score isn't a finite 32-bit float")
-}
-
-pub fn Field.feature(self, feature_count: FeatureCount) -> u32 {
-  feature = @text.to_int() else fail @error("the feature isn't a column's index")
-  if not 0 <= feature < feature_count {
-    fail @error("feature {feature} is outside 0 to {feature_count - 1}")
-  }
-
-  u32(feature)
-}
-
-// The tree's nodes are numbered from `first` up to `end`.
-pub fn Field.child(self, first: Int, end: Int) -> Int {
-  claim if parsed_int(@text) is some(child) and first <= child < end {
-    succeeds and result == child
-  } else {
-    fails Mistake { offset, .. } and offset == @offset
-  }
-
-  child = @text.to_int() else fail @error("a child isn't the index of a node in the tree")
-  if not first <= child < end { fail @error("child {child} is outside the tree") }
-  child
-}
 
 // Fields that have names. One that's missing is blamed on `start`.
 pub data Record { start: Field, entries: List<(Text, Field)> }

@@ -1,9 +1,10 @@
 // Reads the JSON that XGBoost saves a model as. README.md says which of its fields count.
 import parallel
+import ./fields { Field, Mistake }
 import ./json_fields { as_written, items, members, object }
-import ./models { Mistake, Model }
+import ./models { Model }
 import ./packing
-import ./saved { Field, Links, Record }
+import ./saved { Links, Record }
 import ./saved_walks { Step, scores_as, takes_step }
 import ./trees { FeatureCount, Node, Rule, Side, Tree }
 
@@ -184,12 +185,12 @@ fn Lists.node(self, at: Size, feature_count: FeatureCount) -> Node {
 
   if @left[at].text.to_int() == -1 { return :leaf(@conditions[at].score()) }
 
-  left = @left[at].child(0, @left.size)
-  right = @right[at].child(0, @left.size)
+  left = @left[at].child_within(0, @left.size)
+  right = @right[at].child_within(0, @left.size)
   if @split_types is some(types) { check_numerical(types[at]) }
   rule = Rule {
-    feature: @features[at].feature(feature_count),
-    threshold: parse_threshold(@conditions[at]),
+    feature: @features[at].feature_within(feature_count),
+    threshold: @conditions[at].threshold(),
     missing: parse_default(@defaults[at]),
   }
 
@@ -201,11 +202,6 @@ fn check_numerical(split_type: Field) {
   if split_type.text != "0" {
     fail split_type.error("the layouts can only hold a `split_type` of 0")
   }
-}
-
-fn parse_threshold(condition: Field) -> F32 {
-  models.to_threshold(condition.text)
-    else fail condition.error("the threshold isn't a 32-bit float")
 }
 
 fn parse_default(default_left: Field) -> Side {
