@@ -6,6 +6,10 @@ const not_a_feature = "the feature isn't a column's index"
 // A mistake on the line that has this byte of the text. Lines are only counted to report it.
 pub data Mistake { offset: Size, message: Text }
 
+pub spec fn starts_line(text: [u8], offset: Int) -> Bool {
+  offset == 0 or text.get(offset - 1) == '\n'
+}
+
 // A value as it's written. A mistake in it is blamed on the line that has this offset.
 pub data Field { offset: Size, text: [u8] }
 

@@ -1,3 +1,4 @@
+import ./formats
 import ./samples { split }
 
 const small = """
@@ -28,7 +29,7 @@ const small = """
 
 // What's said of the small model, once this part of it is replaced.
 fn complaint(part: Str, replacement: Str) -> Text {
-  _ = models.parse(small.replace(part, replacement)) catch bad {
+  _ = formats.parse(small.replace(part, replacement)) catch bad {
     return "{bad.line}: {bad.message}"
   }
 
@@ -36,7 +37,7 @@ fn complaint(part: Str, replacement: Str) -> Text {
 }
 
 test "reads trees in any order of splits, with either line ending and a byte-order mark" {
-  model = models.parse(each("", "\u{feff}") + small.replace("\n", each("\n", "\r\n")))
+  model = formats.parse(each("", "\u{feff}") + small.replace("\n", each("\n", "\r\n")))
   [ensemble] = model.ensembles else panic("there's one class")
   expect model.feature_count == 2 and ensemble.name == "model" and ensemble.trees.size == 2
   expect ensemble.trees[0].unpack().nodes == [:leaf(0.5)]
@@ -53,7 +54,7 @@ test "a file that doesn't begin with both lines is read in treebench's own forma
 }
 
 fn names_from(line: Str) -> List<Text> {
-  models.parse(small.replace("average_output", line)).feature_names.map(name => name.utf8_lossy())
+  formats.parse(small.replace("average_output", line)).feature_names.map(name => name.utf8_lossy())
 }
 
 test "the features have names, unless they're only those that LightGBM makes up" {
@@ -139,13 +140,13 @@ test "a model is accepted exactly when it has the trees that it lists, in whole 
   text.add("end of trees\n")
 
   if listed is not none and listed != tree_count {
-    expect models.parse(text) fails bad and bad.line == 5 and bad.message.contains("tree_sizes")
+    expect formats.parse(text) fails bad and bad.line == 5 and bad.message.contains("tree_sizes")
   } else if tree_count % class_count != 0 {
-    expect models.parse(text) fails bad
+    expect formats.parse(text) fails bad
       and bad.line == 3
       and bad.message.contains("num_tree_per_iteration")
   } else {
-    expect models.parse(text).ensembles.map(ensemble => ensemble.trees.size)
+    expect formats.parse(text).ensembles.map(ensemble => ensemble.trees.size)
       == List.filled(class_count, tree_count / class_count)
   }
 }

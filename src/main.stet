@@ -7,6 +7,7 @@ import ./agreement
 import ./batches { Batch }
 import ./columns
 import ./forests
+import ./formats
 import ./loading
 import ./measuring { BatchSize, Plan, Sample }
 import ./models { Ensemble, Model }
@@ -85,7 +86,7 @@ fn run(options: Options) fails Failure {
 fn read_model(file: cli.File) -> Model {
   contents = io.read(file.path()) catch e { fail unreadable(e) }
 
-  models.parse(contents) catch bad {
+  formats.parse(contents) catch bad {
     fail Failure { fault: :invalid_input, message: "{file}: line {bad.line}: {bad.message}" }
   }
 }

@@ -1,3 +1,4 @@
+import ./formats
 import ./samples { split }
 
 // In tree 1, node 4 is the parent of nodes 1 and 2, and node 3 was pruned.
@@ -21,7 +22,7 @@ const small = `
 
 // What's said of the small model, once this part of it is replaced.
 fn complaint(part: Str, replacement: Str) -> Text {
-  _ = models.parse(small.replace(part, replacement)) catch bad {
+  _ = formats.parse(small.replace(part, replacement)) catch bad {
     return "{bad.line}: {bad.message}"
   }
 
@@ -29,7 +30,7 @@ fn complaint(part: Str, replacement: Str) -> Text {
 }
 
 test "reads the nodes that the root reaches, after any white space or byte-order mark" {
-  model = models.parse(each("", " \r\n\t", "\u{feff}\n") + small)
+  model = formats.parse(each("", " \r\n\t", "\u{feff}\n") + small)
   [ensemble] = model.ensembles else panic("there's one class")
   expect model.feature_count == 2 and ensemble.name == "model" and ensemble.trees.size == 2
   expect ensemble.trees[0].unpack().nodes == [:leaf(0.5)]
@@ -38,7 +39,7 @@ test "reads the nodes that the root reaches, after any white space or byte-order
 }
 
 test "a number is rounded to 32 bits only once" {
-  model = models.parse(small.replace("5E-1", "1.00000005960464477539062500000001"))
+  model = formats.parse(small.replace("5E-1", "1.00000005960464477539062500000001"))
   expect model.ensembles[0].trees[0].unpack().nodes == [:leaf(1.0000001)]
 }
 
@@ -47,10 +48,10 @@ fn named(list: Str) -> Text {
 }
 
 test "the features have names, unless the list is empty or missing" {
-  names = models.parse(named(`["a \"b\"", "caf\u00e9"]`)).feature_names
+  names = formats.parse(named(`["a \"b\"", "caf\u00e9"]`)).feature_names
   expect names.map(name => name.utf8_lossy()) == [`a "b"`, "café"]
-  expect models.parse(named("[]")).feature_names.is_empty()
-  expect models.parse(small).feature_names.is_empty()
+  expect formats.parse(named("[]")).feature_names.is_empty()
+  expect formats.parse(small).feature_names.is_empty()
   expect complaint(small, named(`["a"]`)) == "1: `feature_names` has 1 item, but needs 2"
   expect complaint(small, named(`["a", 1]`)) == "1: a feature's name has to be a string"
 }
@@ -93,7 +94,7 @@ test "a feature or a number that's out of bounds is refused" {
 }
 
 test "a threshold can be a bare infinity" {
-  model = models.parse(small.replace("1.5E0", "Infinity").replace("-1E-1", "-Infinity"))
+  model = formats.parse(small.replace("1.5E0", "Infinity").replace("-1E-1", "-Infinity"))
   expect model.ensembles[0].trees[1].unpack().nodes[..2]
     == [split(0, F32.infinity(), 1, 2), split(1, -F32.infinity(), 3, 4, :right)]
 }
@@ -149,7 +150,7 @@ test "every class up to the highest needs a tree" {
 test "a file that's cut off anywhere is refused, on its last line" {
   for size in 1..small.size {
     text = small.bytes[..size]
-    expect models.parse(text) fails bad and bad.line == text.trim_end().lines().size
+    expect formats.parse(text) fails bad and bad.line == text.trim_end().lines().size
   }
 }
 
@@ -180,13 +181,13 @@ test "a model is accepted exactly when it has the trees and the classes that it 
     for class_count in counts {
       text = declaring(classes, tree_count, class_count)
       if tree_count is not none and tree_count != classes.size {
-        expect models.parse(text) fails bad and bad.line == 2 and bad.message.contains("num_trees")
+        expect formats.parse(text) fails bad and bad.line == 2 and bad.message.contains("num_trees")
       } else if first_empty < (class_count else 0) {
-        expect models.parse(text) fails bad and bad.line == 3 and bad.message.contains("num_class")
+        expect formats.parse(text) fails bad and bad.line == 3 and bad.message.contains("num_class")
       } else if first_empty <= (classes.max() else 0) {
-        expect models.parse(text) fails bad and bad.message == "class {first_empty} has no trees"
+        expect formats.parse(text) fails bad and bad.message == "class {first_empty} has no trees"
       } else {
-        expect models.parse(text).ensembles.map(ensemble => ensemble.trees.size)
+        expect formats.parse(text).ensembles.map(ensemble => ensemble.trees.size)
           == List.filled_by(first_empty, class => classes.count(own => own == class))
       }
     }

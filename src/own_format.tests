@@ -1,3 +1,4 @@
+import ./formats { BadLine }
 import ./samples { lopsided }
 
 const two_ensembles = """
@@ -25,12 +26,12 @@ const two_ensembles = """
 fn with_nodes(nodes: Str) -> Text { "features 2\nensemble a\ntree\n{nodes}" }
 
 fn complaint(text: Str) -> Text {
-  _ = parse(text) catch bad { return "{bad.line}: {bad.message}" }
+  _ = formats.parse(text) catch bad { return "{bad.line}: {bad.message}" }
   "accepted"
 }
 
 test "reads ensembles, with comments, blank lines and either line ending" {
-  model = parse(two_ensembles.replace("\n", each("\n", "\r\n")))
+  model = formats.parse(two_ensembles.replace("\n", each("\n", "\r\n")))
   expect model.feature_count == 2
   expect model.ensembles.map(ensemble => "{ensemble.name} {ensemble.trees.size} {ensemble.depth()}")
     == ["first 2 2", "second 1 1"]
@@ -102,13 +103,13 @@ test "the first mistake is the one reported, whether it's in a tree or between t
 test "a tree ends at the next one, wherever that falls and however it's written" {
   filler = "0".repeat(each(0..140))
   for header in ["tree", " tree", "tree# next", "\u{a0}\ntree\r"] {
-    model = parse("\u{feff}" + with_nodes("0 leaf {filler}1\n{header}\n0 leaf {filler}2"))
+    model = formats.parse("\u{feff}" + with_nodes("0 leaf {filler}1\n{header}\n0 leaf {filler}2"))
     expect model.ensembles[0].trees.map(tree => copy tree.unpack().nodes)
       == [[:leaf(1.0)], [:leaf(2.0)]]
   }
 }
 
 test "only a comment can have bytes that aren't UTF-8" {
-  expect parse(concat([with_nodes("0 leaf 1 # "), [0xff]])).ensembles.size == 1
-  expect parse(concat([with_nodes("0 leaf 1\n"), [0xff]])) fails BadLine { line: 5, .. }
+  expect formats.parse(concat([with_nodes("0 leaf 1 # "), [0xff]])).ensembles.size == 1
+  expect formats.parse(concat([with_nodes("0 leaf 1\n"), [0xff]])) fails BadLine { line: 5, .. }
 }
