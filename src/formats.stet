@@ -1,15 +1,13 @@
 // Chooses the reader for a model's file, and finds the line of any mistake in it.
 import ./fields { Mistake, starts_line }
+import ./inputs { BadLine, byte_order_mark }
 import ./lightgbm
 import ./models { Model }
 import ./own_format
 import ./xgboost
 
-// Lines are numbered from 1.
-pub data BadLine { line: Int, message: Text }
-
 pub fn parse(contents: [u8]) -> Model fails BadLine {
-  text = contents.strip_prefix("\u{feff}") else contents
+  text = contents.strip_prefix(byte_order_mark) else contents
   parse_any(text) catch mistake {
     fail BadLine { line: line_number(text, mistake.offset), message: mistake.message }
   }

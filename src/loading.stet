@@ -3,14 +3,10 @@ import cores
 import io
 import ./batches { Batch }
 import ./blocks { Block }
-import ./columns { BadName, Columns }
+import ./columns { Columns }
+import ./inputs { BadLine, byte_order_mark }
 import ./rows
 import ./trees { FeatureCount }
-
-const byte_order_mark = "\u{feff}"
-
-// Lines are numbered from 1.
-pub data BadRow { line: Int, problem: rows.BadRow }
 
 type Source { reader: io.Reader, lines_per_piece: Size, line_count: Size }
 
@@ -23,17 +19,15 @@ pub fn read_rows(
   width: FeatureCount,
   has_header: Bool = false,
   names: [List<u8>] = [],
-) -> Batch fails io.Error | BadName | BadRow {
+) -> Batch fails io.Error | BadLine {
   require names.is_empty() or names.size == width
 
   var named: Columns? = none
   if has_header {
-    line = reader.read_line() else []
-    header = line.strip_suffix("\r") else line
-
-    // Lines that end in a bare CR would all be taken as the header.
-    if header.has('\r') { fail BadRow { line: 1, problem: :cr_in_header } }
-    if not names.is_empty() { named = Columns(header.split(',').list(), names) }
+    // `read_line` skips a byte-order mark by itself.
+    named = rows.parse_header(reader.read_line() else [], names)
+  } else {
+    skip_byte_order_mark(edit reader)
   }
 
   (batch, _) = cores.fold_stream(
@@ -46,6 +40,11 @@ pub fn read_rows(
   )
 
   batch
+}
+
+fn skip_byte_order_mark(edit reader: io.Reader) {
+  _ = reader.fill(byte_order_mark.size)
+  if reader.buffered().starts_with(byte_order_mark) { reader.skip(byte_order_mark.size) }
 }
 
 fn Source.next(edit self) -> Piece? {
@@ -65,20 +64,14 @@ fn Source.next(edit self) -> Piece? {
     @reader.skip(size)
   }
 
-  if first_line == 1 and text.starts_with(byte_order_mark) {
-    text.remove_range(0, byte_order_mark.size)
-  }
-
   if (try text.last()) != '\n' { text.push('\n') }
   Piece { first_line, text }
 }
 
-fn Piece.parse(self, width: FeatureCount, named: Columns?) -> Block fails io.Error | BadRow {
+fn Piece.parse(self, width: FeatureCount, named: Columns?) -> Block fails io.Error | BadLine {
   keys = match named {
-    some(found) => rows.parse_named(@text, found)
-    none => rows.parse(@text, width)
-  } catch bad {
-    fail BadRow { line: @first_line + bad.index, problem: bad.problem }
+    some(found) => rows.parse_named(@text, @first_line, found)
+    none => rows.parse(@text, @first_line, width)
   }
 
   Block(width, keys)

@@ -5,9 +5,9 @@ import system
 import ./advice
 import ./agreement
 import ./batches { Batch }
-import ./columns
 import ./forests
 import ./formats
+import ./inputs { BadLine }
 import ./loading
 import ./measuring { BatchSize, Plan, Sample }
 import ./models { Ensemble, Model }
@@ -86,9 +86,7 @@ fn run(options: Options) fails Failure {
 fn read_model(file: cli.File) -> Model {
   contents = io.read(file.path()) catch e { fail unreadable(e) }
 
-  formats.parse(contents) catch bad {
-    fail Failure { fault: :invalid_input, message: "{file}: line {bad.line}: {bad.message}" }
-  }
+  formats.parse(contents) catch bad { fail invalid("{file}", bad) }
 }
 
 fn read_rows(file: cli.FileOrDash, model: Model, has_header: Bool) -> Batch {
@@ -100,13 +98,13 @@ fn read_rows(file: cli.FileOrDash, model: Model, has_header: Bool) -> Batch {
   ) catch e {
     fail match e {
       io.Error(error) => unreadable(error)
-      columns.BadName(bad) => Failure { fault: :invalid_input, message: "{file}: line 1: {bad}" }
-      loading.BadRow(bad) => Failure {
-        fault: :invalid_input,
-        message: "{file}: line {bad.line}: {bad.problem}",
-      }
+      BadLine(bad) => invalid("{file}", bad)
     }
   }
+}
+
+fn invalid(file_name: Str, bad: BadLine) -> Failure {
+  Failure { fault: :invalid_input, message: "{file_name}: line {bad.line}: {bad.message}" }
 }
 
 fn unreadable(error: io.Error) -> Failure {

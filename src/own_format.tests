@@ -1,4 +1,5 @@
-import ./formats { BadLine }
+import ./formats
+import ./inputs { BadLine }
 import ./samples { lopsided }
 
 const two_ensembles = """

@@ -1,39 +1,51 @@
-// Reads rows of CSV. README.md describes them.
+// Reads rows of CSV, and their header. README.md describes them.
 import masks
-import ./columns { Columns }
+import ./columns { BadName, Columns }
+import ./inputs { BadLine }
 import ./slots { Key, key_of }
 import ./trees { FeatureCount }
 
-// Fields are numbered from 1.
-pub type BadRow =
-  | wrong_width(found: Size, expected: Size)
+// What can be wrong with a line. Fields are numbered from 1.
+type Problem =
+  | cr_in_header
+  | bad_name(BadName)
+  | unlike_model(found: Size, expected: Size)
   | unlike_header(found: Size, expected: Size)
   | bad_field(number: Size)
-  | cr_in_header
 
-BadRow is Shown {
-  fn text(self) -> Text {
-    match self {
-      :wrong_width(found, expected) =>
-        "the row has {found.with_noun("field", "fields")}, but the model needs {expected}"
-      :unlike_header(found, expected) =>
-        "the row has {found.with_noun("field", "fields")}, but the header has {expected}"
-      :bad_field(number) => "field {number} isn't a 32-bit float"
-      :cr_in_header => "the header has a CR in it, and lines must end in LF or CRLF"
-    }
+fn Problem.on(self, line: Int) -> BadLine {
+  message: Text = match self {
+    :cr_in_header => "the header has a CR in it, and lines must end in LF or CRLF"
+    :bad_name(bad) => "{bad}"
+    :unlike_model(found, expected) =>
+      "the row has {found.with_noun("field", "fields")}, but the model needs {expected}"
+    :unlike_header(found, expected) =>
+      "the row has {found.with_noun("field", "fields")}, but the header has {expected}"
+    :bad_field(number) => "field {number} isn't a 32-bit float"
   }
-}
 
-// `index` counts the lines that come before it in the text.
-pub data BadLine { index: Size, problem: BadRow }
+  BadLine { line, message }
+}
 
 const powers_of_ten: [F32; 8] = [1.0, 1e1, 1e2, 1e3, 1e4, 1e5, 1e6, 1e7]
 
 // Times a byte, this has that byte in each of its eight.
 const each_byte: u64 = 0x0101_0101_0101_0101
 
-// Returns the keys of each line in turn. Every line has to end with a line feed.
-pub simd fn parse(text: [u8], width: FeatureCount) -> List<Key> fails BadLine {
+// Finds the model's names in the file's first line. With no names, there are no columns to find.
+pub fn parse_header(line: [u8], names: [List<u8>]) -> Columns? fails BadLine {
+  header = line.strip_suffix("\r") else line
+
+  // Lines that end in a bare CR would all be taken as the header.
+  if header.has('\r') { fail Problem.cr_in_header.on(1) }
+  if names.is_empty() { return none }
+
+  Columns(header.split(',').list(), names) catch bad { fail Problem.bad_name(bad).on(1) }
+}
+
+// Returns the keys of each line in turn. The text starts on the file's line `first_line`, and every
+// line has to end with a line feed.
+pub simd fn parse(text: [u8], first_line: Int, width: FeatureCount) -> List<Key> fails BadLine {
   require text.ends_with("\n")
 
   var keys = List<Key>(), line_start = 0, field_start = 0, line_count = 0
@@ -44,12 +56,12 @@ pub simd fn parse(text: [u8], width: FeatureCount) -> List<Key> fails BadLine {
       ends = masks.clear_first_set_bit(ends)
       value = short_decimal(text, field_start, end)
         else parse_value(text[field_start..end])
-        else fail diagnose(text[line_start..], line_count, width)
+        else fail diagnose(text[line_start..], first_line + line_count, width)
       keys.push(key_of(value))
       field_start = end + 1
       if text[end] == '\n' {
         if keys.size != (line_count + 1) * width {
-          fail diagnose(text[line_start..], line_count, width)
+          fail diagnose(text[line_start..], first_line + line_count, width)
         }
 
         line_count += 1
@@ -63,20 +75,20 @@ pub simd fn parse(text: [u8], width: FeatureCount) -> List<Key> fails BadLine {
 
 // The same for lines that follow a header. Only the features' fields are read, in the model's
 // order.
-pub fn parse_named(text: [u8], columns: Columns) -> List<Key> fails BadLine {
+pub fn parse_named(text: [u8], first_line: Int, columns: Columns) -> List<Key> fails BadLine {
   require text.ends_with("\n")
 
   var keys = List<Key>()
   for index, line in text[..text.size - 1].split('\n').list() {
     keys.append(pick(line.split(',').list(), columns) catch problem {
-      fail BadLine { index, problem }
+      fail problem.on(first_line + index)
     })
   }
 
   keys
 }
 
-fn pick(fields: [[u8]], columns: Columns) -> List<Key> fails BadRow {
+fn pick(fields: [[u8]], columns: Columns) -> List<Key> fails Problem {
   claim succeeds
     == (fields.size == columns.count
       and every at in columns.positions { parse_value(fields[at]) is not none })
@@ -86,9 +98,9 @@ fn pick(fields: [[u8]], columns: Columns) -> List<Key> fails BadRow {
     }
   }
 
-  if fields.size != columns.count { fail BadRow.unlike_header(fields.size, columns.count) }
+  if fields.size != columns.count { fail Problem.unlike_header(fields.size, columns.count) }
 
-  columns.positions.map(at => key_of(parse_value(fields[at]) else fail BadRow.bad_field(at + 1)))
+  columns.positions.map(at => key_of(parse_value(fields[at]) else fail Problem.bad_field(at + 1)))
 }
 
 // Two rows that have the same field under each needed name are read alike, wherever those columns
@@ -131,14 +143,12 @@ inline fn field_ends(text: [u8]) -> u64 {
 }
 
 // What's wrong with the first line of the text, which is known to be bad.
-fn diagnose(text: [u8], index: Size, width: FeatureCount) -> BadLine {
+fn diagnose(text: [u8], line: Int, width: FeatureCount) -> BadLine {
   fields = text.cut('\n').0.split(',').list()
-  if fields.size != width {
-    return BadLine { index, problem: :wrong_width(fields.size, width) }
-  }
+  if fields.size != width { return Problem.unlike_model(fields.size, width).on(line) }
 
   bad = fields.find_where(field => parse_value(field) is none) else panic("the line is bad")
-  BadLine { index, problem: :bad_field(bad + 1) }
+  Problem.bad_field(bad + 1).on(line)
 }
 
 fn parse_value(padded: [u8]) -> F32? {

@@ -1,8 +1,7 @@
 import random
 
-fn read(width: FeatureCount, lines: [Str]) -> List<F32> fails BadRow {
-  keys = parse(lines.join("\n") + "\n", width) catch bad { fail bad.problem }
-  keys.map(slots.value_of)
+fn read(width: FeatureCount, lines: [Str]) -> List<F32> fails BadLine {
+  parse(lines.join("\n") + "\n", 1, width).map(slots.value_of)
 }
 
 test "reads numbers, with or without spaces around them" {
@@ -15,11 +14,11 @@ test "an empty field and NaN are both missing" {
   expect read(1, [""])[0].is_nan()
 }
 
-test "a row of the wrong width, or with a field that isn't a float, is rejected" {
-  expect read(2, ["1"]) fails :wrong_width(1, 2)
-  expect read(2, [""]) fails :wrong_width(1, 2)
-  expect read(2, ["1,2,"]) fails :wrong_width(3, 2)
-  expect read(2, ["1,{each("age", "1e39", "1 2")}"]) fails :bad_field(2)
+test "a row with too few or too many fields, or with one that isn't a float, is rejected" {
+  expect read(2, ["1"]) fails bad and bad == Problem.unlike_model(1, 2).on(1)
+  expect read(2, [""]) fails bad and bad == Problem.unlike_model(1, 2).on(1)
+  expect read(2, ["1,2,"]) fails bad and bad == Problem.unlike_model(3, 2).on(1)
+  expect read(2, ["1,{each("age", "1e39", "1 2")}"]) fails bad and bad == Problem.bad_field(2).on(1)
 }
 
 // A line at a time, with none of the fast code.
@@ -27,13 +26,10 @@ fn plain_parse(text: Str, width: FeatureCount) -> List<Key> fails BadLine {
   var keys = List<Key>()
   for index, line in text.lines() {
     fields = line.split(',').list()
-    if fields.size != width {
-      fail BadLine { index, problem: :wrong_width(fields.size, width) }
-    }
+    if fields.size != width { fail Problem.unlike_model(fields.size, width).on(index + 1) }
 
     for column, field in fields {
-      keys.push(key_of(parse_value(field)
-        else fail BadLine { index, problem: :bad_field(column + 1) }))
+      keys.push(key_of(parse_value(field) else fail Problem.bad_field(column + 1).on(index + 1)))
     }
   }
 
@@ -41,7 +37,7 @@ fn plain_parse(text: Str, width: FeatureCount) -> List<Key> fails BadLine {
 }
 
 fn outcome(read_keys: fn() -> List<Key> fails BadLine) -> Text {
-  "{read_keys() catch bad { return "line {bad.index}: {bad.problem}" }}"
+  "{read_keys() catch bad { return "line {bad.line}: {bad.message}" }}"
 }
 
 // Mostly digits, among the bytes that the fast code could mistake for a digit or a point.
@@ -69,7 +65,7 @@ test "any text is read as the plain reader reads it" (seed: u64) {
   for _ in 0..20 {
     lines = List.filled_by(5, _ => List.filled_by(3, _ => random_field(edit rng)).join(","))
     text = lines.join("\n") + "\n"
-    expect outcome(() => parse(text, 3)) == outcome(() => plain_parse(text, 3))
+    expect outcome(() => parse(text, 1, 3)) == outcome(() => plain_parse(text, 3))
   }
 }
 
