@@ -17,30 +17,30 @@ const leaf_flag: u32 = 2
 
 // A cell is a slot with a *link*, which is the position of a split's left child, or a leaf's index
 // in the exported tree. The link is in the word, from bit `link_shift` up. If a tree has too many
-// features and nodes for both to fit there, its links are in `wide_links`.
+// features and nodes for both to fit there, its links are in `second_array`.
 pub type BreadthFirstTree {
   depth: Size,
   cells: List<Slot>,
   link_shift: Shift,
-  wide_links: List<u32>,
+  second_array: List<u32>,
   pub readonly source: ProofOnly<Tree>,
   origins: ProofOnly<List<Size>>,  // Which of the source's nodes each cell came from.
 }
   claim @depth == @source.depth
   claim 1 <= @cells.size <= @source.nodes.size and @origins.size == @cells.size and @origins[0] == 0
-  claim @wide_links.is_empty() or @wide_links.size == @cells.size
+  claim @second_array.is_empty() or @second_array.size == @cells.size
   claim every at, cell in @cells {
-    stands_for(unpacked(cell, @link_shift, @wide_links.get(at)), at, @source, @origins)
+    stands_for(unpacked(cell, @link_shift, @second_array.get(at)), at, @source, @origins)
   }
 
 // A cell's link, and the slot that's left without it.
 spec data Cell { word: u32, number: u32, link: u32 }
 
-spec fn unpacked(cell: Slot, link_shift: Shift, wide_link: u32?) -> Cell {
+spec fn unpacked(cell: Slot, link_shift: Shift, separate_link: u32?) -> Cell {
   Cell {
     word: word_of(cell) & ((u32(1) << link_shift) - 1),
     number: number_of(cell),
-    link: wide_link else (word_of(cell) >> link_shift),
+    link: separate_link else (word_of(cell) >> link_shift),
   }
 }
 
@@ -66,7 +66,7 @@ type Shift = Int where 6 <= it <= 30
 fn link_shift_for(feature_count: FeatureCount) -> Shift { (feature_count * lanes - 1).bit_width() }
 
 // Whether a tree's links don't fit in its cells.
-pub fn needs_wide_links(node_count: Size, feature_count: FeatureCount) -> Bool {
+pub fn needs_second_array(node_count: Size, feature_count: FeatureCount) -> Bool {
   node_count > 1 << (32 - link_shift_for(feature_count))
 }
 
@@ -80,20 +80,20 @@ pub fn BreadthFirstTree.new(tree: Tree) -> BreadthFirstTree {
 
   // So the size that's reported for the tree is that of these arrays.
   claim result.cells.size == tree.nodes.size
-  claim result.wide_links.size == if has_second_array(tree) { tree.nodes.size } else { 0 }
+  claim result.second_array.size == if has_second_array(tree) { tree.nodes.size } else { 0 }
   claim never panics
   claim terminates
 
   link_shift = link_shift_for(tree.model_width)
-  is_wide = needs_wide_links(tree.nodes.size, tree.model_width)
+  uses_second_array = needs_second_array(tree.nodes.size, tree.model_width)
 
   // The nodes that are in `origins` but have no cell yet are the search's queue.
-  var cells = List<Slot>(), wide_links = List<u32>(), origins: List<Size> = [0]
+  var cells = List<Slot>(), second_array = List<u32>(), origins: List<Size> = [0]
   cells.reserve(tree.nodes.size)
   while cells.size < origins.size {
     invariant cells.size <= origins.size <= min(2 * cells.size + 1, tree.nodes.size)
     invariant origins.size % 2 == 1 and is_search(tree, origins, cells.size)
-    invariant wide_links.size == if is_wide { cells.size } else { 0 }
+    invariant second_array.size == if uses_second_array { cells.size } else { 0 }
 
     // So once the queue is empty, no node has been missed.
     invariant has_children(tree, origins, cells.size)
@@ -111,8 +111,8 @@ pub fn BreadthFirstTree.new(tree: Tree) -> BreadthFirstTree {
       }
     }
 
-    if is_wide { wide_links.push(link) }
-    cells.push(with_link(slot, if is_wide { 0 } else { link }, link_shift))
+    if uses_second_array { second_array.push(link) }
+    cells.push(with_link(slot, if uses_second_array { 0 } else { link }, link_shift))
   }
 
   proof search_finds_all(tree, origins)
@@ -120,7 +120,7 @@ pub fn BreadthFirstTree.new(tree: Tree) -> BreadthFirstTree {
     depth: tree.depth,
     cells,
     link_shift,
-    wide_links,
+    second_array,
     source: proof_only(tree),
     origins: proof_only(origins),
   }
@@ -142,10 +142,10 @@ inline fn BreadthFirstTree.without_link(self, word: u32) -> u32 {
   word & ((u32(1) << @link_shift) - 1)
 }
 
-inline fn BreadthFirstTree.is_wide(self) -> Bool { not @wide_links.is_empty() }
+inline fn BreadthFirstTree.uses_second_array(self) -> Bool { not @second_array.is_empty() }
 
 inline fn BreadthFirstTree.link(self, at: u32) -> u32 {
-  if @is_wide() { @wide_links[at] } else { word_of(@cells[at]) >> @link_shift }
+  if @uses_second_array() { @second_array[at] } else { word_of(@cells[at]) >> @link_shift }
 }
 
 inline fn BreadthFirstTree.is_split_at(self, at: u32) -> Bool {
@@ -510,10 +510,10 @@ inline fn BreadthFirstTree.links(self, words: Lanes, at: Lanes) -> Lanes {
   claim never panics
 
   var links: Lanes = [0; lanes]
-  if @is_wide() {
+  if @uses_second_array() {
     // No row is past the last cell, but without the `min` this isn't compiled to a vector gather.
-    last = u32(@wide_links.size - 1)
-    for k in 0..lanes { links[k] = @wide_links[Int(min(at[k], last))] }
+    last = u32(@second_array.size - 1)
+    for k in 0..lanes { links[k] = @second_array[Int(min(at[k], last))] }
   } else {
     for k in 0..lanes { links[k] = words[k] >> @link_shift }
   }

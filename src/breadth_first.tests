@@ -35,10 +35,10 @@ test "a deep tree takes one cell for each node" {
 }
 
 // With 2^24 features, a word only has room to link four nodes. The trees ask about the first three.
-test "links that don't fit in their words are kept beside them" (seed: u64) {
+test "links that don't fit in their words are kept in a second array" (seed: u64) {
   samples.expect_model_leaves(seed, (group, block, edit leaves) => {
     laid_out = group.map(tree => BreadthFirstTree(Tree(tree.nodes, trees.max_features)))
-    expect laid_out.all(tree => tree.wide_links.is_empty() == (tree.cells.size <= 4))
+    expect laid_out.all(tree => tree.second_array.is_empty() == (tree.cells.size <= 4))
     find_leaves(laid_out, block, edit leaves)
   })
 }
@@ -46,7 +46,7 @@ test "links that don't fit in their words are kept beside them" (seed: u64) {
 test "the last link that fits in a word is followed, and so is the first that doesn't" {
   depth = each(127, 128)
   laid_out = BreadthFirstTree(Tree(chain(depth).nodes, 1 << 18))
-  expect laid_out.wide_links.is_empty() == (depth == 127)
+  expect laid_out.second_array.is_empty() == (depth == 127)
 
   rows = samples.counting_rows(depth + 1, depth + 1)
   found = samples.leaves_by([chain(depth)], rows, (_, block, edit leaves) => {
@@ -59,5 +59,5 @@ test "the last link that fits in a word is followed, and so is the first that do
 test "a narrowed tree keeps the second array that its model needs" {
   (width, link_count) = each((1 << 23, 0), ((1 << 23) + 1, 5))
   narrow = Tree(samples.lopsided().nodes, width).narrowed([0, 1])
-  expect BreadthFirstTree(narrow).wide_links.size == link_count
+  expect BreadthFirstTree(narrow).second_array.size == link_count
 }

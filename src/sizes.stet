@@ -10,7 +10,7 @@ pub type Budget = Int where it >= 0
 
 const slot_bytes = 8
 const pointer_bytes = 8
-const wide_link_bytes = 4
+const link_bytes = 4
 
 // The claims' own account of README.md's rules. It shares no code with `bytes_of`.
 spec fn bytes_by_rule(tree: Tree, layout: Layout) -> Int {
@@ -47,8 +47,8 @@ fn tree_bytes(tree: PackedTree, layout: Layout) -> Int? {
   match layout {
     :linked => (slot_bytes + 2 * pointer_bytes) * tree.node_count
     :breadth_first => {
-      is_wide = breadth_first.needs_wide_links(tree.node_count, tree.feature_count)
-      (slot_bytes + if is_wide { wide_link_bytes } else { 0 }) * tree.node_count
+      uses_second_array = breadth_first.needs_second_array(tree.node_count, tree.feature_count)
+      (slot_bytes + if uses_second_array { link_bytes } else { 0 }) * tree.node_count
     }
     :complete => slot_bytes * try complete.slot_count(tree.depth)
   }

@@ -40,9 +40,9 @@ test "the sizes are what README.md's rules give" (seed: u64) {
 
   var linked = 0, breadth = 0, padded = 0
   for tree in sources {
-    is_wide = rounded_up(tree.nodes.size) * rounded_up(features) > 2.pow(26)
+    has_second_array = rounded_up(tree.nodes.size) * rounded_up(features) > 2.pow(26)
     linked += 24 * tree.nodes.size
-    breadth += (if is_wide { 12 } else { 8 }) * tree.nodes.size
+    breadth += (if has_second_array { 12 } else { 8 }) * tree.nodes.size
     padded += 8 * (2.pow(tree.depth + 1) - 1)
   }
 

@@ -66,7 +66,7 @@ proof fn search_finds(tree: Tree, origins: [Size], node: Int) {
 }
 
 spec fn BreadthFirstTree.cell(self, at: Int) -> Cell {
-  unpacked(@cells.get(at) else 0, @link_shift, @wide_links.get(at))
+  unpacked(@cells.get(at) else 0, @link_shift, @second_array.get(at))
 }
 
 spec fn BreadthFirstTree.splits_at(self, at: Int) -> Bool { @cell(at).word != leaf_flag }

@@ -55,5 +55,7 @@ def time_against_linked(unused_columns):
 assert run("score", 0) == run("score", 1)
 
 # Reading the links from a second array costs something, but far less than leaving the vectors.
-narrow, wide = time_against_linked(0), time_against_linked(1)
-assert wide < 3 * narrow, f"breadth-first takes {narrow:.2f} of linked's time, and then {wide:.2f}"
+one_array, two_arrays = time_against_linked(0), time_against_linked(1)
+assert two_arrays < 3 * one_array, (
+    f"breadth-first takes {one_array:.2f} of linked's time, and then {two_arrays:.2f}"
+)
