@@ -46,7 +46,7 @@ pub fn checked_scores(
   rows: Batch,
   probes: [Batch] = [],
 ) -> List<F32> fails Disagreement {
-  require layouts.size >= 1, packed.all(tree => tree.feature_count == rows.width)
+  require layouts.size >= 1, packed.all(tree => tree.feature_count == rows.feature_count)
   spec sources = sources_of(packed)
   claim if succeeds { are_scores(result, sources, rows) }
   claim if succeeds and packed.size >= 1 and probes.size >= 1 { Grove.check_probe called }
@@ -183,7 +183,7 @@ fn Grove.plain_score(self, block: Block, row: Size) -> F32 {
 }
 
 fn plain_leaf(tree: Tree, block: Block, row: Size) -> Leaf {
-  require tree.feature_count == block.width, row < block.row_count
+  require tree.feature_count == block.feature_count, row < block.row_count
   claim never panics
   claim terminates
 
@@ -206,7 +206,7 @@ fn Grove.check_block(self, block: Block, first_row: Int, edit totals: [F32]) {
   claim if succeeds { has_added(old totals, totals, @sources, block) }
 
   // A block comes from memory much faster in order, but few trees only read a little of a wide one.
-  if @sources.sum(tree => tree.depth) >= block.width { slots.prefetch_all(block.keys) }
+  if @sources.sum(tree => tree.depth) >= block.feature_count { slots.prefetch_all(block.keys) }
 
   height = block.height()
   step = min(forests.group_size(block), @sources.size)

@@ -6,11 +6,11 @@ import ./slots { Key }
 import ./trees { FeatureCount }
 
 pub type Batch {
-  pub readonly width: FeatureCount,
+  pub readonly feature_count: FeatureCount,
   pub readonly row_count: Size = 0,
   pub readonly blocks: List<Block> = [],
 }
-  claim every block in @blocks { block.width == @width }
+  claim every block in @blocks { block.feature_count == @feature_count }
   claim @row_count == rows_of(@blocks).size
 
 // The keys of each of these blocks' rows, in order.
@@ -26,18 +26,18 @@ pub proof fn block_follows(blocks: [Block], at: Int) {
 }
 
 // `keys` has one row after another.
-pub fn Batch.new(width: FeatureCount, keys: [Key]) -> Batch {
-  require keys.size % width == 0
-  claim result.width == width and result.row_count == keys.size / width
-  claim every index, row in result.rows() { row == keys.chunk(index, width) }
+pub fn Batch.new(feature_count: FeatureCount, keys: [Key]) -> Batch {
+  require keys.size % feature_count == 0
+  claim result.feature_count == feature_count and result.row_count == keys.size / feature_count
+  claim every index, row in result.rows() { row == keys.chunk(index, feature_count) }
 
-  row_count = keys.size / width
-  var batch = Batch { width }
+  row_count = keys.size / feature_count
+  var batch = Batch { feature_count }
   while batch.row_count < row_count {
     first = copy batch.row_count
-    end = min(first + blocks.capacity(width), row_count)
-    part = keys[first * width..end * width]
-    block = Block(width, part)
+    end = min(first + blocks.capacity(feature_count), row_count)
+    part = keys[first * feature_count..end * feature_count]
+    block = Block(feature_count, part)
 
     batch.push(block)
   }
@@ -46,7 +46,7 @@ pub fn Batch.new(width: FeatureCount, keys: [Key]) -> Batch {
 }
 
 pub fn Batch.push(edit self, take block: Block) {
-  require block.width == @width
+  require block.feature_count == @feature_count
   claim @rows() == (old self).rows() + block.rows()
 
   @row_count += block.row_count
@@ -71,7 +71,9 @@ pub fn Batch.first_rows(self, count: Size) -> Batch {
   @select(List.filled_by(count, row => Place { block: 0, row }), @all_features())
 }
 
-pub fn Batch.all_features(self) -> List<u32> { List.filled_by(@width, feature => u32(feature)) }
+pub fn Batch.all_features(self) -> List<u32> {
+  List.filled_by(@feature_count, feature => u32(feature))
+}
 
 // Where a row is in its batch.
 pub data Place { block: Size, row: Size }
@@ -93,16 +95,16 @@ pub fn Batch.sample(self, count: Size) -> List<Place> {
 
 // A batch of the rows at these places, with only these features.
 pub fn Batch.select(self, places: [Place], features: [u32]) -> Batch {
-  require 1 <= features.size <= @width
+  require 1 <= features.size <= @feature_count
 
-  width = features.size
-  made = parallel.map(places.chunks(blocks.capacity(width)).list(), part => {
-    Block.of(width, part.size, (row, kept) => {
+  feature_count = features.size
+  made = parallel.map(places.chunks(blocks.capacity(feature_count)).list(), part => {
+    Block.of(feature_count, part.size, (row, kept) => {
       @blocks[part[row].block].key(part[row].row, features[kept])
     })
   })
 
-  var batch = Batch { width }
+  var batch = Batch { feature_count }
   for block in take made { batch.push(block) }
   batch
 }

@@ -8,17 +8,17 @@ pub const min_tiled_rows = lanes / 4
 // Many rows are held in tiles of `lanes` rows. A tile has a column of keys for each feature, and
 // the last tile is filled up with missing values. A few rows are just held one after another.
 pub type Block {
-  pub readonly width: FeatureCount,
+  pub readonly feature_count: FeatureCount,
   pub readonly row_count: RowCount,
   pub readonly keys: List<Key>,
-} where keys.size == height_for(row_count) * width
+} where keys.size == height_for(row_count) * feature_count
 
 pub type RowCount = Int where 1 <= it <= 4096
 
 // The most rows that a block should have. Its keys then stay in a core's cache from one tree to the
 // next, unless a single tile is too large for that.
-pub fn capacity(width: FeatureCount) -> RowCount {
-  ((1 << 20) / (width * lanes)).clamp(1, 64) * lanes
+pub fn capacity(feature_count: FeatureCount) -> RowCount {
+  ((1 << 20) / (feature_count * lanes)).clamp(1, 64) * lanes
 }
 
 // The keys of the row in one of a tile's lanes.
@@ -37,12 +37,12 @@ pub spec fn Block.keys_of(self, row: Int) -> [Key] {
   opaque
 
   require 0 <= row < @height()
-  claim result.size == @width
+  claim result.size == @feature_count
 
   if @is_tiled() {
-    row_in(@keys.chunk(row / lanes, lanes * @width), row % lanes)
+    row_in(@keys.chunk(row / lanes, lanes * @feature_count), row % lanes)
   } else {
-    @keys.chunk(row, @width)
+    @keys.chunk(row, @feature_count)
   }
 }
 
@@ -54,36 +54,46 @@ pub spec fn Block.rows(self) -> [[Key]] {
 }
 
 // `keys` has one row after another.
-pub fn Block.new(width: FeatureCount, keys: [Key]) -> Block {
-  require keys.size % width == 0, 1 <= keys.size / width <= capacity(width)
-  claim result.width == width and result.row_count == keys.size / width
-  claim every row in 0..result.row_count { result.keys_of(row) == keys.chunk(row, width) }
+pub fn Block.new(feature_count: FeatureCount, keys: [Key]) -> Block {
+  require keys.size % feature_count == 0, 1 <= keys.size / feature_count <= capacity(feature_count)
+  claim result.feature_count == feature_count and result.row_count == keys.size / feature_count
+  claim every row in 0..result.row_count { result.keys_of(row) == keys.chunk(row, feature_count) }
 
-  row_count = keys.size / width
-  if row_count < min_tiled_rows { return Block { width, row_count, keys } }
+  row_count = keys.size / feature_count
+  if row_count < min_tiled_rows { return Block { feature_count, row_count, keys } }
 
-  var tiles = List.filled(height_for(row_count) * width, Key(0))
+  var tiles = List.filled(height_for(row_count) * feature_count, Key(0))
   for row in 0..row_count {
     invariant every done in 0..row {
-      row_in(tiles.chunk(done / lanes, lanes * width), done % lanes) == keys.chunk(done, width)
+      row_in(tiles.chunk(done / lanes, lanes * feature_count), done % lanes)
+        == keys.chunk(done, feature_count)
     }
 
-    put_row(edit tiles.chunk(row / lanes, lanes * width), row % lanes, keys.chunk(row, width))
+    put_row(
+      edit tiles.chunk(row / lanes, lanes * feature_count),
+      row % lanes,
+      keys.chunk(row, feature_count),
+    )
   }
 
-  Block { width, row_count, keys: tiles }
+  Block { feature_count, row_count, keys: tiles }
 }
 
 // The same, from each row's key for each feature. It goes down a tile's columns in turn, which is
 // far quicker for wide rows that come from other tiles.
 pub inline fn Block.of(
-  width: FeatureCount,
+  feature_count: FeatureCount,
   row_count: RowCount,
   key_at: pure fn(Size, Size) -> Key,
 ) -> Block {
-  var block = Block { width, row_count, keys: List.filled(height_for(row_count) * width, Key(0)) }
+  var block = Block {
+    feature_count,
+    row_count,
+    keys: List.filled(height_for(row_count) * feature_count, Key(0)),
+  }
+
   for first in 0..row_count by lanes {
-    for feature in 0..width {
+    for feature in 0..feature_count {
       for row in first..min(first + lanes, row_count) {
         at = block.start_of(row) + feature * block.spacing()
         block.keys[at] = key_at(row, feature)
@@ -115,11 +125,11 @@ pub fn Block.tile_count(self) -> Size { @height() / lanes }
 
 pub inline fn Block.tile(self, index: Size) -> [Key] {
   proved require index < @tile_count()
-  claim result.size == lanes * @width
+  claim result.size == lanes * @feature_count
   claim every lane in 0..lanes { row_in(result, lane) == @keys_of(index * lanes + lane) }
   claim never panics
 
-  @keys.chunk(index, lanes * @width)
+  @keys.chunk(index, lanes * @feature_count)
 }
 
 pub inline fn Block.row_keys(self, row: Size) -> [Key] {
@@ -127,7 +137,7 @@ pub inline fn Block.row_keys(self, row: Size) -> [Key] {
   claim result == @keys_of(row)
   claim never panics
 
-  @keys.chunk(row, @width)
+  @keys.chunk(row, @feature_count)
 }
 
 // A bit for each of a tile's rows, leaving out those that only fill it up.
@@ -140,7 +150,11 @@ pub inline fn Block.rows_in(self, tile: Size) -> u64 {
 
 // Where a row's first key is.
 inline fn Block.start_of(self, row: Size) -> Size {
-  if @is_tiled() { row / lanes * lanes * @width + row % lanes } else { row * @width }
+  if @is_tiled() {
+    row / lanes * lanes * @feature_count + row % lanes
+  } else {
+    row * @feature_count
+  }
 }
 
 // How far apart a row's keys are.
@@ -154,14 +168,14 @@ pub spec fn starts_row(keys: [Key], spacing: Int, row: [Key]) -> Bool {
 }
 
 pub inline fn Block.key(self, row: Size, feature: Size) -> Key {
-  claim if row < @row_count and feature < @width { result == @keys_of(row)[feature] }
+  claim if row < @row_count and feature < @feature_count { result == @keys_of(row)[feature] }
 
   @keys[@start_of(row) + feature * @spacing()]
 }
 
 // A missing feature is NaN.
 pub fn Block.value(self, row: Size, feature: Size) -> F32 {
-  require row < @row_count, feature < @width
+  require row < @row_count, feature < @feature_count
 
   slots.value_of(@key(row, feature))
 }

@@ -63,16 +63,21 @@ spec fn stands_for(cell: Cell, at: Int, tree: Tree, origins: [Size]) -> Bool {
 
 type Shift = Int where 6 <= it <= 30
 
-fn link_shift_for(feature_count: FeatureCount) -> Shift { (feature_count * lanes - 1).bit_width() }
-
-// Whether a tree's links don't fit in its cells.
-pub fn needs_second_array(node_count: Size, feature_count: FeatureCount) -> Bool {
-  node_count > 1 << (32 - link_shift_for(feature_count))
+// A word leaves room for any of the model's features, even if the tree has been narrowed, so that
+// it's timed with the arrays that it would be served with.
+fn link_shift_for(model_feature_count: FeatureCount) -> Shift {
+  (model_feature_count * lanes - 1).bit_width()
 }
 
-// README.md's rule for that: its nodes times its features, each rounded up to a power of two.
+// Whether a tree's links don't fit in its cells.
+pub fn needs_second_array(node_count: Size, model_feature_count: FeatureCount) -> Bool {
+  node_count > 1 << (32 - link_shift_for(model_feature_count))
+}
+
+// README.md's rule: the tree's nodes times the model's features, each rounded up to a power of two.
 pub spec fn has_second_array(tree: Tree) -> Bool {
-  (1 << (tree.nodes.size - 1).bit_width()) * (1 << (tree.model_width - 1).bit_width()) > 1 << 26
+  (1 << (tree.nodes.size - 1).bit_width()) * (1 << (tree.model_feature_count - 1).bit_width())
+    > 1 << 26
 }
 
 pub fn BreadthFirstTree.new(tree: Tree) -> BreadthFirstTree {
@@ -84,8 +89,8 @@ pub fn BreadthFirstTree.new(tree: Tree) -> BreadthFirstTree {
   claim never panics
   claim terminates
 
-  link_shift = link_shift_for(tree.model_width)
-  uses_second_array = needs_second_array(tree.nodes.size, tree.model_width)
+  link_shift = link_shift_for(tree.model_feature_count)
+  uses_second_array = needs_second_array(tree.nodes.size, tree.model_feature_count)
 
   // The nodes that are in `origins` but have no cell yet are the search's queue.
   var cells = List<Slot>(), second_array = List<u32>(), origins: List<Size> = [0]
@@ -189,7 +194,7 @@ inline fn BreadthFirstTree.child(
 // Writes the leaf that each row reaches in each tree. A tree takes `block.height()` of `leaves`.
 pub fn find_leaves(group: [BreadthFirstTree], block: Block, edit leaves: [Slot]) {
   require leaves.size == group.size * block.height()
-  proved require every tree in group { tree.source.feature_count == block.width }
+  proved require every tree in group { tree.source.feature_count == block.feature_count }
   claim every index, tree in group {
     has_leaves(leaves.chunk(index, block.height()), tree.source, block)
   }
@@ -209,7 +214,7 @@ pub fn find_leaves(group: [BreadthFirstTree], block: Block, edit leaves: [Slot])
 
 inline fn BreadthFirstTree.walk_tiles(self, block: Block, edit leaves: [Slot]) {
   proved require block.is_tiled(), leaves.size == block.height()
-  proved require @source.feature_count == block.width
+  proved require @source.feature_count == block.feature_count
   claim has_leaves(leaves, @source, block)
   claim never panics
   claim terminates
@@ -226,7 +231,7 @@ inline fn BreadthFirstTree.walk_tiles(self, block: Block, edit leaves: [Slot]) {
 // for the one before it, and no branch depends on the row.
 fn walk_few_rows(group: [BreadthFirstTree], block: Block, edit leaves: [Slot]) {
   proved require not block.is_tiled(), leaves.size == group.size * block.height()
-  proved require every tree in group { tree.source.feature_count == block.width }
+  proved require every tree in group { tree.source.feature_count == block.feature_count }
   claim every index, tree in group {
     has_leaves(leaves.chunk(index, block.height()), tree.source, block)
   }

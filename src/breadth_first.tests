@@ -57,7 +57,7 @@ test "the last link that fits in a word is followed, and so is the first that do
 }
 
 test "a narrowed tree keeps the second array that its model needs" {
-  (width, link_count) = each((1 << 23, 0), ((1 << 23) + 1, 5))
-  narrow = Tree(samples.lopsided().nodes, width).narrowed([0, 1])
+  (feature_count, link_count) = each((1 << 23, 0), ((1 << 23) + 1, 5))
+  narrow = Tree(samples.lopsided().nodes, feature_count).narrowed([0, 1])
   expect BreadthFirstTree(narrow).second_array.size == link_count
 }

@@ -112,7 +112,7 @@ spec fn is_unfolding(filled: [Slot], at: Int, tree: Tree, origin: Int) -> Bool {
 // Writes the leaf that each row reaches in each tree. A tree takes `block.height()` of `leaves`.
 pub fn find_leaves(group: [CompleteTree], block: Block, edit leaves: [Slot]) {
   require leaves.size == group.size * block.height()
-  proved require every tree in group { tree.source.feature_count == block.width }
+  proved require every tree in group { tree.source.feature_count == block.feature_count }
   claim every index, tree in group {
     has_leaves(leaves.chunk(index, block.height()), tree.source, block)
   }
@@ -132,7 +132,7 @@ pub fn find_leaves(group: [CompleteTree], block: Block, edit leaves: [Slot]) {
 
 inline fn CompleteTree.walk_tiles(self, block: Block, edit leaves: [Slot]) {
   proved require block.is_tiled(), leaves.size == block.height()
-  proved require @source.feature_count == block.width
+  proved require @source.feature_count == block.feature_count
   claim has_leaves(leaves, @source, block)
   claim never panics
 
@@ -143,7 +143,7 @@ inline fn CompleteTree.walk_tiles(self, block: Block, edit leaves: [Slot]) {
 // Until the end, `leaves` has the slot that each walk has reached.
 fn walk_few_rows(group: [CompleteTree], block: Block, edit leaves: [Slot]) {
   proved require not block.is_tiled(), leaves.size == group.size * block.row_count
-  proved require every tree in group { tree.source.feature_count == block.width }
+  proved require every tree in group { tree.source.feature_count == block.feature_count }
   claim every index, tree in group {
     has_leaves(leaves.chunk(index, block.height()), tree.source, block)
   }

@@ -115,7 +115,7 @@ pub fn group_size(block: Block) -> Size { max(1, 512 / block.height()) }
 // Writes the leaf that each row reaches in the trees from `first` up to `end`. A tree takes
 // `block.height()` of `leaves`.
 pub fn Forest.find_leaves(self, first: Size, end: Size, block: Block, edit leaves: [Slot]) {
-  require block.width == @feature_count
+  require block.feature_count == @feature_count
   proved require first <= end <= @tree_count, leaves.size == (end - first) * block.height()
   claim has_all_leaves(leaves, @sources[first..end], block)
   claim never panics
@@ -130,7 +130,7 @@ pub fn Forest.find_leaves(self, first: Size, end: Size, block: Block, edit leave
 
 // Each row adds its leaves' scores in the trees' order, so its sum rounds as the plain one does.
 pub fn Forest.score(self, batch: Batch) -> List<F32> {
-  require batch.width == @feature_count
+  require batch.feature_count == @feature_count
   claim result.size == batch.row_count
   claim every index, row in batch.rows() { identical(result[index], score_for(0.0, @sources, row)) }
   claim never panics
@@ -152,7 +152,7 @@ pub fn Forest.score(self, batch: Batch) -> List<F32> {
 }
 
 inline fn Forest.score_block(self, block: Block, edit totals: [F32]) {
-  proved require block.width == @feature_count, totals.size == block.row_count
+  proved require block.feature_count == @feature_count, totals.size == block.row_count
   claim has_added(old totals, totals, @sources, block)
   claim never panics
 
@@ -225,24 +225,31 @@ pub simd fn add_scores(
 }
 
 // The main rule. In every layout, each row's score is the one that the plain walk gives it.
-pub proof fn scores_are_plain(layout: Layout, sources: [Tree], width: FeatureCount, values: [F32]) {
-  require sources.size >= 1, every tree in sources { tree.feature_count == width }
-  require values.size % width == 0
+pub proof fn scores_are_plain(
+  layout: Layout,
+  sources: [Tree],
+  feature_count: FeatureCount,
+  values: [F32],
+) {
+  require sources.size >= 1, every tree in sources { tree.feature_count == feature_count }
+  require values.size % feature_count == 0
 
   spec keys = values.map(value => slots.key_of(value))
-  claim if Forest(layout, sources) returns forest and Batch(width, keys) returns batch {
-    forest.score(batch).size == values.size / width and every row, score in forest.score(batch) {
-      identical(score, plain_score(sources, values.chunk(row, width)))
-    }
+  claim if Forest(layout, sources) returns forest and Batch(feature_count, keys) returns batch {
+    forest.score(batch).size == values.size / feature_count
+      and every row, score in forest.score(batch) {
+        identical(score, plain_score(sources, values.chunk(row, feature_count)))
+      }
   }
 
-  prove every row in 0..values.size / width {
+  prove every row in 0..values.size / feature_count {
     identical(
-      score_for(0.0, sources, keys.chunk(row, width)),
-      plain_score(sources, values.chunk(row, width)),
+      score_for(0.0, sources, keys.chunk(row, feature_count)),
+      plain_score(sources, values.chunk(row, feature_count)),
     )
   } by {
-    reference.keys_give_plain_score(sources, values.chunk(row, width))
-    prove keys.chunk(row, width) == values.chunk(row, width).map(value => slots.key_of(value))
+    reference.keys_give_plain_score(sources, values.chunk(row, feature_count))
+    prove keys.chunk(row, feature_count)
+      == values.chunk(row, feature_count).map(value => slots.key_of(value))
   }
 }

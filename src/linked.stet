@@ -99,7 +99,7 @@ pub fn LinkedTree.new(tree: Tree) -> LinkedTree {
 // Writes the leaf that each row reaches in each tree. A tree takes `block.height()` of `leaves`.
 pub fn find_leaves(group: [LinkedTree], block: Block, edit leaves: [Slot]) {
   require leaves.size == group.size * block.height()
-  proved require every tree in group { tree.source.feature_count == block.width }
+  proved require every tree in group { tree.source.feature_count == block.feature_count }
   claim every index, tree in group {
     has_leaves(leaves.chunk(index, block.height()), tree.source, block)
   }
@@ -119,7 +119,7 @@ pub fn find_leaves(group: [LinkedTree], block: Block, edit leaves: [Slot]) {
 
 inline fn LinkedTree.walk_tiles(self, block: Block, edit leaves: [Slot]) {
   proved require block.is_tiled(), leaves.size == block.height()
-  proved require @source.feature_count == block.width
+  proved require @source.feature_count == block.feature_count
   claim has_leaves(leaves, @source, block)
   claim never panics
   claim terminates
@@ -137,7 +137,7 @@ data Walker { node: read Node, out: Int, tree: ProofOnly<Size> }
 // for the one before it, and no branch depends on the row.
 fn walk_few_rows(group: [LinkedTree], block: Block, edit leaves: [Slot]) {
   proved require not block.is_tiled(), leaves.size == group.size * block.row_count
-  proved require every tree in group { tree.source.feature_count == block.width }
+  proved require every tree in group { tree.source.feature_count == block.feature_count }
   claim every index, tree in group {
     has_leaves(leaves.chunk(index, block.height()), tree.source, block)
   }

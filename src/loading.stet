@@ -16,11 +16,11 @@ data Piece { first_line: Int, text: List<u8> }
 // If there's a header, the features are taken from the columns with these names, if there are any.
 pub fn read_rows(
   take reader: io.Reader,
-  width: FeatureCount,
+  feature_count: FeatureCount,
   has_header: Bool = false,
   names: [List<u8>] = [],
 ) -> Batch fails io.Error | BadLine {
-  require names.is_empty() or names.size == width
+  require names.is_empty() or names.size == feature_count
 
   var named: Columns? = none
   if has_header {
@@ -31,11 +31,11 @@ pub fn read_rows(
   }
 
   (batch, _) = cores.fold_stream(
-    Source { reader, lines_per_piece: blocks.capacity(width), line_count: Int(has_header) },
+    Source { reader, lines_per_piece: blocks.capacity(feature_count), line_count: Int(has_header) },
     Source.next,
     :in_order,
-    Batch(width, []),
-    piece => piece.parse(width, named),
+    Batch(feature_count, []),
+    piece => piece.parse(feature_count, named),
     (edit batch, take block) => batch.push(block),
   )
 
@@ -68,11 +68,12 @@ fn Source.next(edit self) -> Piece? {
   Piece { first_line, text }
 }
 
-fn Piece.parse(self, width: FeatureCount, named: Columns?) -> Block fails io.Error | BadLine {
+fn Piece.parse(self, feature_count: FeatureCount, named: Columns?) -> Block
+    fails io.Error | BadLine {
   keys = match named {
     some(found) => rows.parse_named(@text, @first_line, found)
-    none => rows.parse(@text, @first_line, width)
+    none => rows.parse(@text, @first_line, feature_count)
   }
 
-  Block(width, keys)
+  Block(feature_count, keys)
 }

@@ -25,24 +25,27 @@ test "a file has a row for each of its lines, however it starts and ends" (seed:
 test "the order of named columns, and other columns among them, change no row" (seed: u64)
     with Fs, Disk, FileInfo, FileControl = FakeDisk.new() {
   var rng = random.new(seed)
-  width = 1 + rng.below(4)
+  feature_count = 1 + rng.below(4)
   values = List.filled_by(rng.below(20), _ => {
-    List.filled_by(width, _ => copy fields[rng.below(fields.size)])
+    List.filled_by(feature_count, _ => copy fields[rng.below(fields.size)])
   })
 
   // A column whose number isn't a feature's is unused.
-  var order = List.filled_by(width + rng.below(4), column => column)
+  var order = List.filled_by(feature_count + rng.below(4), column => column)
   rng.shuffle(edit order)
   junk = concat([`"x 1e99`, [0xff, 0]])
-  var lines = [copy order.map(column => "f{min(column, width)}").join(",").bytes] + List<List<u8>>()
+  var lines =
+    [copy order.map(column => "f{min(column, feature_count)}").join(",").bytes] + List<List<u8>>()
   for row in values {
-    lines.push(order.map(at => if at < width { copy row[at].bytes } else { copy junk }).join(","))
+    lines.push(
+      order.map(at => if at < feature_count { copy row[at].bytes } else { copy junk }).join(",")
+    )
   }
 
   ending = ["\n", "\r\n"][rng.below(2)]
   Fs.files["rows"] = concat([lines.join(ending), ending])
-  names = List.filled_by(width, feature => "f{feature}".into_bytes())
-  expect keys_in(read_rows(io.reader("rows"), width, true, names))
+  names = List.filled_by(feature_count, feature => "f{feature}".into_bytes())
+  expect keys_in(read_rows(io.reader("rows"), feature_count, true, names))
     == values.flatten().map(field => slots.key_of(field.to_f32() else F32.nan()))
 }
 
@@ -58,10 +61,10 @@ test "however its lines end, a file with a header is refused or has all of its r
 
   Fs.files["rows"] = concat([text, each("", "\n", "\r\n", "\r")])
   names = List.filled(each(0, 1), copy "a".bytes)
-  width = if names.is_empty() { 2 } else { 1 }
+  feature_count = if names.is_empty() { 2 } else { 1 }
   if has_bare_cr {
-    expect read_rows(io.reader("rows"), width, true, names) fails _
+    expect read_rows(io.reader("rows"), feature_count, true, names) fails _
   } else {
-    expect read_rows(io.reader("rows"), width, true, names).row_count == row_count
+    expect read_rows(io.reader("rows"), feature_count, true, names).row_count == row_count
   }
 }

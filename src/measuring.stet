@@ -125,7 +125,7 @@ fn lay_out(ensemble: Ensemble, depth: Size, features: [u32], plan: Plan) -> List
   claim if every tree in ensemble.trees { tree.depth <= depth } {
     every forest in result {
       forest.sources.size == ensemble.trees.size and every index, tree in forest.sources {
-        trees.is_narrowed(tree, ensemble.trees[index].source, features)
+        trees.is_narrowing_of(tree, ensemble.trees[index].source, features)
       }
     }
   }
@@ -142,7 +142,7 @@ fn lay_out(ensemble: Ensemble, depth: Size, features: [u32], plan: Plan) -> List
 }
 
 fn timed_tree(packed: PackedTree, depth: Size, features: [u32]) -> Tree {
-  claim if packed.depth <= depth { trees.is_narrowed(result, packed.source, features) }
+  claim if packed.depth <= depth { trees.is_narrowing_of(result, packed.source, features) }
 
   packed.unpack().cut(depth).narrowed(features)
 }

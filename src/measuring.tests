@@ -64,19 +64,19 @@ test "the forests that are timed have every tree, cut at the trial's depth" {
 
 test "on a wide model, the timed trees and rows give the whole rows' scores" (seed: u64) {
   var rng = random.new(seed)
-  width = 1 + rng.below(40)
+  feature_count = 1 + rng.below(40)
   sources = List.filled_by(3, _ => {
     max_depth = rng.below(4)
     var nodes = copy samples.random_tree(edit rng, max_depth).nodes
     for edit node in nodes {
-      if edit node is :split(rule, _, _) { rule.feature = u32(rng.below(width)) }
+      if edit node is :split(rule, _, _) { rule.feature = u32(rng.below(feature_count)) }
     }
 
-    trees.Tree(nodes, width)
+    trees.Tree(nodes, feature_count)
   })
 
   rows = List.filled_by(1 + rng.below(70), _ => {
-    copy samples.random_rows(edit rng, width).flatten()[..width]
+    copy samples.random_rows(edit rng, feature_count).flatten()[..feature_count]
   })
 
   expected = rows.map(row => sources.sum(tree => samples.model_leaf(tree.nodes, row).score))

@@ -12,7 +12,8 @@ pub type PackedTree {
   bytes: List<u8>,
   pub readonly source: ProofOnly<Tree>,
 }
-  claim @feature_count == @source.feature_count == @source.model_width and @depth == @source.depth
+  claim @feature_count == @source.feature_count == @source.model_feature_count
+    and @depth == @source.depth
   claim @node_count == @source.nodes.size and @bytes == encoding(@source.nodes, 0)
 
 // The bytes of the nodes from `at` on.
@@ -34,7 +35,8 @@ spec fn node_encoding(node: Node, at: Int) -> [u8] {
 }
 
 pub fn pack(tree: Tree) -> PackedTree {
-  require tree.feature_count == tree.model_width
+  // Only one count of features is kept, and the sizes take it to be the model's.
+  require not tree.is_narrowed()
   claim result.depth == tree.depth and result.node_count == tree.nodes.size
   claim identical(result.source, tree)
 

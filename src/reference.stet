@@ -4,8 +4,8 @@ import ./blocks { Block }
 import ./slots { Key, Slot, key_of, lanes, number_of, turn, word_of }
 import ./trees { Leaf, Tree, walk }
 
-// Whether a split with this word asks about one of a row's `width` features.
-pub spec fn asks_within(word: u32, width: Int) -> Bool { word / lanes < width }
+// Whether a split with this word asks about a feature that the rows have.
+pub spec fn asks_within(word: u32, feature_count: Int) -> Bool { word / lanes < feature_count }
 
 // 0 if this split sends the row left, and 1 if it sends it right.
 pub spec fn side_for(split: Slot, row: [Key]) -> Int {

@@ -45,7 +45,8 @@ pub fn parse_header(line: [u8], names: [List<u8>]) -> Columns? fails BadLine {
 
 // Returns the keys of each line in turn. The text starts on the file's line `first_line`, and every
 // line has to end with a line feed.
-pub simd fn parse(text: [u8], first_line: Int, width: FeatureCount) -> List<Key> fails BadLine {
+pub simd fn parse(text: [u8], first_line: Int, feature_count: FeatureCount) -> List<Key>
+    fails BadLine {
   require text.ends_with("\n")
 
   var keys = List<Key>(), line_start = 0, field_start = 0, line_count = 0
@@ -56,12 +57,12 @@ pub simd fn parse(text: [u8], first_line: Int, width: FeatureCount) -> List<Key>
       ends = masks.clear_first_set_bit(ends)
       value = short_decimal(text, field_start, end)
         else parse_value(text[field_start..end])
-        else fail diagnose(text[line_start..], first_line + line_count, width)
+        else fail diagnose(text[line_start..], first_line + line_count, feature_count)
       keys.push(key_of(value))
       field_start = end + 1
       if text[end] == '\n' {
-        if keys.size != (line_count + 1) * width {
-          fail diagnose(text[line_start..], first_line + line_count, width)
+        if keys.size != (line_count + 1) * feature_count {
+          fail diagnose(text[line_start..], first_line + line_count, feature_count)
         }
 
         line_count += 1
@@ -143,9 +144,11 @@ inline fn field_ends(text: [u8]) -> u64 {
 }
 
 // What's wrong with the first line of the text, which is known to be bad.
-fn diagnose(text: [u8], line: Int, width: FeatureCount) -> BadLine {
+fn diagnose(text: [u8], line: Int, feature_count: FeatureCount) -> BadLine {
   fields = text.cut('\n').0.split(',').list()
-  if fields.size != width { return Problem.unlike_model(fields.size, width).on(line) }
+  if fields.size != feature_count {
+    return Problem.unlike_model(fields.size, feature_count).on(line)
+  }
 
   bad = fields.find_where(field => parse_value(field) is none) else panic("the line is bad")
   Problem.bad_field(bad + 1).on(line)

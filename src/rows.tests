@@ -1,7 +1,7 @@
 import random
 
-fn read(width: FeatureCount, lines: [Str]) -> List<F32> fails BadLine {
-  parse(lines.join("\n") + "\n", 1, width).map(slots.value_of)
+fn read(feature_count: FeatureCount, lines: [Str]) -> List<F32> fails BadLine {
+  parse(lines.join("\n") + "\n", 1, feature_count).map(slots.value_of)
 }
 
 test "reads numbers, with or without spaces around them" {
@@ -22,11 +22,13 @@ test "a row with too few or too many fields, or with one that isn't a float, is 
 }
 
 // A line at a time, with none of the fast code.
-fn plain_parse(text: Str, width: FeatureCount) -> List<Key> fails BadLine {
+fn plain_parse(text: Str, feature_count: FeatureCount) -> List<Key> fails BadLine {
   var keys = List<Key>()
   for index, line in text.lines() {
     fields = line.split(',').list()
-    if fields.size != width { fail Problem.unlike_model(fields.size, width).on(index + 1) }
+    if fields.size != feature_count {
+      fail Problem.unlike_model(fields.size, feature_count).on(index + 1)
+    }
 
     for column, field in fields {
       keys.push(key_of(parse_value(field) else fail Problem.bad_field(column + 1).on(index + 1)))

@@ -69,8 +69,8 @@ pub fn batch_of(rows: [List<F32>]) -> Batch {
 pub fn keys_in(batch: Batch) -> List<slots.Key> {
   batch.blocks.flat_map(block => {
     List.filled_by(
-      block.row_count * block.width,
-      at => block.key(at / block.width, at % block.width),
+      block.row_count * block.feature_count,
+      at => block.key(at / block.feature_count, at % block.feature_count),
     )
   })
 }

@@ -34,15 +34,16 @@ inline fn Rule.side_of(self, value: F32) -> Side {
 }
 
 // The root is node 0. `depths` has the number of splits above each node, and `depth` the largest.
-// Its rows have `feature_count` features, which is all of its model's unless it's been narrowed.
+// The rows that it scores have `feature_count` features. That's `model_feature_count`, unless the
+// tree has been *narrowed* for timing, to rows that have only some of the model's features.
 pub type Tree {
   pub readonly feature_count: FeatureCount,
-  pub readonly model_width: FeatureCount,
+  pub readonly model_feature_count: FeatureCount,
   pub readonly nodes: List<Node>,
   pub readonly depths: List<Size>,
   pub readonly depth: Size,
 }
-  claim @feature_count <= @model_width
+  claim @feature_count <= @model_feature_count
   claim 1 <= @nodes.size <= max_nodes and @depths.size == @nodes.size
   claim @depths[0] == 0 and @depths.has(@depth)
   claim every depth in @depths { depth <= @depth }
@@ -115,7 +116,7 @@ pub fn Tree.new(take nodes: List<Node>, feature_count: FeatureCount) -> Tree fai
   claim never panics
   claim if succeeds {
     identical(result.nodes, old nodes)
-      and result.feature_count == result.model_width == feature_count
+      and result.feature_count == result.model_feature_count == feature_count
   }
 
   // The first node that points outside the tree is the one reported, whatever else is wrong.
@@ -149,7 +150,7 @@ pub fn Tree.new(take nodes: List<Node>, feature_count: FeatureCount) -> Tree fai
   }
 
   depth = depths.max() else panic("a tree has a root")
-  Tree { feature_count, model_width: feature_count, nodes, depths, depth }
+  Tree { feature_count, model_feature_count: feature_count, nodes, depths, depth }
 }
 
 // Puts a child one level below its parent.
@@ -165,7 +166,7 @@ fn adopt(edit depths: [Size], parent: Size, child: Size) {
 // Trees with the same nodes have the same depths.
 pub proof fn nodes_decide_tree(a: Tree, b: Tree) {
   require identical(a.nodes, b.nodes), a.feature_count == b.feature_count
-  require a.model_width == b.model_width
+  require a.model_feature_count == b.model_feature_count
   claim identical(a, b)
 
   prove every at in 0..a.nodes.size { a.depths[at] == b.depths[at] }
@@ -219,7 +220,8 @@ pub inline fn walk_by(tree: Tree, value_of: pure fn(Size) -> F32) -> Leaf {
 // The top of the tree, down to `depth`. A split at that depth becomes a leaf that scores 0, so the
 // result is only good for timing.
 pub fn Tree.cut(self, depth: Size) -> Tree {
-  require @feature_count == @model_width
+  // The top is built by `Tree.new`, which would forget that the tree had been narrowed.
+  require not @is_narrowed()
 
   // The recommendation comes from trees that were cut at their own depth, or deeper.
   claim if depth >= @depth { identical(result, self) }
@@ -245,10 +247,12 @@ pub fn Tree.cut(self, depth: Size) -> Tree {
   Tree(nodes, @feature_count) catch _ { panic("the top of a tree is a tree") }
 }
 
+pub fn Tree.is_narrowed(self) -> Bool { @feature_count != @model_feature_count }
+
 // Whether `narrow` is the same tree, for rows that have only the `kept` features.
-pub spec fn is_narrowed(narrow: Tree, tree: Tree, kept: [u32]) -> Bool {
+pub spec fn is_narrowing_of(narrow: Tree, tree: Tree, kept: [u32]) -> Bool {
   narrow.feature_count == kept.size
-    and narrow.model_width == tree.model_width
+    and narrow.model_feature_count == tree.model_feature_count
     and narrow.nodes.size == tree.nodes.size
     and every at, node in narrow.nodes { is_renumbered(node, tree.nodes[at], kept) }
 }
@@ -262,13 +266,13 @@ spec fn is_renumbered(node: Node, original: Node, kept: [u32]) -> Bool {
 // `kept` has to be in order, and to have each feature that a split asks about.
 pub fn Tree.narrowed(self, kept: [u32]) -> Tree {
   require 1 <= kept.size <= @feature_count
-  claim is_narrowed(result, self, kept)
+  claim is_narrowing_of(result, self, kept)
 
   narrow = Tree(@nodes.map(node => renumbered(node, kept)), kept.size) catch _ {
     panic("only the features have changed")
   }
 
-  Tree { ..narrow, model_width: @model_width }
+  Tree { ..narrow, model_feature_count: @model_feature_count }
 }
 
 fn renumbered(node: Node, kept: [u32]) -> Node {
@@ -282,7 +286,7 @@ fn renumbered(node: Node, kept: [u32]) -> Node {
 
 // A row's kept features reach the same leaf of the narrowed tree as the whole row does of the tree.
 pub proof fn narrowing_keeps_leaf(narrow: Tree, tree: Tree, kept: [u32], row: [F32], at: Int) {
-  require is_narrowed(narrow, tree, kept), 0 <= at < tree.nodes.size
+  require is_narrowing_of(narrow, tree, kept), 0 <= at < tree.nodes.size
   require row.size == tree.feature_count, every feature in kept { feature < row.size }
   decreases tree.nodes.size - at
   claim identical(

@@ -78,7 +78,7 @@ test "a narrowed tree asks about its features' positions among those that are ke
     1000,
   )
   narrow = tree.narrowed([7, 8, 900])
-  expect narrow.feature_count == 3 and narrow.model_width == 1000
+  expect narrow.feature_count == 3 and narrow.model_feature_count == 1000
   expect narrow.nodes
     == [split(2, 0.5, 1, 2), :leaf(10.0), split(0, 2.0, 3, 4, :right), :leaf(30.0), :leaf(40.0)]
 }

@@ -43,7 +43,10 @@ fn Run.text(self) -> Text {
 
 fn Run.first_misread(self) -> Text? {
   text = @text()
-  keys = rows.parse(text, first_line: 1, width: 1) catch bad { return text.lines()[bad.line - 1] }
+  keys = rows.parse(text, first_line: 1, feature_count: 1) catch bad {
+    return text.lines()[bad.line - 1]
+  }
+
   for index, field in text.lines() {
     if field.to_f32().map(slots.key_of) != keys[index] { return field }
   }

@@ -8,10 +8,10 @@ import os
 import random
 import subprocess
 
-WIDTH = 8192
+FEATURES = 8192
 SPLITS = 2**12 - 1
 rng = random.Random(1)
-used = rng.sample(range(WIDTH), 50)
+used = rng.sample(range(FEATURES), 50)
 
 
 def tree():
@@ -23,7 +23,7 @@ def tree():
 
 
 def row():
-    fields = [""] * WIDTH
+    fields = [""] * FEATURES
     for feature in rng.sample(used, 45):
         fields[feature] = str(rng.randrange(100))
     return ",".join(fields)
@@ -35,7 +35,7 @@ rows = [row() for _ in range(512)]
 
 def run(command, unused_columns, *options):
     with open("model.txt", "w") as out:
-        out.write(f"features {WIDTH + unused_columns}\nensemble test\n{trees}\n")
+        out.write(f"features {FEATURES + unused_columns}\nensemble test\n{trees}\n")
     with open("rows.csv", "w") as out:
         out.writelines(fields + "," * unused_columns + "\n" for fields in rows)
 

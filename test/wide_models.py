@@ -22,17 +22,17 @@ def chain(features):
     return "".join(lines) + f"{2 * len(features)} leaf 1\n"
 
 
-def usage_of(command, width, ensembles):
+def usage_of(command, feature_count, ensembles):
     """Each ensemble is a list of chains' features."""
     with open("model.txt", "w") as out:
-        out.write(f"features {width}\n")
+        out.write(f"features {feature_count}\n")
         for index, trees in enumerate(ensembles):
             out.writelines([f"ensemble c{index}\n", *map(chain, trees)])
 
-    rows = f"rows{width}.csv"
+    rows = f"rows{feature_count}.csv"
     if not os.path.exists(rows):
         with open(rows, "w") as out:
-            out.write(("1" + "," * (width - 1) + "\n") * ROW_COUNT)
+            out.write(("1" + "," * (feature_count - 1) + "\n") * ROW_COUNT)
 
     arguments = [os.environ["PROGRAM"], *command.split(), "model.txt", rows]
     child = subprocess.Popen(arguments, stdout=subprocess.DEVNULL)
@@ -41,8 +41,8 @@ def usage_of(command, width, ensembles):
     return usage
 
 
-def seconds(command, width, ensembles):
-    usage = usage_of(command, width, ensembles)
+def seconds(command, feature_count, ensembles):
+    usage = usage_of(command, feature_count, ensembles)
     return usage.ru_utime + usage.ru_stime
 
 
