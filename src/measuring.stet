@@ -197,10 +197,7 @@ fn whole_batches(rows: Batch, size: BatchSize, features: [u32]) -> List<Batch> {
   batches
 }
 
-// The layouts take turns within each round, so a busy moment on the machine slows them all. They
-// push each other out of the cache, so each turn follows a warm-up that isn't timed. A layout goes
-// on from the batch where it left off. If every turn had to score all of the batches, timing would
-// take several times as long as was asked.
+// The layouts take turns within each round, so a busy moment on the machine slows them all.
 fn time_forests(
   built: [Forest],
   batches: [Batch],
@@ -209,24 +206,11 @@ fn time_forests(
 ) -> List<Timing> {
   claim result.map(timed => timed.layout) == built.map(forest => forest.layout)
 
-  one_call = timing.inputs([0])
-  var positions = List<Size>.filled(built.size, 0)
-
-  // A layout that overruns its time sits out the last rounds, and needs no warm-up for them.
-  var took_turn = List.filled(built.size, true)
+  var runners = List.filled_by(built.size, index => Runner { forest: built[index], batches })
   report = timing.run(timing.Options { time_per_case, rounds }, (edit bench) => {
-    for index, forest in built {
-      edit position = positions[index]
-      if replace(edit took_turn[index], false) {
-        warm_up(batches[0].row_count, time_per_case, () => {
-          score(forest, batches[advance(edit position, batches.size)])
-        })
-      }
-
-      bench.time(forest.layout.name, one_call, _ => {
-        took_turn[index] = true
-        score(forest, batches[advance(edit position, batches.size)])
-      })
+    for edit runner in runners {
+      if not runner.has_dropped_out { runner.warm_up(time_per_case, score) }
+      runner.take_turn(edit bench, score)
     }
   })
 
@@ -236,17 +220,41 @@ fn time_forests(
   })
 }
 
-inline fn advance(edit position: Size, count: Size) -> Size {
-  position = if position + 1 < count { position + 1 } else { 0 }
-  position
+// A forest that's being timed. `position` is the batch that it scored last. If it overruns its
+// time, `timing` skips its remaining turns, which we only learn once the first has been skipped.
+type Runner {
+  forest: read Forest,
+  batches: [Batch],
+  position: Size = 0,
+  has_dropped_out: Bool = false,
 }
 
-// Brings a layout's trees back into the cache.
-fn warm_up(batch_size: BatchSize, time_limit: Duration, score_next: fn() -> List<F32>) {
+// Brings the trees back into the cache, which the other layouts have had since the last turn.
+fn Runner.warm_up(edit self, time_limit: Duration, score: fn(Forest, Batch) -> List<F32>) {
   start = FineClock.nanos()
+  batch_size = copy @batches[0].row_count
   row_count = (warm_up_batches * batch_size).clamp(min_warm_up_rows, max_warm_up_rows)
   for _ in 0..row_count / batch_size {
-    _ = score_next()
+    _ = @score_next(score)
     if (FineClock.nanos() - start) / 1000 >= time_limit.micros() { return }
   }
+}
+
+fn Runner.take_turn(edit self, edit bench: timing.Bench, score: fn(Forest, Batch) -> List<F32>) {
+  // A turn goes through all of its inputs. If those were the batches, timing would take several
+  // times as long as was asked. So there's one, which is ignored, and each call scores one batch.
+  placeholder = timing.inputs([0])
+  var was_called = false
+  bench.time(@forest.layout.name, placeholder, _ => {
+    was_called = true
+    @score_next(score)
+  })
+
+  @has_dropped_out = not was_called
+}
+
+// Goes on from where the last warm-up or turn left off, and starts again after the last batch.
+inline fn Runner.score_next(edit self, score: fn(Forest, Batch) -> List<F32>) -> List<F32> {
+  @position = if @position + 1 < @batches.size { @position + 1 } else { 0 }
+  score(@forest, @batches[@position])
 }
