@@ -187,7 +187,7 @@ fn plain_leaf(tree: Tree, block: Block, row: Size) -> Leaf {
   claim never panics
   claim terminates
 
-  trees.walk_by(tree, feature => block.value(row, feature))
+  trees.walk(tree, feature => block.value(row, feature))
 }
 
 // A parallel loop that fails can't be proved about, so a block's failure is returned.

@@ -2,7 +2,7 @@
 // as keys, so it's written for keys, and then proved to agree with the plain walk of the values.
 import ./blocks { Block }
 import ./slots { Key, Slot, key_of, lanes, number_of, turn, word_of }
-import ./trees { Leaf, Tree, walk }
+import ./trees { Leaf, Tree }
 
 // Whether a split with this word asks about a feature that the rows have.
 pub spec fn asks_within(word: u32, feature_count: Int) -> Bool { word / lanes < feature_count }
@@ -90,7 +90,8 @@ pub proof fn keys_give_plain_score(sources: [Tree], values: [F32]) {
 // A row's keys reach the leaf that the plain walk finds for its values, missing ones included.
 pub proof fn keys_reach_plain_leaf(tree: Tree, values: [F32]) {
   require values.size == tree.feature_count
-  claim leaf_for(tree, 0, values.map(value => key_of(value))) == slots.of_leaf(walk(tree, values))
+  claim leaf_for(tree, 0, values.map(value => key_of(value)))
+    == slots.of_leaf(trees.walk_values(tree, values))
 
   from_any_node(tree, 0, values, values.map(value => key_of(value)))
 }

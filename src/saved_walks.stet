@@ -29,7 +29,7 @@ pub spec fn takes_step(node: Node, row: [F32], step: Step) -> Bool {
     :leaf(score) => step is :score(own) and identical(own, score)
     :split(rule, left, right) => rule.feature < row.size
       and step is :go_to(next)
-      and next == if rule.side(row) is :left { left } else { right }
+      and next == if rule.side(row[rule.feature]) is :left { left } else { right }
   }
 }
 

@@ -79,7 +79,7 @@ pub proof fn keys_turn_as_values(rule: Rule, row: [F32]) {
 
   spec slot = of_rule(rule)
   claim turn(word_of(slot), number_of(slot), key_of(row[rule.feature]))
-    == Int(rule.side(row) is :right)
+    == Int(rule.side(row[rule.feature]) is :right)
 
   // No value's key is a missing one's, whether or not that has wrapped around.
   spec value = row[rule.feature]

@@ -15,7 +15,7 @@ const edges: List<F32> = [
 fn expect_same_side(threshold: F32, missing: Side, value: F32) {
   rule = Rule { feature: 0, threshold, missing }
   slot = of_rule(rule)
-  expect turn(word_of(slot), number_of(slot), key_of(value)) == Int(rule.side([value]))
+  expect turn(word_of(slot), number_of(slot), key_of(value)) == Int(rule.side(value))
 }
 
 test "keys turn as their values do" (threshold: F32, missing: Side, value: F32) {

@@ -6,7 +6,7 @@ fn expect_same_sides(limit: F64) {
   nearest = F32(limit)
   for size in [0.0, 1e-45, F32.max_value(), F32.infinity()] {
     for value in [size, -size, nearest, nearest.nextafter(size), nearest.nextafter(-size)] {
-      expect (rule.side([value]) is :left) == (F64(value) <= limit)
+      expect (rule.side(value) is :left) == (F64(value) <= limit)
     }
   }
 }

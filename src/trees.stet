@@ -20,16 +20,11 @@ pub type Node = leaf(score: F32) | split(rule: Rule, left: Int, right: Int)
 pub data Leaf { node: u32, score: F32 }
 
 // A row holds a missing feature as NaN.
-pub inline fn Rule.side(self, row: [F32]) -> Side {
-  require @feature < row.size
-  claim if row[@feature].is_nan() { result == @missing }
-  claim if row[@feature] < @threshold { result == :left }
-  claim if row[@feature] >= @threshold { result == :right }
+pub inline fn Rule.side(self, value: F32) -> Side {
+  claim if value.is_nan() { result == @missing }
+  claim if value < @threshold { result == :left }
+  claim if value >= @threshold { result == :right }
 
-  @side_of(row[@feature])
-}
-
-inline fn Rule.side_of(self, value: F32) -> Side {
   if value.is_nan() { @missing } else if value >= @threshold { :right } else { :left }
 }
 
@@ -187,18 +182,8 @@ pub spec fn leaf_below(tree: Tree, at: Int, row: [F32]) -> Leaf {
   }
 }
 
-// The plain walk, node by node.
-pub fn walk(tree: Tree, row: [F32]) -> Leaf {
-  require row.size == tree.feature_count
-  claim identical(result, leaf_below(tree, 0, row))
-  claim never panics
-  claim terminates
-
-  walk_by(tree, feature => row[feature])
-}
-
-// The same, for a row whose values are only fetched as the splits ask about them.
-pub inline fn walk_by(tree: Tree, value_of: pure fn(Size) -> F32) -> Leaf {
+// The plain walk, node by node. It only fetches the values that the splits ask about.
+pub inline fn walk(tree: Tree, value_of: pure fn(Size) -> F32) -> Leaf {
   spec row = range_list(0, tree.feature_count).map(feature => value_of(feature))
   claim identical(result, leaf_below(tree, 0, row))
 
@@ -208,13 +193,23 @@ pub inline fn walk_by(tree: Tree, value_of: pure fn(Size) -> F32) -> Leaf {
 
     match tree.nodes[at] {
       :leaf(score) => return Leaf { node: u32(at), score }
-      :split(rule, left, right) => at = if rule.side_of(value_of(rule.feature)) is :left {
+      :split(rule, left, right) => at = if rule.side(value_of(rule.feature)) is :left {
         left
       } else {
         right
       }
     }
   }
+}
+
+// Only tests and proofs use this, since the program holds its rows in blocks.
+pub fn walk_values(tree: Tree, row: [F32]) -> Leaf {
+  require row.size == tree.feature_count
+  claim identical(result, leaf_below(tree, 0, row))
+  claim never panics
+  claim terminates
+
+  walk(tree, feature => row[feature])
 }
 
 // The top of the tree, down to `depth`. A split at that depth becomes a leaf that scores 0, so the

@@ -4,14 +4,14 @@ import ./samples { lopsided, split }
 const leaf = Node.leaf(0.0)
 
 test "a value below the threshold goes left, and one that's equal goes right" {
-  expect walk(lopsided(), [0.4, 9.0]) == Leaf { node: 1, score: 10.0 }
-  expect walk(lopsided(), [0.5, 1.0]) == Leaf { node: 3, score: 30.0 }
-  expect walk(lopsided(), [0.5, 2.0]) == Leaf { node: 4, score: 40.0 }
+  expect walk_values(lopsided(), [0.4, 9.0]) == Leaf { node: 1, score: 10.0 }
+  expect walk_values(lopsided(), [0.5, 1.0]) == Leaf { node: 3, score: 30.0 }
+  expect walk_values(lopsided(), [0.5, 2.0]) == Leaf { node: 4, score: 40.0 }
 }
 
 test "a missing feature follows each node's own default" {
-  expect walk(lopsided(), [F32.nan(), 9.0]).node == 1
-  expect walk(lopsided(), [1.0, F32.nan()]).node == 4
+  expect walk_values(lopsided(), [F32.nan(), 9.0]).node == 1
+  expect walk_values(lopsided(), [1.0, F32.nan()]).node == 4
 }
 
 test "depth counts the splits on the longest path" {
