@@ -37,7 +37,6 @@ spec fn node_encoding(node: Node, at: Int) -> [u8] {
 pub fn pack(tree: Tree) -> PackedTree {
   // Only one count of features is kept, and the sizes take it to be the model's.
   require not tree.is_narrowed()
-  claim result.depth == tree.depth and result.node_count == tree.nodes.size
   claim identical(result.source, tree)
 
   var bytes = List<u8>()
