@@ -163,7 +163,7 @@ fn bench(model: Model, take rows: Batch, plan: Plan) {
   for index, ensemble in model.ensembles {
     warn_if_unpadded(ensemble, plan.max_slots)
     if index > 0 { print("\n") }
-    layout_count = forests.layouts_for(ensemble.depths(), plan.max_slots).size
+    layout_count = ensemble.layouts(plan.max_slots).size
     print(report.introduction(ensemble, layout_count, row_count))
     print("{report.memory(ensemble)}\n{report.too_large(ensemble, plan.max_bytes)}")
 
@@ -208,14 +208,14 @@ fn check(ensemble: Ensemble, rows: Batch, probes: [Batch], max_slots: Size) -> L
     any agreement.checked_scores(packed, _, _, _) returned _ { identical(packed, ensemble.trees) }
   }
 
-  layouts = forests.layouts_for(ensemble.depths(), max_slots)
+  layouts = ensemble.layouts(max_slots)
   agreement.checked_scores(ensemble.trees, layouts, rows, probes) catch disagreement {
     fail Failure { fault: :disagreement, message: "{ensemble.name}: {disagreement}" }
   }
 }
 
 fn warn_if_unpadded(ensemble: Ensemble, max_slots: Size) {
-  if forests.layouts_for(ensemble.depths(), max_slots).has(:complete) { return }
+  if ensemble.layouts(max_slots).has(:complete) { return }
 
   reason = match forests.total_slots(ensemble.depths()) {
     some(total) => "it needs {total} slots, and --max-slots is {max_slots}"

@@ -1,4 +1,5 @@
 // A model once it has been read, whatever its format was.
+import ./forests { Layout }
 import ./packing { PackedTree }
 import ./trees { FeatureCount }
 
@@ -15,6 +16,11 @@ pub fn Ensemble.depths(self) -> List<Size> { @trees.map(tree => tree.depth) }
 
 // The depth of the deepest tree.
 pub fn Ensemble.depth(self) -> Size { @depths().max() else 0 }
+
+// The layouts that the uncut trees can take.
+pub fn Ensemble.layouts(self, max_slots: Size) -> List<Layout> {
+  forests.layouts_for(@depths(), max_slots)
+}
 
 // The features that the splits ask about, in order, or else the first, since a row needs one.
 pub fn Ensemble.features(self) -> List<u32> {
