@@ -1,4 +1,4 @@
-import ./formats
+import ./formats { complaint }
 import ./samples { split }
 
 const small = """
@@ -27,15 +27,6 @@ const small = """
   threshold=3
   """
 
-// What's said of the small model, once this part of it is replaced.
-fn complaint(part: Str, replacement: Str) -> Text {
-  _ = formats.parse(small.replace(part, replacement)) catch bad {
-    return "{bad.line}: {bad.message}"
-  }
-
-  "accepted"
-}
-
 test "reads trees in any order of splits, with either line ending and a byte-order mark" {
   model = formats.parse(each("", "\u{feff}") + small.replace("\n", each("\n", "\r\n")))
   [ensemble] = model.ensembles else panic("there's one class")
@@ -50,7 +41,8 @@ test "reads trees in any order of splits, with either line ending and a byte-ord
 }
 
 test "a file that doesn't begin with both lines is read in treebench's own format" {
-  expect complaint("version=", each("\nversion=", "version ")) == "1: expected `features COUNT`"
+  expect complaint(small.replace("version=", each("\nversion=", "version ")))
+    == "1: expected `features COUNT`"
 }
 
 fn names_from(line: Str) -> List<Text> {
@@ -62,70 +54,78 @@ test "the features have names, unless they're only those that LightGBM makes up"
   expect names_from("feature_names=Column_1 Column_0") == ["Column_1", "Column_0"]
   expect names_from("feature_names=Column_0 b") == ["Column_0", "b"]
   expect names_from(each("", "feature_names=", "feature_names=Column_0 Column_1")).is_empty()
-  expect complaint("average_output", "feature_names=a")
+  expect complaint(small.replace("average_output", "feature_names=a"))
     == "5: `feature_names` has 1 item, but needs 2"
 }
 
 test "what the layouts can't hold is refused" {
-  expect complaint("2 0 10", "2 {each(1, 3, 9, 11)} 10")
+  expect complaint(small.replace("2 0 10", "2 {each(1, 3, 9, 11)} 10"))
     == "15: tree 1, node 1: the layouts can't hold a categorical split"
-  expect complaint("2 0 10", "2 0 {each("4", "6", "12", "-2", "x")}")
+  expect complaint(small.replace("2 0 10", "2 0 {each("4", "6", "12", "-2", "x")}"))
     == "15: tree 1, node 2: the layouts can only hold a `decision_type` of 0, 2, 8 or 10"
-  expect complaint("is_linear=0", "is_linear=1")
+  expect complaint(small.replace("is_linear=0", "is_linear=1"))
     == "19: tree 1: the layouts can't hold a linear tree, so `is_linear` has to be 0"
 }
 
 test "a child outside its tree is refused with its own line and its parent" {
   child = each(3, 6, -5, Int.max_value(), Int.min_value())
-  expect complaint("2 -4 1", "2 {child} 1")
+  expect complaint(small.replace("2 -4 1", "2 {child} 1"))
     == "16: tree 1, node 1: child {child} is outside the tree"
-  expect complaint("-1 -2 -3", "-1 -2 {child}")
+  expect complaint(small.replace("-1 -2 -3", "-1 -2 {child}"))
     == "17: tree 1, node 2: child {child} is outside the tree"
 }
 
 test "links that don't make one tree of all the nodes are refused" {
-  expect complaint("2 -4 1", "2 0 1") == "16: tree 1, node 1: child 0 is reached twice"
-  expect complaint("-1 -2 -3", "-1 -1 -3") == "17: tree 1, node 1: child -1 is reached twice"
-  expect complaint("2 -4 1", "2 1 -4") == "16: tree 1: the root doesn't reach all 4 leaves"
-  expect complaint("2 -4 1", "2 -4 {each("1.0", "99999999999999999999")}")
+  expect complaint(small.replace("2 -4 1", "2 0 1"))
+    == "16: tree 1, node 1: child 0 is reached twice"
+  expect complaint(small.replace("-1 -2 -3", "-1 -1 -3"))
+    == "17: tree 1, node 1: child -1 is reached twice"
+  expect complaint(small.replace("2 -4 1", "2 1 -4"))
+    == "16: tree 1: the root doesn't reach all 4 leaves"
+  expect complaint(small.replace("2 -4 1", "2 -4 {each("1.0", "99999999999999999999")}"))
     == "16: tree 1, node 2: a child isn't the index of a node in the tree"
 }
 
 test "a feature or a number that's out of bounds is refused" {
-  expect complaint("0 1 1", "0 2 1") == "13: tree 1, node 1: feature 2 is outside 0 to 1"
-  expect complaint("0 1 1", "-1 1 1") == "13: tree 1, node 0: feature -1 is outside 0 to 1"
-  expect complaint("inf", each("nan", "1e309", "x"))
+  expect complaint(small.replace("0 1 1", "0 2 1"))
+    == "13: tree 1, node 1: feature 2 is outside 0 to 1"
+  expect complaint(small.replace("0 1 1", "-1 1 1"))
+    == "13: tree 1, node 0: feature -1 is outside 0 to 1"
+  expect complaint(small.replace("inf", each("nan", "1e309", "x")))
     == "14: tree 1, node 2: the threshold isn't a 64-bit float"
-  expect complaint("30 40", "30 {each("inf", "nan", "1e39")}")
+  expect complaint(small.replace("30 40", "30 {each("inf", "nan", "1e39")}"))
     == "18: tree 1, leaf 3: the score isn't a finite 32-bit float"
-  expect complaint("idx=1", "idx={each("-1", "16777216", "")}")
+  expect complaint(small.replace("idx=1", "idx={each("-1", "16777216", "")}"))
     == "4: `max_feature_idx` has to be a whole number from 0 to 16777215"
-  expect complaint("idx=1", "idx=16777215") == "accepted"
-  expect complaint("num_leaves=1", "num_leaves=0")
+  expect complaint(small.replace("idx=1", "idx=16777215")) == "accepted"
+  expect complaint(small.replace("num_leaves=1", "num_leaves=0"))
     == "8: tree 0: `num_leaves` has to be a whole number that's at least 1"
 }
 
 test "a list of the wrong length is refused" {
-  expect complaint("10 20 30 40", "10") == "18: tree 1: `leaf_value` has 1 item, but needs 4"
-  expect complaint("inf", "inf 2") == "14: tree 1: `threshold` has 4 items, but needs 3"
-  expect complaint("num_leaves=4", "num_leaves=1")
+  expect complaint(small.replace("10 20 30 40", "10"))
+    == "18: tree 1: `leaf_value` has 1 item, but needs 4"
+  expect complaint(small.replace("inf", "inf 2"))
+    == "14: tree 1: `threshold` has 4 items, but needs 3"
+  expect complaint(small.replace("num_leaves=4", "num_leaves=1"))
     == "13: tree 1: `split_feature` has 3 items, but needs 0"
 }
 
 test "a file that has lost a line or a tree is refused" {
-  expect complaint("end of trees\n", "") == "23: expected `end of trees`, but the file ends"
-  expect complaint("Tree=0\n", "") == "10: tree 0: expected `Tree=0`"
-  expect complaint("Tree=1\n", "") == "11: tree 0: `num_leaves` is repeated"
-  expect complaint("left_child", "other") == "11: tree 1: `left_child` is missing"
-  expect complaint("max_feature_idx", "other") == "1: `max_feature_idx` is missing"
+  expect complaint(small.replace("end of trees\n", ""))
+    == "23: expected `end of trees`, but the file ends"
+  expect complaint(small.replace("Tree=0\n", "")) == "10: tree 0: expected `Tree=0`"
+  expect complaint(small.replace("Tree=1\n", "")) == "11: tree 0: `num_leaves` is repeated"
+  expect complaint(small.replace("left_child", "other")) == "11: tree 1: `left_child` is missing"
+  expect complaint(small.replace("max_feature_idx", "other")) == "1: `max_feature_idx` is missing"
 }
 
 test "every class needs a tree" {
   count = each(3, Int.max_value())
-  expect complaint("iteration=1", "iteration={count}")
+  expect complaint(small.replace("iteration=1", "iteration={count}"))
     == "3: the model has 2 trees, which isn't a multiple of its `num_tree_per_iteration` of {count}"
-  expect complaint("Tree=0", "end of trees") == "3: class 0 has no trees"
-  expect complaint("iteration=1", "iteration=0")
+  expect complaint(small.replace("Tree=0", "end of trees")) == "3: class 0 has no trees"
+  expect complaint(small.replace("iteration=1", "iteration=0"))
     == "3: `num_tree_per_iteration` has to be a whole number that's at least 1"
 }
 

@@ -1,4 +1,4 @@
-import ./formats
+import ./formats { complaint }
 import ./inputs { BadLine }
 import ./samples { lopsided }
 
@@ -25,11 +25,6 @@ const two_ensembles = """
 
 // The first node is on line 4.
 fn with_nodes(nodes: Str) -> Text { "features 2\nensemble a\ntree\n{nodes}" }
-
-fn complaint(text: Str) -> Text {
-  _ = formats.parse(text) catch bad { return "{bad.line}: {bad.message}" }
-  "accepted"
-}
 
 test "reads ensembles, with comments, blank lines and either line ending" {
   model = formats.parse(two_ensembles.replace("\n", each("\n", "\r\n")))

@@ -1,4 +1,4 @@
-import ./formats
+import ./formats { complaint }
 import ./samples { split }
 
 // In tree 1, node 4 is the parent of nodes 1 and 2, and node 3 was pruned.
@@ -19,15 +19,6 @@ const small = `
          "split_type": [0, 0, 1, 1, 0, 0],
          "tree_param": {"size_leaf_vector": "1"}}]}}}}
   `
-
-// What's said of the small model, once this part of it is replaced.
-fn complaint(part: Str, replacement: Str) -> Text {
-  _ = formats.parse(small.replace(part, replacement)) catch bad {
-    return "{bad.line}: {bad.message}"
-  }
-
-  "accepted"
-}
 
 test "reads the nodes that the root reaches, after any white space or byte-order mark" {
   model = formats.parse(each("", " \r\n\t", "\u{feff}\n") + small)
@@ -52,44 +43,49 @@ test "the features have names, unless the list is empty or missing" {
   expect names.map(name => name.utf8_lossy()) == [`a "b"`, "café"]
   expect formats.parse(named("[]")).feature_names.is_empty()
   expect formats.parse(small).feature_names.is_empty()
-  expect complaint(small, named(`["a"]`)) == "1: `feature_names` has 1 item, but needs 2"
-  expect complaint(small, named(`["a", 1]`)) == "1: a feature's name has to be a string"
+  expect complaint(named(`["a"]`)) == "1: `feature_names` has 1 item, but needs 2"
+  expect complaint(named(`["a", 1]`)) == "1: a feature's name has to be a string"
 }
 
 test "what the layouts can't hold is refused" {
-  expect complaint("1, 1, 0, 0]", "1, 1, 1, 0]")
+  expect complaint(small.replace("1, 1, 0, 0]", "1, 1, 1, 0]"))
     == "14: tree 1, node 4: the layouts can't hold a categorical split"
-  expect complaint("1, 1, 0, 0]", "1, 1, 2, 0]")
+  expect complaint(small.replace("1, 1, 0, 0]", "1, 1, 2, 0]"))
     == "14: tree 1, node 4: the layouts can only hold a `split_type` of 0"
-  expect complaint(`vector": "1"`, `vector": "2"`)
+  expect complaint(small.replace(`vector": "1"`, `vector": "2"`))
     == "15: tree 1: the layouts hold one score in a leaf, so `size_leaf_vector` can't be above 1"
-  expect complaint(`vector": "1"`, `vector": "0"`) == "accepted"
-  expect complaint(`"gbtree", "model"`, each(`"dart", "gbtree"`, `"gblinear", "model"`))
-    == "3: the layouts can only hold a booster whose `name` is gbtree"
+  expect complaint(small.replace(`vector": "1"`, `vector": "0"`)) == "accepted"
+  expect complaint(
+    small.replace(`"gbtree", "model"`, each(`"dart", "gbtree"`, `"gblinear", "model"`))
+  ) == "3: the layouts can only hold a booster whose `name` is gbtree"
 }
 
 test "a child outside its tree is refused with its own line and its parent" {
   child = each(6, -2, Int.max_value(), Int.min_value())
-  expect complaint("99, 2", "99, {child}") == "8: tree 1, node 4: child {child} is outside the tree"
-  expect complaint("  1, -1]", "{child}, -1]")
+  expect complaint(small.replace("99, 2", "99, {child}"))
+    == "8: tree 1, node 4: child {child} is outside the tree"
+  expect complaint(small.replace("  1, -1]", "{child}, -1]"))
     == "10: tree 1, node 4: child {child} is outside the tree"
-  expect complaint("[5, -1", "[-1, -1") == "9: tree 1, node 0: child -1 is outside the tree"
+  expect complaint(small.replace("[5, -1", "[-1, -1"))
+    == "9: tree 1, node 0: child -1 is outside the tree"
 }
 
 test "a node that's reached twice is refused" {
   child = each(0, 2, 4, 5)
-  expect complaint("  1, -1]", "{child}, -1]")
+  expect complaint(small.replace("  1, -1]", "{child}, -1]"))
     == "10: tree 1, node 4: child {child} is reached twice"
 }
 
 test "a feature or a number that's out of bounds is refused" {
-  expect complaint("47, 1, 0]", "47, 2, 0]") == "11: tree 1, node 4: feature 2 is outside 0 to 1"
-  expect complaint("-1E-1", each("1E39", "null", `"1"`, "NaN", `"Infinity"`))
+  expect complaint(small.replace("47, 1, 0]", "47, 2, 0]"))
+    == "11: tree 1, node 4: feature 2 is outside 0 to 1"
+  expect complaint(small.replace("-1E-1", each("1E39", "null", `"1"`, "NaN", `"Infinity"`)))
     == "12: tree 1, node 4: the threshold isn't a 32-bit float"
-  expect complaint("3E1", "1E39") == "12: tree 1, node 5: the score isn't a finite 32-bit float"
-  expect complaint("true", "2")
+  expect complaint(small.replace("3E1", "1E39"))
+    == "12: tree 1, node 5: the score isn't a finite 32-bit float"
+  expect complaint(small.replace("true", "2"))
     == "13: tree 1, node 0: `default_left` has to be 0, 1, false or true"
-  expect complaint(`"2"`, each(`"0"`, `"16777217"`, `""`))
+  expect complaint(small.replace(`"2"`, each(`"0"`, `"16777217"`, `""`)))
     == "2: `num_feature` has to be a whole number from 1 to 16777216"
 }
 
@@ -102,48 +98,53 @@ test "a threshold can be a bare infinity" {
 test "a bare NaN or infinity does no harm where it isn't read" {
   word = each("NaN", "Infinity", "-Infinity")
   for unread in ["1E99", " 99", "77", "2147483647", "null"] {
-    expect complaint(unread, word) == "accepted"
+    expect complaint(small.replace(unread, word)) == "accepted"
   }
 
-  expect complaint(`"name"`, `"other": ` + word + `, "name"`) == "accepted"
+  expect complaint(small.replace(`"name"`, `"other": ` + word + `, "name"`)) == "accepted"
 }
 
 test "a bare NaN or infinity is refused where the number has to be finite or whole" {
   word = each("NaN", "Infinity", "-Infinity")
-  expect complaint("3E1", word) == "12: tree 1, node 5: the score isn't a finite 32-bit float"
-  expect complaint("99, 2", "99, {word}")
+  expect complaint(small.replace("3E1", word))
+    == "12: tree 1, node 5: the score isn't a finite 32-bit float"
+  expect complaint(small.replace("99, 2", "99, {word}"))
     == "8: tree 1, node 4: a child isn't the index of a node in the tree"
-  expect complaint("47, 1, 0]", "47, {word}, 0]")
+  expect complaint(small.replace("47, 1, 0]", "47, {word}, 0]"))
     == "11: tree 1, node 4: the feature isn't a column's index"
-  expect complaint("true", word)
+  expect complaint(small.replace("true", word))
     == "13: tree 1, node 0: `default_left` has to be 0, 1, false or true"
-  expect complaint("1, 1, 0, 0]", "1, 1, {word}, 0]")
+  expect complaint(small.replace("1, 1, 0, 0]", "1, 1, {word}, 0]"))
     == "14: tree 1, node 4: the layouts can only hold a `split_type` of 0"
-  expect complaint("[0, 0],", "[0, {word}],")
+  expect complaint(small.replace("[0, 0],", "[0, {word}],"))
     == "4: an item of `tree_info` isn't the index of a class"
-  expect complaint(`"2"`, word) == "2: `num_feature` has to be a whole number from 1 to 16777216"
-  expect complaint(small, named(word)) == "1: `feature_names` has to be a list"
-  expect complaint(small, named(`["a", ` + word + "]")) == "1: a feature's name has to be a string"
+  expect complaint(small.replace(`"2"`, word))
+    == "2: `num_feature` has to be a whole number from 1 to 16777216"
+  expect complaint(named(word)) == "1: `feature_names` has to be a list"
+  expect complaint(named(`["a", ` + word + "]")) == "1: a feature's name has to be a string"
 }
 
 test "any other word is still broken JSON, and so is a bare one as a key" {
   broken = each("nan", "inf", "-NaN", "+Infinity", "1NaN", "NaN NaN", "\{NaN: 1}", "[NaN,]")
-  expect complaint("1E99", broken).starts_with("12: the model must be JSON")
+  expect complaint(small.replace("1E99", broken)).starts_with("12: the model must be JSON")
 }
 
 test "a list that's missing or of the wrong length is refused" {
-  expect complaint("[0, 0],", "[0],") == "4: `tree_info` has 1 item, but needs 2"
-  expect complaint("[5E-1]", "[1, 2]") == "7: tree 0: `split_conditions` has 2 items, but needs 1"
-  expect complaint("[0, 0, 1, 1, 0, 0]", "[]")
+  expect complaint(small.replace("[0, 0],", "[0],")) == "4: `tree_info` has 1 item, but needs 2"
+  expect complaint(small.replace("[5E-1]", "[1, 2]"))
+    == "7: tree 0: `split_conditions` has 2 items, but needs 1"
+  expect complaint(small.replace("[0, 0, 1, 1, 0, 0]", "[]"))
     == "14: tree 1: `split_type` has 0 items, but needs 6"
-  expect complaint("[-1]", "[]") == "6: tree 0: this tree has no nodes"
-  expect complaint("default_left", "other") == "6: tree 0: `default_left` is missing"
+  expect complaint(small.replace("[-1]", "[]")) == "6: tree 0: this tree has no nodes"
+  expect complaint(small.replace("default_left", "other")) == "6: tree 0: `default_left` is missing"
 }
 
 test "every class up to the highest needs a tree" {
-  expect complaint("[0, 0],", "[0, {each(2, 1 << 40)}],") == "4: class 1 has no trees"
-  expect complaint("[0, 0],", "[0, -1],") == "4: an item of `tree_info` isn't the index of a class"
-  expect complaint("[0, 0],\n    \"trees\"", `[], "trees": [], "other"`)
+  expect complaint(small.replace("[0, 0],", "[0, {each(2, 1 << 40)}],"))
+    == "4: class 1 has no trees"
+  expect complaint(small.replace("[0, 0],", "[0, -1],"))
+    == "4: an item of `tree_info` isn't the index of a class"
+  expect complaint(small.replace("[0, 0],\n    \"trees\"", `[], "trees": [], "other"`))
     == "4: class 0 has no trees"
 }
 
@@ -196,8 +197,8 @@ test "a model is accepted exactly when it has the trees and the classes that it 
 
 test "a count of trees or classes that can't be read is refused" {
   count = each("-1", "", "1.0", "99999999999999999999")
-  expect complaint(small, declaring([0], 7, 1).replace("7", count))
+  expect complaint(declaring([0], 7, 1).replace("7", count))
     == "2: `num_trees` has to be a whole number that's at least 0"
-  expect complaint(small, declaring([0], 1, 7).replace("7", count))
+  expect complaint(declaring([0], 1, 7).replace("7", count))
     == "3: `num_class` has to be a whole number that's at least 0"
 }
