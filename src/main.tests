@@ -3,6 +3,15 @@ import server/scenarios { CommandResult, run_command, start_command, write_file 
 
 const sample_model: [u8] = embed "../sample/model.txt"
 const sample_rows: [u8] = embed "../sample/rows.csv"
+const lightgbm_model: [u8] = embed "../test/cases/lightgbm.txt"
+const lightgbm_classes: [u8] = embed "../test/cases/lightgbm_classes.txt"
+const lightgbm_outside: [u8] = embed "../test/cases/lightgbm_outside.txt"
+const lightgbm_categorical: [u8] = embed "../test/cases/lightgbm_categorical.txt"
+const xgboost_model: [u8] = embed "../test/cases/xgboost.json"
+const xgboost_classes: [u8] = embed "../test/cases/xgboost_classes.json"
+const xgboost_outside: [u8] = embed "../test/cases/xgboost_outside.json"
+const xgboost_bare_words: [u8] = embed "../test/cases/xgboost_bare_words.json"
+const xgboost_lost_tree: [u8] = embed "../test/cases/xgboost_lost_tree.json"
 const sample_scores = "churn,upsell\n1.5,0.125\n-0.625,0.75\n0,0.125\n0.75,0.75\n"
 
 // Runs a test's commands on a machine that has the sample in the files `model` and `rows`.
@@ -12,6 +21,15 @@ fn with_sample(scene: fn()) {
     write_file("rows", sample_rows)
     scene()
   })
+}
+
+// Runs a command with these in place of the sample. If it names `-`, the rows are its input.
+fn run_on(command: Str, model: [u8], rows: Str = "") -> CommandResult {
+  write_file("model", model)
+  if command.words().has("-") { return run_command(command, input: rows) }
+
+  write_file("rows", rows)
+  run_command(command)
 }
 
 fn refusal(exit_code: u8, message: Str) -> CommandResult {
@@ -70,9 +88,8 @@ test "rows are read across blocks, after a byte-order mark, and with no last lin
 
 test "an empty file has no rows, even with a byte-order mark" with scenarios {
   with_sample(() => {
-    write_file("narrow", chain_model(1))
-    expect run_command("score narrow -", input: "\u{feff}") == CommandResult { stdout: "deep\n" }
-    expect run_command("score model -", input: "\u{feff}")
+    expect run_on("score model -", chain_model(1), "\u{feff}") == CommandResult { stdout: "deep\n" }
+    expect run_on("score model -", sample_model, "\u{feff}")
       == CommandResult { stdout: "churn,upsell\n" }
   })
 }
@@ -92,8 +109,7 @@ test "an ensemble that's too large to pad is still scored, with a warning" with 
         + "--max-slots is 9\n",
     }
 
-    write_file("deep", chain_model(70))
-    expect run_command("score deep -", input: "nan\n5\n") == CommandResult {
+    expect run_on("score model -", chain_model(70), "nan\n5\n") == CommandResult {
       stdout: "deep\n1\n0\n",
       stderr: "treebench: deep: the complete layout is left out, since a tree of depth 70 is too "
         + "deep to pad\n",
@@ -159,49 +175,36 @@ test "a reader that goes away ends the tool with 141" with scenarios {
   })
 }
 
-const lightgbm_model: [u8] = embed "../test/cases/lightgbm.txt"
-const lightgbm_classes: [u8] = embed "../test/cases/lightgbm_classes.txt"
-const lightgbm_outside: [u8] = embed "../test/cases/lightgbm_outside.txt"
-const lightgbm_categorical: [u8] = embed "../test/cases/lightgbm_categorical.txt"
-
-// Scores these rows with this model, on the machine of `with_sample`.
-fn scored(model: [u8], rows: Str, options: Str = "") -> CommandResult {
-  write_file("saved", model)
-  write_file("recorded", rows)
-  run_command("score saved recorded {options}")
-}
-
 test "a LightGBM model is scored as it was saved" with scenarios {
   with_sample(() => {
     rows = "0.1,2.5,7\n0.15,2.5,inf\n0,2.5000002,-inf\n,,\n0.14999999,-1,0\n"
-    expect scored(lightgbm_model, rows)
+    expect run_on("score model rows", lightgbm_model, rows)
       == CommandResult { stdout: "model\n131.5\n132.5\n123.5\n223.5\n111.5\n" }
-    expect scored(lightgbm_classes, "1.5,3.4028235e38\n-3,inf\n,\n4,1\n") == CommandResult {
-      stdout: "class0,class1,class2\n1.25,220,-1.5\n1.5,120,-1.5\n1.25,210,-1.25\n2.25,210,-1.25\n",
-    }
+    expect run_on("score model rows", lightgbm_classes, "1.5,3.4028235e38\n-3,inf\n,\n4,1\n")
+      == CommandResult {
+        stdout: "class0,class1,class2\n1.25,220,-1.5\n1.5,120,-1.5\n1.25,210,-1.25\n2.25,210,-1.25\n",
+      }
   })
 }
 
 test "a LightGBM model with a child outside its tree, or a categorical split, is refused"
     with scenarios {
   with_sample(() => {
-    expect scored(lightgbm_outside, "1,2,3\n")
-      == refusal(1, "saved: line 39: tree 1, node 1: child -4 is outside the tree")
-    expect scored(lightgbm_categorical, "1,2,3\n")
-      == refusal(1, "saved: line 37: tree 1, node 0: the layouts can't hold a categorical split")
+    expect run_on("score model rows", lightgbm_outside, "1,2,3\n")
+      == refusal(1, "model: line 39: tree 1, node 1: child -4 is outside the tree")
+    expect run_on("score model rows", lightgbm_categorical, "1,2,3\n")
+      == refusal(1, "model: line 37: tree 1, node 0: the layouts can't hold a categorical split")
   })
 }
 
-const xgboost_model: [u8] = embed "../test/cases/xgboost.json"
-const xgboost_classes: [u8] = embed "../test/cases/xgboost_classes.json"
-const xgboost_outside: [u8] = embed "../test/cases/xgboost_outside.json"
-const xgboost_bare_words: [u8] = embed "../test/cases/xgboost_bare_words.json"
-
 test "an XGBoost model is scored as it was saved" with scenarios {
   with_sample(() => {
-    expect scored(xgboost_model, "3,5,99.9\n12,0,79.5\n11.5,2,0.1\n0,3,0.09\n,,\n")
-      == CommandResult { stdout: "model\n9\n7.5\n4.25\n3\n9\n" }
-    expect scored(xgboost_classes, "12,3,49.5\n11,2,50\n,,\n")
+    expect run_on(
+      "score model rows",
+      xgboost_model,
+      "3,5,99.9\n12,0,79.5\n11.5,2,0.1\n0,3,0.09\n,,\n",
+    ) == CommandResult { stdout: "model\n9\n7.5\n4.25\n3\n9\n" }
+    expect run_on("score model rows", xgboost_classes, "12,3,49.5\n11,2,50\n,,\n")
       == CommandResult { stdout: "class0,class1\n2.25,120\n1.5,110\n1.5,120\n" }
   })
 }
@@ -209,73 +212,83 @@ test "an XGBoost model is scored as it was saved" with scenarios {
 test "an XGBoost model may have a bare NaN or infinity" with scenarios {
   with_sample(() => {
     rows = "bill,NaN,calls\n99.9,3.4028235e38,-inf\n0.1,inf,0\n0.09,,\n"
-    expect scored(xgboost_bare_words, rows, "--header")
+    expect run_on("score model rows --header", xgboost_bare_words, rows)
       == CommandResult { stdout: "model\n9\n3.5\n3\n" }
   })
 }
 
 test "an XGBoost model with a child outside its tree is refused" with scenarios {
   with_sample(() => {
-    expect scored(xgboost_outside, "1,2,3\n")
-      == refusal(1, "saved: line 1: tree 1, node 2: child 5 is outside the tree")
+    expect run_on("score model rows", xgboost_outside, "1,2,3\n")
+      == refusal(1, "model: line 1: tree 1, node 2: child 5 is outside the tree")
   })
 }
 
 test "with --header, features are taken from their columns by name" with scenarios {
   with_sample(() => {
-    write_file("saved", xgboost_classes)
     rows = "id,bill,label,calls,months\nu-17,49.5,yes,3,12\nu-18,50,no,2,11\nu-19,,n/a,,\n"
     for input in [copy rows, "\u{feff}" + rows.replace("\n", "\r\n").trim_end()] {
-      expect run_command("score saved - --header", input: input)
+      expect run_on("score model - --header", xgboost_classes, input)
         == CommandResult { stdout: "class0,class1\n2.25,120\n1.5,110\n1.5,120\n" }
     }
 
-    timed = run_command("bench saved - --header", input: rows)
+    timed = run_on("bench model - --header", xgboost_classes, rows)
     expect timed.exit_code == 0 and timed.stdout.contains("same leaves for 3 rows")
     expect timed.stdout.contains("Recommended for class1")
 
-    expect scored(lightgbm_model, "\u{feff}bill,rate,calls\r\n7,0.1,2.5\r\n", "--header")
-      == CommandResult { stdout: "model\n131.5\n" }
-    expect scored(lightgbm_model, "bill,rate,calls", "--header")
+    expect run_on(
+      "score model rows --header",
+      lightgbm_model,
+      "\u{feff}bill,rate,calls\r\n7,0.1,2.5\r\n",
+    ) == CommandResult { stdout: "model\n131.5\n" }
+    expect run_on("score model rows --header", lightgbm_model, "bill,rate,calls")
       == CommandResult { stdout: "model\n" }
   })
 }
 
 test "the header is just skipped if the model has no names" with scenarios {
   with_sample(() => {
-    expect scored(lightgbm_classes, "width,height\n1.5,3.4028235e38\n-3,inf\n,\n4,1\n", "--header")
+    expect run_on(
+      "score model rows --header",
+      lightgbm_classes,
+      "width,height\n1.5,3.4028235e38\n-3,inf\n,\n4,1\n",
+    )
       == CommandResult {
         stdout: "class0,class1,class2\n1.25,220,-1.5\n1.5,120,-1.5\n1.25,210,-1.25\n2.25,210,-1.25\n",
       }
 
-    expect scored(sample_model, "anything\n{sample_rows.utf8_lossy()}", "--header")
+    expect run_on("score model rows --header", sample_model, "anything\n{sample_rows.utf8_lossy()}")
       == CommandResult { stdout: sample_scores }
-    expect scored(sample_model, "", "--header") == CommandResult { stdout: "churn,upsell\n" }
-    expect scored(sample_model, "a,b\n1,2\n", "--header")
-      == refusal(1, "recorded: line 2: the row has 2 fields, but the model needs 3")
+    expect run_on("score model rows --header", sample_model, "")
+      == CommandResult { stdout: "churn,upsell\n" }
+    expect run_on("score model rows --header", sample_model, "a,b\n1,2\n")
+      == refusal(1, "rows: line 2: the row has 2 fields, but the model needs 3")
   })
 }
 
 test "a needed name that's absent or repeated is refused" with scenarios {
   with_sample(() => {
-    expect scored(xgboost_model, "months,Calls,bill\n3,5,99.9\n", "--header")
-      == refusal(1, "recorded: line 1: the model needs a column named `calls`, but there's none")
-    expect scored(xgboost_model, "", "--header")
-      == refusal(1, "recorded: line 1: the model needs a column named `months`, but there's none")
-    expect scored(xgboost_model, "bill,months,calls,bill\n", "--header")
-      == refusal(1, "recorded: line 1: more than one column is named `bill`")
+    expect run_on("score model rows --header", xgboost_model, "months,Calls,bill\n3,5,99.9\n")
+      == refusal(1, "rows: line 1: the model needs a column named `calls`, but there's none")
+    expect run_on("score model rows --header", xgboost_model, "")
+      == refusal(1, "rows: line 1: the model needs a column named `months`, but there's none")
+    expect run_on("score model rows --header", xgboost_model, "bill,months,calls,bill\n")
+      == refusal(1, "rows: line 1: more than one column is named `bill`")
   })
 }
 
 test "a bad row's line counts the header, and its field counts the other columns" with scenarios {
   with_sample(() => {
     header = "id,bill,calls,months\n"
-    expect scored(xgboost_model, header + "1,2,3\n", "--header")
-      == refusal(1, "recorded: line 2: the row has 3 fields, but the header has 4")
-    expect scored(xgboost_model, header + "x,1,2,3\nx,1,2,3,\n", "--header")
-      == refusal(1, "recorded: line 3: the row has 5 fields, but the header has 4")
-    expect scored(xgboost_model, header + "x,1,2,3\n".repeat(4096) + "x,x,2,3\n", "--header")
-      == refusal(1, "recorded: line 4098: field 2 isn't a 32-bit float")
+    expect run_on("score model rows --header", xgboost_model, header + "1,2,3\n")
+      == refusal(1, "rows: line 2: the row has 3 fields, but the header has 4")
+    expect run_on("score model rows --header", xgboost_model, header + "x,1,2,3\nx,1,2,3,\n")
+      == refusal(1, "rows: line 3: the row has 5 fields, but the header has 4")
+    expect run_on(
+      "score model rows --header",
+      xgboost_model,
+      header + "x,1,2,3\n".repeat(4096) + "x,x,2,3\n",
+    ) == refusal(1, "rows: line 4098: field 2 isn't a 32-bit float")
   })
 }
 
@@ -288,26 +301,21 @@ fn hashed_model() -> Text {
   "features 8388609\nensemble hashed\n{chain_tree(1)}{chain_tree(2)}"
 }
 
-fn sized(model: [u8], options: Str = "") -> CommandResult {
-  write_file("saved", model)
-  run_command("size saved {options}")
-}
-
 fn size_table(lines: Str) -> CommandResult {
   CommandResult { stdout: "ensemble,linked,breadth-first,complete\n{lines}" }
 }
 
 test "size prints each layout's bytes for each ensemble" with scenarios {
   with_sample(() => {
-    expect sized(two_ensembles()) == size_table("prior,24,8,8\nchurn,240,80,144\n")
-    expect sized(hashed_model()) == size_table("hashed,192,84,80\n")
+    expect run_on("size model", two_ensembles()) == size_table("prior,24,8,8\nchurn,240,80,144\n")
+    expect run_on("size model", hashed_model()) == size_table("hashed,192,84,80\n")
   })
 }
 
 test "size reads saved models, and doesn't count pruned nodes" with scenarios {
   with_sample(() => {
-    expect sized(xgboost_model) == size_table("model,240,80,112\n")
-    expect sized(lightgbm_classes)
+    expect run_on("size model", xgboost_model) == size_table("model,240,80,112\n")
+    expect run_on("size model", lightgbm_classes)
       == size_table("class0,144,48,48\nclass1,144,48,48\nclass2,96,32,32\n")
   })
 }
@@ -315,7 +323,7 @@ test "size reads saved models, and doesn't count pruned nodes" with scenarios {
 test "size answers for a layout that wouldn't fit, whatever --max-slots is" with scenarios {
   with_sample(() => {
     model = "{chain_model(30)}ensemble deeper\n{chain_tree(1)}{chain_tree(31)}"
-    expect sized(model, "--max-slots 10")
+    expect run_on("size model --max-slots 10", model)
       == size_table("deep,1464,488,17179869176\ndeeper,1584,528,-\n")
   })
 }
@@ -323,26 +331,21 @@ test "size answers for a layout that wouldn't fit, whatever --max-slots is" with
 test "size refuses a model as score does" with scenarios {
   with_sample(() => {
     outside = chain_model(1) + chain_tree(1).replace("1 2 right", "1 3 right")
-    expect sized(outside)
-      == refusal(1, "saved: line 8: child 3 is outside the tree, whose nodes are 0 to 2")
+    expect run_on("size model", outside)
+      == refusal(1, "model: line 8: child 3 is outside the tree, whose nodes are 0 to 2")
     for model in [lightgbm_outside, lightgbm_categorical, xgboost_outside] {
-      expect sized(model) == scored(model, "")
+      expect run_on("size model", model) == run_on("score model rows", model, "")
     }
 
     expect run_command("size x") == refusal(2, "x: no such file or folder")
   })
 }
 
-fn benched(model: [u8], rows: Str, options: Str) -> CommandResult {
-  write_file("saved", model)
-  run_command("bench saved - {options}", input: rows)
-}
-
 // Every time is 0, and without a budget the tie would go to linked.
 test "bench keeps each ensemble to the budget, and says which layouts are too large"
     with scenarios {
   with_sample(() => {
-    run = benched(two_ensembles(), "0,1\n2.5,\n", "--max-bytes 80")
+    run = run_on("bench model - --max-bytes 80", two_ensembles(), "0,1\n2.5,\n")
     expect run.exit_code == 0 and run.stderr == ""
     expect run.stdout.lines().filter(line => not line.starts_with("With so few rows")) == [
       "prior: 1 tree, 1 node, depth 0",
@@ -375,11 +378,11 @@ test "bench keeps each ensemble to the budget, and says which layouts are too la
 test "bench names the first ensemble that the budget leaves no layout, and prints nothing"
     with scenarios {
   with_sample(() => {
-    expect benched(two_ensembles(), "0,1\n2.5,\n", "--max-bytes 79") == refusal(
+    expect run_on("bench model - --max-bytes 79", two_ensembles(), "0,1\n2.5,\n") == refusal(
       1,
       "churn: --max-bytes leaves it no layout. Bytes: linked 240, breadth-first 80, complete 144",
     )
-    expect benched(two_ensembles(), "0,1\n2.5,\n", "--max-bytes 0") == refusal(
+    expect run_on("bench model - --max-bytes 0", two_ensembles(), "0,1\n2.5,\n") == refusal(
       1,
       "prior: --max-bytes leaves it no layout. Bytes: linked 24, breadth-first 8, complete 8",
     )
@@ -395,23 +398,21 @@ test "the complete layout can be the only one within the budget, unless --max-sl
     for at in 8191..16_383 { model.add("{at} leaf 0\n") }
     row = ",".repeat(8191)
 
-    run = benched(model, row, "--depth 13 --max-bytes 131064")
+    run = run_on("bench model - --depth 13 --max-bytes 131064", model, row)
     expect run.exit_code == 0 and run.stdout.ends_with("Recommended for full: complete\n")
-    expect benched(model, row, "--max-bytes 131064 --max-slots 16382") == CommandResult {
-      exit_code: 1,
-      stderr: "treebench: full: the complete layout is left out, since it needs 16383 slots, and "
-        + "--max-slots is 16382\ntreebench: full: --max-bytes leaves it no layout. "
-        + "Bytes: linked 393192, breadth-first 196596, complete 131064\n",
-    }
+    expect run_on("bench model - --max-bytes 131064 --max-slots 16382", model, row)
+      == CommandResult {
+        exit_code: 1,
+        stderr: "treebench: full: the complete layout is left out, since it needs 16383 slots, and "
+          + "--max-slots is 16382\ntreebench: full: --max-bytes leaves it no layout. "
+          + "Bytes: linked 393192, breadth-first 196596, complete 131064\n",
+      }
   })
 }
 
-const xgboost_lost_tree: [u8] = embed "../test/cases/xgboost_lost_tree.json"
-
 fn expect_refused_by_all(model: [u8], message: Str) {
-  write_file("saved", model)
-  for command in ["score saved rows", "size saved", "bench saved rows"] {
-    expect run_command(command) == refusal(1, "saved: {message}")
+  for command in ["score model rows", "size model", "bench model rows"] {
+    expect run_on(command, model, sample_rows.utf8_lossy()) == refusal(1, "model: {message}")
   }
 }
 
@@ -430,7 +431,7 @@ test "an XGBoost model needs no count of its trees, and a num_class of 0 allows 
   with_sample(() => {
     model =
       xgboost_classes.replace(`"num_class": "2"`, `"num_class": "0"`).replace("num_trees", "x")
-    expect scored(model, "bill,calls,months\r\n100,5,1\r\n10,1,20\r\n", "--header")
+    expect run_on("score model rows --header", model, "bill,calls,months\r\n100,5,1\r\n10,1,20\r\n")
       == CommandResult { stdout: "class0,class1\n1.5,120\n2.25,110\n" }
   })
 }
@@ -451,10 +452,11 @@ test "a LightGBM model that has lost its last trees is refused" with scenarios {
 test "a header with a CR inside it is refused, even if the model has no names" with scenarios {
   with_sample(() => {
     for model in [xgboost_model, sample_model] {
-      expect scored(model, "months,calls,bill,n\r1,5,100,a\r20,5,100,b\r", "--header") == refusal(
-        1,
-        "recorded: line 1: the header has a CR in it, and lines must end in LF or CRLF",
-      )
+      expect run_on(
+        "score model rows --header",
+        model,
+        "months,calls,bill,n\r1,5,100,a\r20,5,100,b\r",
+      ) == refusal(1, "rows: line 1: the header has a CR in it, and lines must end in LF or CRLF")
     }
   })
 }
@@ -464,7 +466,8 @@ test "a sum that's too large is printed as inf or -inf" with scenarios {
     model = "features 1\nensemble high\ntree\n0 leaf 3e38\n"
       + "tree\n0 split 0 1 1 2 left\n1 leaf 3e38\n2 leaf -3e38\n"
       + "ensemble low\ntree\n0 leaf -3e38\ntree\n0 leaf -3e38\n"
-    expect scored(model, "0\n1\n") == CommandResult { stdout: "high,low\ninf,-inf\n0,-inf\n" }
+    expect run_on("score model rows", model, "0\n1\n")
+      == CommandResult { stdout: "high,low\ninf,-inf\n0,-inf\n" }
   })
 }
 
@@ -490,11 +493,15 @@ test "a wide model is scored, and a bad value is refused where no split asks" wi
     ].join("").repeat(3)
 
     scores = "2,0.25,110\n4,0.25,120\n1,0.25,110\n2,0.25,220\n4,0.25,110\n2,0.25,210\n".repeat(3)
-    expect scored(model, rows) == CommandResult { stdout: "ends,prior,middle\n{scores}" }
-    expect benched(model, rows, "--batch 16").stdout.count("same leaves for 18 rows") == 3
+    expect run_on("score model rows", model, rows)
+      == CommandResult { stdout: "ends,prior,middle\n{scores}" }
+    expect run_on("bench model - --batch 16", model, rows).stdout.count("same leaves for 18 rows")
+      == 3
 
     bad = rows + wide_row("", "", "").replace("-7", "x")
-    expect scored(model, bad) == refusal(1, "recorded: line 19: field 2 isn't a 32-bit float")
-    expect benched(model, bad, "") == refusal(1, "-: line 19: field 2 isn't a 32-bit float")
+    expect run_on("score model rows", model, bad)
+      == refusal(1, "rows: line 19: field 2 isn't a 32-bit float")
+    expect run_on("bench model -", model, bad)
+      == refusal(1, "-: line 19: field 2 isn't a 32-bit float")
   })
 }
