@@ -22,6 +22,15 @@ test "a file has a row for each of its lines, however it starts and ends" (seed:
     == lines.map(line => slots.key_of(line.to_f32() else F32.nan()))
 }
 
+test "only a byte-order mark at the very start of the file is skipped"
+    with Fs, Disk, FileInfo, FileControl = FakeDisk.new() {
+  Fs.files["rows"] = concat([byte_order_mark, byte_order_mark, "1\n"])
+  expect read_rows(io.reader("rows"), 1) fails BadLine { line: 1, .. }
+
+  Fs.files["rows"] = concat(["1\n", byte_order_mark, "1\n"])
+  expect read_rows(io.reader("rows"), 1, each(false, true)) fails BadLine { line: 2, .. }
+}
+
 test "the order of named columns, and other columns among them, change no row" (seed: u64)
     with Fs, Disk, FileInfo, FileControl = FakeDisk.new() {
   var rng = random.new(seed)

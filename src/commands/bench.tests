@@ -1,7 +1,7 @@
 // The bench command, and its budget.
 import server/scenarios { CommandResult, run_command }
 import /src/main { refusal, run_on, with_sample }
-import ./cases { two_ensembles }
+import ./cases { risk_model, risk_rows, two_ensembles }
 
 // The simulated clock doesn't move, so every time is 0.
 test "bench checks, times and recommends for each ensemble" with scenarios {
@@ -45,6 +45,8 @@ test "bench refuses a batch that the rows can't fill, and options out of range" 
     expect run_command("bench model -") == refusal(1, "can't fill a batch of 1 from 0 rows")
     expect run_command("bench model rows --batch 5")
       == refusal(1, "can't fill a batch of 5 from 4 rows")
+    expect run_on("bench model rows --batch 2 --batch 4", risk_model, risk_rows)
+      == refusal(1, "can't fill a batch of 4 from 3 rows")
     for option in [
       "--batch 0", "--depth -1", "--time 0s", "--max-slots -1", "--max-bytes -1", "--max-bytes 1.5",
     ] {

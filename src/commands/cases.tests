@@ -15,6 +15,20 @@ pub const xgboost_outside: [u8] = embed "../../test/cases/xgboost_outside.json"
 pub const xgboost_bare_words: [u8] = embed "../../test/cases/xgboost_bare_words.json"
 pub const xgboost_lost_tree: [u8] = embed "../../test/cases/xgboost_lost_tree.json"
 
+pub const risk_model = """
+  features 2
+  ensemble risk
+  tree
+  0 split 0 0.5 1 2 left
+  1 leaf 10
+  2 split 1 2 3 4 right
+  3 leaf 30
+  4 leaf 40
+
+  """
+
+pub const risk_rows = ",9\n0.5,1\n1,\n"
+
 // One ensemble with one tree, in which a missing feature goes all the way down to a score of 1.
 pub fn chain_model(depth: Size) -> Text { "features 1\nensemble deep\n{chain_tree(depth)}" }
 

@@ -2,8 +2,8 @@
 import server/scenarios { CommandResult }
 import /src/main { refusal, run_on, with_sample }
 import ./cases {
-  lightgbm_classes, lightgbm_model, sample_model, sample_rows, sample_scores, xgboost_classes,
-  xgboost_model,
+  lightgbm_classes, lightgbm_model, risk_model, sample_model, sample_rows, sample_scores,
+  xgboost_classes, xgboost_model,
 }
 
 test "with --header, features are taken from their columns by name" with scenarios {
@@ -45,6 +45,8 @@ test "the header is just skipped if the model has no names" with scenarios {
       == CommandResult { stdout: "churn,upsell\n" }
     expect run_on("score model rows --header", sample_model, "a,b\n1,2\n")
       == refusal(1, "rows: line 2: the row has 2 fields, but the model needs 3")
+    expect run_on("score model rows --header", risk_model, "\u{feff}age,bill\n1,2\n1,1e39\n")
+      == refusal(1, "rows: line 3: field 2 isn't a 32-bit float")
   })
 }
 

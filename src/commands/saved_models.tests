@@ -42,6 +42,25 @@ test "an XGBoost model needs no count of its trees, and a num_class of 0 allows 
   })
 }
 
+test "XGBoost's num_target declares no classes" with scenarios {
+  with_sample(() => {
+    model = `
+      {"learner": {
+        "learner_model_param": {"num_feature": "1", "num_class": "0", "num_target": "3"},
+        "gradient_booster": {"name": "gbtree", "model": {
+          "gbtree_model_param": {"num_trees": "1"},
+          "tree_info": [0],
+          "trees": [
+            {"left_children": [1, -1, -1], "right_children": [2, -1, -1],
+             "split_indices": [0, 0, 0], "split_conditions": [1.5, 0.25, 4.0],
+             "default_left": [1, 0, 0]}]}}}}
+      `
+
+    expect run_on("score model rows", model, "1\n1.5\nnan\n")
+      == CommandResult { stdout: "model\n0.25\n4\n0.25\n" }
+  })
+}
+
 test "an XGBoost model with a child outside its tree is refused" with scenarios {
   with_sample(() => {
     expect run_on("score model rows", xgboost_outside, "1,2,3\n")
@@ -68,6 +87,16 @@ test "a LightGBM model is scored as it was saved" with scenarios {
       == CommandResult {
         stdout: "class0,class1,class2\n1.25,220,-1.5\n1.5,120,-1.5\n1.25,210,-1.25\n2.25,210,-1.25\n",
       }
+  })
+}
+
+test "LightGBM's num_class declares no classes" with scenarios {
+  with_sample(() => {
+    model = "tree\nversion=v4\nnum_class=3\nnum_tree_per_iteration=1\nmax_feature_idx=0\n\n"
+      + "Tree=0\nnum_leaves=2\nsplit_feature=0\nthreshold=1.5\ndecision_type=8\n"
+      + "left_child=-1\nright_child=-2\nleaf_value=0.25 4\n\nend of trees\n"
+    expect run_on("score model rows", model, "1.5\n2\nnan\n")
+      == CommandResult { stdout: "model\n0.25\n4\n4\n" }
   })
 }
 

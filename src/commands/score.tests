@@ -1,7 +1,7 @@
 // The score command, on models in treebench's own format.
 import server/scenarios { CommandResult, run_command, write_file }
 import /src/main { refusal, run_on, with_sample }
-import ./cases { chain_model, sample_model, sample_scores }
+import ./cases { chain_model, risk_model, risk_rows, sample_model, sample_scores }
 
 // A row of 1,000 features. No split asks about those but the first, the middle and the last.
 fn wide_row(first: Str, middle: Str, last: Str) -> Text {
@@ -14,6 +14,29 @@ test "score prints a column for each ensemble" with scenarios {
     expect run_command("score model -", input: "3,5,99.9\r\n")
       == CommandResult { stdout: "churn,upsell\n1.5,0.125\n" }
     expect run_command("score model -") == CommandResult { stdout: "churn,upsell\n" }
+  })
+}
+
+test "zeros, infinities and missing features go the right way at a split" with scenarios {
+  with_sample(() => {
+    model = "\u{feff}# The edges of a split\r\nfeatures 1\r\n\r\nensemble edges\r\n"
+      + "tree\r\n0 split 0 0 2 1 right  # the left child comes second\r\n1 leaf 2\r\n2 leaf 1\r\n"
+      + "tree\r\n0 split 0 inf 1 2 left\r\n1 leaf 10\r\n2 leaf 20\r\n"
+      + "tree\r\n0 split 0 -inf 1 2 left\r\n1 leaf 100\r\n2 leaf 200\r\n"
+    rows = "\u{feff}-0\r\n-1e-45\n\nnan\ninf\n-inf\n 3.4028235e38 "
+    expect run_on("score model -", model, rows)
+      == CommandResult { stdout: "edges\n212\n211\n112\n112\n222\n211\n212\n" }
+  })
+}
+
+test "a row's leaves are added in the trees' order, in 32 bits" with scenarios {
+  with_sample(() => {
+    model = "features 1\nensemble large-first\n"
+      + "tree\n0 leaf 16777216\ntree\n0 leaf 1\ntree\n0 leaf 1\ntree\n0 leaf -16777216\n"
+      + "ensemble small-first\n"
+      + "tree\n0 leaf 1\ntree\n0 leaf 1\ntree\n0 leaf 16777216\ntree\n0 leaf -16777216\n"
+    expect run_on("score model rows", model, "0\n")
+      == CommandResult { stdout: "large-first,small-first\n0,2\n" }
   })
 }
 
@@ -33,6 +56,12 @@ test "an ensemble that's too large to pad is still scored, with a warning" with 
       stdout: sample_scores,
       stderr: "treebench: churn: the complete layout is left out, since it needs 10 slots, and "
         + "--max-slots is 9\n",
+    }
+
+    expect run_on("score model rows --max-slots 6", risk_model, risk_rows) == CommandResult {
+      stdout: "risk\n10\n30\n40\n",
+      stderr: "treebench: risk: the complete layout is left out, since it needs 7 slots, and "
+        + "--max-slots is 6\n",
     }
 
     expect run_on("score model -", chain_model(70), "nan\n5\n") == CommandResult {

@@ -43,6 +43,12 @@ test "size refuses a model as score does" with scenarios {
     outside = chain_model(1) + chain_tree(1).replace("1 2 right", "1 3 right")
     expect run_on("size model", outside)
       == refusal(1, "model: line 8: child 3 is outside the tree, whose nodes are 0 to 2")
+
+    shared_child = "features 2\nensemble risk\ntree\n"
+      + "0 split 0 0.5 1 2 left\n1 split 1 2 2 3 right\n2 leaf 30\n3 leaf 40\n"
+    expect run_on("size model", shared_child)
+      == refusal(1, "model: line 5: child 2 already has a parent")
+
     for model in [lightgbm_outside, lightgbm_categorical, xgboost_outside] {
       expect run_on("size model", model) == run_on("score model rows", model, "")
     }
