@@ -1,9 +1,9 @@
 #!/usr/bin/env python3
 """Runs the built program, $PROGRAM, on ensembles of a real size, and on very deep trees."""
 import math
-import os
 import random
-import subprocess
+
+import treebench
 
 FEATURES = 30
 LAYOUTS = ["linked", "breadth-first", "complete"]
@@ -49,25 +49,17 @@ def leaf_score(nodes, row):
     return node[1]
 
 
-def run(command, trees, rows, *options):
-    with open("model.txt", "w") as out:
-        print("features", FEATURES, "\nensemble test", file=out)
-        for nodes in trees:
-            print("tree", file=out)
-            for index, node in enumerate(nodes):
-                print(index, *node, file=out)
+def run_on(command, trees, rows, *options):
+    treebench.write_model("model.txt", FEATURES, {"test": trees})
     with open("rows.csv", "w") as out:
         for row in rows:
             print(",".join("" if value is None else str(value) for value in row), file=out)
 
-    arguments = [os.environ["PROGRAM"], command, "model.txt", "rows.csv", *options]
-    done = subprocess.run(arguments, capture_output=True, text=True, timeout=300)
-    assert done.returncode == 0, done.stderr
-    return done.stdout.splitlines(), done.stderr
+    return treebench.run(command, "model.txt", "rows.csv", *options)
 
 
 def check_scores(trees, rows, every=1, warning=""):
-    lines, stderr = run("score", trees, rows)
+    lines, stderr, _ = run_on("score", trees, rows)
     assert warning in stderr and bool(warning) == bool(stderr), stderr
     assert len(lines) == 1 + len(rows)
     for index in range(0, len(rows), every):
@@ -84,7 +76,7 @@ def bytes_of(trees, depth):
 def check_bench(trees, rows, max_bytes=None):
     """Which layout wins depends on the machine, but it has to be the one that the table shows."""
     budget = [] if max_bytes is None else ["--max-bytes", str(max_bytes)]
-    lines, _ = run("bench", trees, rows, "--time", "20ms", *budget)
+    lines = run_on("bench", trees, rows, "--time", "20ms", *budget).lines
     assert len([line for line in lines if line.startswith("cut to")]) == 8, lines
     uncut = [line.split() for line in lines if line.split()[:1] == ["8"]]
     assert [cells[1] for cells in uncut] == ["1", "16", "256", "4096"], lines

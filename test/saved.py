@@ -4,15 +4,17 @@
 Every score is compared with one from a walk of the saved lists, by the library's own rule, and
 every size with one from the generated trees' shapes.
 """
+import functools
 import json
 import math
-import os
 import random
 import struct
-import subprocess
+
+import treebench
 
 NAMES = [f"f{feature}" for feature in range(4)]
 rng = random.Random(1)
+run = functools.partial(treebench.run, timeout=120)
 
 
 def f32(number):
@@ -112,14 +114,6 @@ def lightgbm_file(trees, class_count):
     return "\n".join(lines + ["", "end of trees", ""]), classes
 
 
-def run(command, *options):
-    rows = [] if command == "size" else ["rows.csv", "--header"]
-    arguments = [os.environ["PROGRAM"], command, "model", *rows, *options]
-    done = subprocess.run(arguments, capture_output=True, text=True, timeout=120)
-    assert done.returncode == 0, done.stderr
-    return done.stdout.splitlines()
-
-
 def size_line(name, shapes):
     """With so few features, no tree here needs the breadth-first layout's second array."""
     nodes = sum(len(splits) + len(leaves) for splits, leaves in shapes)
@@ -152,7 +146,7 @@ def check(library, split_counts, class_count, row_count, is_chain=False):
             fields = {name: "" if value is None else value for name, value in zip(NAMES, row)}
             print(*(fields.get(name, "n/a") for name in header), sep=",", file=out)
 
-    lines = run("score")
+    lines = run("score", "model", "rows.csv", "--header").lines
     ensembles = [f"class{k}" for k in range(class_count)] if class_count > 1 else ["model"]
     assert lines[0] == ",".join(ensembles) and len(lines) == 1 + len(rows), lines[0]
     for row, line in zip(rows, lines[1:]):
@@ -161,7 +155,7 @@ def check(library, split_counts, class_count, row_count, is_chain=False):
             sums[own_class] = f32(sums[own_class] + leaf_score(tree, row))
         assert [f32(float(field)) for field in line.split(",")] == sums, (row, line, sums)
 
-    assert run("size")[1:] == [
+    assert run("size", "model").lines[1:] == [
         size_line(name, [own for own, own_class in zip(shapes, classes) if own_class == k])
         for k, name in enumerate(ensembles)
     ]
@@ -176,7 +170,8 @@ for library in [
         check(library, sizes, rng.randrange(1, 4), rng.choice([5, 300]))
 
     check(library, [20] * 12, 12, 4200)
-    advice = [line for line in run("bench", "--time", "1ms") if line.startswith("Recommended")]
+    lines = run("bench", "model", "rows.csv", "--header", "--time", "1ms").lines
+    advice = [line for line in lines if line.startswith("Recommended")]
     assert [line.split()[2] for line in advice] == [f"class{k}:" for k in range(12)], advice
 
     # A million nodes, in many trees and in one that's as deep as it can be.

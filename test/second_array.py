@@ -4,9 +4,9 @@
 With 8,192 features, the links of a breadth-first tree of depth 12 just fit in its cells, and with
 one more they don't. That mustn't change the scores, or which layout looks fastest.
 """
-import os
 import random
-import subprocess
+
+import treebench
 
 FEATURES = 8192
 SPLITS = 2**12 - 1
@@ -15,11 +15,11 @@ used = rng.sample(range(FEATURES), 50)
 
 
 def tree():
-    lines = ["tree"]
+    nodes = []
     for at in range(SPLITS):
-        rule = f"{rng.choice(used)} {rng.randrange(1, 100)}"
-        lines.append(f"{at} split {rule} {2 * at + 1} {2 * at + 2} {rng.choice(['left', 'right'])}")
-    return lines + [f"{at} leaf {at}" for at in range(SPLITS, 2 * SPLITS + 1)]
+        rule = rng.choice(used), rng.randrange(1, 100)
+        nodes.append(("split", *rule, 2 * at + 1, 2 * at + 2, rng.choice(["left", "right"])))
+    return nodes + [("leaf", at) for at in range(SPLITS, 2 * SPLITS + 1)]
 
 
 def row():
@@ -29,30 +29,26 @@ def row():
     return ",".join(fields)
 
 
-trees = "\n".join(line for _ in range(20) for line in tree())
+trees = [tree() for _ in range(20)]
 rows = [row() for _ in range(512)]
 
 
-def run(command, unused_columns, *options):
-    with open("model.txt", "w") as out:
-        out.write(f"features {FEATURES + unused_columns}\nensemble test\n{trees}\n")
+def run_on(command, unused_columns, *options):
+    treebench.write_model("model.txt", FEATURES + unused_columns, {"test": trees})
     with open("rows.csv", "w") as out:
         out.writelines(fields + "," * unused_columns + "\n" for fields in rows)
 
-    arguments = [os.environ["PROGRAM"], command, "model.txt", "rows.csv", *options]
-    done = subprocess.run(arguments, capture_output=True, text=True, timeout=300)
-    assert done.returncode == 0, done.stderr
-    return done.stdout.splitlines()
+    return treebench.run(command, "model.txt", "rows.csv", *options).lines
 
 
 def time_against_linked(unused_columns):
     """The layouts take turns within a run, so their ratio holds on a busy machine."""
-    lines = run("bench", unused_columns, "--batch", "256", "--depth", "12")
+    lines = run_on("bench", unused_columns, "--batch", "256", "--depth", "12")
     [cells] = [line.split() for line in lines if line.split()[:2] == ["12", "256"]]
     return float(cells[3]) / float(cells[2])
 
 
-assert run("score", 0) == run("score", 1)
+assert run_on("score", 0) == run_on("score", 1)
 
 # Reading the links from a second array costs something, but far less than leaving the vectors.
 one_array, two_arrays = time_against_linked(0), time_against_linked(1)

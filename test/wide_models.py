@@ -5,7 +5,8 @@ Runs are compared by their processor time, which holds better than the clock's o
 """
 import os
 import random
-import subprocess
+
+import treebench
 
 NARROW = 50
 WIDE = 50_000
@@ -16,29 +17,23 @@ rng = random.Random(1)
 
 def chain(features):
     """A tree with one split on each of these features."""
-    lines = ["tree\n"]
+    nodes = []
     for k, feature in enumerate(features):
-        lines.append(f"{2 * k} split {feature} 0.5 {2 * k + 1} {2 * k + 2} left\n{2 * k + 1} leaf 0\n")
-    return "".join(lines) + f"{2 * len(features)} leaf 1\n"
+        nodes += [("split", feature, 0.5, 2 * k + 1, 2 * k + 2, "left"), ("leaf", 0)]
+    return nodes + [("leaf", 1)]
 
 
 def usage_of(command, feature_count, ensembles):
     """Each ensemble is a list of chains' features."""
-    with open("model.txt", "w") as out:
-        out.write(f"features {feature_count}\n")
-        for index, trees in enumerate(ensembles):
-            out.writelines([f"ensemble c{index}\n", *map(chain, trees)])
+    named = {f"c{index}": map(chain, trees) for index, trees in enumerate(ensembles)}
+    treebench.write_model("model.txt", feature_count, named)
 
     rows = f"rows{feature_count}.csv"
     if not os.path.exists(rows):
         with open(rows, "w") as out:
             out.write(("1" + "," * (feature_count - 1) + "\n") * ROW_COUNT)
 
-    arguments = [os.environ["PROGRAM"], *command.split(), "model.txt", rows]
-    child = subprocess.Popen(arguments, stdout=subprocess.DEVNULL)
-    _, status, usage = os.wait4(child.pid, 0)
-    assert status == 0, arguments
-    return usage
+    return treebench.run(*command.split(), "model.txt", rows).usage
 
 
 def seconds(command, feature_count, ensembles):
