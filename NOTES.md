@@ -50,15 +50,12 @@
   file, and in that order.
 - A blank line among the rows is a row with one missing field, so it's a mistake unless rows have
   one field.
-- Fields can't be quoted, even in the header or in a column that's ignored.
 
 ### Timing
 - Only 4,096 rows are timed, or as many as the largest batch, less any that don't fill a batch.
   They're chosen at random from the whole recording, in the same way on every run, and a batch's rows
   are in the recording's order. The batches are timed in a shuffled order, and a layout that's too
   slow to finish them in `--time` is timed on those that it reaches.
-- From a long recording, a timed batch's rows are far apart. To time neighboring rows together, give
-  `bench` just 4,096 consecutive rows.
 - Rows are never repeated to fill a batch. A usual batch size that's more than the rows is skipped,
   and one that `--batch` asks for is refused.
 - A `--depth` that isn't less than the ensemble's own adds nothing.
