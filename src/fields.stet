@@ -26,21 +26,21 @@ pub fn Field.int(self, name: Str, low: Int, high: Int? = none) -> Int {
   fail @error("`{name}` has to be a whole number {range}")
 }
 
-pub fn Field.score(self) -> F32 {
+pub inline fn Field.score(self) -> F32 {
   claim if succeeds { identical(@text.to_f32(), some(result)) }
 
   @text.to_f32() else fail @error("the score isn't a finite 32-bit float")
 }
 
 // An infinite threshold is how exporters write a split that only asks whether a value is missing.
-pub fn Field.threshold(self) -> F32 {
+pub inline fn Field.threshold(self) -> F32 {
   if @text.to_f32() is some(threshold) { return threshold }
   if @text.to_inf_or_nan() is some(special) and not special.is_nan() { return F32(special) }
   fail @error("the threshold isn't a 32-bit float")
 }
 
 // This leaves it to `Tree.new` to check that the model has the feature.
-pub fn Field.feature(self) -> u32 {
+pub inline fn Field.feature(self) -> u32 {
   if @text.to_int() is some(number) and u32.of(number) is some(feature) { return feature }
   fail @error(not_a_feature)
 }
@@ -56,7 +56,7 @@ pub fn feature_outside(feature: Int, feature_count: FeatureCount) -> Text {
 }
 
 // This leaves it to `Tree.new` to check that the tree has the child.
-pub fn Field.child(self) -> Int {
+pub inline fn Field.child(self) -> Int {
   @text.to_int() else fail @error("a child isn't the index of a node in the tree")
 }
 
